@@ -1,0 +1,3 @@
+# Free Article Meter
+
+A paywall service that counts stories against a reader's monthly free allowance.

@@ -1,0 +1,47 @@
+// A paywall service. Editors describe the stories, and the site asks about each view.
+// NOTES.md lists the rules that must always hold.
+import cores
+import settings
+import system
+import server/auth
+import server/config
+import server/http
+import server/saved_state
+import ./state { database }
+import ./story_routes
+
+fn add_routes(edit router: http.Router<Text>) {
+  router.with(http.Options { caller_kinds: ["editor"] }, editors => {
+    story_routes.add_routes(edit editors)
+  })
+
+  router.health("/healthz", () => true)
+}
+
+fn sign_in(editors: config.Tokens, request: http.SignInRequest) -> auth.SignIn<Text> {
+  auth.restrict_to_routes_of_kind("editor", auth.by_token(request.bearer(), editors))
+}
+
+fn main() {
+  system.private_file_modes()  // so that this machine's other users can't read what it saves
+  host = settings.host("HOST") else "127.0.0.1"
+  port = settings.port("PORT") else 8080
+  editors = config.tokens_from_env("EDITOR_TOKENS")
+  http_config = http.Config { max_body: 65_536 }
+
+  // Check the settings first, since opening the data may upgrade it, and that can't be undone.
+  http_config.validate(host)
+  with saved_state.Store = database.open() {
+    cores.each(config.core_count(port), _ => {
+      http.serve(
+        host,
+        port,
+        http_config,
+        request => sign_in(editors, request),
+        http.coded_errors,
+        add_routes,
+        store: database.upkeep(),
+      )
+    })
+  }
+}
