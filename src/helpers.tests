@@ -1,8 +1,39 @@
-// The clients that the scenes in main.tests use.
-import server/scenarios { TestClient, as_user }
+// What the scenes share. A scene runs the real server on a simulated network, disk and clock,
+// starting on 2027-03-01 just after 09:00 UTC.
+import json
+import server/scenarios { Reply, TestClient, as_user }
+import ./main
 
-pub const tokens = ["EDITOR_TOKENS=eve:[REDACTED]"]
+pub fn with_server(scene: fn()) {
+  tokens = ["EDITOR_TOKENS=eve:[REDACTED]", "SITE_TOKENS=web:[REDACTED]"]
+  scenarios.run(main.main, settings: tokens, scene)
+}
 
 pub fn editor() -> TestClient {
   as_user("eve").with_header("authorization", "Bearer [REDACTED]")
 }
+
+pub fn site() -> TestClient {
+  as_user("web").with_header("authorization", "Bearer [REDACTED]")
+}
+
+pub fn add_stories(names: [Str]) {
+  for name in names {
+    expect editor().post("/stories", json.object().put("name", name).finish()).status() == 201
+  }
+}
+
+// A reader, as the site names them.
+pub data Who { field: Text, id: Text }
+
+pub fn guest(id: Str) -> Who { Who { field: "visitor", id } }
+pub fn member(id: Str) -> Who { Who { field: "account", id } }
+
+pub fn Who.asks_for(self, story: Str) -> Reply {
+  site().post("/views", json.object().put(@field, @id).put("story", story).finish())
+}
+
+// Views a story, and returns the reason for the decision.
+pub fn Who.reads(self, story: Str) -> Text { @asks_for(story).text_at("reason") }
+
+pub fn Who.used(self) -> Int { site().get("/meter?{@field}={@id}").int_at("used") }

@@ -7,6 +7,8 @@ import server/auth
 import server/config
 import server/http
 import server/saved_state
+import server/saved_state_disk
+import ./reader_routes
 import ./state { database }
 import ./story_routes
 
@@ -15,29 +17,41 @@ fn add_routes(edit router: http.Router<Text>) {
     story_routes.add_routes(edit editors)
   })
 
+  router.with(http.Options { caller_kinds: ["site"] }, site => {
+    reader_routes.add_routes(edit site)
+  })
+
   router.health("/healthz", () => true)
 }
 
-fn sign_in(editors: config.Tokens, request: http.SignInRequest) -> auth.SignIn<Text> {
-  auth.restrict_to_routes_of_kind("editor", auth.by_token(request.bearer(), editors))
+data Callers { editors: config.Tokens, sites: config.Tokens }
+
+fn sign_in(callers: Callers, request: http.SignInRequest) -> auth.SignIn<Text> {
+  as_site = auth.by_token(request.bearer(), callers.sites)
+  if as_site is :known(_) { return auth.restrict_to_routes_of_kind("site", as_site) }
+  auth.restrict_to_routes_of_kind("editor", auth.by_token(request.bearer(), callers.editors))
 }
 
-fn main() {
+pub fn main() {
   system.private_file_modes()  // so that this machine's other users can't read what it saves
   host = settings.host("HOST") else "127.0.0.1"
   port = settings.port("PORT") else 8080
-  editors = config.tokens_from_env("EDITOR_TOKENS")
+  callers = Callers {
+    editors: config.tokens_from_env("EDITOR_TOKENS"),
+    sites: config.tokens_from_env("SITE_TOKENS"),
+  }
+
   http_config = http.Config { max_body: 65_536 }
 
   // Check the settings first, since opening the data may upgrade it, and that can't be undone.
   http_config.validate(host)
-  with saved_state.Store = database.open() {
+  with saved_state.Store = saved_state_disk.open(database) {
     cores.each(config.core_count(port), _ => {
       http.serve(
         host,
         port,
         http_config,
-        request => sign_in(editors, request),
+        request => sign_in(callers, request),
         http.coded_errors,
         add_routes,
         store: database.upkeep(),

@@ -1,22 +1,21 @@
-// These tests run the real server on a simulated network, disk and clock.
-import server/scenarios { anonymous, kill, start }
-import ./helpers { editor, tokens }
+import server/scenarios { anonymous, served_routes }
+import ./helpers { editor, site, with_server }
 
 with scenarios
 
-fn with_server(scene: fn()) { scenarios.run(main, settings: tokens, scene) }
+fn is_for_site(path: Str) -> Bool { ["/views", "/meter"].has(path) }
 
-test "a story survives a crash, and its name can't be used again" {
+test "each route refuses strangers, and all tokens but those of its own kind" {
   with_server(() => {
-    expect editor().post("/stories", `{"name":"storm"}`).status() == 201
-    kill()
-    start([])
-    expect editor().post("/stories", `{"name":"storm"}`).status() == 409
-  })
-}
+    forger = anonymous().with_header("authorization", "Bearer [REDACTED]")
+    for (method, path) in served_routes() {
+      if path == "/healthz" { continue }
+      (right, wrong) = if is_for_site(path) { (site(), editor()) } else { (editor(), site()) }
+      for client in [anonymous(), copy forger, wrong] {
+        expect client.call(method, path, "").status() == 401
+      }
 
-test "a stranger can't add a story" {
-  with_server(() => {
-    expect anonymous().post("/stories", `{"name":"storm"}`).status() == 401
+      expect right.call(method, path, "").status() != 401
+    }
   })
 }

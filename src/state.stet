@@ -1,9 +1,20 @@
-// The stored data, and the rules that every change to it follows.
+// The stored data, and the rules that every change to it follows. The tables that grow with the
+// site's traffic are on disk.
 import server/saved_state { Tx }
 import server/store
 import ./catalog { StoryId }
+import ./meter { Allowance, History }
+import ./month { Month }
+import ./reader { Reader }
 
-pub type State { pub story_names: store.Table<Text, StoryId> = store.Table(), pub last_id: Int = 0 }
+pub data Policy { free_views: Allowance = 5 }
+
+pub type State {
+  pub policy: Policy = Policy {},
+  pub story_names: store.Table<Text, StoryId> = store.Table(),
+  pub histories: store.Table<(Month, Reader), History, store.OnDisk> = store.Table(),
+  pub last_id: Int = 0,
+}
 
 pub State is store.Tables
 
@@ -15,13 +26,25 @@ pub fn State.next_id(edit self) -> Int {
   @last_id
 }
 
+pub fn State.history(self, month: Month, reader: Reader) -> History {
+  @histories.get((month, reader)) else History()
+}
+
 pub State is saved_state.Stored {
   fn rules(before: State, after: State, edit tx: Tx) {
     // A new table won't compile until it's listed here. Give it a rule, or write `name: _`.
-    State { story_names, last_id: _ } = after
+    State { policy: _, story_names, histories, last_id: _ } = after
 
     names_stay = story_names.all_old_rows(before.story_names, _ => false)
     kept_names = tx.keeps_rule("a name always leads to the same story", names_stay)
     proved require kept_names
+
+    unlocks_stay = histories.all_changes(before.histories, (_, old_history, new_history) => {
+      earlier = old_history else return true
+      new_history is some(later) and later.stories.has_all(earlier.stories)
+    })
+
+    kept_unlocks = tx.keeps_rule("nothing that's unlocked is locked again", unlocks_stay)
+    proved require kept_unlocks
   }
 }

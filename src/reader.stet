@@ -1,0 +1,11 @@
+// Who is reading. The site chooses the ids, and vouches for them.
+
+pub type ReaderId = Text where 1 <= it.size <= 500 and it != "." and it != ".."
+
+// A visitor is a browser that isn't signed in. One with the same id as an account is someone else.
+pub data Reader { is_account: Bool, id: Text }
+
+pub Reader is Ordered
+
+pub fn visitor(id: Str) -> Reader { Reader { is_account: false, id } }
+pub fn account(id: Str) -> Reader { Reader { is_account: true, id } }

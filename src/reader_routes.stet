@@ -1,0 +1,56 @@
+// The routes that the site calls for its readers.
+import error
+import json { Json }
+import server/http { Request, Response, SignedIn }
+import server/verbs { Verbs }
+import ./catalog { Name }
+import ./meter { Outcome }
+import ./month { end_of, month_of }
+import ./paywall
+import ./reader { Reader, ReaderId, account, visitor }
+import ./state { State, database }
+
+pub fn add_routes(edit router: http.Router<Text>) {
+  router.write("POST /views", view)
+  router.read("GET /meter", show_meter)
+}
+
+fn one_reader(visitor_id: Str?, account_id: Str?) -> Reader {
+  match (visitor_id, account_id) {
+    (some(id), none) => visitor(id)
+    (none, some(id)) => account(id)
+    else => fail error.bad_request("give either a visitor or an account", code: "one_reader")
+  }
+}
+
+data Meter is Json { allowance: Int, used: Int, remaining: Int, resets_at: Moment }
+
+fn meter_of(state: State, reader: Reader, now: Moment) -> Meter {
+  month = month_of(now)
+  allowance = state.policy.free_views
+  used = state.history(month, reader).used()
+
+  // A reader is over the allowance if it has been lowered.
+  Meter { allowance, used, remaining: max(allowance - used, 0), resets_at: end_of(month) }
+}
+
+data Whose is http.Query { visitor: ReaderId?, account: ReaderId? }
+
+fn show_meter(_: SignedIn<Text>, request: Request, whose: Whose) -> Meter {
+  reader = one_reader(whose.visitor, whose.account)
+  now = Clock.now()
+  database.read(request, state => meter_of(state, reader, now))
+}
+
+data NewView is Json { visitor: ReaderId?, account: ReaderId?, story: Name }
+data Decision is Json { allowed: Bool, reason: Outcome, meter: Meter }
+
+fn view(site: SignedIn<Text>, request: Request, asked: NewView) -> Response {
+  reader = one_reader(asked.visitor, asked.account)
+  database.write(request, site, (state, tx) => {
+    story = state.story_names.get(asked.story) else fail error.new(404, code: "unknown_story")
+    reason = paywall.view(edit state, reader, story, tx.now)
+    meter = meter_of(state, reader, tx.now)
+    http.json_of(200, Decision { allowed: reason is not :wall, reason, meter })
+  })
+}

@@ -1,0 +1,39 @@
+// Each test breaks a rule in `State.rules` on purpose. The routes never do, so nothing else would
+// notice if a rule were weakened or removed.
+import ./meter { View }
+import ./month { month_of }
+import ./reader { visitor }
+
+const key = (month_of(Moment.epoch()), visitor("ann"))
+
+fn history_with(stories: [Int]) -> History {
+  var history = History()
+  for story in stories {
+    _ = history.view(View { story: StoryId(story), allowance: 5 })
+  }
+
+  history
+}
+
+// Returns whether the rules allow this edit, of a State in which Ann has unlocked the one story.
+fn is_allowed(make_edit: fn(edit State)) -> Bool {
+  var before = State {}
+  before.story_names.insert("storm", StoryId(1))
+  before.histories.insert(key, history_with([1]))
+  var after = copy before, tx = saved_state.fake_tx("", Moment.epoch())
+  make_edit(edit after)
+  saved_state.run_rules(before, after, edit tx)
+  tx.broken_rule is none
+}
+
+test "a name always leads to the same story" {
+  expect is_allowed(state => state.story_names.put("flood", StoryId(1)))
+  expect not is_allowed(state => state.story_names.put("storm", StoryId(2)))
+  expect not is_allowed(state => state.story_names.remove("storm"))
+}
+
+test "nothing that's unlocked is locked again" {
+  expect is_allowed(state => state.histories.put(key, history_with([1, 2])))
+  expect not is_allowed(state => state.histories.put(key, history_with([2])))
+  expect not is_allowed(state => state.histories.remove(key))
+}
