@@ -23,6 +23,10 @@ pub fn add_stories(names: [Str]) {
   }
 }
 
+pub fn set_allowance(views: Int) {
+  expect editor().patch("/policy", json.object().put("free_views", views).finish()).status() == 200
+}
+
 // A reader, as the site names them.
 pub data Who { field: Text, id: Text }
 

@@ -1,5 +1,6 @@
 // The stored data, and the rules that every change to it follows. The tables that grow with the
 // site's traffic are on disk.
+import json { Json }
 import server/saved_state { Tx }
 import server/store
 import ./catalog { StoryId }
@@ -7,7 +8,7 @@ import ./meter { Allowance, History }
 import ./month { Month }
 import ./reader { Reader }
 
-pub data Policy { free_views: Allowance = 5 }
+pub data Policy is Json { free_views: Allowance = 5 }
 
 pub type State {
   pub policy: Policy = Policy {},

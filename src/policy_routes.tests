@@ -1,0 +1,28 @@
+import server/scenarios
+import ./helpers { add_stories, editor, guest, set_allowance, with_server }
+
+with scenarios
+
+test "a new allowance applies to the month so far" {
+  with_server(() => {
+    add_stories(["a", "b", "c"])
+    ann = guest("ann")
+    expect ann.reads("a") == "free_view" and ann.reads("b") == "free_view"
+    set_allowance(1)
+    expect editor().get("/policy").int_at("free_views") == 1
+    expect ann.reads("c") == "wall" and ann.reads("b") == "earlier_unlock"
+    expect ann.asks_for("c").int_at("meter.remaining") == 0
+    set_allowance(3)
+    expect ann.reads("c") == "free_view"
+  })
+}
+
+test "a policy that makes no sense is refused" {
+  with_server(() => {
+    for body in [`{"free_views":-1}`, `{"free_views":null}`, `{"views":1}`] {
+      expect editor().patch("/policy", body).status() == 400
+    }
+
+    expect editor().get("/policy").int_at("free_views") == 5
+  })
+}
