@@ -6,3 +6,5 @@ pub type Name = Text where 1 <= it.size <= 500 and it != "." and it != ".."
 
 // A story's identity, which never changes and is never shown.
 pub type StoryId = distinct Int
+
+pub data Story { name: Name }

@@ -23,6 +23,10 @@ pub fn add_stories(names: [Str]) {
   }
 }
 
+pub fn change_story(name: Str, changes: Str) {
+  expect editor().patch("/stories/{name}", changes).status() == 200
+}
+
 pub fn set_allowance(views: Int) {
   expect editor().patch("/policy", json.object().put("free_views", views).finish()).status() == 200
 }

@@ -48,7 +48,7 @@ data Decision is Json { allowed: Bool, reason: Outcome, meter: Meter }
 fn view(site: SignedIn<Text>, request: Request, asked: NewView) -> Response {
   reader = one_reader(asked.visitor, asked.account)
   database.write(request, site, (state, tx) => {
-    story = state.story_names.get(asked.story) else fail error.new(404, code: "unknown_story")
+    story = state.story_named(asked.story)
     reason = paywall.view(edit state, reader, story, tx.now)
     meter = meter_of(state, reader, tx.now)
     http.json_of(200, Decision { allowed: reason is not :wall, reason, meter })

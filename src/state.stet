@@ -1,9 +1,10 @@
 // The stored data, and the rules that every change to it follows. The tables that grow with the
 // site's traffic are on disk.
+import error
 import json { Json }
 import server/saved_state { Tx }
 import server/store
-import ./catalog { StoryId }
+import ./catalog { Story, StoryId }
 import ./meter { Allowance, History }
 import ./month { Month }
 import ./reader { Reader }
@@ -13,6 +14,7 @@ pub data Policy is Json { free_views: Allowance = 5 }
 pub type State {
   pub policy: Policy = Policy {},
   pub story_names: store.Table<Text, StoryId> = store.Table(),
+  pub stories: store.Table<StoryId, Story> = store.Table(),
   pub histories: store.Table<(Month, Reader), History, store.OnDisk> = store.Table(),
   pub last_id: Int = 0,
 }
@@ -27,6 +29,15 @@ pub fn State.next_id(edit self) -> Int {
   @last_id
 }
 
+// Finds a story by any name that it has had.
+pub fn State.story_named(self, name: Str) -> StoryId {
+  @story_names.get(name) else fail error.new(404, code: "unknown_story")
+}
+
+pub fn State.story(self, id: StoryId) -> Story {
+  @stories.get(id) else panic("a story is never removed")
+}
+
 pub fn State.history(self, month: Month, reader: Reader) -> History {
   @histories.get((month, reader)) else History()
 }
@@ -34,7 +45,7 @@ pub fn State.history(self, month: Month, reader: Reader) -> History {
 pub State is saved_state.Stored {
   fn rules(before: State, after: State, edit tx: Tx) {
     // A new table won't compile until it's listed here. Give it a rule, or write `name: _`.
-    State { policy: _, story_names, histories, last_id: _ } = after
+    State { policy: _, story_names, stories: _, histories, last_id: _ } = after
 
     names_stay = story_names.all_old_rows(before.story_names, _ => false)
     kept_names = tx.keeps_rule("a name always leads to the same story", names_stay)
