@@ -1,10 +1,18 @@
 // What editors say about stories.
+import server/store
 
 // What the site and the editors call a story, such as its slug or its path. A URL can't hold a
 // segment that's only dots.
 pub type Name = Text where 1 <= it.size <= 500 and it != "." and it != ".."
 
-// A story's identity, which never changes and is never shown.
+// The meter only knows ids. They never change, so it takes no notice of a renaming.
 pub type StoryId = distinct Int
+pub type RunningId = distinct Int
 
 pub data Story { name: Name }
+
+// Several stories that the meter counts as one.
+pub data RunningStory { name: Name }
+
+// The running story that each story is in, if it's in one.
+pub type Grouping = store.Table<StoryId, RunningId>

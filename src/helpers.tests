@@ -27,6 +27,14 @@ pub fn change_story(name: Str, changes: Str) {
   expect editor().patch("/stories/{name}", changes).status() == 200
 }
 
+pub fn add_running_story(name: Str, stories: [Str]) {
+  expect editor().post("/running-stories", json.object().put("name", name).finish()).status() == 201
+  for story in stories {
+    body = json.object().put("name", story).put("running_story", name).finish()
+    expect editor().post("/stories", body).status() == 201
+  }
+}
+
 pub fn set_allowance(views: Int) {
   expect editor().patch("/policy", json.object().put("free_views", views).finish()).status() == 200
 }

@@ -10,12 +10,14 @@ import server/saved_state
 import server/saved_state_disk
 import ./policy_routes
 import ./reader_routes
+import ./running_routes
 import ./state { database }
 import ./story_routes
 
 fn add_routes(edit router: http.Router<Text>) {
   router.with(http.Options { caller_kinds: ["editor"] }, editors => {
     policy_routes.add_routes(edit editors)
+    running_routes.add_routes(edit editors)
     story_routes.add_routes(edit editors)
   })
 

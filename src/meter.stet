@@ -1,6 +1,6 @@
 // The meter: what one reader has unlocked in one month, and how each view is decided.
 import server/store
-import ./catalog { StoryId }
+import ./catalog { Grouping, RunningId, StoryId }
 
 pub type Allowance = Int where 0 <= it <= 1_000_000
 
@@ -11,8 +11,13 @@ pub data View { story: StoryId, allowance: Allowance }
 pub type Outcome = earlier_unlock | free_view | wall
 
 pub type History {
-  pub readonly stories: Set<StoryId> = Set(),  // every story that's unlocked
-  pub readonly counted: Set<StoryId> = Set(),  // those that cost a free view
+  // Each story that the reader has opened by an unlock, and each running story that one was in at
+  // the time. Both are kept, so that regrouping can't take either away.
+  pub readonly stories: Set<StoryId> = Set(),
+  pub readonly running_stories: Set<RunningId> = Set(),
+
+  // The stories that cost a free view.
+  pub readonly counted: Set<StoryId> = Set(),
 }
   claim every story in @counted { @stories.has(story) }
 
@@ -23,7 +28,33 @@ pub fn History.new() -> History { History {} }
 // How many free views the reader has had.
 pub fn History.used(self) -> Size { @counted.size }
 
-pub fn History.opens(self, story: StoryId) -> Bool { @stories.has(story) }
+// A story is unlocked if the reader has opened it, or any story that was or now is in the running
+// story that it's in.
+pub spec fn History.has_unlocked(self, story: StoryId, grouping: Grouping) -> Bool {
+  @stories.has(story)
+    or (grouping.row(story) is some(running)
+      and (@running_stories.has(running)
+        or any other in @stories { grouping.row(other) == some(running) }))
+}
+
+// Whether this has all that `other` has unlocked, however the stories are grouped from now on.
+pub spec fn History.includes(self, other: History) -> Bool {
+  (every story in other.stories { @stories.has(story) })
+    and (every running in other.running_stories { @running_stories.has(running) })
+}
+
+fn History.opens(self, story: StoryId, grouping: Grouping) -> Bool {
+  claim result == @has_unlocked(story, grouping)
+
+  if @stories.has(story) { return true }
+  running = grouping.get(story) else return false
+  @running_stories.has(running) or @stories.any(other => grouping.get(other) == some(running))
+}
+
+fn History.unlock(edit self, story: StoryId, running: RunningId?) {
+  @stories.add(story)
+  if running is some(id) { @running_stories.add(id) }
+}
 
 // The first row that fits wins, so a way in that costs nothing is always tried before one that
 // does.
@@ -34,8 +65,8 @@ table choose(is_unlocked: Bool, has_views_left: Bool) -> Outcome {
 }
 
 // Decides a view, and notes what it unlocked and what it cost.
-pub fn History.view(edit self, view: View) -> Outcome {
-  spec could_open = (old self).opens(view.story)
+pub fn History.view(edit self, view: View, grouping: Grouping) -> Outcome {
+  spec could_open = (old self).has_unlocked(view.story, grouping)
 
   // Nothing is spent on what the reader could already open.
   claim if could_open { result is not :free_view and result is not :wall }
@@ -47,15 +78,21 @@ pub fn History.view(edit self, view: View) -> Outcome {
   claim @counted.size == old @counted.size + if result is :free_view { 1 } else { 0 }
   claim if result is :free_view { @counted.size <= view.allowance }
 
-  // What was paid for is unlocked, and nothing is ever locked again.
-  claim if result is :free_view { @stories.has(view.story) }
-  claim every story in old @stories { @stories.has(story) }
+  // The story stays unlocked under any grouping, and nothing else is locked again.
+  claim @stories.has(view.story) == (could_open or result is :free_view)
+  claim @includes(old self)
 
-  outcome = choose(@opens(view.story), @used() < view.allowance)
-  if outcome is :free_view {
-    @stories.add(view.story)
-    @counted.add(view.story)
+  // Its running story is unlocked along with it, and nothing else is.
+  claim every story in @stories { story == view.story or (old @stories).has(story) }
+  claim every running: RunningId {
+    @running_stories.has(running)
+      == ((old @running_stories).has(running)
+        or (@stories.has(view.story) and grouping.row(view.story) == some(running)))
   }
 
+  is_unlocked = @opens(view.story, grouping)
+  outcome = choose(is_unlocked, @used() < view.allowance)
+  if is_unlocked or outcome is :free_view { @unlock(view.story, grouping.get(view.story)) }
+  if outcome is :free_view { @counted.add(view.story) }
   outcome
 }

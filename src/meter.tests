@@ -1,5 +1,5 @@
 fn read_story(edit history: History, story: Int, allowance: Allowance = 2) -> Outcome {
-  history.view(View { story: StoryId(story), allowance })
+  history.view(View { story: StoryId(story), allowance }, Grouping())
 }
 
 test "the wall comes once the allowance is used, but not for a story that's unlocked" {

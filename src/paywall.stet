@@ -7,8 +7,9 @@ import ./state { State }
 
 pub fn view(edit state: State, reader: Reader, story: StoryId, now: Moment) -> Outcome {
   month = month_of(now)
-  var history = state.history(month, reader)
-  outcome = history.view(View { story, allowance: state.policy.free_views })
-  if outcome is :free_view { state.histories.put((month, reader), history) }
+  earlier = state.history(month, reader)
+  var history = copy earlier
+  outcome = history.view(View { story, allowance: state.policy.free_views }, state.grouping)
+  if history != earlier { state.histories.put((month, reader), history) }
   outcome
 }

@@ -4,7 +4,7 @@ import error
 import json { Json }
 import server/saved_state { Tx }
 import server/store
-import ./catalog { Story, StoryId }
+import ./catalog { Grouping, RunningId, RunningStory, Story, StoryId }
 import ./meter { Allowance, History }
 import ./month { Month }
 import ./reader { Reader }
@@ -15,6 +15,9 @@ pub type State {
   pub policy: Policy = Policy {},
   pub story_names: store.Table<Text, StoryId> = store.Table(),
   pub stories: store.Table<StoryId, Story> = store.Table(),
+  pub running_names: store.Table<Text, RunningId> = store.Table(),
+  pub running_stories: store.Table<RunningId, RunningStory> = store.Table(),
+  pub grouping: Grouping = store.Table(),
   pub histories: store.Table<(Month, Reader), History, store.OnDisk> = store.Table(),
   pub last_id: Int = 0,
 }
@@ -38,6 +41,18 @@ pub fn State.story(self, id: StoryId) -> Story {
   @stories.get(id) else panic("a story is never removed")
 }
 
+pub fn State.running_named(self, name: Str) -> RunningId {
+  @running_names.get(name) else fail error.new(404, code: "unknown_running_story")
+}
+
+pub fn State.running_story(self, id: RunningId) -> RunningStory {
+  @running_stories.get(id) else panic("a running story is never removed")
+}
+
+pub fn State.regroup(edit self, story: StoryId, running: RunningId?) {
+  if running is some(id) { @grouping.put(story, id) } else { @grouping.remove(story) }
+}
+
 pub fn State.history(self, month: Month, reader: Reader) -> History {
   @histories.get((month, reader)) else History()
 }
@@ -45,15 +60,27 @@ pub fn State.history(self, month: Month, reader: Reader) -> History {
 pub State is saved_state.Stored {
   fn rules(before: State, after: State, edit tx: Tx) {
     // A new table won't compile until it's listed here. Give it a rule, or write `name: _`.
-    State { policy: _, story_names, stories: _, histories, last_id: _ } = after
+    State {
+      policy: _,
+      story_names,
+      stories: _,
+      running_names,
+      running_stories: _,
+      grouping: _,
+      histories,
+      last_id: _,
+    } = after
 
     names_stay = story_names.all_old_rows(before.story_names, _ => false)
+      and running_names.all_old_rows(before.running_names, _ => false)
     kept_names = tx.keeps_rule("a name always leads to the same story", names_stay)
     proved require kept_names
 
     unlocks_stay = histories.all_changes(before.histories, (_, old_history, new_history) => {
       earlier = old_history else return true
-      new_history is some(later) and later.stories.has_all(earlier.stories)
+      new_history is some(later)
+        and later.stories.has_all(earlier.stories)
+        and later.running_stories.has_all(earlier.running_stories)
     })
 
     kept_unlocks = tx.keeps_rule("nothing that's unlocked is locked again", unlocks_stay)

@@ -6,10 +6,11 @@ import ./reader { visitor }
 
 const key = (month_of(Moment.epoch()), visitor("ann"))
 
-fn history_with(stories: [Int]) -> History {
-  var history = History()
+fn history_with(stories: [Int], running: Int = 10) -> History {
+  var history = History(), grouping = Grouping()
+  grouping.put(StoryId(1), RunningId(running))
   for story in stories {
-    _ = history.view(View { story: StoryId(story), allowance: 5 })
+    _ = history.view(View { story: StoryId(story), allowance: 5 }, grouping)
   }
 
   history
@@ -19,6 +20,7 @@ fn history_with(stories: [Int]) -> History {
 fn is_allowed(make_edit: fn(edit State)) -> Bool {
   var before = State {}
   before.story_names.insert("storm", StoryId(1))
+  before.running_names.insert("weather", RunningId(10))
   before.histories.insert(key, history_with([1]))
   var after = copy before, tx = saved_state.fake_tx("", Moment.epoch())
   make_edit(edit after)
@@ -30,10 +32,12 @@ test "a name always leads to the same story" {
   expect is_allowed(state => state.story_names.put("flood", StoryId(1)))
   expect not is_allowed(state => state.story_names.put("storm", StoryId(2)))
   expect not is_allowed(state => state.story_names.remove("storm"))
+  expect not is_allowed(state => state.running_names.put("weather", RunningId(11)))
 }
 
 test "nothing that's unlocked is locked again" {
   expect is_allowed(state => state.histories.put(key, history_with([1, 2])))
   expect not is_allowed(state => state.histories.put(key, history_with([2])))
+  expect not is_allowed(state => state.histories.put(key, history_with([1], running: 11)))
   expect not is_allowed(state => state.histories.remove(key))
 }

@@ -14,9 +14,18 @@ pub fn add_routes(edit router: http.Router<Text>) {
   router.write("PATCH /stories/:name*", change)
 }
 
-data ShownStory is Json { name: Text }
+data ShownStory { name: Text, running_story: Text? }
+ShownStory is Json { writes_null = true }
 
-fn shown(state: State, id: StoryId) -> ShownStory { ShownStory { name: state.story(id).name } }
+fn shown(state: State, id: StoryId) -> ShownStory {
+  running_story = state.grouping.get(id).map(running => state.running_story(running).name)
+  ShownStory { name: state.story(id).name, running_story }
+}
+
+fn group(edit state: State, id: StoryId, running_name: Str?) {
+  running = running_name.map(name => state.running_named(name))
+  state.regroup(id, running)
+}
 
 data Stories { stories: List<ShownStory>, next: Text? }
 Stories is Json { writes_null = true }
@@ -34,19 +43,20 @@ fn show(_: SignedIn<Text>, request: Request, name: WithSlashes) -> ShownStory {
   database.read(request, state => shown(state, state.story_named(name.text)))
 }
 
-data NewStory is Json { name: Name }
+data NewStory is Json { name: Name, running_story: Name? }
 
 fn add(editor: SignedIn<Text>, request: Request, new: NewStory) -> Response {
   database.write(request, editor, (state, _) => {
     id = StoryId(state.next_id())
     names.give(edit state.story_names, new.name, id)
     state.stories.insert(id, Story { name: new.name })
+    group(edit state, id, new.running_story)
     Created(shown(state, id)).respond()
   })
 }
 
-// A field that's left out stays as it is.
-data Changes is Json { name: Name? }
+// A field that's left out stays as it is, and a null clears it.
+data Changes is Json { name: Name?, running_story: Name?? }
 
 fn change(
   editor: SignedIn<Text>,
@@ -63,6 +73,7 @@ fn change(
     }
 
     state.stories.put(id, story)
+    if changes.running_story is some(running_name) { group(edit state, id, running_name) }
     http.json_of(200, shown(state, id))
   })
 }
