@@ -9,7 +9,17 @@ pub type Name = Text where 1 <= it.size <= 500 and it != "." and it != ".."
 pub type StoryId = distinct Int
 pub type RunningId = distinct Int
 
-pub data Story { name: Name }
+// A story is free during an emergency, which lasts until a set time, or else until an editor ends
+// it.
+pub data Emergency { until: Moment? }
+
+pub data Story { name: Name, emergency: Emergency? = none }
+
+pub fn Story.is_free(self, now: Moment) -> Bool {
+  emergency = @emergency else return false
+  until = emergency.until else return true
+  now < until
+}
 
 // Several stories that the meter counts as one.
 pub data RunningStory { name: Name }

@@ -5,10 +5,10 @@ import ./catalog { Grouping, RunningId, StoryId }
 pub type Allowance = Int where 0 <= it <= 1_000_000
 
 // The facts about a view, apart from the reader's history.
-pub data View { story: StoryId, allowance: Allowance }
+pub data View { story: StoryId, allowance: Allowance, is_free: Bool = false }
 
 // Why the reader may open the story, or `wall` if they may not.
-pub type Outcome = earlier_unlock | free_view | wall
+pub type Outcome = emergency | earlier_unlock | free_view | wall
 
 pub type History {
   // Each story that the reader has opened by an unlock, and each running story that one was in at
@@ -58,15 +58,17 @@ fn History.unlock(edit self, story: StoryId, running: RunningId?) {
 
 // The first row that fits wins, so a way in that costs nothing is always tried before one that
 // does.
-table choose(is_unlocked: Bool, has_views_left: Bool) -> Outcome {
-  true  | _     => :earlier_unlock
-  false | true  => :free_view
-  false | false => :wall
+table choose(is_free: Bool, is_unlocked: Bool, has_views_left: Bool) -> Outcome {
+  true | _    | _    => :emergency
+  _    | true | _    => :earlier_unlock
+  _    | _    | true => :free_view
+  _    | _    | _    => :wall
 }
 
 // Decides a view, and notes what it unlocked and what it cost.
 pub fn History.view(edit self, view: View, grouping: Grouping) -> Outcome {
-  spec could_open = (old self).has_unlocked(view.story, grouping)
+  spec was_unlocked = (old self).has_unlocked(view.story, grouping)
+  spec could_open = view.is_free or was_unlocked
 
   // Nothing is spent on what the reader could already open.
   claim if could_open { result is not :free_view and result is not :wall }
@@ -79,7 +81,7 @@ pub fn History.view(edit self, view: View, grouping: Grouping) -> Outcome {
   claim if result is :free_view { @counted.size <= view.allowance }
 
   // The story stays unlocked under any grouping, and nothing else is locked again.
-  claim @stories.has(view.story) == (could_open or result is :free_view)
+  claim @stories.has(view.story) == (was_unlocked or result is :free_view)
   claim @includes(old self)
 
   // Its running story is unlocked along with it, and nothing else is.
@@ -91,7 +93,7 @@ pub fn History.view(edit self, view: View, grouping: Grouping) -> Outcome {
   }
 
   is_unlocked = @opens(view.story, grouping)
-  outcome = choose(is_unlocked, @used() < view.allowance)
+  outcome = choose(view.is_free, is_unlocked, @used() < view.allowance)
   if is_unlocked or outcome is :free_view { @unlock(view.story, grouping.get(view.story)) }
   if outcome is :free_view { @counted.add(view.story) }
   outcome

@@ -9,7 +9,9 @@ pub fn view(edit state: State, reader: Reader, story: StoryId, now: Moment) -> O
   month = month_of(now)
   earlier = state.history(month, reader)
   var history = copy earlier
-  outcome = history.view(View { story, allowance: state.policy.free_views }, state.grouping)
+  is_free = state.story(story).is_free(now)
+  outcome =
+    history.view(View { story, allowance: state.policy.free_views, is_free }, state.grouping)
   if history != earlier { state.histories.put((month, reader), history) }
   outcome
 }

@@ -2,7 +2,7 @@
 import json { Json }
 import server/http { Created, Reply, Request, Response, SignedIn, WithSlashes }
 import server/verbs { Verbs }
-import ./catalog { Name, Story, StoryId }
+import ./catalog { Emergency, Name, Story, StoryId }
 import ./names
 import ./paging { Wanted }
 import ./state { State, database }
@@ -14,12 +14,19 @@ pub fn add_routes(edit router: http.Router<Text>) {
   router.write("PATCH /stories/:name*", change)
 }
 
-data ShownStory { name: Text, running_story: Text? }
+data EmergencyJson { until: Moment? }
+EmergencyJson is Json { writes_null = true }
+
+fn stored(sent: EmergencyJson?) -> Emergency? { sent.map(it => Emergency { until: it.until }) }
+
+data ShownStory { name: Text, emergency: EmergencyJson?, running_story: Text? }
 ShownStory is Json { writes_null = true }
 
 fn shown(state: State, id: StoryId) -> ShownStory {
+  story = state.story(id)
+  emergency = story.emergency.map(it => EmergencyJson { until: it.until })
   running_story = state.grouping.get(id).map(running => state.running_story(running).name)
-  ShownStory { name: state.story(id).name, running_story }
+  ShownStory { name: story.name, emergency, running_story }
 }
 
 fn group(edit state: State, id: StoryId, running_name: Str?) {
@@ -43,20 +50,20 @@ fn show(_: SignedIn<Text>, request: Request, name: WithSlashes) -> ShownStory {
   database.read(request, state => shown(state, state.story_named(name.text)))
 }
 
-data NewStory is Json { name: Name, running_story: Name? }
+data NewStory is Json { name: Name, emergency: EmergencyJson?, running_story: Name? }
 
 fn add(editor: SignedIn<Text>, request: Request, new: NewStory) -> Response {
   database.write(request, editor, (state, _) => {
     id = StoryId(state.next_id())
     names.give(edit state.story_names, new.name, id)
-    state.stories.insert(id, Story { name: new.name })
+    state.stories.insert(id, Story { name: new.name, emergency: stored(new.emergency) })
     group(edit state, id, new.running_story)
     Created(shown(state, id)).respond()
   })
 }
 
 // A field that's left out stays as it is, and a null clears it.
-data Changes is Json { name: Name?, running_story: Name?? }
+data Changes is Json { name: Name?, emergency: EmergencyJson??, running_story: Name?? }
 
 fn change(
   editor: SignedIn<Text>,
@@ -72,6 +79,7 @@ fn change(
       story.name = new_name
     }
 
+    if changes.emergency is some(emergency) { story.emergency = stored(emergency) }
     state.stories.put(id, story)
     if changes.running_story is some(running_name) { group(edit state, id, running_name) }
     http.json_of(200, shown(state, id))

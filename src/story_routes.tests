@@ -1,5 +1,7 @@
-import server/scenarios { kill, start }
-import ./helpers { add_stories, change_story, editor, guest, with_server }
+import server/scenarios { hour, kill, move_clock, start }
+import ./helpers {
+  add_running_story, add_stories, change_story, editor, guest, set_allowance, with_server,
+}
 
 with scenarios
 
@@ -42,5 +44,38 @@ test "stories are listed in pages, and a name may be a path" {
     expect first.text_at("stories.0.name") == "world/2027/storm"
     last = editor().get("/stories?limit=2&from={first.text_at("next")}")
     expect last.text_at("stories.0.name") == "a" and last.json_at("next") == "null"
+  })
+}
+
+test "a story costs nothing during an emergency, and is metered once an editor ends that" {
+  with_server(() => {
+    expect editor().post("/stories", `{"name":"shelters","emergency":{}}`).body
+      == `{"name":"shelters","emergency":{"until":null},"running_story":null}`
+    change_story("shelters", `{"name":"open-shelters"}`)
+    expect guest("ann").reads("shelters") == "emergency" and guest("ann").used() == 0
+    change_story("shelters", `{"emergency":null}`)
+    expect guest("ann").reads("shelters") == "free_view"
+  })
+}
+
+test "an emergency gets a reader past the wall until its set time" {
+  with_server(() => {
+    add_stories(["shelters"])
+    set_allowance(0)
+    change_story("shelters", `{"emergency":{"until":"2027-03-01T10:00:00Z"}}`)
+    expect guest("ann").reads("shelters") == "emergency"
+    move_clock(hour)
+    expect guest("ann").reads("shelters") == "wall"
+  })
+}
+
+test "an unlocked story that was read while it was free stays unlocked when it's regrouped" {
+  with_server(() => {
+    add_running_story("storm", ["warning", "shelters"])
+    change_story("shelters", `{"emergency":{}}`)
+    expect guest("ann").reads("warning") == "free_view"
+    expect guest("ann").reads("shelters") == "emergency"
+    change_story("shelters", `{"emergency":null,"running_story":null}`)
+    expect guest("ann").reads("shelters") == "earlier_unlock"
   })
 }
