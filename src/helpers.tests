@@ -39,6 +39,11 @@ pub fn set_allowance(views: Int) {
   expect editor().patch("/policy", json.object().put("free_views", views).finish()).status() == 200
 }
 
+pub fn subscribe(account: Str) {
+  paid = site().put("/accounts/{account}/subscription", `{"until":"2030-01-01T00:00:00Z"}`)
+  expect paid.json_at("is_active") == "true"
+}
+
 // A reader, as the site names them.
 pub data Who { field: Text, id: Text }
 

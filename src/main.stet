@@ -8,6 +8,7 @@ import server/config
 import server/http
 import server/saved_state
 import server/saved_state_disk
+import ./account_routes
 import ./policy_routes
 import ./reader_routes
 import ./running_routes
@@ -22,6 +23,7 @@ fn add_routes(edit router: http.Router<Text>) {
   })
 
   router.with(http.Options { caller_kinds: ["site"] }, site => {
+    account_routes.add_routes(edit site)
     reader_routes.add_routes(edit site)
   })
 

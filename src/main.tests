@@ -3,7 +3,9 @@ import ./helpers { editor, site, with_server }
 
 with scenarios
 
-fn is_for_site(path: Str) -> Bool { ["/views", "/meter"].has(path) }
+fn is_for_site(path: Str) -> Bool {
+  ["/views", "/meter"].has(path) or path.starts_with("/accounts/")
+}
 
 test "each route refuses strangers, and all tokens but those of its own kind" {
   with_server(() => {

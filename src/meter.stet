@@ -5,10 +5,15 @@ import ./catalog { Grouping, RunningId, StoryId }
 pub type Allowance = Int where 0 <= it <= 1_000_000
 
 // The facts about a view, apart from the reader's history.
-pub data View { story: StoryId, allowance: Allowance, is_free: Bool = false }
+pub data View {
+  story: StoryId,
+  allowance: Allowance,
+  is_free: Bool = false,
+  is_subscriber: Bool = false,
+}
 
 // Why the reader may open the story, or `wall` if they may not.
-pub type Outcome = emergency | earlier_unlock | free_view | wall
+pub type Outcome = emergency | subscription | earlier_unlock | free_view | wall
 
 pub type History {
   // Each story that the reader has opened by an unlock, and each running story that one was in at
@@ -58,17 +63,23 @@ fn History.unlock(edit self, story: StoryId, running: RunningId?) {
 
 // The first row that fits wins, so a way in that costs nothing is always tried before one that
 // does.
-table choose(is_free: Bool, is_unlocked: Bool, has_views_left: Bool) -> Outcome {
-  true | _    | _    => :emergency
-  _    | true | _    => :earlier_unlock
-  _    | _    | true => :free_view
-  _    | _    | _    => :wall
+table choose(
+  is_free: Bool,
+  is_subscriber: Bool,
+  is_unlocked: Bool,
+  has_views_left: Bool,
+) -> Outcome {
+  true | _    | _    | _    => :emergency
+  _    | true | _    | _    => :subscription
+  _    | _    | true | _    => :earlier_unlock
+  _    | _    | _    | true => :free_view
+  _    | _    | _    | _    => :wall
 }
 
 // Decides a view, and notes what it unlocked and what it cost.
 pub fn History.view(edit self, view: View, grouping: Grouping) -> Outcome {
   spec was_unlocked = (old self).has_unlocked(view.story, grouping)
-  spec could_open = view.is_free or was_unlocked
+  spec could_open = view.is_free or view.is_subscriber or was_unlocked
 
   // Nothing is spent on what the reader could already open.
   claim if could_open { result is not :free_view and result is not :wall }
@@ -93,7 +104,7 @@ pub fn History.view(edit self, view: View, grouping: Grouping) -> Outcome {
   }
 
   is_unlocked = @opens(view.story, grouping)
-  outcome = choose(view.is_free, is_unlocked, @used() < view.allowance)
+  outcome = choose(view.is_free, view.is_subscriber, is_unlocked, @used() < view.allowance)
   if is_unlocked or outcome is :free_view { @unlock(view.story, grouping.get(view.story)) }
   if outcome is :free_view { @counted.add(view.story) }
   outcome

@@ -18,6 +18,7 @@ pub type State {
   pub running_names: store.Table<Text, RunningId> = store.Table(),
   pub running_stories: store.Table<RunningId, RunningStory> = store.Table(),
   pub grouping: Grouping = store.Table(),
+  pub subscriptions: store.Table<Text, Moment> = store.Table(),  // when each account's ends
   pub histories: store.Table<(Month, Reader), History, store.OnDisk> = store.Table(),
   pub last_id: Int = 0,
 }
@@ -53,6 +54,10 @@ pub fn State.regroup(edit self, story: StoryId, running: RunningId?) {
   if running is some(id) { @grouping.put(story, id) } else { @grouping.remove(story) }
 }
 
+pub fn State.is_subscriber(self, reader: Reader, now: Moment) -> Bool {
+  reader.is_account and @subscriptions.get(reader.id) is some(until) and now < until
+}
+
 pub fn State.history(self, month: Month, reader: Reader) -> History {
   @histories.get((month, reader)) else History()
 }
@@ -67,6 +72,7 @@ pub State is saved_state.Stored {
       running_names,
       running_stories: _,
       grouping: _,
+      subscriptions: _,
       histories,
       last_id: _,
     } = after

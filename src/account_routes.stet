@@ -1,0 +1,53 @@
+// The routes that the site calls for an account. An account needn't be created first.
+import error
+import json { Json }
+import server/http { Request, Response, SignedIn, WithSlashes }
+import server/verbs { Verbs }
+import ./reader { ReaderId, account }
+import ./state { State, database }
+
+pub fn add_routes(edit router: http.Router<Text>) {
+  router.read("GET /accounts/:id*/subscription", show_subscription)
+  router.write("PUT /accounts/:id*/subscription", set_subscription)
+  router.write("DELETE /accounts/:id*/subscription", end_subscription)
+}
+
+fn account_id(id: WithSlashes) -> ReaderId { error.found(ReaderId.of(id.text)) }
+
+data Subscription { is_active: Bool, until: Moment? }
+Subscription is Json { writes_null = true }
+
+fn subscription_of(state: State, id: Str, now: Moment) -> Subscription {
+  Subscription {
+    is_active: state.is_subscriber(account(id), now),
+    until: state.subscriptions.get(id),
+  }
+}
+
+fn show_subscription(_: SignedIn<Text>, request: Request, id: WithSlashes) -> Subscription {
+  now = Clock.now()
+  database.read(request, state => subscription_of(state, account_id(id), now))
+}
+
+data PaidUntil is Json { until: Moment }
+
+fn set_subscription(
+  site: SignedIn<Text>,
+  request: Request,
+  id: WithSlashes,
+  paid: PaidUntil,
+) -> Response {
+  subscriber = account_id(id)
+  database.write(request, site, (state, tx) => {
+    state.subscriptions.put(subscriber, paid.until)
+    http.json_of(200, subscription_of(state, subscriber, tx.now))
+  })
+}
+
+fn end_subscription(site: SignedIn<Text>, request: Request, id: WithSlashes) -> Response {
+  subscriber = account_id(id)
+  database.write(request, site, (state, _) => {
+    state.subscriptions.remove(subscriber)
+    http.empty(204)
+  })
+}
