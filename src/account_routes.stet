@@ -12,7 +12,7 @@ pub fn add_routes(edit router: http.Router<Text>) {
   router.write("DELETE /accounts/:id*/subscription", end_subscription)
 }
 
-fn account_id(id: WithSlashes) -> ReaderId { error.found(ReaderId.of(id.text)) }
+pub fn account_id(id: WithSlashes) -> ReaderId { error.found(ReaderId.of(id.text)) }
 
 data Subscription { is_active: Bool, until: Moment? }
 Subscription is Json { writes_null = true }

@@ -44,17 +44,30 @@ pub fn subscribe(account: Str) {
   expect paid.json_at("is_active") == "true"
 }
 
+// Returns the code of a new gift link, from the subscriber "giver".
+pub fn gift_of(story: Str) -> Text {
+  subscribe("giver")
+  site().post("/accounts/giver/gifts", json.object().put("story", story).finish()).text_at("code")
+}
+
 // A reader, as the site names them.
 pub data Who { field: Text, id: Text }
 
 pub fn guest(id: Str) -> Who { Who { field: "visitor", id } }
 pub fn member(id: Str) -> Who { Who { field: "account", id } }
 
-pub fn Who.asks_for(self, story: Str) -> Reply {
-  site().post("/views", json.object().put(@field, @id).put("story", story).finish())
+pub fn Who.asks_for(self, story: Str, gift: Str? = none) -> Reply {
+  site()
+    .post("/views", json.object().put(@field, @id).put("story", story).put("gift", gift).finish())
 }
 
 // Views a story, and returns the reason for the decision.
 pub fn Who.reads(self, story: Str) -> Text { @asks_for(story).text_at("reason") }
+
+// Views a story by a gift link, and returns the reason and how the link stood.
+pub fn Who.follows(self, gift: Str, story: Str) -> (Text, Text) {
+  reply = @asks_for(story, gift)
+  (reply.text_at("reason"), reply.text_at("gift"))
+}
 
 pub fn Who.used(self) -> Int { site().get("/meter?{@field}={@id}").int_at("used") }

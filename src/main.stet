@@ -9,6 +9,7 @@ import server/http
 import server/saved_state
 import server/saved_state_disk
 import ./account_routes
+import ./gift_routes
 import ./policy_routes
 import ./reader_routes
 import ./running_routes
@@ -24,6 +25,7 @@ fn add_routes(edit router: http.Router<Text>) {
 
   router.with(http.Options { caller_kinds: ["site"] }, site => {
     account_routes.add_routes(edit site)
+    gift_routes.add_routes(edit site)
     reader_routes.add_routes(edit site)
   })
 

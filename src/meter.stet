@@ -10,10 +10,11 @@ pub data View {
   allowance: Allowance,
   is_free: Bool = false,
   is_subscriber: Bool = false,
+  has_gift: Bool = false,
 }
 
 // Why the reader may open the story, or `wall` if they may not.
-pub type Outcome = emergency | subscription | earlier_unlock | free_view | wall
+pub type Outcome = emergency | subscription | earlier_unlock | gift | free_view | wall
 
 pub type History {
   // Each story that the reader has opened by an unlock, and each running story that one was in at
@@ -67,13 +68,15 @@ table choose(
   is_free: Bool,
   is_subscriber: Bool,
   is_unlocked: Bool,
+  has_gift: Bool,
   has_views_left: Bool,
 ) -> Outcome {
-  true | _    | _    | _    => :emergency
-  _    | true | _    | _    => :subscription
-  _    | _    | true | _    => :earlier_unlock
-  _    | _    | _    | true => :free_view
-  _    | _    | _    | _    => :wall
+  true | _    | _    | _    | _    => :emergency
+  _    | true | _    | _    | _    => :subscription
+  _    | _    | true | _    | _    => :earlier_unlock
+  _    | _    | _    | true | _    => :gift
+  _    | _    | _    | _    | true => :free_view
+  _    | _    | _    | _    | _    => :wall
 }
 
 // Decides a view, and notes what it unlocked and what it cost.
@@ -81,18 +84,22 @@ pub fn History.view(edit self, view: View, grouping: Grouping) -> Outcome {
   spec was_unlocked = (old self).has_unlocked(view.story, grouping)
   spec could_open = view.is_free or view.is_subscriber or was_unlocked
 
-  // Nothing is spent on what the reader could already open.
-  claim if could_open { result is not :free_view and result is not :wall }
+  // Nothing is spent on what the reader could already open, and a gift goes before a free view.
+  claim if could_open { result is not (:gift | :free_view | :wall) }
+  claim (result is :gift) == (not could_open and view.has_gift)
+  claim (result is :free_view)
+    == (not could_open and not view.has_gift and old @counted.size < view.allowance)
 
   // The wall is for those with no way in, and for all of them.
-  claim (result is :wall) == (not could_open and old @counted.size >= view.allowance)
+  claim (result is :wall)
+    == (not could_open and not view.has_gift and old @counted.size >= view.allowance)
 
   // A free view costs one, and nothing else costs any.
   claim @counted.size == old @counted.size + if result is :free_view { 1 } else { 0 }
   claim if result is :free_view { @counted.size <= view.allowance }
 
   // The story stays unlocked under any grouping, and nothing else is locked again.
-  claim @stories.has(view.story) == (was_unlocked or result is :free_view)
+  claim @stories.has(view.story) == (was_unlocked or result is (:gift | :free_view))
   claim @includes(old self)
 
   // Its running story is unlocked along with it, and nothing else is.
@@ -104,8 +111,12 @@ pub fn History.view(edit self, view: View, grouping: Grouping) -> Outcome {
   }
 
   is_unlocked = @opens(view.story, grouping)
-  outcome = choose(view.is_free, view.is_subscriber, is_unlocked, @used() < view.allowance)
-  if is_unlocked or outcome is :free_view { @unlock(view.story, grouping.get(view.story)) }
+  outcome =
+    choose(view.is_free, view.is_subscriber, is_unlocked, view.has_gift, @used() < view.allowance)
+  if is_unlocked or outcome is (:gift | :free_view) {
+    @unlock(view.story, grouping.get(view.story))
+  }
+
   if outcome is :free_view { @counted.add(view.story) }
   outcome
 }

@@ -1,22 +1,32 @@
 // Applies the meter to the stored data.
 import ./catalog { StoryId }
+import ./gift { GiftStatus, status_of }
 import ./meter { Outcome, View }
 import ./month { month_of }
 import ./reader { Reader }
 import ./state { State }
 
-pub fn view(edit state: State, reader: Reader, story: StoryId, now: Moment) -> Outcome {
+// `gift` is how the reader's gift link stood when they came, if they had one.
+pub data Answer { outcome: Outcome, gift: GiftStatus? }
+
+pub fn view(edit state: State, reader: Reader, story: StoryId, code: Str?, now: Moment) -> Answer {
   month = month_of(now)
+  gift = code.map(given => status_of(state.gifts.get(given), story, now))
   facts = View {
     story,
     allowance: state.policy.free_views,
     is_free: state.story(story).is_free(now),
     is_subscriber: state.is_subscriber(reader, now),
+    has_gift: gift is some(:valid),
   }
 
   earlier = state.history(month, reader)
   var history = copy earlier
   outcome = history.view(facts, state.grouping)
   if history != earlier { state.histories.put((month, reader), history) }
-  outcome
+  if outcome is :gift and code is some(spent) {
+    _ = state.gifts.update(spent, row => { row.spent_at = now })
+  }
+
+  Answer { outcome, gift }
 }

@@ -4,6 +4,7 @@ import json { Json }
 import server/http { Request, Response, SignedIn }
 import server/verbs { Verbs }
 import ./catalog { Name }
+import ./gift { GiftStatus }
 import ./meter { Outcome }
 import ./month { end_of, month_of }
 import ./paywall
@@ -42,15 +43,18 @@ fn show_meter(_: SignedIn<Text>, request: Request, whose: Whose) -> Meter {
   database.read(request, state => meter_of(state, reader, now))
 }
 
-data NewView is Json { visitor: ReaderId?, account: ReaderId?, story: Name }
-data Decision is Json { allowed: Bool, reason: Outcome, meter: Meter }
+type GiftCode = Text where it.size <= 500
+
+data NewView is Json { visitor: ReaderId?, account: ReaderId?, story: Name, gift: GiftCode? }
+data Decision is Json { allowed: Bool, reason: Outcome, gift: GiftStatus?, meter: Meter }
 
 fn view(site: SignedIn<Text>, request: Request, asked: NewView) -> Response {
   reader = one_reader(asked.visitor, asked.account)
   database.write(request, site, (state, tx) => {
     story = state.story_named(asked.story)
-    reason = paywall.view(edit state, reader, story, tx.now)
+    answer = paywall.view(edit state, reader, story, asked.gift, tx.now)
+    reason = answer.outcome
     meter = meter_of(state, reader, tx.now)
-    http.json_of(200, Decision { allowed: reason is not :wall, reason, meter })
+    http.json_of(200, Decision { allowed: reason is not :wall, reason, gift: answer.gift, meter })
   })
 }

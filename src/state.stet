@@ -5,11 +5,26 @@ import json { Json }
 import server/saved_state { Tx }
 import server/store
 import ./catalog { Grouping, RunningId, RunningStory, Story, StoryId }
+import ./gift { Gift }
 import ./meter { Allowance, History }
-import ./month { Month }
+import ./month { Month, month_of }
 import ./reader { Reader }
 
-pub data Policy is Json { free_views: Allowance = 5 }
+pub type GiftDays = Int where 1 <= it <= 3650
+
+pub data Policy is Json {
+  free_views: Allowance = 5,
+  gifts_per_month: Allowance = 10,
+  gift_days: GiftDays = 30,
+}
+
+pub data GiftIndexes { giver: store.Index<(Text, Month)> }
+
+GiftIndexes is store.Indexes<Text, Gift> {
+  fn add_keys(edit self, _code: Text, gift: Gift) {
+    @giver.add((gift.giver, month_of(gift.given_at)))
+  }
+}
 
 pub type State {
   pub policy: Policy = Policy {},
@@ -19,6 +34,7 @@ pub type State {
   pub running_stories: store.Table<RunningId, RunningStory> = store.Table(),
   pub grouping: Grouping = store.Table(),
   pub subscriptions: store.Table<Text, Moment> = store.Table(),  // when each account's ends
+  pub gifts: store.Table<Text, Gift, store.OnDisk, GiftIndexes> = store.Table(),  // by code
   pub histories: store.Table<(Month, Reader), History, store.OnDisk> = store.Table(),
   pub last_id: Int = 0,
 }
@@ -73,6 +89,7 @@ pub State is saved_state.Stored {
       running_stories: _,
       grouping: _,
       subscriptions: _,
+      gifts,
       histories,
       last_id: _,
     } = after
@@ -91,5 +108,9 @@ pub State is saved_state.Stored {
 
     kept_unlocks = tx.keeps_rule("nothing that's unlocked is locked again", unlocks_stay)
     proved require kept_unlocks
+
+    spent_stay = gifts.all_old_rows(before.gifts, gift => gift.spent_at is none)
+    kept_spent = tx.keeps_rule("a gift is only spent once", spent_stay)
+    proved require kept_spent
   }
 }

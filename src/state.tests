@@ -16,12 +16,19 @@ fn history_with(stories: [Int], running: Int = 10) -> History {
   history
 }
 
+fn gift_spent_at(spent_at: Moment?) -> Gift {
+  given_at = Moment.epoch()
+  Gift { giver: "bo", story: StoryId(1), given_at, expires_at: given_at + 24h, spent_at }
+}
+
 // Returns whether the rules allow this edit, of a State in which Ann has unlocked the one story.
 fn is_allowed(make_edit: fn(edit State)) -> Bool {
   var before = State {}
   before.story_names.insert("storm", StoryId(1))
   before.running_names.insert("weather", RunningId(10))
   before.histories.insert(key, history_with([1]))
+  before.gifts.insert("fresh", gift_spent_at(none))
+  before.gifts.insert("spent", gift_spent_at(Moment.epoch()))
   var after = copy before, tx = saved_state.fake_tx("", Moment.epoch())
   make_edit(edit after)
   saved_state.run_rules(before, after, edit tx)
@@ -40,4 +47,11 @@ test "nothing that's unlocked is locked again" {
   expect not is_allowed(state => state.histories.put(key, history_with([2])))
   expect not is_allowed(state => state.histories.put(key, history_with([1], running: 11)))
   expect not is_allowed(state => state.histories.remove(key))
+}
+
+test "a gift is only spent once" {
+  later = Moment.epoch() + 1h
+  expect is_allowed(state => state.gifts.put("fresh", gift_spent_at(later)))
+  expect not is_allowed(state => state.gifts.put("spent", gift_spent_at(later)))
+  expect not is_allowed(state => state.gifts.put("spent", gift_spent_at(none)))
 }

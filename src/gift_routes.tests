@@ -1,0 +1,103 @@
+import tasks
+import server/scenarios { day, move_clock }
+import ./helpers {
+  add_running_story, add_stories, change_story, editor, gift_of, guest, member, set_allowance, site,
+  subscribe, with_server,
+}
+
+with scenarios
+
+test "a gift comes before the allowance, and unlocks its story for one reader" {
+  with_server(() => {
+    add_stories(["a"])
+    code = gift_of("a")
+    change_story("a", `{"name":"renamed"}`)
+    expect guest("ann").follows(code, "renamed") == ("gift", "valid")
+    expect guest("ann").reads("a") == "earlier_unlock" and guest("ann").used() == 0
+    expect guest("bo").follows(code, "a") == ("free_view", "already_spent")
+    expect site().get("/accounts/giver/gifts").json_at("gifts.0.is_spent") == "true"
+  })
+}
+
+test "a gift isn't spent on what the reader could already open" {
+  with_server(() => {
+    add_running_story("storm", ["warning", "shelters"])
+    code = gift_of("shelters")
+    expect member("giver").follows(code, "shelters") == ("subscription", "valid")
+    _ = guest("ann").reads("warning")
+    expect guest("ann").follows(code, "shelters") == ("earlier_unlock", "valid")
+    change_story("shelters", `{"emergency":{}}`)
+    expect guest("bo").follows(code, "shelters") == ("emergency", "valid")
+    change_story("shelters", `{"emergency":null}`)
+    expect guest("bo").follows(code, "shelters") == ("gift", "valid")
+    expect guest("bo").reads("warning") == "earlier_unlock"
+  })
+}
+
+test "a link opens nothing if it's made up, for another story, or too old" {
+  with_server(() => {
+    add_stories(["a", "b"])
+    set_allowance(0)
+    (first, second) = (gift_of("a"), gift_of("a"))
+    for code in ["guess", ""] {
+      expect guest("ann").follows(code, "a") == ("wall", "unknown")
+    }
+
+    expect guest("ann").follows(first, "b") == ("wall", "other_story")
+    move_clock(30 * day - 1m)
+    expect guest("ann").follows(first, "a") == ("gift", "valid")
+    move_clock(1m)
+    expect guest("bo").follows(second, "a") == ("wall", "expired")
+  })
+}
+
+test "only a subscriber gives, and only so many a month" {
+  with_server(() => {
+    add_stories(["a"])
+    expect editor().patch("/policy", `{"gifts_per_month":1}`).status() == 200
+    expect site().post("/accounts/ann/gifts", `{"story":"a"}`).status() == 403
+    subscribe("ann")
+    statuses = simulate(only: [], () => {
+      tasks.map_index(2, _ => site().post("/accounts/ann/gifts", `{"story":"a"}`).status())
+    })
+
+    expect statuses.sorted() == [201, 409]
+    expect site().get("/accounts/an/gifts").body == `{"remaining":1,"gifts":[],"next":null}`
+    move_clock(31 * day)
+    newest = site().post("/accounts/ann/gifts", `{"story":"a"}`).text_at("code")
+    listed = site().get("/accounts/ann/gifts")
+    expect listed.int_at("remaining") == 0 and listed.int_at("gifts.size") == 2
+    expect listed.text_at("gifts.0.code") == newest
+  })
+}
+
+test "a retry under an idempotency key gets the same link" {
+  with_server(() => {
+    add_stories(["a"])
+    subscribe("ann")
+    client = site().with_header("idempotency-key", "k")
+    codes = [1, 2].map(_ => client.post("/accounts/ann/gifts", `{"story":"a"}`).text_at("code"))
+    expect codes[0] == codes[1] and site().get("/accounts/ann/gifts").int_at("remaining") == 9
+  })
+}
+
+test "when readers follow a link at once, only one gets the gift" {
+  with_server(() => {
+    add_stories(["a"])
+    set_allowance(0)
+    code = gift_of("a")
+    reasons = simulate(only: [], () => tasks.map_index(3, i => guest("v{i}").follows(code, "a").0))
+    expect reasons.sorted() == ["gift", "wall", "wall"]
+  })
+}
+
+test "whatever fails, a gift isn't spent without unlocking its story" {
+  with_server(() => {
+    add_stories(["a"])
+    code = gift_of("a")
+    _ = simulate(() => guest("ann").asks_for("a", code))
+    retried = guest("ann").follows(code, "a")
+    expect retried == ("gift", "valid") or retried == ("earlier_unlock", "already_spent")
+    expect guest("ann").used() == 0
+  })
+}
