@@ -70,4 +70,10 @@ pub fn Who.follows(self, gift: Str, story: Str) -> (Text, Text) {
   (reply.text_at("reason"), reply.text_at("gift"))
 }
 
+// Signs this visitor in, and returns how many free views the account has then used.
+pub fn Who.signs_in_as(self, account: Str) -> Int {
+  body = json.object().put("visitor", @id).put("account", account).finish()
+  site().post("/sign-ins", body).int_at("used")
+}
+
 pub fn Who.used(self) -> Int { site().get("/meter?{@field}={@id}").int_at("used") }

@@ -4,7 +4,7 @@ import ./helpers { editor, site, with_server }
 with scenarios
 
 fn is_for_site(path: Str) -> Bool {
-  ["/views", "/meter"].has(path) or path.starts_with("/accounts/")
+  ["/views", "/meter", "/sign-ins"].has(path) or path.starts_with("/accounts/")
 }
 
 test "each route refuses strangers, and all tokens but those of its own kind" {

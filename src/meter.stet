@@ -2,7 +2,8 @@
 import server/store
 import ./catalog { Grouping, RunningId, StoryId }
 
-pub type Allowance = Int where 0 <= it <= 1_000_000
+// The limit keeps a history small enough to save whole at each unlock.
+pub type Allowance = Int where 0 <= it <= 1_000
 
 // The facts about a view, apart from the reader's history.
 pub data View {
@@ -22,10 +23,12 @@ pub type History {
   pub readonly stories: Set<StoryId> = Set(),
   pub readonly running_stories: Set<RunningId> = Set(),
 
-  // The stories that cost a free view.
-  pub readonly counted: Set<StoryId> = Set(),
+  // The stories that cost a free view, with the running story that each was in then.
+  pub readonly counted: Map<StoryId, RunningId?> = Map(),
 }
-  claim every story in @counted { @stories.has(story) }
+  claim every story, running in @counted {
+    @stories.has(story) and if running is some(id) { @running_stories.has(id) }
+  }
 
 pub History is store.Row
 
@@ -113,10 +116,57 @@ pub fn History.view(edit self, view: View, grouping: Grouping) -> Outcome {
   is_unlocked = @opens(view.story, grouping)
   outcome =
     choose(view.is_free, view.is_subscriber, is_unlocked, view.has_gift, @used() < view.allowance)
-  if is_unlocked or outcome is (:gift | :free_view) {
-    @unlock(view.story, grouping.get(view.story))
+
+  running = grouping.get(view.story)
+  if is_unlocked or outcome is (:gift | :free_view) { @unlock(view.story, running) }
+  if outcome is :free_view { @counted[view.story] = running }
+  outcome
+}
+
+// Takes in the history of a visitor who has signed in. Each of their free views is counted here
+// too, unless it bought something that this history already has.
+pub fn History.merge(edit self, other: History, grouping: Grouping) {
+  // The result has all that either had unlocked, and no more.
+  claim @includes(old self) and @includes(other)
+  claim every story in @stories { (old @stories).has(story) or other.stories.has(story) }
+  claim every running in @running_stories {
+    (old @running_stories).has(running) or other.running_stories.has(running)
   }
 
-  if outcome is :free_view { @counted.add(view.story) }
-  outcome
+  // A view is only added if the visitor spent it, on something that the account couldn't open.
+  claim every story, _ in @counted {
+    (old @counted).has(story)
+      or (other.counted.has(story) and not (old self).has_unlocked(story, grouping))
+  }
+
+  // No view is added for a running story that has one already.
+  claim every added, _ in @counted {
+    if not (old @counted).has(added) and grouping.row(added) is some(running) {
+      every story, _ in @counted { story == added or grouping.row(story) != some(running) }
+    }
+  }
+
+  // Signing in doesn't win views back. All of the account's stay counted, and so does each of the
+  // visitor's for a story that stands alone and is new to the account.
+  claim every story, _ in old @counted { @counted.has(story) }
+  claim every story, running in other.counted {
+    if running is none and grouping.row(story) is none and not (old @stories).has(story) {
+      @counted.has(story)
+    }
+  }
+
+  for story, running in other.counted {
+    invariant every held in @stories { (old @stories).has(held) or @counted.has(held) }
+    invariant every held in @running_stories {
+      (old @running_stories).has(held) or other.running_stories.has(held)
+    }
+
+    if @opens(story, grouping) { continue }
+    if running is some(id) and @running_stories.has(id) { continue }
+    @unlock(story, running)
+    @counted[story] = running
+  }
+
+  @stories.add_all(other.stories)
+  @running_stories.add_all(other.running_stories)
 }

@@ -3,7 +3,7 @@ import ./catalog { StoryId }
 import ./gift { GiftStatus, status_of }
 import ./meter { Outcome, View }
 import ./month { month_of }
-import ./reader { Reader }
+import ./reader { Reader, account, visitor }
 import ./state { State }
 
 // `gift` is how the reader's gift link stood when they came, if they had one.
@@ -29,4 +29,13 @@ pub fn view(edit state: State, reader: Reader, story: StoryId, code: Str?, now: 
   }
 
   Answer { outcome, gift }
+}
+
+// Merges a visitor's history for this month into an account's. The visitor keeps their own, so that
+// signing out neither locks their stories nor gives them a new allowance.
+pub fn sign_in(edit state: State, visitor_id: Str, account_id: Str, now: Moment) {
+  month = month_of(now)
+  var history = state.history(month, account(account_id))
+  history.merge(state.history(month, visitor(visitor_id)), state.grouping)
+  state.histories.put((month, account(account_id)), history)
 }

@@ -13,6 +13,7 @@ import ./state { State, database }
 
 pub fn add_routes(edit router: http.Router<Text>) {
   router.write("POST /views", view)
+  router.write("POST /sign-ins", sign_in)
   router.read("GET /meter", show_meter)
 }
 
@@ -31,7 +32,7 @@ fn meter_of(state: State, reader: Reader, now: Moment) -> Meter {
   allowance = state.policy.free_views
   used = state.history(month, reader).used()
 
-  // A reader is over the allowance if it has been lowered.
+  // A reader is over the allowance if it has been lowered, or if two histories add up to more.
   Meter { allowance, used, remaining: max(allowance - used, 0), resets_at: end_of(month) }
 }
 
@@ -56,5 +57,14 @@ fn view(site: SignedIn<Text>, request: Request, asked: NewView) -> Response {
     reason = answer.outcome
     meter = meter_of(state, reader, tx.now)
     http.json_of(200, Decision { allowed: reason is not :wall, reason, gift: answer.gift, meter })
+  })
+}
+
+data NewSignIn is Json { visitor: ReaderId, account: ReaderId }
+
+fn sign_in(site: SignedIn<Text>, request: Request, new: NewSignIn) -> Response {
+  database.write(request, site, (state, tx) => {
+    paywall.sign_in(edit state, new.visitor, new.account, tx.now)
+    http.json_of(200, meter_of(state, account(new.account), tx.now))
   })
 }

@@ -1,6 +1,9 @@
 import tasks
 import server/scenarios { day, hour, move_clock }
-import ./helpers { add_stories, guest, member, site, with_server }
+import ./helpers {
+  add_running_story, add_stories, change_story, gift_of, guest, member, set_allowance, site,
+  with_server,
+}
 
 with scenarios
 
@@ -49,5 +52,65 @@ test "whatever fails, an unlock that was reported is kept, and asking again cost
     again = guest("ann").reads("a")
     if first.end is :status(200) { expect again == "earlier_unlock" }
     expect guest("ann").used() == 1
+  })
+}
+
+test "signing in keeps every unlock, and counts each story once however often it's done" {
+  with_server(() => {
+    add_stories(["a", "b", "c", "d", "gifted"])
+    set_allowance(2)
+    (phone, ann) = (guest("phone"), member("ann"))
+    _ = [phone.reads("a"), phone.reads("b"), ann.reads("b"), ann.reads("c")]
+    _ = phone.follows(gift_of("gifted"), "gifted")
+    for _ in 0..2 { expect phone.signs_in_as("ann") == 3 }
+    for story in ["a", "b", "c", "gifted"] { expect ann.reads(story) == "earlier_unlock" }
+    expect ann.reads("d") == "wall" and ann.asks_for("d").int_at("meter.remaining") == 0
+  })
+}
+
+test "a running story is counted once, even if it's split up before the sign-in" {
+  with_server(() => {
+    add_running_story("storm", ["warning", "landfall"])
+    _ = [guest("phone").reads("warning"), member("ann").reads("landfall")]
+    if each(true, false) {
+      for story in ["warning", "landfall"] { change_story(story, `{"running_story":null}`) }
+    }
+
+    expect guest("phone").signs_in_as("ann") == 1
+    expect member("ann").reads("warning") == "earlier_unlock"
+  })
+}
+
+test "a browser that signs out has just the history that it had before" {
+  with_server(() => {
+    add_stories(["a", "b"])
+    set_allowance(1)
+    _ = [guest("phone").reads("a"), member("ann").reads("b")]
+    expect guest("phone").signs_in_as("ann") == 2
+    expect guest("phone").reads("a") == "earlier_unlock" and guest("phone").reads("b") == "wall"
+  })
+}
+
+test "last month's views aren't merged" {
+  with_server(() => {
+    add_stories(["a"])
+    _ = guest("phone").reads("a")
+    move_clock(31 * day)
+    expect guest("phone").signs_in_as("ann") == 0
+  })
+}
+
+test "two browsers sign in while the account reads, and nothing is lost or counted twice" {
+  with_server(() => {
+    add_stories(["a", "b", "c"])
+    for story in ["a", "b"] { _ = guest("phone").reads(story) }
+    for story in ["b", "c"] { _ = guest("laptop").reads(story) }
+    _ = simulate(only: [], () => tasks.map_index(3, i => match i {
+      0 => guest("phone").signs_in_as("ann")
+      1 => guest("laptop").signs_in_as("ann")
+      else => member("ann").asks_for("b").int_at("meter.used")
+    }))
+
+    expect member("ann").used() == 3
   })
 }
