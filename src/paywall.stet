@@ -1,7 +1,7 @@
 // Applies the meter to the stored data.
 import ./catalog { StoryId }
 import ./gift { GiftStatus, status_of }
-import ./meter { Outcome, View }
+import ./meter { History, Outcome, View }
 import ./month { month_of }
 import ./reader { Reader, account, visitor }
 import ./state { State }
@@ -9,7 +9,57 @@ import ./state { State }
 // `gift` is how the reader's gift link stood when they came, if they had one.
 pub data Answer { outcome: Outcome, gift: GiftStatus? }
 
+spec fn saved_history(state: State, reader: Reader, now: Moment) -> History {
+  state.histories.row((month_of(now), reader)) else History()
+}
+
+// Whether the reader can open the story without spending anything.
+spec fn can_open(state: State, reader: Reader, story: StoryId, now: Moment) -> Bool {
+  is_free = state.stories.row(story)?.emergency is some(emergency)
+    and if emergency.until is some(until) { now < until }
+  is_paid = reader.is_account and state.subscriptions.row(reader.id) is some(paid) and now < paid
+  is_free or is_paid or saved_history(state, reader, now).has_unlocked(story, state.grouping)
+}
+
+spec fn is_good_gift(state: State, code: Str?, story: StoryId, now: Moment) -> Bool {
+  code is some(given)
+    and state.gifts.row(given) is some(gift)
+    and gift.story == story
+    and gift.spent_at is none
+    and now < gift.expires_at
+}
+
 pub fn view(edit state: State, reader: Reader, story: StoryId, code: Str?, now: Moment) -> Answer {
+  spec could_open = can_open(old state, reader, story, now)
+  spec had_gift = is_good_gift(old state, code, story, now)
+  spec used = saved_history(old state, reader, now).counted.size
+
+  // A reader hits the wall exactly when they have no way in.
+  claim (result.outcome is :wall)
+    == (not could_open and not had_gift and used >= old state.policy.free_views)
+
+  // A free view is only counted as a last resort, and within the allowance.
+  claim saved_history(state, reader, now).counted.size
+    == used
+      + if not could_open and not had_gift and used < old state.policy.free_views { 1 } else { 0 }
+
+  // A gift is spent exactly when it's what lets the reader in.
+  claim (result.outcome is :gift) == (had_gift and not could_open)
+  claim if result.outcome is :gift {
+    code is some(spent)
+      and state.gifts.row(spent)?.spent_at == some(now)
+      and state.gifts.differs_only_at(old state.gifts, spent)
+  } else {
+    identical(state.gifts, old state.gifts)
+  }
+
+  // The unlock is saved, for this reader and this month alone.
+  claim if result.outcome is (:earlier_unlock | :gift | :free_view) {
+    saved_history(state, reader, now).stories.has(story)
+  }
+
+  claim state.histories.differs_only_at(old state.histories, (month_of(now), reader))
+
   month = month_of(now)
   gift = code.map(given => status_of(state.gifts.get(given), story, now))
   facts = View {
@@ -34,6 +84,12 @@ pub fn view(edit state: State, reader: Reader, story: StoryId, code: Str?, now: 
 // Merges a visitor's history for this month into an account's. The visitor keeps their own, so that
 // signing out neither locks their stories nor gives them a new allowance.
 pub fn sign_in(edit state: State, visitor_id: Str, account_id: Str, now: Moment) {
+  claim saved_history(state, account(account_id), now)
+    .includes(saved_history(old state, account(account_id), now))
+  claim saved_history(state, account(account_id), now)
+    .includes(saved_history(old state, visitor(visitor_id), now))
+  claim state.histories.differs_only_at(old state.histories, (month_of(now), account(account_id)))
+
   month = month_of(now)
   var history = state.history(month, account(account_id))
   history.merge(state.history(month, visitor(visitor_id)), state.grouping)
