@@ -26,3 +26,7 @@ pub data RunningStory { name: Name }
 
 // The running story that each story is in, if it's in one.
 pub type Grouping = store.Table<StoryId, RunningId>
+
+pub fn regroup(edit grouping: Grouping, story: StoryId, running: RunningId?) {
+  if running is some(id) { grouping.put(story, id) } else { grouping.remove(story) }
+}

@@ -12,6 +12,7 @@ import ./account_routes
 import ./gift_routes
 import ./policy_routes
 import ./reader_routes
+import ./replay_routes
 import ./running_routes
 import ./state { database }
 import ./story_routes
@@ -19,6 +20,7 @@ import ./story_routes
 fn add_routes(edit router: http.Router<Text>) {
   router.with(http.Options { caller_kinds: ["editor"] }, editors => {
     policy_routes.add_routes(edit editors)
+    replay_routes.add_routes(edit editors)
     running_routes.add_routes(edit editors)
     story_routes.add_routes(edit editors)
   })

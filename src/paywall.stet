@@ -1,10 +1,11 @@
-// Applies the meter to the stored data.
+// Applies the meter to the stored data, and records each visit.
 import ./catalog { StoryId }
 import ./gift { GiftStatus, status_of }
 import ./meter { History, Outcome, View }
 import ./month { month_of }
 import ./reader { Reader, account, visitor }
 import ./state { State }
+import ./visit { RecordedSignIn, RecordedView }
 
 // `gift` is how the reader's gift link stood when they came, if they had one.
 pub data Answer { outcome: Outcome, gift: GiftStatus? }
@@ -61,7 +62,8 @@ pub fn view(edit state: State, reader: Reader, story: StoryId, code: Str?, now: 
   claim state.histories.differs_only_at(old state.histories, (month_of(now), reader))
 
   month = month_of(now)
-  gift = code.map(given => status_of(state.gifts.get(given), story, now))
+  link = if code is some(given) { state.gifts.get(given) } else { none }
+  gift = code.map(_ => status_of(link, story, now))
   facts = View {
     story,
     allowance: state.policy.free_views,
@@ -78,6 +80,9 @@ pub fn view(edit state: State, reader: Reader, story: StoryId, code: Str?, now: 
     _ = state.gifts.update(spent, row => { row.spent_at = now })
   }
 
+  is_replayable = link is some(found) and found.is_valid_but_for_this_month(story, now)
+  gift_code = if is_replayable { code } else { none }
+  state.record(month, :view(RecordedView { reader, facts, gift_code, outcome }))
   Answer { outcome, gift }
 }
 
@@ -94,4 +99,5 @@ pub fn sign_in(edit state: State, visitor_id: Str, account_id: Str, now: Moment)
   var history = state.history(month, account(account_id))
   history.merge(state.history(month, visitor(visitor_id)), state.grouping)
   state.histories.put((month, account(account_id)), history)
+  state.record(month, :sign_in(RecordedSignIn { visitor_id, account_id }))
 }

@@ -4,11 +4,12 @@ import error
 import json { Json }
 import server/saved_state { Tx }
 import server/store
-import ./catalog { Grouping, RunningId, RunningStory, Story, StoryId }
+import ./catalog { Grouping, RunningId, RunningStory, Story, StoryId, regroup }
 import ./gift { Gift }
 import ./meter { Allowance, History }
 import ./month { Month, month_of }
 import ./reader { Reader }
+import ./visit { Regrouping, Visit }
 
 pub type GiftDays = Int where 1 <= it <= 3650
 
@@ -36,6 +37,8 @@ pub type State {
   pub subscriptions: store.Table<Text, Moment> = store.Table(),  // when each account's ends
   pub gifts: store.Table<Text, Gift, store.OnDisk, GiftIndexes> = store.Table(),  // by code
   pub histories: store.Table<(Month, Reader), History, store.OnDisk> = store.Table(),
+  pub visits: store.Table<(Month, Int), Visit, store.OnDisk> = store.Table(),
+  pub regroupings: store.Table<Int, Regrouping> = store.Table(),
   pub last_id: Int = 0,
 }
 
@@ -67,7 +70,15 @@ pub fn State.running_story(self, id: RunningId) -> RunningStory {
 }
 
 pub fn State.regroup(edit self, story: StoryId, running: RunningId?) {
-  if running is some(id) { @grouping.put(story, id) } else { @grouping.remove(story) }
+  if @grouping.get(story) == running { return }
+  regroup(edit @grouping, story, running)
+  number = @next_id()
+  @regroupings.insert(number, Regrouping { story, running })
+}
+
+pub fn State.record(edit self, month: Month, take visit: Visit) {
+  number = @next_id()
+  @visits.insert((month, number), visit)
 }
 
 pub fn State.is_subscriber(self, reader: Reader, now: Moment) -> Bool {
@@ -91,6 +102,8 @@ pub State is saved_state.Stored {
       subscriptions: _,
       gifts,
       histories,
+      visits,
+      regroupings,
       last_id: _,
     } = after
 
@@ -112,5 +125,10 @@ pub State is saved_state.Stored {
     spent_stay = gifts.all_old_rows(before.gifts, gift => gift.spent_at is none)
     kept_spent = tx.keeps_rule("a gift is only spent once", spent_stay)
     proved require kept_spent
+
+    record_stays = visits.all_old_rows(before.visits, _ => false)
+      and regroupings.all_old_rows(before.regroupings, _ => false)
+    kept_record = tx.keeps_rule("the record of a month is only added to", record_stays)
+    proved require kept_record
   }
 }

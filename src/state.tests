@@ -3,6 +3,7 @@
 import ./meter { View }
 import ./month { month_of }
 import ./reader { visitor }
+import ./visit { RecordedSignIn }
 
 const key = (month_of(Moment.epoch()), visitor("ann"))
 
@@ -29,6 +30,8 @@ fn is_allowed(make_edit: fn(edit State)) -> Bool {
   before.histories.insert(key, history_with([1]))
   before.gifts.insert("fresh", gift_spent_at(none))
   before.gifts.insert("spent", gift_spent_at(Moment.epoch()))
+  before.visits.insert((key.0, 1), :sign_in(RecordedSignIn { visitor_id: "v", account_id: "ann" }))
+  before.regroupings.insert(2, Regrouping { story: StoryId(1), running: none })
   var after = copy before, tx = saved_state.fake_tx("", Moment.epoch())
   make_edit(edit after)
   saved_state.run_rules(before, after, edit tx)
@@ -54,4 +57,10 @@ test "a gift is only spent once" {
   expect is_allowed(state => state.gifts.put("fresh", gift_spent_at(later)))
   expect not is_allowed(state => state.gifts.put("spent", gift_spent_at(later)))
   expect not is_allowed(state => state.gifts.put("spent", gift_spent_at(none)))
+}
+
+test "the record of a month is only added to" {
+  expect is_allowed(state => state.regroup(StoryId(1), RunningId(10)))
+  expect not is_allowed(state => state.visits.remove((key.0, 1)))
+  expect not is_allowed(state => state.regroupings.remove(2))
 }

@@ -1,0 +1,141 @@
+// Runs a month's recorded visits through the meter again, under a policy that an editor proposes.
+// Readers are taken to make the same visits, whatever they're told.
+import json { Json }
+import ./catalog { Grouping, regroup }
+import ./meter { Allowance, History, Outcome, View }
+import ./month { Month }
+import ./reader { Reader, account, visitor }
+import ./state { State }
+import ./visit { RecordedSignIn, RecordedView, Regrouping }
+
+// How the policy differs from what was in force at each visit. By default, it doesn't.
+pub data Proposal { free_views: Allowance? = none }
+
+// Views, by how they were decided.
+pub data Outcomes {
+  emergency: Int = 0,
+  subscription: Int = 0,
+  earlier_unlock: Int = 0,
+  gift: Int = 0,
+  free_view: Int = 0,
+  wall: Int = 0,
+}
+
+fn Outcomes.add(edit self, outcome: Outcome) {
+  match outcome {
+    :emergency => @emergency += 1
+    :subscription => @subscription += 1
+    :earlier_unlock => @earlier_unlock += 1
+    :gift => @gift += 1
+    :free_view => @free_view += 1
+    :wall => @wall += 1
+  }
+}
+
+pub data Tally { readers_walled: Int, views: Outcomes }
+
+pub data Report is Json {
+  readers: Int,
+  recorded: Tally,
+  replayed: Tally,
+  newly_walled: Int,
+  no_longer_walled: Int,
+}
+
+// What happened to one reader.
+data Fate { has_viewed: Bool = false, was_walled: Bool = false, would_be_walled: Bool = false }
+
+fn Fate.join(edit self, other: Fate) {
+  @has_viewed = @has_viewed or other.has_viewed
+  @was_walled = @was_walled or other.was_walled
+  @would_be_walled = @would_be_walled or other.would_be_walled
+}
+
+data Replayed { history: History = History(), fate: Fate = Fate {} }
+
+type Replay {
+  proposal: Proposal,
+  grouping: Grouping = Grouping(),
+  readers: Map<Reader, Replayed> = Map(),
+  first_accounts: Map<Text, Text> = Map(),  // the first that each visitor signed in to
+  spent_gifts: Set<Text> = Set(),
+  recorded_views: Outcomes = Outcomes {},
+  replayed_views: Outcomes = Outcomes {},
+}
+
+fn Replay.regroup(edit self, change: Regrouping) {
+  regroup(edit @grouping, change.story, change.running)
+}
+
+fn Replay.facts_of(self, recorded: RecordedView) -> View {
+  View {
+    ..recorded.facts,
+    allowance: @proposal.free_views else recorded.facts.allowance,
+    has_gift: recorded.gift_code is some(code) and not @spent_gifts.has(code),
+  }
+}
+
+fn Replay.view(edit self, recorded: RecordedView) {
+  facts = @facts_of(recorded)
+  edit reader = @readers.get_or_insert(recorded.reader, Replayed {})
+  outcome = reader.history.view(facts, @grouping)
+  reader.fate.join(Fate {
+    has_viewed: true,
+    was_walled: recorded.outcome is :wall,
+    would_be_walled: outcome is :wall,
+  })
+
+  if outcome is :gift and recorded.gift_code is some(code) { @spent_gifts.add(code) }
+  @recorded_views.add(recorded.outcome)
+  @replayed_views.add(outcome)
+}
+
+fn Replay.sign_in(edit self, recorded: RecordedSignIn) {
+  _ = @first_accounts.get_or_insert(recorded.visitor_id, recorded.account_id)
+  anonymous = copy (@readers.get(visitor(recorded.visitor_id))?.history else History())
+  edit reader = @readers.get_or_insert(account(recorded.account_id), Replayed {})
+  reader.history.merge(anonymous, @grouping)
+}
+
+fn Replay.finish(take self) -> Report {
+  // A visitor who signed in is the same person as the account, and mustn't be counted twice.
+  for visitor_id, account_id in @first_accounts {
+    anonymous = @readers.swap_remove(visitor(visitor_id)) else continue
+    @readers.get_or_insert(account(account_id), Replayed {}).fate.join(anonymous.fate)
+  }
+
+  Report {
+    readers: @count(fate => fate.has_viewed),
+    recorded: Tally { views: @recorded_views, readers_walled: @count(fate => fate.was_walled) },
+    replayed: Tally {
+      views: @replayed_views,
+      readers_walled: @count(fate => fate.would_be_walled),
+    },
+    newly_walled: @count(fate => fate.would_be_walled and not fate.was_walled),
+    no_longer_walled: @count(fate => fate.was_walled and not fate.would_be_walled),
+  }
+}
+
+fn Replay.count(self, test: fn(Fate) -> Bool) -> Int { @readers.count((_, it) => test(it.fate)) }
+
+pub fn run(state: State, month: Month, take proposal: Proposal) -> Report {
+  var replay = Replay { proposal }
+
+  // Those of earlier months are applied too, to find how stories were grouped as this one began.
+  regroupings = state.regroupings.all().to_list()
+  var applied = 0
+  for row in state.visits.all().under(month) {
+    (_, number) = row.key()
+    while regroupings.get(applied) is some((made, change)) and made < number {
+      replay.regroup(change)
+      applied += 1
+    }
+
+    match row.value() {
+      :view(recorded) => replay.view(recorded)
+      :sign_in(recorded) => replay.sign_in(recorded)
+    }
+  }
+
+  replay.finish()
+}

@@ -1,0 +1,81 @@
+import server/scenarios { Reply, day, move_clock, stored_rows }
+import ./helpers {
+  add_running_story, add_stories, change_story, editor, gift_of, guest, member, set_allowance,
+  with_server,
+}
+
+with scenarios
+
+fn replay_march(policy: Str = "") -> Reply {
+  separator = if policy.is_empty() { "" } else { "," }
+  editor().post("/replays", `{"month":"2027-03"` + separator + policy + "}")
+}
+
+fn walled(report: Reply) -> Int { report.int_at("replayed.readers_walled") }
+
+test "a replay says how many readers another allowance would have stopped, and changes nothing" {
+  with_server(() => {
+    add_stories(["a", "b", "c"])
+    set_allowance(2)
+    for story in ["a", "b", "c", "c"] { _ = guest("ann").reads(story) }
+    for story in ["a", "b", "a"] { _ = guest("bo").reads(story) }
+    expect replay_march(`"free_views":1`).body
+      == `{"readers":2,`
+        + `"recorded":{"readers_walled":1,"views":`
+        + `{"emergency":0,"subscription":0,"earlier_unlock":1,"gift":0,"free_view":4,"wall":2}},`
+        + `"replayed":{"readers_walled":2,"views":`
+        + `{"emergency":0,"subscription":0,"earlier_unlock":1,"gift":0,"free_view":2,"wall":4}},`
+        + `"newly_walled":1,"no_longer_walled":0}`
+    expect replay_march(`"free_views":3`).int_at("no_longer_walled") == 1
+    expect guest("bo").used() == 2 and guest("ann").reads("c") == "wall"
+  })
+}
+
+test "a replay merges histories, and counts someone who signs in as one reader" {
+  with_server(() => {
+    add_stories(["a", "b", "c"])
+    for story in ["a", "b"] { _ = guest("phone").reads(story) }
+    _ = [guest("phone").signs_in_as("ann"), guest("idle").signs_in_as("bo")]
+    _ = member("ann").reads("c")
+    expect replay_march().int_at("readers") == 1
+    expect [0, 1, 2, 3].map(views => walled(replay_march(`"free_views":` + "{views}")))
+      == [1, 1, 1, 0]
+  })
+}
+
+test "an unchanged replay uses the allowance and the grouping of each visit's own time" {
+  with_server(() => {
+    move_clock(-2 * day)
+    add_running_story("storm", ["a", "b", "c"])
+    _ = guest("february").reads("a")
+    move_clock(2 * day)
+    set_allowance(1)
+    _ = [guest("ann").reads("a"), guest("ann").reads("b")]
+    change_story("c", `{"running_story":null}`)
+    expect guest("ann").reads("c") == "wall"
+    change_story("c", `{"running_story":"storm"}`)
+    set_allowance(0)
+    report = replay_march()
+    expect report.json_at("replayed") == report.json_at("recorded")
+    expect report.int_at("readers") == 1 and walled(report) == 1
+  })
+}
+
+test "a gift goes to the first reader who would have needed it" {
+  with_server(() => {
+    add_stories(["a"])
+    code = gift_of("a")
+    _ = guest("ann").reads("a")
+    _ = [guest("ann").follows(code, "a"), guest("bo").follows(code, "a")]
+    report = replay_march(`"free_views":0`)
+    expect report.int_at("replayed.views.gift") == 1 and walled(report) == 2
+  })
+}
+
+test "a month with no visits has no readers, and a month has to be one" {
+  with_server(() => {
+    expect replay_march().int_at("readers") == 0
+    expect editor().post("/replays", `{"month":"2027-13"}`).status() == 400
+    expect editor().post("/replays", `{"month":"9999-12"}`).status() == 200
+  })
+}
