@@ -1,7 +1,7 @@
 // Runs a month's recorded visits through the meter again, under a policy that an editor proposes.
 // Readers are taken to make the same visits, whatever they're told.
 import json { Json }
-import ./catalog { Grouping, regroup }
+import ./catalog { Grouping, RunningId, StoryId, regroup }
 import ./meter { Allowance, History, Outcome, View }
 import ./month { Month }
 import ./reader { Reader, account, visitor }
@@ -9,7 +9,16 @@ import ./state { State }
 import ./visit { RecordedSignIn, RecordedView, Regrouping }
 
 // How the policy differs from what was in force at each visit. By default, it doesn't.
-pub data Proposal { free_views: Allowance? = none }
+pub data Proposal {
+  free_views: Allowance? = none,
+  has_gift_links: Bool = true,
+  has_emergencies: Bool = true,
+  has_running_stories: Bool = true,
+
+  // These hold for the whole month, and come before the switches above.
+  is_free: Map<StoryId, Bool> = Map(),
+  running: Map<StoryId, RunningId?> = Map(),
+}
 
 // Views, by how they were decided.
 pub data Outcomes {
@@ -55,7 +64,7 @@ data Replayed { history: History = History(), fate: Fate = Fate {} }
 
 type Replay {
   proposal: Proposal,
-  grouping: Grouping = Grouping(),
+  grouping: Grouping,
   readers: Map<Reader, Replayed> = Map(),
   first_accounts: Map<Text, Text> = Map(),  // the first that each visitor signed in to
   spent_gifts: Set<Text> = Set(),
@@ -63,15 +72,26 @@ type Replay {
   replayed_views: Outcomes = Outcomes {},
 }
 
+fn Replay.new(take proposal: Proposal) -> Replay {
+  var grouping = Grouping()
+  for story, running in proposal.running { regroup(edit grouping, story, running) }
+  Replay { proposal, grouping }
+}
+
 fn Replay.regroup(edit self, change: Regrouping) {
+  if not @proposal.has_running_stories or @proposal.running.has(change.story) { return }
   regroup(edit @grouping, change.story, change.running)
 }
 
 fn Replay.facts_of(self, recorded: RecordedView) -> View {
+  facts = recorded.facts
   View {
-    ..recorded.facts,
-    allowance: @proposal.free_views else recorded.facts.allowance,
-    has_gift: recorded.gift_code is some(code) and not @spent_gifts.has(code),
+    ..facts,
+    allowance: @proposal.free_views else facts.allowance,
+    is_free: @proposal.is_free.get(facts.story) else (@proposal.has_emergencies and facts.is_free),
+    has_gift: @proposal.has_gift_links
+      and recorded.gift_code is some(code)
+      and not @spent_gifts.has(code),
   }
 }
 
@@ -119,7 +139,7 @@ fn Replay.finish(take self) -> Report {
 fn Replay.count(self, test: fn(Fate) -> Bool) -> Int { @readers.count((_, it) => test(it.fate)) }
 
 pub fn run(state: State, month: Month, take proposal: Proposal) -> Report {
-  var replay = Replay { proposal }
+  var replay = Replay(proposal)
 
   // Those of earlier months are applied too, to find how stories were grouped as this one began.
   regroupings = state.regroupings.all().to_list()

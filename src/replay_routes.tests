@@ -79,3 +79,48 @@ test "a month with no visits has no readers, and a month has to be one" {
     expect editor().post("/replays", `{"month":"9999-12"}`).status() == 200
   })
 }
+
+test "a replay can do without gift links, emergencies or running stories" {
+  with_server(() => {
+    set_allowance(1)
+    add_running_story("storm", ["a", "b"])
+    add_stories(["gifted", "shelters"])
+    change_story("shelters", `{"emergency":{}}`)
+    for name in ["ann", "bo", "cy"] { _ = guest(name).reads("a") }
+    _ = [guest("ann").reads("b"), guest("bo").reads("shelters")]
+    _ = guest("cy").follows(gift_of("gifted"), "gifted")
+    expect walled(replay_march()) == 0
+    for (switch, reason) in [
+      ("gift_links", "gift"),
+      ("emergencies", "emergency"),
+      ("running_stories", "earlier_unlock"),
+    ] {
+      report = replay_march("\"{switch}\":false")
+      expect walled(report) == 1 and report.int_at("replayed.views.{reason}") == 0
+    }
+  })
+}
+
+test "a replay can meter, free or regroup a story" {
+  with_server(() => {
+    set_allowance(1)
+    add_running_story("storm", ["a"])
+    add_stories(["b", "c"])
+    change_story("c", `{"emergency":{}}`)
+    expect ["a", "b", "c"].map(story => guest("ann").reads(story))
+      == ["free_view", "wall", "emergency"]
+    for (stories, walls) in [
+      (`{"name":"b","access":"free"}`, 0),
+      (`{"name":"c","access":"metered"}`, 2),
+      (`{"name":"b","running_story":"storm"}`, 0),
+      (`{"name":"b","running_story":"storm"},{"name":"a","running_story":null}`, 1),
+      (`{"name":"b","running_story":"new"},{"name":"a","running_story":"new"}`, 0),
+      (`{"name":"b","running_story":"new"},{"name":"a","running_story":"other"}`, 1),
+    ] {
+      expect replay_march(`"stories":[` + stories + "]").int_at("replayed.views.wall") == walls
+    }
+
+    expect replay_march(`"stories":[{"name":"typo"}]`).status() == 404
+    expect replay_march(`"stories":[{"name":"a"},{"name":"a"}]`).status() == 400
+  })
+}
