@@ -1,5 +1,7 @@
 import json
 import random
+import server/access_test { Customer }
+import server/request_search
 import server/scenarios { Reply, anonymous, kill, served_routes, start }
 import ./helpers {
   Who, add_running_story, add_stories, change_story, editor, gift_of, guest, member, set_allowance,
@@ -134,5 +136,46 @@ test "the server and its replays agree with a plain model" {
     for side in ["recorded", "replayed"] { expect_tally(unchanged, side, actual) }
     proposal = json.object().put("month", "2027-03").put("free_views", proposed).finish()
     expect_tally(editor().post("/replays", proposal), "replayed", imagined)
+  })
+}
+
+// Uses each route once, which gives the search requests to vary.
+fn set_up_newsroom(name: Str) -> Customer {
+  set_allowance(1)
+  add_running_story(name, ["{name}-1", "{name}-2"])
+  expect editor()
+      .patch("/running-stories/{name}", json.object().put("name", "{name}-live").finish())
+      .status()
+    == 200
+  change_story("{name}-2", `{"running_story":null,"emergency":{"until":"2027-03-01T09:00:00Z"}}`)
+  _ = [guest(name).reads("{name}-1"), guest(name).follows(gift_of("{name}-2"), "{name}-2").0]
+  _ = guest(name).signs_in_as(name)
+  expect editor().post("/replays", `{"month":"2027-03"}`).status() == 200
+  Customer { people: [editor(), site()] }
+}
+
+test "no sequence of requests breaks a rule or gets a 500" (seed: request_search.Seed) {
+  set_time_limit(5m)
+  request_search.run(with_server, seed, set_up_newsroom)
+}
+
+test "a time at or past either end of the calendar is kept" {
+  with_server(() => {
+    add_stories(["a", "b"])
+    (until, is_ahead) = each(
+      ("9999-12-31T23:59:59Z", true),
+      ("9999-12-31T23:59:59-23:00", true),
+      ("0000-01-01T00:00:00Z", false),
+      ("0000-01-01T00:00:00+23:00", false),
+    )
+
+    sent = json.object().put("until", until).finish()
+    expect site().put("/accounts/ann/subscription", sent).status() == 200
+    change_story("a", `{"emergency":` + sent + "}")
+    kill()
+    start([])
+    expect editor().get("/stories").status() == 200
+    expect member("ann").reads("a") == if is_ahead { "emergency" } else { "free_view" }
+    expect member("ann").reads("b") == if is_ahead { "subscription" } else { "free_view" }
   })
 }
