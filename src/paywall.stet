@@ -89,10 +89,20 @@ pub fn view(edit state: State, reader: Reader, story: StoryId, code: Str?, now: 
 // Merges a visitor's history for this month into an account's. The visitor keeps their own, so that
 // signing out neither locks their stories nor gives them a new allowance.
 pub fn sign_in(edit state: State, visitor_id: Str, account_id: Str, now: Moment) {
-  claim saved_history(state, account(account_id), now)
-    .includes(saved_history(old state, account(account_id), now))
-  claim saved_history(state, account(account_id), now)
-    .includes(saved_history(old state, visitor(visitor_id), now))
+  spec own = saved_history(old state, account(account_id), now)
+  spec anonymous = saved_history(old state, visitor(visitor_id), now)
+
+  // No unlock is lost.
+  claim saved_history(state, account(account_id), now).includes(own)
+  claim saved_history(state, account(account_id), now).includes(anonymous)
+
+  // The account isn't charged for what it had already unlocked, or for what cost the visitor
+  // nothing.
+  claim every story, _ in saved_history(state, account(account_id), now).counted {
+    own.counted.has(story)
+      or (anonymous.counted.has(story) and not own.has_unlocked(story, state.grouping))
+  }
+
   claim state.histories.differs_only_at(old state.histories, (month_of(now), account(account_id)))
 
   month = month_of(now)
