@@ -21,3 +21,35 @@ SPEC.md leaves these open. Each says what the service does until the owner decid
 5. A gift link is only spent once.
 6. A replay changes nothing, and under an unchanged policy it tells me what really happened.
 7. Only editors can change stories or the policy, and only the site can act for readers.
+
+## Other rules
+Stories
+- A story that editors haven't added gets 404, and costs nothing. The site decides what to show.
+- A story or a running story answers to every name that it has had, and no other can take one.
+  Neither can be deleted.
+- A name or a reader's id has 1 to 500 bytes, is compared exactly, and isn't `.` or `..`.
+- Unlocking a story, by a free view or a gift, unlocks the running story that it's in for the month,
+  including later additions. It also unlocks one that it's moved to, for as long as it's there, or
+  for the month once the reader opens a story in that one.
+- A story that leaves a running story stays unlocked for those who opened it, and not for the rest.
+- Regrouping never changes how many views a reader has used.
+
+The allowance
+- A new allowance applies at once, to the month so far. It's at most 1,000, as is `gifts_per_month`.
+- Merged histories can add up to more than the allowance. All that's in them stays unlocked.
+- At sign-in, a visitor's free view isn't counted if the account had the story by a gift. A gift that
+  was spent isn't given back.
+
+Gifts
+- Only a subscriber can make a gift link, and making it uses one of their month's gifts.
+- A link is for one story and the first reader who needs it. Its unlock ends with the month, as any
+  other does, and is merged at sign-in, as any other is.
+- A link lasts `gift_days` from when it was made (at most 3,650), even if the subscription ends.
+- A reader whose link is no good is treated as if they had none, so they may spend a free view.
+
+Replays
+- Readers are taken to make the same visits, subscriptions and gift links under any policy. A gift
+  that was really spent in another month stays spent.
+- A visitor who signs in that month is counted as one reader with the first account that they use.
+- A story that a replay lists is changed for the whole month, whatever the replay turns off. Its
+  running story needn't exist.

@@ -1,3 +1,88 @@
 # Free Article Meter
 
-A paywall service that counts stories against a reader's monthly free allowance.
+A paywall service. The site asks it about each view, and it lets the reader in by the first of these
+that applies: an emergency, a subscription, an earlier unlock, a gift link, or one of the month's
+free views. Otherwise they hit the wall. Editors describe the stories, set the policy, and replay a
+month's visits under another one.
+
+## Running it
+Build it with `stet build`, and give it a token for the editors and one for the site's own servers.
+Each setting is a comma-separated list of `name:token`. Use long random tokens in place of these.
+
+    export EDITOR_TOKENS=eve:[REDACTED] SITE_TOKENS=web:[REDACTED]
+    tmp/main
+
+It listens on `HOST` and `PORT` (127.0.0.1:8080), and keeps its data in the folder `DATA` (data).
+In another shell:
+
+    editor() { curl -s -H 'authorization: Bearer [REDACTED]' "127.0.0.1:8080$1" --json "$2"; echo; }
+    site() { curl -s -H 'authorization: Bearer [REDACTED]' "127.0.0.1:8080$1" --json "$2"; echo; }
+
+    editor /running-stories '{"name": "election"}'
+    editor /stories '{"name": "polls-open", "running_story": "election"}'
+    editor /stories '{"name": "results", "running_story": "election"}'
+    site /views '{"visitor": "cookie-1", "story": "polls-open"}'    # free_view
+    site /sign-ins '{"visitor": "cookie-1", "account": "ann"}'
+    site /views '{"account": "ann", "story": "results"}'            # earlier_unlock
+    editor /replays '{"month": "'$(date -u +%Y-%m)'", "free_views": 0}'    # 1 reader newly walled
+
+## Routes
+Bodies are JSON, times are RFC 3339, and `?` marks an optional field. A failure is
+`{"error": code, "message": …}`. Send a slash in a name as `%2F` in a path. A list takes `limit` and
+`from`, which is the last page's `next`. A write may have an `idempotency-key` header.
+`GET /healthz` needs no token.
+
+| The site calls | With | To |
+|-|-|-|
+| `POST /views` | `visitor` or `account`, `story`, `gift?` | Decide a view |
+| `POST /sign-ins` | `visitor`, `account` | Merge the visitor's history into the account, and get its meter |
+| `GET /meter` | `?visitor=` or `?account=` | Get `allowance`, `used`, `remaining` and `resets_at` |
+| `PUT /accounts/ID/subscription` | `until` | Start or renew one. `GET` shows it, and `DELETE` ends it |
+| `POST /accounts/ID/gifts` | `story` | Get a `code` to put in a gift link. `GET` lists them, with how many are `remaining` |
+
+A view's reply is 200, even at the wall. It has `allowed`, the reader's `meter`, and a `reason`:
+`emergency`, `subscription`, `earlier_unlock`, `gift`, `free_view` or `wall`. If a gift's code was
+sent, `gift` says how it stood on arrival: `valid`, `unknown`, `other_story`, `expired` or
+`already_spent`. It's only spent if the reason is `gift`.
+
+| Editors call | With | To |
+|-|-|-|
+| `POST /stories` | `name`, `emergency?`, `running_story?` | Add a metered story. `GET` lists them |
+| `PATCH /stories/NAME` | any of those | Rename, free or regroup it. A null ends the emergency or the grouping. `GET` shows it |
+| `POST /running-stories` | `name` | Add one. `GET` lists them |
+| `PATCH /running-stories/NAME` | `name` | Rename it |
+| `PATCH /policy` | `free_views?` (5), `gifts_per_month?` (10), `gift_days?` (30) | Change the policy. `GET` shows it |
+| `POST /replays` | `month`, and what to change | See who would have hit the wall |
+
+An `emergency` is `{}`, which lasts until it's ended, or `{"until": time}`.
+
+A replay may set `free_views`, turn off `gift_links`, `emergencies` or `running_stories` with
+`false`, and list `stories`, each as `{"name", "access"?: "metered" or "free", "running_story"?}`.
+Whatever it leaves out stays as it was at each visit. The reply has the number of `readers`, how many
+are `newly_walled` and `no_longer_walled`, and for both `recorded` and `replayed`, `readers_walled`
+and the `views` by reason.
+
+On four cores it decided 22,000 views a second. Replaying 3 million visits by 950,000 readers took
+3 s and 430 MB. A replay may take up to 10 minutes and 4 GiB.
+
+## What's proved, and what's tested
+Proved, for requests that complete, and trusting the store:
+- No route takes an unlock away, or makes a name lead to another story. A view of an unlocked story
+  is let in and costs nothing, however stories are grouped by then.
+- A gift or a free view is spent exactly when the reader has no other way in, the gift first, and a
+  free view only within the allowance. The wall is for exactly those who have neither.
+- The gift that lets a reader in is marked as spent, and no route can change a spent gift.
+- After a sign-in, the account has every unlock of both histories, and no story is counted twice.
+  It's only charged for views that the visitor spent on something that it hadn't unlocked, and the
+  merge adds none for a running story that's already counted.
+- No route edits or removes a recorded visit.
+
+Only tested:
+- That requests and replies are translated correctly, that editors' changes are saved as they were
+  sent, and where a month begins and ends.
+- Who may call each route, who may give a gift, and how many.
+- That a visitor's view of a running story that's new to the account stays counted at sign-in.
+- Recording and replays. Replays use the proved meter, and are compared, along with the whole server,
+  with a plain model on 300 random months. The compiler checks that a replay saves nothing.
+- Requests at the same time, crashes and disk faults, in simulation, and the largest inputs, in
+  test/largest.py.
