@@ -1,8 +1,8 @@
 import tasks
 import server/scenarios { day, move_clock }
 import ./helpers {
-  add_running_story, add_stories, change_story, editor, gift_of, guest, member, set_allowance, site,
-  subscribe, with_server,
+  add_running_story, add_stories, change_story, editor, gift_of, guest, member, set_allowance,
+  set_policy, site, subscribe, with_server,
 }
 
 with scenarios
@@ -48,6 +48,34 @@ test "a link opens nothing if it's made up, for another story, or too old" {
     expect guest("ann").follows(first, "a") == ("gift", "valid")
     move_clock(1m)
     expect guest("bo").follows(second, "a") == ("wall", "expired")
+  })
+}
+
+test "a link lasts the gift_days of when it was made, even if the subscription ends" {
+  days = each(1, 7, 45, 3650)
+  with_server(() => {
+    add_stories(["a"])
+    set_allowance(0)
+    set_policy("gift_days", days)
+    (first, second) = (gift_of("a"), gift_of("a"))
+    set_policy("gift_days", 20)
+    expect site().delete("/accounts/giver/subscription").status() == 204
+    expect site().get("/accounts/giver/gifts").is_time_near("gifts.0.expires_at", days * day)
+    move_clock(days * day - 1m)
+    expect guest("ann").follows(first, "a") == ("gift", "valid")
+    move_clock(1m)
+    expect guest("bo").follows(second, "a") == ("wall", "expired")
+  })
+}
+
+test "a gift's unlock ends with the month, and its link stays spent" {
+  with_server(() => {
+    add_stories(["a"])
+    move_clock(29 * day)
+    code = gift_of("a")
+    expect guest("ann").follows(code, "a") == ("gift", "valid")
+    move_clock(2 * day)
+    expect guest("ann").follows(code, "a") == ("free_view", "already_spent")
   })
 }
 

@@ -35,9 +35,11 @@ pub fn add_running_story(name: Str, stories: [Str]) {
   }
 }
 
-pub fn set_allowance(views: Int) {
-  expect editor().patch("/policy", json.object().put("free_views", views).finish()).status() == 200
+pub fn set_policy(field: Str, value: Int) {
+  expect editor().patch("/policy", json.object().put(field, value).finish()).status() == 200
 }
+
+pub fn set_allowance(views: Int) { set_policy("free_views", views) }
 
 pub fn subscribe(account: Str) {
   paid = site().put("/accounts/{account}/subscription", `{"until":"2030-01-01T00:00:00Z"}`)

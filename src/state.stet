@@ -8,7 +8,7 @@ import ./catalog { Grouping, RunningId, RunningStory, Story, StoryId, regroup }
 import ./gift { Gift }
 import ./meter { Allowance, History }
 import ./month { Month, month_of }
-import ./reader { Reader }
+import ./reader { Reader, account }
 import ./visit { Regrouping, Visit }
 
 pub type GiftDays = Int where 1 <= it <= 3650
@@ -125,6 +125,25 @@ pub State is saved_state.Stored {
     spent_stay = gifts.all_old_rows(before.gifts, gift => gift.spent_at is none)
     kept_spent = tx.keeps_rule("a gift is only spent once", spent_stay)
     proved require kept_spent
+
+    given_fairly = gifts.all_changes(before.gifts, (_, old_gift, new_gift) => {
+      (none, some(gift)) = (old_gift, new_gift) else return true
+      before.is_subscriber(account(gift.giver), tx.now)
+        and gift.given_at == tx.now
+        and gift.expires_at == tx.now + 24h * before.policy.gift_days
+    })
+
+    kept_given = tx.keeps_rule("a new link is a subscriber's, and lasts gift_days", given_fairly)
+    proved require kept_given
+
+    terms_stay = gifts.all_changes(before.gifts, (_, old_gift, new_gift) => {
+      (some(earlier), some(later)) = (old_gift, new_gift) else return true
+      later == Gift { ..earlier, spent_at: later.spent_at }
+        and not (later.spent_at is some(spent) and spent >= later.expires_at)
+    })
+
+    kept_terms = tx.keeps_rule("a link keeps its terms, and isn't spent late", terms_stay)
+    proved require kept_terms
 
     record_stays = visits.all_old_rows(before.visits, _ => false)
       and regroupings.all_old_rows(before.regroupings, _ => false)

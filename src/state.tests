@@ -28,6 +28,9 @@ fn is_allowed(make_edit: fn(edit State)) -> Bool {
   before.story_names.insert("storm", StoryId(1))
   before.running_names.insert("weather", RunningId(10))
   before.histories.insert(key, history_with([1]))
+  before.policy.gift_days = 1
+  before.subscriptions.insert("bo", Moment.epoch() + 1h)
+  before.subscriptions.insert("lapsed", Moment.epoch())
   before.gifts.insert("fresh", gift_spent_at(none))
   before.gifts.insert("spent", gift_spent_at(Moment.epoch()))
   before.visits.insert((key.0, 1), :sign_in(RecordedSignIn { visitor_id: "v", account_id: "ann" }))
@@ -57,6 +60,33 @@ test "a gift is only spent once" {
   expect is_allowed(state => state.gifts.put("fresh", gift_spent_at(later)))
   expect not is_allowed(state => state.gifts.put("spent", gift_spent_at(later)))
   expect not is_allowed(state => state.gifts.put("spent", gift_spent_at(none)))
+}
+
+test "a new link is a subscriber's, and lasts gift_days" {
+  gift = gift_spent_at(none)
+  expect is_allowed(state => state.gifts.put("new", gift))
+  for unfair in [
+    Gift { ..gift, giver: "ann" },
+    Gift { ..gift, giver: "lapsed" },
+    Gift { ..gift, given_at: gift.given_at - 1h },
+    Gift { ..gift, expires_at: gift.given_at + 23h },
+    Gift { ..gift, expires_at: gift.given_at + 24h * 30 },
+  ] {
+    expect not is_allowed(state => state.gifts.put("new", unfair))
+  }
+}
+
+test "a link keeps its terms, and isn't spent late" {
+  gift = gift_spent_at(none)
+  expect is_allowed(state => state.gifts.put("fresh", gift_spent_at(gift.expires_at - 1ms)))
+  for altered in [
+    Gift { ..gift, giver: "ann" },
+    Gift { ..gift, story: StoryId(2) },
+    Gift { ..gift, expires_at: gift.expires_at - 1h },
+    gift_spent_at(gift.expires_at),
+  ] {
+    expect not is_allowed(state => state.gifts.put("fresh", altered))
+  }
 }
 
 test "the record of a month is only added to" {
