@@ -10,6 +10,9 @@ SPEC.md leaves these open. Each says what the service does until the owner decid
   view, and each account that signs in on a browser takes on what was read there anonymously.
 - **Does reading a story as a subscriber, or during an emergency, unlock it?** No. Only a free view
   or a gift does, so the story is metered as usual once the subscription or the emergency ends.
+- **Are two stories one, if one left a running story and the other joined it?** At sign-in, a visitor's
+  views are counted in the order they were made. If the one that left was read first, it unlocks the
+  other, and they count as one. If it was read second, they count as two.
 - **How long are visits kept?** For ever, so that any month can be replayed. Nothing erases a reader.
 
 ## Rules that must always hold

@@ -52,6 +52,61 @@ pub spec fn History.includes(self, other: History) -> Bool {
     and (every running in other.running_stories { @running_stories.has(running) })
 }
 
+// Whether a visitor's free view of `story`, which was in `running` then, bought something that this
+// history doesn't have.
+spec fn History.lacks(self, story: StoryId, running: RunningId?, grouping: Grouping) -> Bool {
+  not @has_unlocked(story, grouping) and if running is some(id) { not @running_stories.has(id) }
+}
+
+// Whether this counts a view that `own` doesn't, of a story that was or now is in `running`.
+spec fn History.has_added_under(
+  self,
+  own: History,
+  running: RunningId?,
+  grouping: Grouping,
+) -> Bool {
+  running is not none and any added, its_running in @counted {
+    not own.counted.has(added) and (its_running == running or grouping.row(added) == running)
+  }
+}
+
+// Whether merging `other` into `own` to make this history handed no view back. All of the account's
+// stay counted. So does each of the visitor's that's new to the account, unless another of theirs
+// was added for the same running story.
+pub spec fn History.refunds_nothing(
+  self,
+  own: History,
+  other: History,
+  grouping: Grouping,
+) -> Bool {
+  (every story, running in own.counted { @counted.get(story) == some(running) })
+    and every story, running in other.counted {
+      if own.lacks(story, running, grouping) {
+        @counted.has(story)
+          or @has_added_under(own, running, grouping)
+          or @has_added_under(own, grouping.row(story), grouping)
+      }
+    }
+}
+
+// Whether that merge counted nothing twice. A view is only added if the visitor spent it, on
+// something that's new to the account, and not for a running story that has a view already, as
+// stories were grouped then or are now.
+pub spec fn History.charges_once(self, own: History, other: History, grouping: Grouping) -> Bool {
+  every added, running in @counted {
+    if not own.counted.has(added) {
+      other.counted.get(added) == some(running)
+        and own.lacks(added, running, grouping)
+        and every story, its_running in @counted {
+          if story != added {
+            (running is none or its_running != running)
+              and (grouping.row(added) is none or grouping.row(story) != grouping.row(added))
+          }
+        }
+    }
+  }
+}
+
 fn History.opens(self, story: StoryId, grouping: Grouping) -> Bool {
   claim result == @has_unlocked(story, grouping)
 
@@ -100,6 +155,8 @@ pub fn History.view(edit self, view: View, grouping: Grouping) -> Outcome {
   // A free view costs one, and nothing else costs any.
   claim @counted.size == old @counted.size + if result is :free_view { 1 } else { 0 }
   claim if result is :free_view { @counted.size <= view.allowance }
+  claim if result is :free_view { @counted.get(view.story) == some(grouping.row(view.story)) }
+  claim every story, running in old @counted { @counted.get(story) == some(running) }
 
   // The story stays unlocked under any grouping, and nothing else is locked again.
   claim @stories.has(view.story) == (was_unlocked or result is (:gift | :free_view))
@@ -133,22 +190,12 @@ pub fn History.merge(edit self, other: History, grouping: Grouping) {
     (old @running_stories).has(running) or other.running_stories.has(running)
   }
 
-  // A view is only added if the visitor spent it, on something that the account couldn't open.
-  claim every story, _ in @counted {
-    (old @counted).has(story)
-      or (other.counted.has(story) and not (old self).has_unlocked(story, grouping))
-  }
+  // No story is counted twice, and signing in doesn't win views back.
+  claim @charges_once(old self, other, grouping)
+  claim @refunds_nothing(old self, other, grouping)
+  claim @counted.size >= old @counted.size
 
-  // No view is added for a running story that has one already.
-  claim every added, _ in @counted {
-    if not (old @counted).has(added) and grouping.row(added) is some(running) {
-      every story, _ in @counted { story == added or grouping.row(story) != some(running) }
-    }
-  }
-
-  // Signing in doesn't win views back. All of the account's stay counted, and so does each of the
-  // visitor's for a story that stands alone and is new to the account.
-  claim every story, _ in old @counted { @counted.has(story) }
+  // So a visitor's view of a story that stands alone and is new to the account is always counted.
   claim every story, running in other.counted {
     if running is none and grouping.row(story) is none and not (old @stories).has(story) {
       @counted.has(story)
@@ -156,9 +203,29 @@ pub fn History.merge(edit self, other: History, grouping: Grouping) {
   }
 
   for story, running in other.counted {
-    invariant every held in @stories { (old @stories).has(held) or @counted.has(held) }
+    invariant @includes(old self)
+    invariant @counted.size >= old @counted.size
+    invariant every held, its_running in old @counted { @counted.get(held) == some(its_running) }
+    invariant every held, _ in @counted { (old @counted).has(held) or not _rest.has(held) }
+    invariant @charges_once(old self, other, grouping)
+    invariant every held in @stories {
+      (old @stories).has(held) or (@counted.has(held) and other.stories.has(held))
+    }
+
     invariant every held in @running_stories {
       (old @running_stories).has(held) or other.running_stories.has(held)
+    }
+
+    invariant every held in @running_stories {
+      (old @running_stories).has(held) or @has_added_under(old self, held, grouping)
+    }
+
+    invariant every seen, its_running in other.counted {
+      if not _rest.has(seen) and (old self).lacks(seen, its_running, grouping) {
+        @counted.has(seen)
+          or @has_added_under(old self, its_running, grouping)
+          or @has_added_under(old self, grouping.row(seen), grouping)
+      }
     }
 
     if @opens(story, grouping) { continue }

@@ -16,3 +16,19 @@ test "a lower allowance takes nothing back" {
   expect read_story(edit history, 2, allowance: 0) == :wall
   expect read_story(edit history, 1, allowance: 0) == :earlier_unlock
 }
+
+// NOTES.md has this as an open question.
+test "two stories that took turns in a running story are merged in the order they were read" {
+  var earlier = Grouping(), later = Grouping()
+  earlier.put(StoryId(1), RunningId(10))
+  later.put(StoryId(2), RunningId(10))
+  for (order, used) in [([1, 2], 1), ([2, 1], 2)] {
+    var anonymous = History(), own = History()
+    for story in order {
+      _ = anonymous.view(View { story: StoryId(story), allowance: 2 }, earlier)
+    }
+
+    own.merge(anonymous, later)
+    expect own.used() == used
+  }
+}

@@ -96,12 +96,11 @@ pub fn sign_in(edit state: State, visitor_id: Str, account_id: Str, now: Moment)
   claim saved_history(state, account(account_id), now).includes(own)
   claim saved_history(state, account(account_id), now).includes(anonymous)
 
-  // The account isn't charged for what it had already unlocked, or for what cost the visitor
-  // nothing.
-  claim every story, _ in saved_history(state, account(account_id), now).counted {
-    own.counted.has(story)
-      or (anonymous.counted.has(story) and not own.has_unlocked(story, state.grouping))
-  }
+  // No story is counted twice, and no view is handed back.
+  claim saved_history(state, account(account_id), now).charges_once(own, anonymous, state.grouping)
+  claim saved_history(state, account(account_id), now)
+    .refunds_nothing(own, anonymous, state.grouping)
+  claim saved_history(state, account(account_id), now).counted.size >= own.counted.size
 
   claim state.histories.differs_only_at(old state.histories, (month_of(now), account(account_id)))
 

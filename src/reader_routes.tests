@@ -81,6 +81,28 @@ test "a running story is counted once, even if it's split up before the sign-in"
   })
 }
 
+test "a view of a running story that's new to the account stays counted, even once it's split up" {
+  with_server(() => {
+    add_running_story("storm", ["warning", "landfall"])
+    add_running_story("election", ["polls"])
+    _ = [guest("phone").reads("warning"), guest("phone").reads("landfall")]
+    _ = member("ann").reads("polls")
+    if each(true, false) { change_story("warning", `{"running_story":null}`) }
+    expect guest("phone").signs_in_as("ann") == 2
+    expect guest("new-browser").signs_in_as("ann") == 2
+  })
+}
+
+test "a visitor's view isn't counted for a story that was a gift, and a gift refunds no view" {
+  with_server(() => {
+    add_stories(["a"])
+    _ = [guest("phone").reads("a"), member("ann").follows(gift_of("a"), "a").0]
+    expect guest("phone").signs_in_as("ann") == 0
+    _ = [member("bo").reads("a"), guest("laptop").follows(gift_of("a"), "a").0]
+    expect guest("laptop").signs_in_as("bo") == 1
+  })
+}
+
 test "a browser that signs out has just the history that it had before" {
   with_server(() => {
     add_stories(["a", "b"])

@@ -122,6 +122,14 @@ pub State is saved_state.Stored {
     kept_unlocks = tx.keeps_rule("nothing that's unlocked is locked again", unlocks_stay)
     proved require kept_unlocks
 
+    views_stay = histories.all_changes(before.histories, (_, old_history, new_history) => {
+      earlier = old_history else return true
+      new_history is some(later) and earlier.counted.all((story, _) => later.counted.has(story))
+    })
+
+    kept_views = tx.keeps_rule("a free view is never handed back", views_stay)
+    proved require kept_views
+
     spent_stay = gifts.all_old_rows(before.gifts, gift => gift.spent_at is none)
     kept_spent = tx.keeps_rule("a gift is only spent once", spent_stay)
     proved require kept_spent

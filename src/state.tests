@@ -7,11 +7,11 @@ import ./visit { RecordedSignIn }
 
 const key = (month_of(Moment.epoch()), visitor("ann"))
 
-fn history_with(stories: [Int], running: Int = 10) -> History {
+fn history_with(stories: [Int], running: Int = 10, has_gift: Bool = false) -> History {
   var history = History(), grouping = Grouping()
   grouping.put(StoryId(1), RunningId(running))
   for story in stories {
-    _ = history.view(View { story: StoryId(story), allowance: 5 }, grouping)
+    _ = history.view(View { story: StoryId(story), allowance: 5, has_gift }, grouping)
   }
 
   history
@@ -53,6 +53,10 @@ test "nothing that's unlocked is locked again" {
   expect not is_allowed(state => state.histories.put(key, history_with([2])))
   expect not is_allowed(state => state.histories.put(key, history_with([1], running: 11)))
   expect not is_allowed(state => state.histories.remove(key))
+}
+
+test "a free view is never handed back" {
+  expect not is_allowed(state => state.histories.put(key, history_with([1], has_gift: true)))
 }
 
 test "a gift is only spent once" {
