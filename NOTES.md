@@ -52,7 +52,8 @@ Gifts
 
 Replays
 - Readers are taken to make the same visits, subscriptions and gift links under any policy. A gift
-  that was really spent in another month stays spent.
+  that was really spent in another month stays spent. Spending it doesn't change the replay of a
+  month that was over by then.
 - A visitor who signs in that month is counted as one reader with the first account that they use.
 - A story that a replay lists is changed for the whole month, whatever the replay turns off. Its
   running story needn't exist.

@@ -21,6 +21,11 @@ pub fn status_of(found: Gift?, story: StoryId, now: Moment) -> GiftStatus {
 
 // Whether the gift would be valid if nobody had spent it this month.
 pub fn Gift.is_valid_but_for_this_month(self, story: StoryId, now: Moment) -> Bool {
+  claim result
+    == (@story == story
+      and now < @expires_at
+      and if @spent_at is some(spent) { month_of(spent) == month_of(now) })
+
   if @spent_at is some(spent) and month_of(spent) != month_of(now) { return false }
   status_of(Gift { ..self, spent_at: none }, story, now) is :valid
 }

@@ -72,6 +72,51 @@ test "a gift goes to the first reader who would have needed it" {
   })
 }
 
+test "a gift that was spent in another month stays spent" {
+  // A later month comes first if the machine's clock is set back.
+  away = each(-2 * day, 31 * day)
+  with_server(() => {
+    add_stories(["a"])
+    set_allowance(0)
+    move_clock(away)
+    code = gift_of("a")
+    expect guest("ann").follows(code, "a") == ("gift", "valid")
+    move_clock(-1 * away)
+    expect guest("bo").follows(code, "a") == ("wall", "already_spent")
+    report = replay_march()
+    expect report.json_at("replayed") == report.json_at("recorded") and walled(report) == 1
+    expect replay_march(`"free_views":1`).int_at("replayed.views.free_view") == 1
+  })
+}
+
+test "a gift that was spent this month is left for the next reader, if the first didn't need it" {
+  with_server(() => {
+    add_stories(["a", "b"])
+    code = gift_of("b")
+    _ = guest("ann").reads("a")
+    expect guest("ann").follows(code, "b") == ("gift", "valid")
+    expect guest("bo").follows(code, "b") == ("free_view", "already_spent")
+    report =
+      replay_march(`"stories":[{"name":"a","running_story":"x"},{"name":"b","running_story":"x"}]`)
+    for reason in ["free_view", "earlier_unlock", "gift"] {
+      expect report.int_at("replayed.views.{reason}") == 1
+    }
+  })
+}
+
+test "spending a gift doesn't change the replay of a month that's over" {
+  with_server(() => {
+    add_stories(["a"])
+    change_story("a", `{"emergency":{"until":"2027-04-01T00:00:00Z"}}`)
+    move_clock(29 * day)
+    code = gift_of("a")
+    expect guest("ann").follows(code, "a") == ("emergency", "valid")
+    move_clock(2 * day)
+    expect guest("bo").follows(code, "a") == ("gift", "valid")
+    expect replay_march(`"emergencies":false`).int_at("replayed.views.gift") == 1
+  })
+}
+
 test "a month with no visits has no readers, and a month has to be one" {
   with_server(() => {
     expect replay_march().int_at("readers") == 0
