@@ -71,6 +71,11 @@ type Replay {
   recorded_views: Outcomes = Outcomes {},
   replayed_views: Outcomes = Outcomes {},
 }
+  // A story that's listed stays where it was put, whatever is turned off.
+  claim every story, running in @proposal.running { @grouping.row(story) == running }
+  claim if not @proposal.has_running_stories {
+    every story: StoryId { @proposal.running.has(story) or @grouping.row(story) is none }
+  }
 
 fn Replay.new(take proposal: Proposal) -> Replay {
   var grouping = Grouping()
@@ -96,6 +101,15 @@ fn Replay.facts_of(self, recorded: RecordedView) -> View {
 }
 
 fn Replay.view(edit self, recorded: RecordedView) {
+  // A story that's listed is free or metered as it says, whatever is turned off.
+  claim (@replayed_views.emergency > old @replayed_views.emergency)
+    == match @proposal.is_free.get(recorded.facts.story) {
+      some(is_free) => is_free
+      none => recorded.facts.is_free and @proposal.has_emergencies
+    }
+
+  claim if not @proposal.has_gift_links { @replayed_views.gift == old @replayed_views.gift }
+
   facts = @facts_of(recorded)
   edit reader = @readers.get_or_insert(recorded.reader, Replayed {})
   outcome = reader.history.view(facts, @grouping)

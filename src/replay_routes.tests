@@ -169,3 +169,30 @@ test "a replay can meter, free or regroup a story" {
     expect replay_march(`"stories":[{"name":"a"},{"name":"a"}]`).status() == 400
   })
 }
+
+test "a story that's listed as free stays free when emergencies are turned off" {
+  with_server(() => {
+    set_allowance(0)
+    add_stories(["a", "b", "c"])
+    for story in ["b", "c"] { change_story(story, `{"emergency":{}}`) }
+    for story in ["a", "b", "c"] { _ = guest("ann").reads(story) }
+    report =
+      replay_march(`"emergencies":false,"stories":[{"name":"a","access":"free"},{"name":"b"}]`)
+    expect report.int_at("replayed.views.emergency") == 1
+    expect report.int_at("replayed.views.wall") == 2
+  })
+}
+
+test "stories that are listed together stay together when running stories are turned off" {
+  with_server(() => {
+    set_allowance(1)
+    add_running_story("storm", ["a", "b", "c"])
+    _ = guest("ann").reads("a")
+    change_story("b", `{"running_story":null}`)
+    for story in ["b", "b", "c"] { _ = guest("ann").reads(story) }
+    together = `[{"name":"a","running_story":"storm"},{"name":"b","running_story":"storm"}]`
+    report = replay_march(`"running_stories":false,"stories":` + together)
+    expect report.int_at("replayed.views.earlier_unlock") == 2
+    expect report.int_at("replayed.views.wall") == 1
+  })
+}
