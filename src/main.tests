@@ -1,13 +1,14 @@
 import json
 import random
+import time
 import server/access_test { Customer }
 import server/request_search
-import server/scenarios { Reply, anonymous, kill, served_routes, start }
+import server/scenarios { Reply, anonymous, day, kill, move_clock, served_routes, start }
 import ./helpers {
   Who, add_running_story, add_stories, change_story, editor, gift_of, guest, member, set_allowance,
-  site, subscribe, with_server,
+  set_policy, site, with_server,
 }
-import ./model { Account, Article, Browser, Edit, FewViews, Group, Model, Person, Step }
+import ./model { Account, Article, Browser, Day, Edit, Group, Model, Month, Person, Step, far_off }
 
 with scenarios
 
@@ -37,8 +38,13 @@ fn who(person: Person) -> Who {
   }
 }
 
-// What the site knows: each story's latest name, and the newest gift link.
-data Known { names: List<Text>, code: Text = "none yet" }
+// What the site knows: each story's latest name, and the code of its newest gift link.
+data Known { names: List<Text>, codes: List<Text> = List.filled(5, "none yet") }
+
+fn lasting_until(last: Day) -> Text {
+  march = time.parse("2027-03-01T00:00:00Z") else panic("that's a valid time")
+  json.object().put("until", march + day * last).finish()
+}
 
 fn Known.make_edit(edit self, change: Edit) {
   match change {
@@ -52,30 +58,41 @@ fn Known.make_edit(edit self, change: Edit) {
         json.object().put("running_story", group.map(it => it.name)).finish(),
       )
     }
-    :set_free(article, true) => change_story(article.name, `{"emergency":{}}`)
-    :set_free(article, false) => change_story(article.name, `{"emergency":null}`)
-    :set_subscriber(account, true) => subscribe(account.name)
-    :set_subscriber(account, false) => {
+    :set_free(article, some(until)) => {
+      emergency = if until == far_off { "\{}" } else { lasting_until(until) }
+      change_story(article.name, `{"emergency":` + emergency + "}")
+    }
+    :set_free(article, none) => change_story(article.name, `{"emergency":null}`)
+    :set_subscriber(account, some(until)) => {
+      expect site().put("/accounts/{account.name}/subscription", lasting_until(until)).status()
+        == 200
+    }
+    :set_subscriber(account, none) => {
       expect site().delete("/accounts/{account.name}/subscription").status() == 204
     }
     :set_allowance(views) => set_allowance(views)
+    :set_gift_days(days) => set_policy("gift_days", days)
   }
 }
 
 // Takes a step on the server, and compares the reply with a model that has already taken it.
 fn Known.take_step(edit self, step: Step, expected: Model) {
   match step {
-    :view(person, article) | :follow(person, article) => {
-      code = if step is :follow(_, _) { some(@code[..]) } else { none }
+    :view(person, article, link_for) => {
+      code = link_for.map(it => copy @codes[Int(it)])
       reply = who(person).asks_for(@names[Int(article)], code)
-      expect some(reply.text_at("reason")) == expected.views.last().map(it => copy it.1)
+      viewed = expected.views.last() else panic("the model has taken this step")
+      expect reply.text_at("reason") == viewed.reason
+      expect reply.json_at("allowed") == "{viewed.reason != "wall"}"
+      if viewed.link is some(status) { expect reply.text_at("gift") == status }
       expect reply.int_at("meter.used") == expected.used(person)
     }
-    :give(article) => @code = gift_of(article.name)
+    :give(article) => @codes[Int(article)] = gift_of(article.name)
     :sign_in(browser, account) => {
       expect guest(browser.name).signs_in_as(account.name) == expected.used(:signed_in(account))
     }
     :change(change) => @make_edit(change)
+    :pass_days(days) => move_clock(days * day)
     :crash => {
       kill()
       start([])
@@ -83,60 +100,119 @@ fn Known.take_step(edit self, step: Step, expected: Model) {
   }
 }
 
-fn expect_tally(report: Reply, side: Str, expected: Model) {
-  expect report.int_at("{side}.readers_walled") == expected.readers_walled()
-  for reason in ["emergency", "subscription", "earlier_unlock", "gift", "free_view", "wall"] {
-    expect report.int_at("{side}.views.{reason}") == expected.views.count(it => it.1 == reason)
+const reasons = ["emergency", "subscription", "earlier_unlock", "gift", "free_view", "wall"]
+
+fn expect_tally(report: Reply, side: Str, month: Month, expected: Model) {
+  expect report.int_at("{side}.readers_walled") == expected.walled(month).size
+  for reason in reasons {
+    expect report.int_at("{side}.views.{reason}")
+      == expected.views.count(it => it.month == month and it.reason == reason)
+  }
+}
+
+fn random_end(edit rng: random.Rng, today: Day) -> Day? {
+  match rng.below(6) {
+    0 => far_off
+    1..=3 => today + rng.between(0, 3)
+    else => none
   }
 }
 
 // Steps are weighted, since a world with many emergencies and subscribers seldom uses the meter.
-fn random_step(edit rng: random.Rng) -> Step {
+fn random_step(edit rng: random.Rng, today: Day) -> Step {
   (browser, account) = (Browser.all[rng.below(2)], Account.all[rng.below(2)])
   person: Person = if rng.below(2) == 0 { :anonymous(browser) } else { :signed_in(account) }
   article = Article.all[rng.below(5)]
-  match rng.below(40) {
-    0..=11 => :view(person, article)
-    12..=19 => :follow(person, article)
+  match rng.below(45) {
+    0..=11 => :view(person, article, none)
+    12..=18 => :view(person, article, article)
+    19 => :view(person, article, Article.all[rng.below(5)])
     20..=22 => :give(article)
     23..=26 => :sign_in(browser, account)
     27..=32 => :change(:regroup(article, Group.all.get(rng.below(3))))
-    33..=34 => :change(:set_free(article, rng.below(3) == 0))
-    35..=36 => :change(:set_subscriber(account, rng.below(3) == 0))
+    33..=34 => :change(:set_free(article, random_end(edit rng, today)))
+    35..=36 => :change(:set_subscriber(account, random_end(edit rng, today)))
     37 => :change(:set_allowance(rng.below(4)))
-    38 => :change(:rename(article))
+    38 => :change(:set_gift_days([1, 2, 3, 40][rng.below(4)]))
+    39 => :change(:rename(article))
+    40..=43 => :pass_days(rng.between(-1, 3))  // A machine's clock can be set back.
     else => :crash
   }
 }
 
-// Most stories start in a running story, so that regrouping has something to disturb.
+// Most stories start in a running story, so that regrouping has something to disturb. The clock
+// starts late in March, so that April often begins partway through.
 fn random_steps(seed: Int) -> List<Step> {
   var rng = random.new(seed)
-  grouped = Article.all.map(article => Step.change(:regroup(article, Group.all.get(rng.below(3)))))
-  grouped + List.filled_by(50, _ => random_step(edit rng))
+  var steps =
+    Article.all.map(article => Step.change(:regroup(article, Group.all.get(rng.below(3)))))
+  var today = rng.between(20, 30)
+  steps.push(:pass_days(today))
+  for _ in 0..70 {
+    step = random_step(edit rng, today)
+    if step is :pass_days(days) { today += days }
+    steps.push(step)
+  }
+
+  steps
 }
 
+const seeds = 300
+
 test "the server and its replays agree with a plain model" {
-  set_time_limit(120s)
-  seed = each(0..300)
+  set_time_limit(5m)
+  seed = each(0..seeds)
   proposed = seed % 4
   with_server(() => {
     var known = Known { names: Article.all.map(it => "{it.name}") }
     for article in Article.all { add_stories([article.name]) }
     for group in Group.all { add_running_story(group.name, []) }
     set_allowance(2)
-    var actual = Model {}, imagined = Model { allowance: proposed }
+    set_policy("gifts_per_month", 100)
+    var actual = Model {}
     for step in random_steps(seed) {
       actual.apply(step)
-      if step is not :change(:set_allowance(_)) { imagined.apply(step) }
       known.take_step(step, actual)
     }
 
-    unchanged = editor().post("/replays", `{"month":"2027-03"}`)
-    for side in ["recorded", "replayed"] { expect_tally(unchanged, side, actual) }
-    proposal = json.object().put("month", "2027-03").put("free_views", proposed).finish()
-    expect_tally(editor().post("/replays", proposal), "replayed", imagined)
+    for month in [Month.march, :april] {
+      unchanged = editor().post("/replays", json.object().put("month", month.text).finish())
+      for side in ["recorded", "replayed"] { expect_tally(unchanged, side, month, actual) }
+      proposal = json.object().put("month", month.text).put("free_views", proposed).finish()
+      imagined = model.replay(random_steps(seed), month, proposed)
+      expect_tally(editor().post("/replays", proposal), "replayed", month, imagined)
+    }
   })
+}
+
+test "the random steps often meet each reason, each kind of link, and each thing running out" {
+  var met = Map<Text, Int>()
+  for seed in 0..seeds {
+    var world = Model {}
+    for step in random_steps(seed) {
+      world.apply(step)
+      :view(person, article, _) = step else continue
+      viewed = world.views.last() else panic("the model has taken this step")
+      met.increment("{viewed.reason} in {viewed.month}")
+      if viewed.link is some(status) { met.increment("{status} link") }
+      if world.was_spent_in_another_month(article) and viewed.link == "already_spent" {
+        met.increment("last month's link")
+      }
+
+      if world.free_until[Int(article)] is some(end) and end <= world.today {
+        met.increment("emergency over")
+      }
+
+      if person is :signed_in(account)
+          and world.paid_until[Int(account)] is some(end)
+          and end <= world.today {
+        met.increment("subscription over")
+      }
+    }
+  }
+
+  expect met.size == 2 * reasons.size + 5 + 3
+  for _, times in met { expect times >= 20 }
 }
 
 // Uses each route once, which gives the search requests to vary.

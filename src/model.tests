@@ -8,109 +8,179 @@ pub type Account = ann | bo
 pub type Person = anonymous(Browser) | signed_in(Account)
 pub type FewViews = Int where 0 <= it <= 3
 
+// The clock moves by whole days, and day 0 is 1 March 2027.
+pub type Day = Int
+pub const far_off = 1_000
+
+pub table Month | text: Str {
+  march         | "2027-03"
+  april         | "2027-04"
+}
+
 pub type Edit =
   | rename(Article)
   | regroup(Article, Group?)
-  | set_free(Article, Bool)
-  | set_subscriber(Account, Bool)
+  | set_free(Article, until: Day?)
+  | set_subscriber(Account, until: Day?)
   | set_allowance(FewViews)
+  | set_gift_days(Int)
 
-// `follow` views a story by the newest gift link, which may be for another story.
+// A view may come by the newest gift link for some story, which needn't be the one that's viewed.
 pub type Step =
-  | view(Person, Article)
-  | follow(Person, Article)
+  | view(Person, Article, link_for: Article?)
   | give(Article)
   | sign_in(Browser, Account)
   | change(Edit)
+  | pass_days(Int)
   | crash
 
-data Unlock { owner: Person, article: Article, group: Group?, is_counted: Bool }
-data Link { article: Article, is_spent: Bool = false }
+data Unlock { month: Month, owner: Person, article: Article, group: Group?, is_counted: Bool }
+data Link { until: Day, spent_in: Month? = none }
+
+// What a reader was told: the reason, and how their link stood if they had one.
+pub data Viewed { month: Month, person: Person, reason: Text, link: Text? }
 
 pub data Model {
+  today: Day = 0,
   allowance: Int = 2,
+  gift_days: Int = 30,
   groups: [Group?; 5] = [none; 5],
-  is_free: [Bool; 5] = [false; 5],
-  is_subscriber: [Bool; 2] = [false; 2],
-  newest_link: Link? = none,
+  free_until: [Day?; 5] = [none; 5],
+  paid_until: [Day?; 2] = [none; 2],
+  newest_links: [Link?; 5] = [none; 5],
   unlocks: List<Unlock> = [],
-  views: List<(Person, Text)> = [],  // who viewed, and the reason that they were given
-  sign_ins: List<(Browser, Account)> = [],
+  views: List<Viewed> = [],
+  sign_ins: List<(Month, Browser, Account)> = [],
 }
 
-pub fn Model.used(self, person: Person) -> Int {
-  @unlocks.count(unlock => unlock.owner == person and unlock.is_counted)
+pub fn Model.month(self) -> Month {
+  require 0 <= @today < 61
+
+  if @today < 31 { :march } else { :april }
 }
+
+fn Model.is_before(self, until: Day?) -> Bool { until is some(day) and @today < day }
+
+fn Model.unlocks_of(self, person: Person) -> List<Unlock> {
+  @unlocks.filter(unlock => unlock.month == @month() and unlock.owner == person)
+}
+
+pub fn Model.used(self, person: Person) -> Int { @unlocks_of(person).count(it => it.is_counted) }
 
 fn Model.is_unlocked(self, person: Person, article: Article) -> Bool {
   group = @groups[Int(article)]
-  @unlocks.any(unlock => {
+  @unlocks_of(person).any(unlock => {
     is_same_group =
       group is not none and (unlock.group == group or @groups[Int(unlock.article)] == group)
-    unlock.owner == person and (unlock.article == article or is_same_group)
+    unlock.article == article or is_same_group
   })
 }
 
-fn Model.reason(self, person: Person, article: Article, has_link: Bool) -> Text {
-  if @is_free[Int(article)] { return "emergency" }
-  if person is :signed_in(account) and @is_subscriber[Int(account)] { return "subscription" }
+fn Model.link_status(self, link_for: Article, article: Article) -> Text {
+  link = @newest_links[Int(link_for)] else return "unknown"
+  if link_for != article { return "other_story" }
+  if link.spent_in is not none { return "already_spent" }
+  if @is_before(link.until) { "valid" } else { "expired" }
+}
+
+fn Model.reason(self, person: Person, article: Article, has_gift: Bool) -> Text {
+  if @is_before(@free_until[Int(article)]) { return "emergency" }
+  if person is :signed_in(account) and @is_before(@paid_until[Int(account)]) {
+    return "subscription"
+  }
+
   if @is_unlocked(person, article) { return "earlier_unlock" }
-  if has_link and @newest_link == some(Link { article }) { return "gift" }
+  if has_gift { return "gift" }
   if @used(person) < @allowance { "free_view" } else { "wall" }
 }
 
-fn Model.view(edit self, person: Person, article: Article, has_link: Bool) {
-  reason = @reason(person, article, has_link)
-  if reason == "gift" { @newest_link = Link { article, is_spent: true } }
+fn Model.view(edit self, person: Person, article: Article, link_for: Article?) {
+  month = @month()
+  link = link_for.map(it => @link_status(it, article))
+  reason = @reason(person, article, link == "valid")
+  if reason == "gift" and edit @newest_links[Int(article)] is some(spent) { spent.spent_in = month }
   if reason == "gift" or reason == "free_view" or @is_unlocked(person, article) {
     group = @groups[Int(article)]
-    @unlocks.push(Unlock { owner: person, article, group, is_counted: reason == "free_view" })
+    @unlocks.push(Unlock {
+      month,
+      owner: person,
+      article,
+      group,
+      is_counted: reason == "free_view",
+    })
   }
 
-  @views.push((person, reason))
+  @views.push(Viewed { month, person, reason, link })
 }
 
 fn Model.sign_in(edit self, browser: Browser, account: Account) {
   owner = Person.signed_in(account)
-  theirs = @unlocks.filter(unlock => unlock.owner == :anonymous(browser))
+  theirs = @unlocks_of(:anonymous(browser))
   for unlock in theirs.filter(it => it.is_counted) {
-    had_group = unlock.group is not none
-      and @unlocks.any(it => it.owner == owner and it.group == unlock.group)
+    had_group = unlock.group is not none and @unlocks_of(owner).any(it => it.group == unlock.group)
     if not had_group and not @is_unlocked(owner, unlock.article) {
       @unlocks.push(Unlock { ..unlock, owner })
     }
   }
 
   for unlock in theirs { @unlocks.push(Unlock { ..unlock, owner, is_counted: false }) }
-  @sign_ins.push((browser, account))
+  @sign_ins.push((@month(), browser, account))
 }
 
 pub fn Model.apply(edit self, step: Step) {
   match step {
-    :view(person, article) => @view(person, article, false)
-    :follow(person, article) => @view(person, article, true)
-    :give(article) => @newest_link = Link { article }
+    :view(person, article, link_for) => @view(person, article, link_for)
+    :give(article) => @newest_links[Int(article)] = Link { until: @today + @gift_days }
     :sign_in(browser, account) => @sign_in(browser, account)
     :change(:regroup(article, group)) => @groups[Int(article)] = group
-    :change(:set_free(article, is_free)) => @is_free[Int(article)] = is_free
-    :change(:set_subscriber(account, is_paid)) => @is_subscriber[Int(account)] = is_paid
+    :change(:set_free(article, until)) => @free_until[Int(article)] = until
+    :change(:set_subscriber(account, until)) => @paid_until[Int(account)] = until
     :change(:set_allowance(views)) => @allowance = views
+    :change(:set_gift_days(days)) => @gift_days = days
+    :pass_days(days) => @today += days
     :change(:rename(_)) | :crash => {}
   }
 }
 
-fn Model.identify(self, person: Person) -> Person {
+fn Model.identify(self, month: Month, person: Person) -> Person {
   :anonymous(browser) = person else return person
-  (_, account) =
-    @sign_ins.first_where(((each_browser, _)) => each_browser == browser) else return person
+  (_, _, account) = @sign_ins.first_where(it => (it.0, it.1) == (month, browser)) else return person
   :signed_in(account)
 }
 
-pub fn Model.readers_walled(self) -> Int {
-  var walled = List<Person>()
-  for (person, reason) in @views {
-    if reason == "wall" { walled.push_unique(@identify(person)) }
+// Those who had such a view in the month, each once.
+pub fn Model.readers(self, month: Month, is_wanted: fn(Viewed) -> Bool) -> List<Person> {
+  var found = List<Person>()
+  for view in @views {
+    if view.month == month and is_wanted(view) { found.push_unique(@identify(month, view.person)) }
   }
 
-  walled.size
+  found
+}
+
+pub fn Model.walled(self, month: Month) -> List<Person> {
+  @readers(month, it => it.reason == "wall")
+}
+
+pub fn Model.was_spent_in_another_month(self, link_for: Article) -> Bool {
+  @newest_links[Int(link_for)]?.spent_in is some(month) and month != @month()
+}
+
+// What the month's views would have come to under another allowance.
+pub fn replay(steps: [Step], month: Month, allowance: Int) -> Model {
+  var actual = Model {}, imagined = Model { allowance }
+  for step in steps {
+    match step {
+      :view(_, _, _) if actual.month() != month => {}
+      :view(person, article, some(link_for)) if actual.was_spent_in_another_month(link_for) => {
+        imagined.view(person, article, none)
+      }
+      :change(:set_allowance(_)) => {}
+      else => imagined.apply(step)
+    }
+
+    actual.apply(step)
+  }
+
+  imagined
 }
