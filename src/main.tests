@@ -1,4 +1,4 @@
-import json
+import json { Json }
 import random
 import time
 import server/access_test { Customer }
@@ -8,7 +8,9 @@ import ./helpers {
   Who, add_running_story, add_stories, change_story, editor, gift_of, guest, member, set_allowance,
   set_policy, site, with_server,
 }
-import ./model { Account, Article, Browser, Day, Edit, Group, Model, Month, Person, Step, far_off }
+import ./model {
+  Account, Article, Browser, Day, Edit, Group, Listed, Model, Month, Person, Step, Trial, far_off,
+}
 
 with scenarios
 
@@ -110,6 +112,54 @@ fn expect_tally(report: Reply, side: Str, month: Month, expected: Model) {
   }
 }
 
+fn expect_report(report: Reply, month: Month, actual: Model, imagined: Model) {
+  expect_tally(report, "recorded", month, actual)
+  expect_tally(report, "replayed", month, imagined)
+  (were, would_be) = (actual.walled(month), imagined.walled(month))
+  expect report.int_at("readers") == actual.readers(month, _ => true).size
+  expect report.int_at("newly_walled") == would_be.count(it => not were.has(it))
+  expect report.int_at("no_longer_walled") == were.count(it => not would_be.has(it))
+}
+
+data ListedJson is Json { name: Text, access: Text?, running_story: Text?? }
+
+fn ask_for_replay(month: Month, trial: Trial) -> Reply {
+  stories = trial.listed.map(listed => ListedJson {
+    name: listed.article.name,
+    access: listed.is_free.map(is_free => if is_free { "free" } else { "metered" }),
+    running_story: listed.group.map(group => group.map(it => "{it.name}")),
+  })
+
+  body = json.object()
+    .put("month", month.text)
+    .put("free_views", trial.allowance)
+    .put("gift_links", trial.has_links)
+    .put("emergencies", trial.has_emergencies)
+    .put("running_stories", trial.has_groups)
+    .put("stories", stories)
+  editor().post("/replays", body.finish())
+}
+
+const real_groups = [Group.red, :blue]
+
+fn random_trial(edit rng: random.Rng) -> Trial {
+  var trial = Trial {
+    has_links: rng.chance(0.7),
+    has_emergencies: rng.chance(0.6),
+    has_groups: rng.chance(0.6),
+  }
+
+  if rng.chance(0.5) { trial.allowance = rng.below(4) }
+  for article in rng.sample(Article.all, rng.below(5)) {
+    var listed = Listed { article, is_free: none, group: none }
+    if rng.chance(0.5) { listed.is_free = rng.chance(0.5) }
+    if rng.chance(0.7) { listed.group = some(Group.all.get(rng.below(5))) }
+    trial.listed.push(listed)
+  }
+
+  trial
+}
+
 fn random_end(edit rng: random.Rng, today: Day) -> Day? {
   match rng.below(6) {
     0 => far_off
@@ -129,7 +179,7 @@ fn random_step(edit rng: random.Rng, today: Day) -> Step {
     19 => :view(person, article, Article.all[rng.below(5)])
     20..=22 => :give(article)
     23..=26 => :sign_in(browser, account)
-    27..=32 => :change(:regroup(article, Group.all.get(rng.below(3))))
+    27..=32 => :change(:regroup(article, real_groups.get(rng.below(3))))
     33..=34 => :change(:set_free(article, random_end(edit rng, today)))
     35..=36 => :change(:set_subscriber(account, random_end(edit rng, today)))
     37 => :change(:set_allowance(rng.below(4)))
@@ -142,10 +192,9 @@ fn random_step(edit rng: random.Rng, today: Day) -> Step {
 
 // Most stories start in a running story, so that regrouping has something to disturb. The clock
 // starts late in March, so that April often begins partway through.
-fn random_steps(seed: Int) -> List<Step> {
-  var rng = random.new(seed)
+fn random_steps(edit rng: random.Rng) -> List<Step> {
   var steps =
-    Article.all.map(article => Step.change(:regroup(article, Group.all.get(rng.below(3)))))
+    Article.all.map(article => Step.change(:regroup(article, real_groups.get(rng.below(3)))))
   var today = rng.between(20, 30)
   steps.push(:pass_days(today))
   for _ in 0..70 {
@@ -162,25 +211,31 @@ const seeds = 300
 test "the server and its replays agree with a plain model" {
   set_time_limit(5m)
   seed = each(0..seeds)
-  proposed = seed % 4
+  var rng = random.new(seed)
+  steps = random_steps(edit rng)
   with_server(() => {
     var known = Known { names: Article.all.map(it => "{it.name}") }
     for article in Article.all { add_stories([article.name]) }
-    for group in Group.all { add_running_story(group.name, []) }
+    for group in real_groups { add_running_story(group.name, []) }
     set_allowance(2)
     set_policy("gifts_per_month", 100)
     var actual = Model {}
-    for step in random_steps(seed) {
+    for step in steps {
       actual.apply(step)
       known.take_step(step, actual)
     }
 
-    for month in [Month.march, :april] {
-      unchanged = editor().post("/replays", json.object().put("month", month.text).finish())
-      for side in ["recorded", "replayed"] { expect_tally(unchanged, side, month, actual) }
-      proposal = json.object().put("month", month.text).put("free_views", proposed).finish()
-      imagined = model.replay(random_steps(seed), month, proposed)
-      expect_tally(editor().post("/replays", proposal), "replayed", month, imagined)
+    for month in Month.all {
+      trials = [
+        Trial {},
+        Trial { allowance: seed % 4 },
+        random_trial(edit rng),
+        random_trial(edit rng),
+      ]
+      for trial in trials {
+        imagined = if trial == (Trial {}) { actual } else { model.replay(steps, month, trial) }
+        expect_report(ask_for_replay(month, trial), month, actual, imagined)
+      }
     }
   })
 }
@@ -188,8 +243,8 @@ test "the server and its replays agree with a plain model" {
 test "the random steps often meet each reason, each kind of link, and each thing running out" {
   var met = Map<Text, Int>()
   for seed in 0..seeds {
-    var world = Model {}
-    for step in random_steps(seed) {
+    var world = Model {}, rng = random.new(seed)
+    for step in random_steps(edit rng) {
       world.apply(step)
       :view(person, article, _) = step else continue
       viewed = world.views.last() else panic("the model has taken this step")

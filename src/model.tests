@@ -2,7 +2,7 @@
 // with. It calls none of the server's code. Its world is small, so that random steps overlap.
 
 pub type Article = a | b | c | d | e
-pub type Group = red | blue
+pub type Group = red | blue | green | pink  // Editors only add the first two.
 pub type Browser = phone | laptop
 pub type Account = ann | bo
 pub type Person = anonymous(Browser) | signed_in(Account)
@@ -34,6 +34,17 @@ pub type Step =
   | pass_days(Int)
   | crash
 
+// What a replay changes. `group` is `some(none)` to take a story out of its running story.
+pub data Listed { article: Article, is_free: Bool?, group: Group?? }
+
+pub data Trial {
+  allowance: FewViews? = none,
+  has_links: Bool = true,
+  has_emergencies: Bool = true,
+  has_groups: Bool = true,
+  listed: List<Listed> = [],
+}
+
 data Unlock { month: Month, owner: Person, article: Article, group: Group?, is_counted: Bool }
 data Link { until: Day, spent_in: Month? = none }
 
@@ -41,6 +52,7 @@ data Link { until: Day, spent_in: Month? = none }
 pub data Viewed { month: Month, person: Person, reason: Text, link: Text? }
 
 pub data Model {
+  trial: Trial = Trial {},
   today: Day = 0,
   allowance: Int = 2,
   gift_days: Int = 30,
@@ -61,6 +73,22 @@ pub fn Model.month(self) -> Month {
 
 fn Model.is_before(self, until: Day?) -> Bool { until is some(day) and @today < day }
 
+fn Model.is_free(self, article: Article) -> Bool {
+  for listed in @trial.listed {
+    if listed.article == article and listed.is_free is some(answer) { return answer }
+  }
+
+  @trial.has_emergencies and @is_before(@free_until[Int(article)])
+}
+
+fn Model.group_of(self, article: Article) -> Group? {
+  for listed in @trial.listed {
+    if listed.article == article and listed.group is some(answer) { return answer }
+  }
+
+  if @trial.has_groups { @groups[Int(article)] } else { none }
+}
+
 fn Model.unlocks_of(self, person: Person) -> List<Unlock> {
   @unlocks.filter(unlock => unlock.month == @month() and unlock.owner == person)
 }
@@ -68,10 +96,10 @@ fn Model.unlocks_of(self, person: Person) -> List<Unlock> {
 pub fn Model.used(self, person: Person) -> Int { @unlocks_of(person).count(it => it.is_counted) }
 
 fn Model.is_unlocked(self, person: Person, article: Article) -> Bool {
-  group = @groups[Int(article)]
+  group = @group_of(article)
   @unlocks_of(person).any(unlock => {
     is_same_group =
-      group is not none and (unlock.group == group or @groups[Int(unlock.article)] == group)
+      group is not none and (unlock.group == group or @group_of(unlock.article) == group)
     unlock.article == article or is_same_group
   })
 }
@@ -84,14 +112,14 @@ fn Model.link_status(self, link_for: Article, article: Article) -> Text {
 }
 
 fn Model.reason(self, person: Person, article: Article, has_gift: Bool) -> Text {
-  if @is_before(@free_until[Int(article)]) { return "emergency" }
+  if @is_free(article) { return "emergency" }
   if person is :signed_in(account) and @is_before(@paid_until[Int(account)]) {
     return "subscription"
   }
 
   if @is_unlocked(person, article) { return "earlier_unlock" }
-  if has_gift { return "gift" }
-  if @used(person) < @allowance { "free_view" } else { "wall" }
+  if has_gift and @trial.has_links { return "gift" }
+  if @used(person) < (@trial.allowance else @allowance) { "free_view" } else { "wall" }
 }
 
 fn Model.view(edit self, person: Person, article: Article, link_for: Article?) {
@@ -100,7 +128,7 @@ fn Model.view(edit self, person: Person, article: Article, link_for: Article?) {
   reason = @reason(person, article, link == "valid")
   if reason == "gift" and edit @newest_links[Int(article)] is some(spent) { spent.spent_in = month }
   if reason == "gift" or reason == "free_view" or @is_unlocked(person, article) {
-    group = @groups[Int(article)]
+    group = @group_of(article)
     @unlocks.push(Unlock {
       month,
       owner: person,
@@ -166,16 +194,15 @@ pub fn Model.was_spent_in_another_month(self, link_for: Article) -> Bool {
   @newest_links[Int(link_for)]?.spent_in is some(month) and month != @month()
 }
 
-// What the month's views would have come to under another allowance.
-pub fn replay(steps: [Step], month: Month, allowance: Int) -> Model {
-  var actual = Model {}, imagined = Model { allowance }
+// What the month's views would have come to under another policy.
+pub fn replay(steps: [Step], month: Month, trial: Trial) -> Model {
+  var actual = Model {}, imagined = Model { trial }
   for step in steps {
     match step {
       :view(_, _, _) if actual.month() != month => {}
       :view(person, article, some(link_for)) if actual.was_spent_in_another_month(link_for) => {
         imagined.view(person, article, none)
       }
-      :change(:set_allowance(_)) => {}
       else => imagined.apply(step)
     }
 
