@@ -1,6 +1,7 @@
 // The meter: what one reader has unlocked in one month, and how each view is decided.
 import server/store
 import ./catalog { Grouping, RunningId, StoryId }
+import ./plain_meter { PlainHistory }
 
 // The limit keeps a history small enough to save whole at each unlock.
 pub type Allowance = Int where 0 <= it <= 1_000
@@ -36,6 +37,17 @@ pub fn History.new() -> History { History {} }
 
 // How many free views the reader has had.
 pub fn History.used(self) -> Size { @counted.size }
+
+pub spec fn History.plain(self) -> PlainHistory {
+  claim every story: StoryId { result.stories.has(story) == @stories.has(story) }
+  claim every id: RunningId { result.running_stories.has(id) == @running_stories.has(id) }
+
+  PlainHistory {
+    stories: SpecSet.of(@stories.keys()),
+    running_stories: SpecSet.of(@running_stories.keys()),
+    counted: @counted.entry_list(),
+  }
+}
 
 // A story is unlocked if the reader has opened it, or any story that was or now is in the running
 // story that it's in.
@@ -109,6 +121,7 @@ pub spec fn History.charges_once(self, own: History, other: History, grouping: G
 
 fn History.opens(self, story: StoryId, grouping: Grouping) -> Bool {
   claim result == @has_unlocked(story, grouping)
+  claim result == @plain().opens(story, grouping.contents())
 
   if @stories.has(story) { return true }
   running = grouping.get(story) else return false
@@ -170,6 +183,10 @@ pub fn History.view(edit self, view: View, grouping: Grouping) -> Outcome {
         or (@stories.has(view.story) and grouping.row(view.story) == some(running)))
   }
 
+  // This is for the proof about replays.
+  claim result == (old self).plain().outcome(view, grouping.contents())
+  claim @plain() == (old self).plain().after_view(view, grouping.contents())
+
   is_unlocked = @opens(view.story, grouping)
   outcome =
     choose(view.is_free, view.is_subscriber, is_unlocked, view.has_gift, @used() < view.allowance)
@@ -202,7 +219,26 @@ pub fn History.merge(edit self, other: History, grouping: Grouping) {
     }
   }
 
+  // This is for the proof about replays.
+  claim @plain() == (old self).plain().after_merge(other.plain(), grouping.contents())
+
+  spec own = @plain()
+  spec views = other.counted.entry_list()
+  spec var done = 0
+  spec var added: List<plain_meter.Counted> = []
   for story, running in other.counted {
+    invariant 0 <= done <= views.size and _rest.entry_list() == views[done..]
+    invariant added == own.new_among(views[..done], grouping.contents())
+    invariant @counted.entry_list() == own.counted + added
+    invariant every held: StoryId {
+      @stories.has(held) == (own.stories.has(held) or any view in added { view.key == held })
+    }
+
+    invariant every held: RunningId {
+      @running_stories.has(held)
+        == (own.running_stories.has(held) or any view in added { view.value == some(held) })
+    }
+
     invariant @includes(old self)
     invariant @counted.size >= old @counted.size
     invariant every held, its_running in old @counted { @counted.get(held) == some(its_running) }
@@ -228,10 +264,12 @@ pub fn History.merge(edit self, other: History, grouping: Grouping) {
       }
     }
 
+    spec done += 1
     if @opens(story, grouping) { continue }
     if running is some(id) and @running_stories.has(id) { continue }
     @unlock(story, running)
     @counted[story] = running
+    spec added = added + [views[done - 1]]
   }
 
   @stories.add_all(other.stories)

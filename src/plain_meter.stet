@@ -1,0 +1,137 @@
+// The meter as plain values, for proofs alone. History.view and History.merge claim to do exactly
+// this, which is how a replay is known to repeat what the paywall did.
+import ./catalog { RunningId, StoryId }
+import ./meter { Outcome, View }
+
+pub type Groups = SpecMap<StoryId, RunningId>
+
+// A story that cost a free view, and the running story that it was in then.
+pub type Counted = MapEntry<StoryId, RunningId?>
+
+// `counted` is a list, since a merge depends on the order of the visitor's views.
+pub spec data PlainHistory {
+  stories: SpecSet<StoryId>,
+  running_stories: SpecSet<RunningId>,
+  counted: List<Counted>,
+}
+
+pub spec fn empty_history() -> PlainHistory {
+  PlainHistory { stories: SpecSet<StoryId>(), running_stories: SpecSet<RunningId>(), counted: [] }
+}
+
+pub spec fn PlainHistory.opens(self, story: StoryId, groups: Groups) -> Bool {
+  @stories.has(story)
+    or (groups.get(story) is some(running)
+      and (@running_stories.has(running)
+        or any other: StoryId { @stories.has(other) and groups.get(other) == some(running) }))
+}
+
+pub spec fn PlainHistory.outcome(self, view: View, groups: Groups) -> Outcome {
+  if view.is_free { return :emergency }
+  if view.is_subscriber { return :subscription }
+  if @opens(view.story, groups) { return :earlier_unlock }
+  if view.has_gift { return :gift }
+  if @counted.size < view.allowance { :free_view } else { :wall }
+}
+
+pub spec fn PlainHistory.after_view(self, view: View, groups: Groups) -> PlainHistory {
+  outcome = @outcome(view, groups)
+  if not @opens(view.story, groups) and outcome is not (:gift | :free_view) { return self }
+  running = groups.get(view.story)
+  PlainHistory {
+    stories: @stories.with_key(view.story),
+    running_stories: if running is some(id) {
+      @running_stories.with_key(id)
+    } else {
+      @running_stories
+    },
+    counted: if outcome is :free_view {
+      @counted + [Counted { key: view.story, value: running }]
+    } else {
+      @counted
+    },
+  }
+}
+
+// Whether counting `earlier` has already paid for `later`.
+pub spec fn pays_for(earlier: Counted, later: Counted, groups: Groups) -> Bool {
+  running_now = groups.get(later.key)
+  earlier.key == later.key
+    or (later.value is not none and earlier.value == later.value)
+    or (running_now is not none
+      and (earlier.value == running_now or groups.get(earlier.key) == running_now))
+}
+
+// Those of a visitor's free views that a merge adds to this history.
+pub spec fn PlainHistory.new_among(self, views: [Counted], groups: Groups) -> [Counted] {
+  last = views.last() else return []
+  added = @new_among(views[..views.size - 1], groups)
+  is_paid_for = @opens(last.key, groups)
+    or (last.value is some(running) and @running_stories.has(running))
+    or any earlier in added { pays_for(earlier, last, groups) }
+  if is_paid_for { added } else { added + [last] }
+}
+
+pub spec fn PlainHistory.after_merge(self, other: PlainHistory, groups: Groups) -> PlainHistory {
+  PlainHistory {
+    stories: @stories.union(other.stories),
+    running_stories: @running_stories.union(other.running_stories),
+    counted: @counted + @new_among(other.counted, groups),
+  }
+}
+
+// Equal sets and maps may be in different orders, so it takes a lemma to use one for the other.
+pub proof fn views_alike(
+  a: PlainHistory,
+  b: PlainHistory,
+  view: View,
+  a_groups: Groups,
+  b_groups: Groups,
+) {
+  require a == b and a_groups == b_groups
+  claim a.outcome(view, a_groups) == b.outcome(view, b_groups)
+  claim a.after_view(view, a_groups) == b.after_view(view, b_groups)
+
+  opens_alike(a, b, view.story, a_groups, b_groups)
+}
+
+pub proof fn merges_alike(
+  a: PlainHistory,
+  b: PlainHistory,
+  a_other: PlainHistory,
+  b_other: PlainHistory,
+  a_groups: Groups,
+  b_groups: Groups,
+) {
+  require a == b and a_other == b_other and a_groups == b_groups
+  claim a.after_merge(a_other, a_groups) == b.after_merge(b_other, b_groups)
+
+  adds_alike(a, b, a_other.counted, a_groups, b_groups)
+}
+
+proof fn opens_alike(
+  a: PlainHistory,
+  b: PlainHistory,
+  story: StoryId,
+  a_groups: Groups,
+  b_groups: Groups,
+) {
+  require a == b and a_groups == b_groups
+  claim a.opens(story, a_groups) == b.opens(story, b_groups)
+}
+
+proof fn adds_alike(
+  a: PlainHistory,
+  b: PlainHistory,
+  views: [Counted],
+  a_groups: Groups,
+  b_groups: Groups,
+) {
+  require a == b and a_groups == b_groups
+  claim a.new_among(views, a_groups) == b.new_among(views, b_groups)
+
+  if views.last() is some(last) {
+    adds_alike(a, b, views[..views.size - 1], a_groups, b_groups)
+    opens_alike(a, b, last.key, a_groups, b_groups)
+  }
+}
