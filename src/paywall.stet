@@ -3,6 +3,7 @@ import ./catalog { StoryId }
 import ./gift { GiftStatus, status_of }
 import ./meter { History, Outcome, View }
 import ./month { month_of }
+import ./past { is_on_record, records, sign_in_is_on_record, view_is_on_record }
 import ./reader { Reader, account, visitor }
 import ./state { State }
 import ./visit { RecordedSignIn, RecordedView }
@@ -61,6 +62,14 @@ pub fn view(edit state: State, reader: Reader, story: StoryId, code: Str?, now: 
 
   claim state.histories.differs_only_at(old state.histories, (month_of(now), reader))
 
+  // The visit is recorded as it happened.
+  claim state.visits.row((month_of(now), state.last_id)) is some(:view(recorded))
+    and recorded.reader == reader
+    and recorded.facts.story == story
+    and recorded.outcome == result.outcome
+    and records(old state, state, month_of(now), :view(recorded))
+  claim if is_on_record(old state) { is_on_record(state) }
+
   month = month_of(now)
   link = if code is some(given) { state.gifts.get(given) } else { none }
   gift = code.map(_ => status_of(link, story, now))
@@ -83,6 +92,13 @@ pub fn view(edit state: State, reader: Reader, story: StoryId, code: Str?, now: 
   is_replayable = link is some(found) and found.is_valid_but_for_this_month(story, now)
   gift_code = if is_replayable { code } else { none }
   state.record(month, :view(RecordedView { reader, facts, gift_code, outcome }))
+  proof view_is_on_record(old state, state, month, RecordedView {
+    reader,
+    facts,
+    gift_code,
+    outcome,
+  })
+
   Answer { outcome, gift }
 }
 
@@ -104,9 +120,13 @@ pub fn sign_in(edit state: State, visitor_id: Str, account_id: Str, now: Moment)
 
   claim state.histories.differs_only_at(old state.histories, (month_of(now), account(account_id)))
 
+  // The visit is recorded as it happened.
+  claim if is_on_record(old state) { is_on_record(state) }
+
   month = month_of(now)
   var history = state.history(month, account(account_id))
   history.merge(state.history(month, visitor(visitor_id)), state.grouping)
   state.histories.put((month, account(account_id)), history)
   state.record(month, :sign_in(RecordedSignIn { visitor_id, account_id }))
+  proof sign_in_is_on_record(old state, state, month, RecordedSignIn { visitor_id, account_id })
 }

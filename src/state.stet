@@ -8,6 +8,7 @@ import ./catalog { Grouping, RunningId, RunningStory, Story, StoryId, regroup }
 import ./gift { Gift }
 import ./meter { Allowance, History }
 import ./month { Month, month_of }
+import ./past { earlier_events_stand, is_on_record, past_of }
 import ./reader { Reader, account }
 import ./visit { Regrouping, Visit }
 
@@ -48,6 +49,8 @@ pub const database = saved_state.Database<State>.new()
 
 // Returns a number that's greater than any that it has returned before.
 pub fn State.next_id(edit self) -> Int {
+  claim if is_on_record(old self) { is_on_record(self) }
+
   @last_id += 1
   @last_id
 }
@@ -70,6 +73,10 @@ pub fn State.running_story(self, id: RunningId) -> RunningStory {
 }
 
 pub fn State.regroup(edit self, story: StoryId, running: RunningId?) {
+  claim if is_on_record(old self) { is_on_record(self) } by {
+    earlier_events_stand(past_of(old self), past_of(self), old @last_id)
+  }
+
   if @grouping.get(story) == running { return }
   regroup(edit @grouping, story, running)
   number = @next_id()
@@ -157,5 +164,10 @@ pub State is saved_state.Stored {
       and regroupings.all_old_rows(before.regroupings, _ => false)
     kept_record = tx.keeps_rule("the record of a month is only added to", record_stays)
     proved require kept_record
+
+    // Whatever changes a grouping, a history or a spent gift records that, for replays to find.
+    if not tx.skips_proof {
+      proved require if is_on_record(before) { is_on_record(after) }
+    }
   }
 }

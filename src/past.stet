@@ -1,0 +1,262 @@
+// What the recorded visits and regroupings add up to, for proofs alone. Every change keeps
+// `is_on_record` true, and from that an unchanged replay is proved to tell what really happened.
+import server/store
+import ./catalog { RunningId, StoryId }
+import ./meter { History }
+import ./month { Month, month_of }
+import ./plain_meter { Groups, PlainHistory, empty_history, merges_alike, views_alike }
+import ./reader { Reader, account, visitor }
+import ./state { State }
+import ./visit { RecordedSignIn, RecordedView, Regrouping, Visit }
+
+// Each of its methods says how things stood just after the event with some number.
+pub spec data Past {
+  visits: store.Table<(Month, Int), Visit, store.OnDisk>,
+  regroupings: store.Table<Int, Regrouping>,
+}
+
+pub spec fn past_of(state: State) -> Past {
+  Past { visits: state.visits, regroupings: state.regroupings }
+}
+
+pub spec fn Past.groups(self, number: Int) -> Groups {
+  decreases number
+
+  if not (0 < number <= Int.max_value()) { return SpecMap<StoryId, RunningId>() }
+  earlier = @groups(number - 1)
+  change = @regroupings.row(number) else return earlier
+  running = change.running else return earlier.without(change.story)
+  earlier.with_entry(change.story, running)
+}
+
+pub spec fn Past.history(self, month: Month, reader: Reader, number: Int) -> PlainHistory {
+  decreases number
+
+  if not (0 < number <= Int.max_value()) { return empty_history() }
+  earlier = @history(month, reader, number - 1)
+  match @visits.row((month, number)) {
+    some(:view(view)) if view.reader == reader =>
+      earlier.after_view(view.facts, @groups(number - 1))
+    some(:sign_in(sign_in)) if account(sign_in.account_id) == reader => {
+      anonymous = @history(month, visitor(sign_in.visitor_id), number - 1)
+      earlier.after_merge(anonymous, @groups(number - 1))
+    }
+    else => earlier
+  }
+}
+
+pub spec fn Past.has_spent(self, month: Month, code: Text, number: Int) -> Bool {
+  decreases number
+
+  if not (0 < number <= Int.max_value()) { return false }
+  @has_spent(month, code, number - 1)
+    or (@visits.row((month, number)) is some(:view(view))
+      and view.outcome is :gift
+      and view.gift_code == some(code))
+}
+
+// Whether this view's outcome follows from the events before it.
+pub spec fn Past.explains(self, month: Month, number: Int, view: RecordedView) -> Bool {
+  view.outcome == @history(month, view.reader, number - 1).outcome(view.facts, @groups(number - 1))
+    and view.facts.has_gift
+      == (view.gift_code is some(code) and not @has_spent(month, code, number - 1))
+}
+
+// Whether each event has a number of its own, up to `last`, and each view is explained.
+pub spec fn Past.is_sound(self, last: Int) -> Bool {
+  last >= 0
+    and (every number: Int { @regroupings.row(number) is none or 0 < number <= last })
+    and every month: Month, number: Int {
+      if @visits.row((month, number)) is some(visit) {
+        0 < number <= last
+          and @regroupings.row(number) is none
+          and if visit is :view(view) { @explains(month, number, view) }
+      }
+    }
+}
+
+pub spec fn saved_plainly(state: State, month: Month, reader: Reader) -> PlainHistory {
+  history = state.histories.row((month, reader)) else return empty_history()
+  history.plain()
+}
+
+pub spec fn was_spent_in(state: State, month: Month, code: Text) -> Bool {
+  state.gifts.row(code)?.spent_at is some(spent) and month_of(spent) == month
+}
+
+// Whether the saved grouping, histories and spent gifts are just what the record adds up to.
+pub spec fn is_on_record(state: State) -> Bool {
+  opaque
+  past = past_of(state)
+  past.is_sound(state.last_id)
+    and state.grouping.contents() == past.groups(state.last_id)
+    and (every month: Month, reader: Reader {
+      saved_plainly(state, month, reader) == past.history(month, reader, state.last_id)
+    })
+    and every month: Month, code: Text {
+      was_spent_in(state, month, code) == past.has_spent(month, code, state.last_id)
+    }
+}
+
+pub proof fn new_state_is_on_record() { claim is_on_record(State {}) }
+
+// Whether `after` has recorded this one visit since `before`, and regrouped nothing.
+pub spec fn records(before: State, after: State, month: Month, visit: Visit) -> Bool {
+  after.last_id == before.last_id + 1
+    and after.visits.row((month, after.last_id)) == some(visit)
+    and after.visits.differs_only_at(before.visits, (month, after.last_id))
+    and identical(after.regroupings, before.regroupings)
+    and identical(after.grouping, before.grouping)
+}
+
+pub proof fn view_is_on_record(before: State, after: State, month: Month, view: RecordedView) {
+  spec earlier = saved_plainly(before, month, view.reader)
+  spec groups = before.grouping.contents()
+
+  require records(before, after, month, :view(view))
+  require view.outcome == earlier.outcome(view.facts, groups)
+  require saved_plainly(after, month, view.reader) == earlier.after_view(view.facts, groups)
+  require after.histories.differs_only_at(before.histories, (month, view.reader))
+  require view.facts.has_gift
+    == (view.gift_code is some(code) and not was_spent_in(before, month, code))
+  require every any_month: Month, code: Text {
+    was_spent_in(after, any_month, code)
+      == (was_spent_in(before, any_month, code)
+        or (any_month == month and view.outcome is :gift and view.gift_code == some(code)))
+  }
+
+  claim if is_on_record(before) { is_on_record(after) }
+
+  if not is_on_record(before) { return }
+  (past, later, last) = (past_of(before), past_of(after), before.last_id)
+  earlier_events_stand(past, later, last)
+  views_alike(
+    earlier,
+    past.history(month, view.reader, last),
+    view.facts,
+    groups,
+    past.groups(last),
+  )
+  prove later.explains(month, last + 1, view)
+  prove later.is_sound(last + 1)
+  prove saved_plainly(after, month, view.reader) == later.history(month, view.reader, last + 1)
+}
+
+pub proof fn sign_in_is_on_record(
+  before: State,
+  after: State,
+  month: Month,
+  sign_in: RecordedSignIn,
+) {
+  spec reader = account(sign_in.account_id)
+  spec own = saved_plainly(before, month, reader)
+  spec anonymous = saved_plainly(before, month, visitor(sign_in.visitor_id))
+  spec groups = before.grouping.contents()
+
+  require records(before, after, month, :sign_in(sign_in))
+  require saved_plainly(after, month, reader) == own.after_merge(anonymous, groups)
+  require after.histories.differs_only_at(before.histories, (month, reader))
+  require identical(after.gifts, before.gifts)
+
+  claim if is_on_record(before) { is_on_record(after) }
+
+  if not is_on_record(before) { return }
+  (past, later, last) = (past_of(before), past_of(after), before.last_id)
+  earlier_events_stand(past, later, last)
+  merges_alike(
+    own,
+    past.history(month, reader, last),
+    anonymous,
+    past.history(month, visitor(sign_in.visitor_id), last),
+    groups,
+    past.groups(last),
+  )
+  prove later.is_sound(last + 1)
+  prove saved_plainly(after, month, reader) == later.history(month, reader, last + 1)
+}
+
+// Whether `later` has just the same events as this, up to `last`.
+pub spec fn Past.is_start_of(self, later: Past, last: Int) -> Bool {
+  (every number: Int {
+    number > last or later.regroupings.row(number) == @regroupings.row(number)
+  })
+    and every month: Month, number: Int {
+      number > last or later.visits.row((month, number)) == @visits.row((month, number))
+    }
+}
+
+// Recording an event changes nothing about those before it.
+pub proof fn earlier_events_stand(past: Past, later: Past, last: Int) {
+  require past.is_start_of(later, last) and past.is_sound(last)
+  claim identical(later.groups(last), past.groups(last)) by {
+    groups_stand(past, later, last, last)
+  }
+
+  claim every month: Month, reader: Reader {
+    identical(later.history(month, reader, last), past.history(month, reader, last))
+  } by {
+    history_stands(past, later, last, month, reader, last)
+  }
+
+  claim every month: Month, code: Text {
+    later.has_spent(month, code, last) == past.has_spent(month, code, last)
+  } by {
+    spending_stands(past, later, last, month, code, last)
+  }
+
+  claim every month: Month, number: Int {
+    if past.visits.row((month, number)) is some(:view(view)) { later.explains(month, number, view) }
+  } by {
+    if past.visits.row((month, number)) is some(:view(recorded)) {
+      groups_stand(past, later, last, number - 1)
+      history_stands(past, later, last, month, recorded.reader, number - 1)
+      if recorded.gift_code is some(code) {
+        spending_stands(past, later, last, month, code, number - 1)
+      }
+    }
+  }
+}
+
+proof fn groups_stand(past: Past, later: Past, last: Int, number: Int) {
+  require past.is_start_of(later, last) and number <= last
+  claim identical(later.groups(number), past.groups(number))
+  decreases number
+
+  if number > 0 { groups_stand(past, later, last, number - 1) }
+}
+
+proof fn history_stands(
+  past: Past,
+  later: Past,
+  last: Int,
+  month: Month,
+  reader: Reader,
+  number: Int,
+) {
+  require past.is_start_of(later, last) and number <= last
+  claim identical(later.history(month, reader, number), past.history(month, reader, number))
+  decreases number
+
+  if 0 < number <= Int.max_value() {
+    groups_stand(past, later, last, number - 1)
+    history_stands(past, later, last, month, reader, number - 1)
+    if past.visits.row((month, number)) is some(:sign_in(sign_in)) {
+      history_stands(past, later, last, month, visitor(sign_in.visitor_id), number - 1)
+    }
+  }
+}
+
+proof fn spending_stands(
+  past: Past,
+  later: Past,
+  last: Int,
+  month: Month,
+  code: Text,
+  number: Int,
+) {
+  require past.is_start_of(later, last) and number <= last
+  claim later.has_spent(month, code, number) == past.has_spent(month, code, number)
+  decreases number
+
+  if number > 0 { spending_stands(past, later, last, month, code, number - 1) }
+}
