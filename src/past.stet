@@ -2,7 +2,7 @@
 // `is_on_record` true, and from that an unchanged replay is proved to tell what really happened.
 import server/store
 import ./catalog { RunningId, StoryId }
-import ./meter { History }
+import ./meter { Outcome }
 import ./month { Month, month_of }
 import ./plain_meter { Groups, PlainHistory, empty_history, merges_alike, views_alike }
 import ./reader { Reader, account, visitor }
@@ -53,6 +53,15 @@ pub spec fn Past.has_spent(self, month: Month, code: Text, number: Int) -> Bool 
     or (@visits.row((month, number)) is some(:view(view))
       and view.outcome is :gift
       and view.gift_code == some(code))
+}
+
+// How many of the month's views had this outcome.
+pub spec fn Past.decided(self, month: Month, outcome: Outcome, number: Int) -> Int {
+  decreases number
+
+  if not (0 < number <= Int.max_value()) { return 0 }
+  is_one = @visits.row((month, number)) is some(:view(view)) and view.outcome == outcome
+  @decided(month, outcome, number - 1) + if is_one { 1 } else { 0 }
 }
 
 // Whether this view's outcome follows from the events before it.

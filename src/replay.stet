@@ -1,12 +1,16 @@
 // Runs a month's recorded visits through the meter again, under a policy that an editor proposes.
 // Readers are taken to make the same visits, whatever they're told.
+part replay_proof
+
 import json { Json }
 import ./catalog { Grouping, RunningId, StoryId, regroup }
 import ./meter { Allowance, History, Outcome, View }
 import ./month { Month }
+import ./past { Past, is_on_record, past_of }
+import ./plain_meter { PlainHistory, empty_history, merges_alike, views_alike }
 import ./reader { Reader, account, visitor }
 import ./state { State }
-import ./visit { RecordedSignIn, RecordedView, Regrouping }
+import ./visit { RecordedSignIn, RecordedView, Regrouping, Visit }
 
 // How the policy differs from what was in force at each visit. By default, it doesn't.
 pub data Proposal {
@@ -20,6 +24,15 @@ pub data Proposal {
   running: Map<StoryId, RunningId?> = Map(),
 }
 
+pub spec fn Proposal.changes_nothing(self) -> Bool {
+  @free_views is none
+    and @has_gift_links
+    and @has_emergencies
+    and @has_running_stories
+    and @is_free.is_empty()
+    and @running.is_empty()
+}
+
 // Views, by how they were decided.
 pub data Outcomes {
   emergency: Int = 0,
@@ -28,6 +41,17 @@ pub data Outcomes {
   gift: Int = 0,
   free_view: Int = 0,
   wall: Int = 0,
+}
+
+pub spec fn Outcomes.count(self, outcome: Outcome) -> Int {
+  match outcome {
+    :emergency => @emergency
+    :subscription => @subscription
+    :earlier_unlock => @earlier_unlock
+    :gift => @gift
+    :free_view => @free_view
+    :wall => @wall
+  }
 }
 
 fn Outcomes.add(edit self, outcome: Outcome) {
@@ -49,6 +73,10 @@ pub data Report is Json {
   replayed: Tally,
   newly_walled: Int,
   no_longer_walled: Int,
+}
+
+pub spec fn Report.shows_no_change(self) -> Bool {
+  @replayed == @recorded and @newly_walled == 0 and @no_longer_walled == 0
 }
 
 // What happened to one reader.
@@ -110,6 +138,8 @@ fn Replay.view(edit self, recorded: RecordedView) {
 
   claim if not @proposal.has_gift_links { @replayed_views.gift == old @replayed_views.gift }
 
+  claim if @proposal.changes_nothing() { @is_after_view(old self, recorded) }
+
   facts = @facts_of(recorded)
   edit reader = @readers.get_or_insert(recorded.reader, Replayed {})
   outcome = reader.history.view(facts, @grouping)
@@ -125,6 +155,8 @@ fn Replay.view(edit self, recorded: RecordedView) {
 }
 
 fn Replay.sign_in(edit self, recorded: RecordedSignIn) {
+  claim if @proposal.changes_nothing() { @is_after_sign_in(old self, recorded) }
+
   _ = @first_accounts.get_or_insert(recorded.visitor_id, recorded.account_id)
   anonymous = copy (@readers.get(visitor(recorded.visitor_id))?.history else History())
   edit reader = @readers.get_or_insert(account(recorded.account_id), Replayed {})
@@ -132,8 +164,13 @@ fn Replay.sign_in(edit self, recorded: RecordedSignIn) {
 }
 
 fn Replay.finish(take self) -> Report {
+  claim result.recorded.views == old @recorded_views
+  claim if (old self).has_agreed() { result.shows_no_change() }
+
   // A visitor who signed in is the same person as the account, and mustn't be counted twice.
   for visitor_id, account_id in @first_accounts {
+    invariant if (old self).has_agreed() { @has_agreed() }
+
     anonymous = @readers.swap_remove(visitor(visitor_id)) else continue
     @readers.get_or_insert(account(account_id), Replayed {}).fate.join(anonymous.fate)
   }
@@ -153,23 +190,54 @@ fn Replay.finish(take self) -> Report {
 fn Replay.count(self, test: fn(Fate) -> Bool) -> Int { @readers.count((_, it) => test(it.fate)) }
 
 pub fn run(state: State, month: Month, take proposal: Proposal) -> Report {
+  spec is_unchanged = (old proposal).changes_nothing() and is_on_record(state)
+  spec record = past_of(state)
+
+  // Under an unchanged policy, every view of the month is counted, and comes out as it really did.
+  claim if is_unchanged { result.shows_no_change() }
+  claim if is_unchanged {
+    every outcome: Outcome {
+      result.replayed.views.count(outcome) == record.decided(month, outcome, state.last_id)
+    }
+  }
+
   var replay = Replay(proposal)
+  spec var done = 0  // the number of the last event that was applied
+  prove if is_unchanged { record.is_sound(state.last_id) }
 
   // Those of earlier months are applied too, to find how stories were grouped as this one began.
   regroupings = state.regroupings.all().to_list()
   var applied = 0
   for row in state.visits.all().under(month) {
+    invariant if is_unchanged { replay.has_reached(state, month, done, applied) }
+    invariant if is_unchanged { are_visits_after(_rest.rows_left(), record, month, done) }
+
     (_, number) = row.key()
+    prove row.key().0 == month and state.visits.row((month, number)) is not none
     while regroupings.get(applied) is some((made, change)) and made < number {
+      invariant if is_unchanged { replay.has_reached(state, month, done, applied) }
+      invariant if is_unchanged { has_no_visit(record, month, done, number - 1) }
+
+      spec before = replay
       replay.regroup(change)
+      proof if is_unchanged {
+        repeats_regrouping(before, replay, record, month, done, made)
+      }
+
       applied += 1
+      spec done = made
     }
 
+    spec before = replay
     match row.value() {
       :view(recorded) => replay.view(recorded)
       :sign_in(recorded) => replay.sign_in(recorded)
     }
+
+    proof if is_unchanged { repeats_visit(before, replay, record, month, done, number) }
+    spec done = number
   }
 
+  proof if is_unchanged { no_more_are_decided(record, month, done, state.last_id) }
   replay.finish()
 }

@@ -30,6 +30,11 @@ data NewReplay is Json {
 }
 
 fn proposal_of(state: State, new: NewReplay) -> Proposal {
+  // A request that has only a month changes nothing.
+  claim if new == (NewReplay { month: new.month, free_views: none }) {
+    succeeds and result.changes_nothing()
+  }
+
   var proposal = Proposal {
     free_views: new.free_views,
     has_gift_links: new.gift_links,
