@@ -99,6 +99,20 @@ test "only a subscriber gives, and only so many a month" {
   })
 }
 
+test "a gift that's spent or expired still counts, and a lower quota applies at once" {
+  with_server(() => {
+    add_stories(["a"])
+    set_policy("gift_days", 1)
+    codes = [gift_of("a"), gift_of("a"), gift_of("a")]
+    expect guest("ann").follows(codes[0], "a") == ("gift", "valid")
+    move_clock(2 * day)
+    expect site().get("/accounts/giver/gifts").int_at("remaining") == 7
+    set_policy("gifts_per_month", 2)
+    expect site().get("/accounts/giver/gifts").int_at("remaining") == 0
+    expect site().post("/accounts/giver/gifts", `{"story":"a"}`).text_at("error") == "no_gifts_left"
+  })
+}
+
 test "a retry under an idempotency key gets the same link" {
   with_server(() => {
     add_stories(["a"])

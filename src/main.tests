@@ -290,6 +290,28 @@ test "no sequence of requests breaks a rule or gets a 500" (seed: request_search
   request_search.run(with_server, seed, set_up_newsroom)
 }
 
+test "a name or an id has 1 to 500 bytes, isn't just a dot or two, and is compared exactly" {
+  with_server(() => {
+    add_stories(["news"])
+    accepted: List<Text> = ["ann", "Ann", "ann ", "...", "é".repeat(250)]
+    refused: List<Text> = ["", ".", "..", "é".repeat(250) + "x"]
+    for name in accepted + refused {
+      named = json.object().put("name", name).finish()
+      for path in ["/stories", "/running-stories"] {
+        expect editor().post(path, named).status() == if accepted.has(name) { 201 } else { 400 }
+      }
+    }
+
+    for id in accepted {
+      expect [guest(id), member(id)].all(it => it.reads("news") == "free_view")
+    }
+
+    for id in refused {
+      expect [guest(id), member(id)].all(it => it.asks_for("news").status() == 400)
+    }
+  })
+}
+
 test "a time at or past either end of the calendar is kept" {
   with_server(() => {
     add_stories(["a", "b"])

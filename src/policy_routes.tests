@@ -1,3 +1,4 @@
+import json
 import server/scenarios
 import ./helpers { add_stories, editor, guest, set_allowance, with_server }
 
@@ -24,5 +25,23 @@ test "a policy that makes no sense is refused" {
     }
 
     expect editor().get("/policy").int_at("free_views") == 5
+  })
+}
+
+test "each number is accepted up to its limit, and changing one leaves the others" {
+  with_server(() => {
+    for (field, least, most) in [
+      ("free_views", 0, 1000),
+      ("gifts_per_month", 0, 1000),
+      ("gift_days", 1, 3650),
+    ] {
+      for (value, status) in [(least, 200), (most, 200), (least - 1, 400), (most + 1, 400)] {
+        expect editor().patch("/policy", json.object().put(field, value).finish()).status()
+          == status
+      }
+    }
+
+    expect editor().get("/policy").body
+      == `{"free_views":1000,"gifts_per_month":1000,"gift_days":3650}`
   })
 }

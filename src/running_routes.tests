@@ -48,6 +48,19 @@ test "a renamed running story stays unlocked" {
   })
 }
 
+test "a running story answers to each name that it has had, and no other can take one" {
+  with_server(() => {
+    for name in ["storm", "budget"] { add_running_story(name, []) }
+    add_stories(["a"])
+    expect editor().patch("/running-stories/storm", `{"name":"hurricane"}`).status() == 200
+    for name in [`"storm"`, `"hurricane"`] {
+      grouped = editor().patch("/stories/a", `{"running_story":` + name + "}")
+      expect grouped.text_at("running_story") == "hurricane"
+      expect editor().patch("/running-stories/budget", `{"name":` + name + "}").status() == 409
+    }
+  })
+}
+
 test "a change that names an unknown running story does nothing" {
   with_server(() => {
     add_stories(["a"])
