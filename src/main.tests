@@ -4,6 +4,7 @@ import time
 import server/access_test { Customer }
 import server/request_search
 import server/scenarios { Reply, anonymous, day, kill, move_clock, served_routes, start }
+import server/two_worlds
 import ./helpers {
   Who, add_running_story, add_stories, change_story, editor, gift_of, guest, member, set_allowance,
   set_policy, site, with_server,
@@ -30,6 +31,21 @@ test "each route refuses strangers, and all tokens but those of its own kind" {
 
       expect right.call(method, path, "").status() != 401
     }
+  })
+}
+
+test "editors and strangers can't tell who read a story" {
+  two_worlds.run(with_server, worlds => {
+    add_stories(["a"])
+    _ = worlds.secretly_either(
+      owner: site(),
+      outsiders: [editor(), anonymous()],
+      () => member("ann").asks_for("a"),
+      () => guest("phone").asks_for("a"),
+    )
+
+    _ = member("ann").used()  // The site can tell.
+    expect editor().post("/replays", `{"month":"2027-03","free_views":0}`).int_at("readers") == 1
   })
 }
 

@@ -15,12 +15,20 @@ spec fn saved_history(state: State, reader: Reader, now: Moment) -> History {
   state.histories.row((month_of(now), reader)) else History()
 }
 
+spec fn is_in_emergency(state: State, story: StoryId, now: Moment) -> Bool {
+  state.stories.row(story)?.emergency is some(emergency)
+    and if emergency.until is some(until) { now < until }
+}
+
+spec fn has_paid(state: State, reader: Reader, now: Moment) -> Bool {
+  reader.is_account and state.subscriptions.row(reader.id) is some(paid) and now < paid
+}
+
 // Whether the reader can open the story without spending anything.
 spec fn can_open(state: State, reader: Reader, story: StoryId, now: Moment) -> Bool {
-  is_free = state.stories.row(story)?.emergency is some(emergency)
-    and if emergency.until is some(until) { now < until }
-  is_paid = reader.is_account and state.subscriptions.row(reader.id) is some(paid) and now < paid
-  is_free or is_paid or saved_history(state, reader, now).has_unlocked(story, state.grouping)
+  is_in_emergency(state, story, now)
+    or has_paid(state, reader, now)
+    or saved_history(state, reader, now).has_unlocked(story, state.grouping)
 }
 
 spec fn is_good_gift(state: State, code: Str?, story: StoryId, now: Moment) -> Bool {
@@ -54,6 +62,27 @@ pub fn view(edit state: State, reader: Reader, story: StoryId, code: Str?, now: 
   } else {
     identical(state.gifts, old state.gifts)
   }
+
+  // The reason is the first that applies, and nobody else's history has any part in it.
+  claim result.outcome == saved_history(old state, reader, now)
+    .plain()
+    .outcome(
+      View {
+        story,
+        allowance: old state.policy.free_views,
+        is_free: is_in_emergency(old state, story, now),
+        is_subscriber: has_paid(old state, reader, now),
+        has_gift: had_gift,
+      },
+      (old state.grouping).contents(),
+    )
+
+  claim result.gift
+    == if code is some(given) {
+      some(status_of((old state.gifts).row(given), story, now))
+    } else {
+      none
+    }
 
   // The unlock is saved, for this reader and this month alone.
   claim if result.outcome is (:earlier_unlock | :gift | :free_view) {

@@ -1,12 +1,14 @@
 // The routes that the site calls for its readers.
+part privacy_proof
+
 import error
 import json { Json }
 import server/http { Request, Response, SignedIn }
 import server/verbs { Verbs }
 import ./catalog { Name }
 import ./gift { GiftStatus }
-import ./meter { Outcome }
-import ./month { end_of, month_of }
+import ./meter { History, Outcome }
+import ./month { Month, end_of, month_of }
 import ./paywall
 import ./reader { Reader, ReaderId, account, visitor }
 import ./state { State, database }
@@ -49,14 +51,18 @@ type GiftCode = Text where it.size <= 500
 data NewView is Json { visitor: ReaderId?, account: ReaderId?, story: Name, gift: GiftCode? }
 data Decision is Json { allowed: Bool, reason: Outcome, gift: GiftStatus?, meter: Meter }
 
+fn decide(edit state: State, reader: Reader, name: Str, code: Str?, now: Moment) -> Decision {
+  story = state.story_named(name)
+  answer = paywall.view(edit state, reader, story, code, now)
+  reason = answer.outcome
+  meter = meter_of(state, reader, now)
+  Decision { allowed: reason is not :wall, reason, gift: answer.gift, meter }
+}
+
 fn view(site: SignedIn<Text>, request: Request, asked: NewView) -> Response {
   reader = one_reader(asked.visitor, asked.account)
   database.write(request, site, (state, tx) => {
-    story = state.story_named(asked.story)
-    answer = paywall.view(edit state, reader, story, asked.gift, tx.now)
-    reason = answer.outcome
-    meter = meter_of(state, reader, tx.now)
-    http.json_of(200, Decision { allowed: reason is not :wall, reason, gift: answer.gift, meter })
+    http.json_of(200, decide(edit state, reader, asked.story, asked.gift, tx.now))
   })
 }
 
