@@ -197,9 +197,7 @@ pub spec fn Past.is_start_of(self, later: Past, last: Int) -> Bool {
 // Recording an event changes nothing about those before it.
 pub proof fn earlier_events_stand(past: Past, later: Past, last: Int) {
   require past.is_start_of(later, last) and past.is_sound(last)
-  claim identical(later.groups(last), past.groups(last)) by {
-    groups_stand(past, later, last, last)
-  }
+  claim identical(later.groups(last), past.groups(last))
 
   claim every month: Month, reader: Reader {
     identical(later.history(month, reader, last), past.history(month, reader, last))
@@ -209,29 +207,15 @@ pub proof fn earlier_events_stand(past: Past, later: Past, last: Int) {
 
   claim every month: Month, code: Text {
     later.has_spent(month, code, last) == past.has_spent(month, code, last)
-  } by {
-    spending_stands(past, later, last, month, code, last)
   }
 
   claim every month: Month, number: Int {
     if past.visits.row((month, number)) is some(:view(view)) { later.explains(month, number, view) }
   } by {
     if past.visits.row((month, number)) is some(:view(recorded)) {
-      groups_stand(past, later, last, number - 1)
       history_stands(past, later, last, month, recorded.reader, number - 1)
-      if recorded.gift_code is some(code) {
-        spending_stands(past, later, last, month, code, number - 1)
-      }
     }
   }
-}
-
-proof fn groups_stand(past: Past, later: Past, last: Int, number: Int) {
-  require past.is_start_of(later, last) and number <= last
-  claim identical(later.groups(number), past.groups(number))
-  decreases number
-
-  if number > 0 { groups_stand(past, later, last, number - 1) }
 }
 
 proof fn history_stands(
@@ -247,25 +231,9 @@ proof fn history_stands(
   decreases number
 
   if 0 < number <= Int.max_value() {
-    groups_stand(past, later, last, number - 1)
     history_stands(past, later, last, month, reader, number - 1)
     if past.visits.row((month, number)) is some(:sign_in(sign_in)) {
       history_stands(past, later, last, month, visitor(sign_in.visitor_id), number - 1)
     }
   }
-}
-
-proof fn spending_stands(
-  past: Past,
-  later: Past,
-  last: Int,
-  month: Month,
-  code: Text,
-  number: Int,
-) {
-  require past.is_start_of(later, last) and number <= last
-  claim later.has_spent(month, code, number) == past.has_spent(month, code, number)
-  decreases number
-
-  if number > 0 { spending_stands(past, later, last, month, code, number - 1) }
 }

@@ -91,8 +91,6 @@ pub proof fn views_alike(
   require a == b and a_groups == b_groups
   claim a.outcome(view, a_groups) == b.outcome(view, b_groups)
   claim a.after_view(view, a_groups) == b.after_view(view, b_groups)
-
-  opens_alike(a, b, view.story, a_groups, b_groups)
 }
 
 pub proof fn merges_alike(
@@ -109,17 +107,6 @@ pub proof fn merges_alike(
   adds_alike(a, b, a_other.counted, a_groups, b_groups)
 }
 
-proof fn opens_alike(
-  a: PlainHistory,
-  b: PlainHistory,
-  story: StoryId,
-  a_groups: Groups,
-  b_groups: Groups,
-) {
-  require a == b and a_groups == b_groups
-  claim a.opens(story, a_groups) == b.opens(story, b_groups)
-}
-
 proof fn adds_alike(
   a: PlainHistory,
   b: PlainHistory,
@@ -132,6 +119,5 @@ proof fn adds_alike(
 
   if views.last() is some(last) {
     adds_alike(a, b, views[..views.size - 1], a_groups, b_groups)
-    opens_alike(a, b, last.key, a_groups, b_groups)
   }
 }

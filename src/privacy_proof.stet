@@ -35,9 +35,5 @@ pub fn others_history_is_hidden(
   first = told(edit state, reader, name, code, now)
   second = told(edit changed, reader, name, code, now)
   prove first.0 == second.0
-  prove (first.1 is :decided(_)) == (second.1 is :decided(_))
-  prove if first.1 is :decided(a) and second.1 is :decided(b) { a.reason == b.reason }
-  prove if first.1 is :decided(a) and second.1 is :decided(b) { a.gift == b.gift }
-  prove if first.1 is :decided(a) and second.1 is :decided(b) { a.meter == b.meter }
   proof_only(identical(first, second))
 }
