@@ -227,6 +227,7 @@ pub fn History.merge(edit self, other: History, grouping: Grouping) {
   spec var done = 0
   spec var added: List<plain_meter.Counted> = []
   for story, running in other.counted {
+    // So far, this is `own` and the views in `added`.
     invariant 0 <= done <= views.size and _rest.entry_list() == views[done..]
     invariant added == own.new_among(views[..done], grouping.contents())
     invariant @counted.entry_list() == own.counted + added
@@ -239,19 +240,7 @@ pub fn History.merge(edit self, other: History, grouping: Grouping) {
         == (own.running_stories.has(held) or any view in added { view.value == some(held) })
     }
 
-    invariant @includes(old self)
-    invariant @counted.size >= old @counted.size
-    invariant every held, its_running in old @counted { @counted.get(held) == some(its_running) }
-    invariant every held, _ in @counted { (old @counted).has(held) or not _rest.has(held) }
     invariant @charges_once(old self, other, grouping)
-    invariant every held in @stories {
-      (old @stories).has(held) or (@counted.has(held) and other.stories.has(held))
-    }
-
-    invariant every held in @running_stories {
-      (old @running_stories).has(held) or other.running_stories.has(held)
-    }
-
     invariant every held in @running_stories {
       (old @running_stories).has(held) or @has_added_under(old self, held, grouping)
     }
