@@ -1,4 +1,5 @@
-import server/scenarios { Reply, day, move_clock, stored_rows }
+import tasks
+import server/scenarios { Reply, day, kill, move_clock, start }
 import ./helpers {
   add_running_story, add_stories, change_story, editor, gift_of, guest, member, set_allowance,
   with_server,
@@ -58,6 +59,44 @@ test "an unchanged replay uses the allowance and the grouping of each visit's ow
     report = replay_march()
     expect report.json_at("replayed") == report.json_at("recorded")
     expect report.int_at("readers") == 1 and walled(report) == 1
+  })
+}
+
+// The proof about replays trusts the store for this.
+test "a saved history keeps the order of its views, which a merge can depend on" {
+  (order, reason) = each((["a", "b"], "free_view"), (["b", "a"], "wall"))
+  with_server(() => {
+    set_allowance(2)
+    add_running_story("storm", ["a"])
+    add_stories(["b", "c"])
+    for story in order { _ = guest("phone").reads(story) }
+    change_story("a", `{"running_story":null}`)
+    change_story("b", `{"running_story":"storm"}`)
+    kill()
+    start([])
+    _ = guest("phone").signs_in_as("ann")
+    expect member("ann").reads("c") == reason
+    report = replay_march()
+    expect report.json_at("replayed") == report.json_at("recorded")
+  })
+}
+
+test "views, a sign-in and a regrouping at the same time are replayed as they happened" {
+  with_server(() => {
+    set_allowance(1)
+    add_running_story("storm", ["a", "b"])
+    _ = guest("phone").reads("a")
+    _ = simulate(only: [], () => tasks.map_index(4, i => match i {
+      0 => guest("phone").signs_in_as("ann")
+      1 => editor().patch("/stories/b", `{"running_story":null}`).status()
+      2 => guest("phone").asks_for("b").status()
+      else => member("ann").asks_for("b").status()
+    }))
+
+    report = replay_march()
+    expect report.json_at("replayed") == report.json_at("recorded")
+    expect ["free_view", "earlier_unlock", "wall"].sum(it => report.int_at("replayed.views.{it}"))
+      == 3
   })
 }
 
