@@ -44,7 +44,8 @@ The allowance
   was spent isn't given back.
 
 Gifts
-- Only a subscriber can make a gift link, and making it uses one of their month's gifts.
+- Only a subscriber can make a gift link, and making it uses one of their month's gifts, whatever
+  becomes of it. A new `gifts_per_month` applies at once.
 - A link is for one story and the first reader who needs it. Its unlock ends with the month, as any
   other does, and is merged at sign-in, as any other is.
 - A link lasts `gift_days` from when it was made (at most 3,650), even if the subscription ends.

@@ -67,22 +67,42 @@ On four cores it decided 22,000 views a second. Replaying 3 million visits by 95
 
 ## What's proved, and what's tested
 Proved, for requests that complete, and trusting the store:
-- No route takes an unlock away, or makes a name lead to another story. A view of an unlocked story
-  is let in and costs nothing, however stories are grouped by then.
+- No route takes an unlock away, hands a free view back, or makes a name lead to another story. A
+  view of an unlocked story is let in and costs nothing, however stories are grouped by then.
 - A gift or a free view is spent exactly when the reader has no other way in, the gift first, and a
   free view only within the allowance. The wall is for exactly those who have neither.
-- The gift that lets a reader in is marked as spent, and no route can change a spent gift.
+- A new gift link is a subscriber's, and lasts the `gift_days` of that moment. No route changes its
+  story or its expiry, or spends it late. The gift that lets a reader in is marked as spent, and no
+  route can change a spent gift.
 - After a sign-in, the account has every unlock of both histories, and no story is counted twice.
   It's only charged for views that the visitor spent on something that it hadn't unlocked, and the
-  merge adds none for a running story that's already counted.
-- No route edits or removes a recorded visit.
+  merge adds none for a story that shares a running story with a counted one, now or as each was read.
+- A sign-in hands no view back. The account's all stay counted. So does each of the visitor's that's
+  new to the account, unless another of theirs is counted for the same running story.
+- Every route keeps the saved groupings, histories and spent gifts in step with the record of visits
+  and regroupings, and none edits or removes what's recorded.
+- A replay that changes nothing has the month's real number of views for each reason, the same
+  `recorded` and `replayed`, and nobody newly or no longer walled. That holds even if the clock has
+  been set back. It's for data that these routes made, starting from an empty store: nothing checks
+  the saved rows against the record as the server runs.
+- In a replay, a story that's listed as free, as metered or in a running story stays so, whatever is
+  turned off. Reading that list and the switches from the request is only tested.
+- Changing one reader's history makes no difference to another's meter, or to the decision or
+  refusal that they get for a view. That goes for a browser and its account too. The proof trusts the
+  handlers to pass the right reader, and says nothing of timing. A sign-in is meant to tell the
+  account, and whoever has a link can see that it's spent.
+
+The rules that are named in `State.rules` are also checked at run time, at every change.
 
 Only tested:
 - That requests and replies are translated correctly, that editors' changes are saved as they were
-  sent, and where a month begins and ends.
-- Who may call each route, who may give a gift, and how many.
-- That a visitor's view of a running story that's new to the account stays counted at sign-in.
-- Recording and replays. Replays use the proved meter, and are compared, along with the whole server,
-  with a plain model on 300 random months. The compiler checks that a replay saves nothing.
+  sent, the limits on names and numbers, and where a month begins and ends.
+- Who may call each route, and that editors and strangers can't tell who read a story.
+- That a subscriber who asks for a link gets one, and how many they may give.
+- What a replay reports under a changed policy, and how any replay counts readers. The compiler
+  checks that a replay saves nothing.
+- The whole server is compared with a plain model on 300 random runs, in which a month may end, and
+  links, subscriptions and emergencies run out. Each run's replays change any mix of the allowance,
+  the switches and the stories, and every number in their reports is compared.
 - Requests at the same time, crashes and disk faults, in simulation, and the largest inputs, in
   test/largest.py.
