@@ -99,6 +99,8 @@ type Replay {
   recorded_views: Outcomes = Outcomes {},
   replayed_views: Outcomes = Outcomes {},
 }
+  claim every method { identical(@proposal, old @proposal) }
+
   // A story that's listed stays where it was put, whatever is turned off.
   claim every story, running in @proposal.running { @grouping.row(story) == running }
   claim if not @proposal.has_running_stories {
@@ -106,6 +108,8 @@ type Replay {
   }
 
 fn Replay.new(take proposal: Proposal) -> Replay {
+  claim identical(result.proposal, old proposal)
+
   var grouping = Grouping()
   for story, running in proposal.running { regroup(edit grouping, story, running) }
   Replay { proposal, grouping }
@@ -129,6 +133,12 @@ fn Replay.facts_of(self, recorded: RecordedView) -> View {
 }
 
 fn Replay.view(edit self, recorded: RecordedView) {
+  spec decided = (old self).plain_history(recorded.reader)
+    .outcome((old self).facts_of(recorded), (old @grouping).contents())
+
+  // The meter decides the view, by this replay's grouping.
+  claim @replayed_views.count(decided) == (old @replayed_views).count(decided) + 1
+
   // A story that's listed is free or metered as it says, whatever is turned off.
   claim (@replayed_views.emergency > old @replayed_views.emergency)
     == match @proposal.is_free.get(recorded.facts.story) {
