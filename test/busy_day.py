@@ -45,6 +45,20 @@ def send_views(first):
         assert write(connection, f"view-{number}", "POST", "/views", view)["reason"] == "free_view"
 
 
+def check_every_write():
+    """Each of the site's writes still works, and a retry still gets the first reply."""
+    connection = connect()
+    for number, request in enumerate([
+        ("POST", "/views", {"visitor": "phone", "story": "news"}),
+        ("POST", "/sign-ins", {"visitor": "phone", "account": "ann"}),
+        ("PUT", "/accounts/ann/subscription", {"until": "9999-01-01T00:00:00Z"}),
+        ("POST", "/accounts/ann/gifts", {"story": "news"}),
+        ("DELETE", "/accounts/ann/subscription", None),
+    ]):
+        first = write(connection, f"late-{number}", *request)
+        assert write(connection, f"late-{number}", *request) == first, request
+
+
 settings = {"EDITOR_TOKENS": f"eve:{EDITOR}", "SITE_TOKENS": f"web:{SITE}", "DATA": "data"}
 with open("server.log", "a") as log:
     server = subprocess.Popen([os.environ["PROGRAM"]], env=os.environ | settings, stderr=log)
@@ -53,5 +67,6 @@ try:
     write(connect(), "add", "POST", "/stories", {"name": "news"}, EDITOR)
     with multiprocessing.get_context("fork").Pool(CONNECTIONS) as pool:
         pool.map(send_views, range(CONNECTIONS))
+    check_every_write()
 finally:
     server.kill()
