@@ -29,8 +29,8 @@ In another shell:
 ## Routes
 Bodies are JSON, times are RFC 3339, and `?` marks an optional field. A failure is
 `{"error": code, "message": …}`. Send a slash in a name as `%2F` in a path. A list takes `limit` and
-`from`, which is the last page's `next`. A write may have an `idempotency-key` header.
-`GET /healthz` needs no token.
+`from`, which is the last page's `next`. Any number of writes may have an `idempotency-key` header,
+and for a day a repeat gets the first reply. `GET /healthz` needs no token.
 
 | The site calls | With | To |
 |-|-|-|
@@ -104,5 +104,5 @@ Only tested:
 - The whole server is compared with a plain model on 300 random runs, in which a month may end, and
   links, subscriptions and emergencies run out. Each run's replays change any mix of the allowance,
   the switches and the stories, and every number in their reports is compared.
-- Requests at the same time, crashes and disk faults, in simulation, and the largest inputs, in
-  test/largest.py.
+- Requests at the same time, crashes and disk faults, in simulation. The scripts in test/ try the
+  largest inputs, and a busy day of idempotency keys.

@@ -53,9 +53,12 @@ pub fn main() {
 
   http_config = http.Config { max_body: 65_536 }
 
+  // The site is one caller, and may send an idempotency key with every reader's every view.
+  store_options = saved_state.Options { max_idempotency_keys_per_caller: system.no_limit }
+
   // Check the settings first, since opening the data may upgrade it, and that can't be undone.
   http_config.validate(host)
-  with saved_state.Store = saved_state_disk.open(database) {
+  with saved_state.Store = saved_state_disk.open(database, store_options) {
     cores.each(config.core_count(port), _ => {
       http.serve(
         host,
