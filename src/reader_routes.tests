@@ -81,6 +81,20 @@ test "a running story is counted once, even if it's split up before the sign-in"
   })
 }
 
+test "a running story isn't charged again to an account whose story was moved into it" {
+  with_server(() => {
+    set_allowance(2)
+    add_stories(["tremor", "budget"])
+    add_running_story("earthquake", ["rescue"])
+    _ = member("ann").reads("tremor")
+    change_story("tremor", `{"running_story":"earthquake"}`)
+    _ = guest("phone").reads("rescue")
+    change_story("rescue", `{"running_story":null}`)
+    expect guest("phone").signs_in_as("ann") == 1
+    expect member("ann").reads("budget") == "free_view"
+  })
+}
+
 test "a view of a running story that's new to the account stays counted, even once it's split up" {
   with_server(() => {
     add_running_story("storm", ["warning", "landfall"])
