@@ -49,13 +49,14 @@ pub spec fn History.plain(self) -> PlainHistory {
   }
 }
 
-// A story is unlocked if the reader has opened it, or any story that was or now is in the running
-// story that it's in.
+// A running story is unlocked by any unlocked story that was in it when opened, or is in it now.
+spec fn History.has_unlocked_running(self, running: RunningId?, grouping: Grouping) -> Bool {
+  running is some(id)
+    and (@running_stories.has(id) or any story in @stories { grouping.row(story) == some(id) })
+}
+
 pub spec fn History.has_unlocked(self, story: StoryId, grouping: Grouping) -> Bool {
-  @stories.has(story)
-    or (grouping.row(story) is some(running)
-      and (@running_stories.has(running)
-        or any other in @stories { grouping.row(other) == some(running) }))
+  @stories.has(story) or @has_unlocked_running(grouping.row(story), grouping)
 }
 
 // Whether this has all that `other` has unlocked, however the stories are grouped from now on.
@@ -67,7 +68,7 @@ pub spec fn History.includes(self, other: History) -> Bool {
 // Whether a visitor's free view of `story`, which was in `running` then, bought something that this
 // history doesn't have.
 spec fn History.lacks(self, story: StoryId, running: RunningId?, grouping: Grouping) -> Bool {
-  not @has_unlocked(story, grouping) and if running is some(id) { not @running_stories.has(id) }
+  not @has_unlocked(story, grouping) and not @has_unlocked_running(running, grouping)
 }
 
 // Whether this counts a view that `own` doesn't, of a story that was or now is in `running`.
@@ -102,8 +103,8 @@ pub spec fn History.refunds_nothing(
 }
 
 // Whether that merge counted nothing twice. A view is only added if the visitor spent it, on
-// something that's new to the account, and not for a running story that has a view already, as
-// stories were grouped then or are now.
+// something that's new to the account, and not for a running story that has a view already. A
+// view is for both the running story that its story was in then, and the one that it's in now.
 pub spec fn History.charges_once(self, own: History, other: History, grouping: Grouping) -> Bool {
   every added, running in @counted {
     if not own.counted.has(added) {
@@ -111,8 +112,10 @@ pub spec fn History.charges_once(self, own: History, other: History, grouping: G
         and own.lacks(added, running, grouping)
         and every story, its_running in @counted {
           if story != added {
-            (running is none or its_running != running)
-              and (grouping.row(added) is none or grouping.row(story) != grouping.row(added))
+            not any id: RunningId {
+              (running == some(id) or grouping.row(added) == some(id))
+                and (its_running == some(id) or grouping.row(story) == some(id))
+            }
           }
         }
     }

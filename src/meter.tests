@@ -17,6 +17,39 @@ test "a lower allowance takes nothing back" {
   expect read_story(edit history, 1, allowance: 0) == :earlier_unlock
 }
 
+const places: List<RunningId?> = [none, some(RunningId(10)), some(RunningId(11))]
+
+// Story 0 is in the first of these places, story 1 in the second, and so on.
+fn grouping_of(chosen: [Int]) -> Grouping {
+  var grouping = Grouping()
+  for story, place in chosen {
+    catalog.regroup(edit grouping, StoryId(story), places[place])
+  }
+
+  grouping
+}
+
+fn history_of(stories: [Int], grouping: Grouping) -> History {
+  var history = History()
+  for story in stories {
+    _ = history.view(View { story: StoryId(story), allowance: 5 }, grouping)
+  }
+
+  history
+}
+
+test "two stories that share a running story count as one, whoever read which, in any order" {
+  earlier = [each(0..3), each(0..3)]
+  later = [each(0..3), each(0..3)]
+  do_share = [1, 2].any(place => [0, 1].all(it => earlier[it] == place or later[it] == place))
+
+  order = each([0, 1], [1, 0])
+  read_signed_in = each(0, 1)
+  var own = history_of(order[..read_signed_in], grouping_of(earlier))
+  own.merge(history_of(order[read_signed_in..], grouping_of(earlier)), grouping_of(later))
+  expect own.used() == if do_share { 1 } else { 2 }
+}
+
 // NOTES.md has this as an open question.
 test "two stories that took turns in a running story are merged in the order they were read" {
   var earlier = Grouping(), later = Grouping()
