@@ -10,9 +10,12 @@ SPEC.md leaves these open. Each says what the service does until the owner decid
   view, and each account that signs in on a browser takes on what was read there anonymously.
 - **Does reading a story as a subscriber, or during an emergency, unlock it?** No. Only a free view
   or a gift does, so the story is metered as usual once the subscription or the emergency ends.
-- **Are two stories one, if one left a running story and the other joined it?** At sign-in, a visitor's
-  views are counted in the order they were made. If the one that left was read first, it unlocks the
-  other, and they count as one. If it was read second, they count as two.
+- **Does a story that moved between two running stories make them one?** At sign-in, a visitor's
+  views are counted in the order they were made. If the one that moved was read first, it pays for
+  their stories in both. If it wasn't, they count as two. They could instead always count as one.
+- **Should a replay repeat an older version's mistakes?** It doesn't: it uses today's meter. Where an
+  older one charged a reader too much, even an unchanged replay may differ from `recorded`, which
+  stays true. Otherwise every old rule would have to be kept, and each visit would name its own.
 - **How long are visits kept?** For ever, so that any month can be replayed. Nothing erases a reader.
 
 ## Rules that must always hold
@@ -40,6 +43,8 @@ Stories
 The allowance
 - A new allowance applies at once, to the month so far. It's at most 1,000, as is `gifts_per_month`.
 - Merged histories can add up to more than the allowance. All that's in them stays unlocked.
+- At sign-in, a visitor's free view isn't counted if the account has unlocked the running story that
+  it was read in, or the one that it's in now.
 - At sign-in, a visitor's free view isn't counted if the account had the story by a gift. A gift that
   was spent isn't given back.
 

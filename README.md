@@ -83,7 +83,7 @@ Proved, for requests that complete, and trusting the store:
   and regroupings, and none edits or removes what's recorded.
 - A replay that changes nothing has the month's real number of views for each reason, the same
   `recorded` and `replayed`, and nobody newly or no longer walled. That holds even if the clock has
-  been set back. It's for data that these routes made, starting from an empty store: nothing checks
+  been set back. It's for data that this version made, starting from an empty store: nothing checks
   the saved rows against the record as the server runs.
 - In a replay, a story that's listed as free, as metered or in a running story stays so, whatever is
   turned off. Reading that list and the switches from the request is only tested.

@@ -122,13 +122,19 @@ pub spec fn History.charges_once(self, own: History, other: History, grouping: G
   }
 }
 
+fn History.opens_running(self, running: RunningId?, grouping: Grouping) -> Bool {
+  claim result == @has_unlocked_running(running, grouping)
+  claim result == @plain().opens_running(running, grouping.contents())
+
+  id = running else return false
+  @running_stories.has(id) or @stories.any(story => grouping.get(story) == some(id))
+}
+
 fn History.opens(self, story: StoryId, grouping: Grouping) -> Bool {
   claim result == @has_unlocked(story, grouping)
   claim result == @plain().opens(story, grouping.contents())
 
-  if @stories.has(story) { return true }
-  running = grouping.get(story) else return false
-  @running_stories.has(running) or @stories.any(other => grouping.get(other) == some(running))
+  @stories.has(story) or @opens_running(grouping.get(story), grouping)
 }
 
 fn History.unlock(edit self, story: StoryId, running: RunningId?) {
@@ -257,8 +263,7 @@ pub fn History.merge(edit self, other: History, grouping: Grouping) {
     }
 
     spec done += 1
-    if @opens(story, grouping) { continue }
-    if running is some(id) and @running_stories.has(id) { continue }
+    if @opens(story, grouping) or @opens_running(running, grouping) { continue }
     @unlock(story, running)
     @counted[story] = running
     spec added = added + [views[done - 1]]

@@ -51,17 +51,10 @@ test "two stories that share a running story count as one, whoever read which, i
 }
 
 // NOTES.md has this as an open question.
-test "two stories that took turns in a running story are merged in the order they were read" {
-  var earlier = Grouping(), later = Grouping()
-  earlier.put(StoryId(1), RunningId(10))
-  later.put(StoryId(2), RunningId(10))
-  for (order, used) in [([1, 2], 1), ([2, 1], 2)] {
-    var anonymous = History(), own = History()
-    for story in order {
-      _ = anonymous.view(View { story: StoryId(story), allowance: 2 }, earlier)
-    }
-
-    own.merge(anonymous, later)
+test "a story that moved between two running stories pays for both, if it was read first" {
+  for (order, used) in [([0, 1, 2], 1), ([1, 0, 2], 2)] {
+    var own = History()
+    own.merge(history_of(order, grouping_of([1, 0, 0])), grouping_of([2, 1, 2]))
     expect own.used() == used
   }
 }

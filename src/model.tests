@@ -145,7 +145,8 @@ fn Model.sign_in(edit self, browser: Browser, account: Account) {
   owner = Person.signed_in(account)
   theirs = @unlocks_of(:anonymous(browser))
   for unlock in theirs.filter(it => it.is_counted) {
-    had_group = unlock.group is not none and @unlocks_of(owner).any(it => it.group == unlock.group)
+    had_group = unlock.group is not none
+      and @unlocks_of(owner).any(it => [it.group, @group_of(it.article)].has(unlock.group))
     if not had_group and not @is_unlocked(owner, unlock.article) {
       @unlocks.push(Unlock { ..unlock, owner })
     }

@@ -19,11 +19,14 @@ pub spec fn empty_history() -> PlainHistory {
   PlainHistory { stories: SpecSet<StoryId>(), running_stories: SpecSet<RunningId>(), counted: [] }
 }
 
+pub spec fn PlainHistory.opens_running(self, running: RunningId?, groups: Groups) -> Bool {
+  running is some(id)
+    and (@running_stories.has(id)
+      or any story: StoryId { @stories.has(story) and groups.get(story) == some(id) })
+}
+
 pub spec fn PlainHistory.opens(self, story: StoryId, groups: Groups) -> Bool {
-  @stories.has(story)
-    or (groups.get(story) is some(running)
-      and (@running_stories.has(running)
-        or any other: StoryId { @stories.has(other) and groups.get(other) == some(running) }))
+  @stories.has(story) or @opens_running(groups.get(story), groups)
 }
 
 pub spec fn PlainHistory.outcome(self, view: View, groups: Groups) -> Outcome {
@@ -57,7 +60,8 @@ pub spec fn PlainHistory.after_view(self, view: View, groups: Groups) -> PlainHi
 pub spec fn pays_for(earlier: Counted, later: Counted, groups: Groups) -> Bool {
   running_now = groups.get(later.key)
   earlier.key == later.key
-    or (later.value is not none and earlier.value == later.value)
+    or (later.value is not none
+      and (earlier.value == later.value or groups.get(earlier.key) == later.value))
     or (running_now is not none
       and (earlier.value == running_now or groups.get(earlier.key) == running_now))
 }
@@ -67,7 +71,7 @@ pub spec fn PlainHistory.new_among(self, views: [Counted], groups: Groups) -> [C
   last = views.last() else return []
   added = @new_among(views[..views.size - 1], groups)
   is_paid_for = @opens(last.key, groups)
-    or (last.value is some(running) and @running_stories.has(running))
+    or @opens_running(last.value, groups)
     or any earlier in added { pays_for(earlier, last, groups) }
   if is_paid_for { added } else { added + [last] }
 }

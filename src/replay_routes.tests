@@ -64,18 +64,19 @@ test "an unchanged replay uses the allowance and the grouping of each visit's ow
 
 // The proof about replays trusts the store for this.
 test "a saved history keeps the order of its views, which a merge can depend on" {
-  (order, reason) = each((["a", "b"], "free_view"), (["b", "a"], "wall"))
+  (order, reason) = each((["a", "b", "c"], "free_view"), (["b", "a", "c"], "wall"))
   with_server(() => {
-    set_allowance(2)
     add_running_story("storm", ["a"])
-    add_stories(["b", "c"])
+    add_running_story("flood", [])
+    add_stories(["b", "c", "d"])
     for story in order { _ = guest("phone").reads(story) }
-    change_story("a", `{"running_story":null}`)
+    for story in ["a", "c"] { change_story(story, `{"running_story":"flood"}`) }
     change_story("b", `{"running_story":"storm"}`)
+    set_allowance(2)
     kill()
     start([])
     _ = guest("phone").signs_in_as("ann")
-    expect member("ann").reads("c") == reason
+    expect member("ann").reads("d") == reason
     report = replay_march()
     expect report.json_at("replayed") == report.json_at("recorded")
   })
