@@ -79,3 +79,13 @@ test "an unlocked story that was read while it was free stays unlocked when it's
     expect guest("ann").reads("shelters") == "earlier_unlock"
   })
 }
+
+test "a story can't be given a name that would leave editors unable to change it" {
+  with_server(() => {
+    add_stories(["storm"])
+    named =
+      json.object().put("name", each("./shelters", "world/../shelters", "shelters\n")).finish()
+    expect editor().post("/stories", named).status() == 400
+    expect editor().patch("/stories/storm", named).status() == 400
+  })
+}
