@@ -34,6 +34,8 @@ Stories
 - A story or a running story answers to every name that it has had, and no other can take one.
   Neither can be deleted.
 - A name or a reader's id has 1 to 500 bytes, is compared exactly, and isn't `.` or `..`.
+- A new name or an account's id has to fit in a path. So it has no ASCII control character, and no
+  part that's just `.` or `..`, where `/`, `\` and `;` divide the parts.
 - Unlocking a story, by a free view or a gift, unlocks the running story that it's in for the month,
   including later additions. It also unlocks one that it's moved to, for as long as it's there, or
   for the month once the reader opens a story in that one.

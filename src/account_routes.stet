@@ -3,7 +3,7 @@ import error
 import json { Json }
 import server/http { Request, Response, SignedIn, WithSlashes }
 import server/verbs { Verbs }
-import ./reader { ReaderId, account }
+import ./reader { AccountId, account }
 import ./state { State, database }
 
 pub fn add_routes(edit router: http.Router<Text>) {
@@ -12,7 +12,7 @@ pub fn add_routes(edit router: http.Router<Text>) {
   router.write("DELETE /accounts/:id*/subscription", end_subscription)
 }
 
-pub fn account_id(id: WithSlashes) -> ReaderId { error.found(ReaderId.of(id.text)) }
+pub fn account_id(id: WithSlashes) -> AccountId { error.found(AccountId.of(id.text)) }
 
 data Subscription { is_active: Bool, until: Moment? }
 Subscription is Json { writes_null = true }

@@ -1,8 +1,8 @@
 // What editors say about stories.
 import server/store
 
-// What the site and the editors call a story, such as its slug or its path. A URL can't hold a
-// segment that's only dots.
+// What the site and the editors call a story, such as its slug or its path. A new name has to be a
+// `Segment` too, but a saved one may not be.
 pub type Name = Text where 1 <= it.size <= 500 and it != "." and it != ".."
 
 // The meter only knows ids. They never change, so it takes no notice of a renaming.

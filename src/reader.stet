@@ -1,6 +1,8 @@
 // Who is reading. The site chooses the ids, and vouches for them.
+import ./segment { Segment }
 
-pub type ReaderId = Text where 1 <= it.size <= 500 and it != "." and it != ".."
+pub type VisitorId = Text where 1 <= it.size <= 500 and it != "." and it != ".."
+pub type AccountId = Segment
 
 // A visitor is a browser that isn't signed in. One with the same id as an account is someone else.
 pub data Reader { is_account: Bool, id: Text }

@@ -10,7 +10,7 @@ import ./gift { GiftStatus }
 import ./meter { History, Outcome }
 import ./month { Month, end_of, month_of }
 import ./paywall
-import ./reader { Reader, ReaderId, account, visitor }
+import ./reader { AccountId, Reader, VisitorId, account, visitor }
 import ./state { State, database }
 
 pub fn add_routes(edit router: http.Router<Text>) {
@@ -38,7 +38,7 @@ fn meter_of(state: State, reader: Reader, now: Moment) -> Meter {
   Meter { allowance, used, remaining: max(allowance - used, 0), resets_at: end_of(month) }
 }
 
-data Whose is http.Query { visitor: ReaderId?, account: ReaderId? }
+data Whose is http.Query { visitor: VisitorId?, account: AccountId? }
 
 fn show_meter(_: SignedIn<Text>, request: Request, whose: Whose) -> Meter {
   reader = one_reader(whose.visitor, whose.account)
@@ -48,7 +48,7 @@ fn show_meter(_: SignedIn<Text>, request: Request, whose: Whose) -> Meter {
 
 type GiftCode = Text where it.size <= 500
 
-data NewView is Json { visitor: ReaderId?, account: ReaderId?, story: Name, gift: GiftCode? }
+data NewView is Json { visitor: VisitorId?, account: AccountId?, story: Name, gift: GiftCode? }
 data Decision is Json { allowed: Bool, reason: Outcome, gift: GiftStatus?, meter: Meter }
 
 fn decide(edit state: State, reader: Reader, name: Str, code: Str?, now: Moment) -> Decision {
@@ -66,7 +66,7 @@ fn view(site: SignedIn<Text>, request: Request, asked: NewView) -> Response {
   })
 }
 
-data NewSignIn is Json { visitor: ReaderId, account: ReaderId }
+data NewSignIn is Json { visitor: VisitorId, account: AccountId }
 
 fn sign_in(site: SignedIn<Text>, request: Request, new: NewSignIn) -> Response {
   database.write(request, site, (state, tx) => {

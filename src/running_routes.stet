@@ -5,6 +5,7 @@ import server/verbs { Verbs }
 import ./catalog { Name, RunningId, RunningStory }
 import ./names
 import ./paging { Wanted }
+import ./segment { Segment }
 import ./state { database }
 
 pub fn add_routes(edit router: http.Router<Text>) {
@@ -13,7 +14,8 @@ pub fn add_routes(edit router: http.Router<Text>) {
   router.write("PATCH /running-stories/:name*", rename)
 }
 
-data Named is Json { name: Name }
+data NewName is Json { name: Segment }
+data Named { name: Name }
 
 data RunningStories { running_stories: List<Named>, next: Text? }
 RunningStories is Json { writes_null = true }
@@ -27,7 +29,7 @@ fn list(_: SignedIn<Text>, request: Request, wanted: Wanted) -> RunningStories {
   })
 }
 
-fn add(editor: SignedIn<Text>, request: Request, new: Named) -> Response {
+fn add(editor: SignedIn<Text>, request: Request, new: NewName) -> Response {
   database.write(request, editor, (state, _) => {
     id = RunningId(state.next_id())
     names.give(edit state.running_names, new.name, id)
@@ -36,7 +38,7 @@ fn add(editor: SignedIn<Text>, request: Request, new: Named) -> Response {
   })
 }
 
-fn rename(editor: SignedIn<Text>, request: Request, name: WithSlashes, new: Named) -> Response {
+fn rename(editor: SignedIn<Text>, request: Request, name: WithSlashes, new: NewName) -> Response {
   database.write(request, editor, (state, _) => {
     id = state.running_named(name.text)
     names.give(edit state.running_names, new.name, id)

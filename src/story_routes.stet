@@ -5,6 +5,7 @@ import server/verbs { Verbs }
 import ./catalog { Emergency, Name, Story, StoryId }
 import ./names
 import ./paging { Wanted }
+import ./segment { Segment }
 import ./state { State, database }
 
 pub fn add_routes(edit router: http.Router<Text>) {
@@ -50,7 +51,7 @@ fn show(_: SignedIn<Text>, request: Request, name: WithSlashes) -> ShownStory {
   database.read(request, state => shown(state, state.story_named(name.text)))
 }
 
-data NewStory is Json { name: Name, emergency: EmergencyJson?, running_story: Name? }
+data NewStory is Json { name: Segment, emergency: EmergencyJson?, running_story: Name? }
 
 fn add(editor: SignedIn<Text>, request: Request, new: NewStory) -> Response {
   database.write(request, editor, (state, _) => {
@@ -63,7 +64,7 @@ fn add(editor: SignedIn<Text>, request: Request, new: NewStory) -> Response {
 }
 
 // A field that's left out stays as it is, and a null clears it.
-data Changes is Json { name: Name?, emergency: EmergencyJson??, running_story: Name?? }
+data Changes is Json { name: Segment?, emergency: EmergencyJson??, running_story: Name?? }
 
 fn change(
   editor: SignedIn<Text>,
