@@ -51,6 +51,14 @@ test "a link opens nothing if it's made up, for another story, or too old" {
   })
 }
 
+test "a subscriber is let in by a link that has had tracking junk added to its code" {
+  with_server(() => {
+    add_stories(["a"])
+    mangled = gift_of("a") + "?utm_content=" + "x".repeat(500)
+    expect member("giver").asks_for("a", mangled).status() == 200
+  })
+}
+
 test "a link lasts the gift_days of when it was made, even if the subscription ends" {
   days = each(1, 7, 45, 3650)
   with_server(() => {
