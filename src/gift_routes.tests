@@ -59,6 +59,26 @@ test "a subscriber is let in by a link that has had tracking junk added to its c
   })
 }
 
+test "whatever is in a made-up code, the reader is treated as if they had no link" {
+  // A table's key may have 8,192 bytes, and a body 65,536.
+  code = each("x", "é", "/.", "\u{0}").repeat(each(1, 501, 10_000))
+  with_server(() => {
+    add_stories(["a", "b", "shelters"])
+    change_story("shelters", `{"emergency":{}}`)
+    set_allowance(1)
+    subscribe("bo")
+    expect member("bo").follows(code, "a") == ("subscription", "unknown")
+    for (story, reason) in [
+      ("shelters", "emergency"),
+      ("a", "free_view"),
+      ("a", "earlier_unlock"),
+      ("b", "wall"),
+    ] {
+      expect guest("ann").follows(code, story) == (reason, "unknown")
+    }
+  })
+}
+
 test "a link lasts the gift_days of when it was made, even if the subscription ends" {
   days = each(1, 7, 45, 3650)
   with_server(() => {
