@@ -46,9 +46,8 @@ fn show_meter(_: SignedIn<Text>, request: Request, whose: Whose) -> Meter {
   database.read(request, state => meter_of(state, reader, now))
 }
 
-type GiftCode = Text where it.size <= 500
-
-data NewView is Json { visitor: VisitorId?, account: AccountId?, story: Name, gift: GiftCode? }
+// `gift` is whatever was in the reader's link, so a limit on it would turn readers away.
+data NewView is Json { visitor: VisitorId?, account: AccountId?, story: Name, gift: Text? }
 data Decision is Json { allowed: Bool, reason: Outcome, gift: GiftStatus?, meter: Meter }
 
 fn decide(edit state: State, reader: Reader, name: Str, code: Str?, now: Moment) -> Decision {
