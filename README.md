@@ -72,8 +72,8 @@ Proved, for requests that complete, and trusting the store:
 - A gift or a free view is spent exactly when the reader has no other way in, the gift first, and a
   free view only within the allowance. The wall is for exactly those who have neither.
 - A new gift link is a subscriber's, and lasts the `gift_days` of that moment. No route changes its
-  story or its expiry, or spends it late. The gift that lets a reader in is marked as spent, and no
-  route can change a spent gift.
+  story or its expiry, removes it early or spends it late. The gift that lets a reader in is marked as
+  spent, and no route can change a spent gift.
 - After a sign-in, the account has every unlock of both histories, and no story is counted twice.
   It's only charged for views that the visitor spent on something that it hadn't unlocked, and the
   merge adds none for a story that shares a running story with a counted one, now or as each was read.

@@ -152,7 +152,8 @@ pub State is saved_state.Stored {
     proved require kept_given
 
     terms_stay = gifts.all_changes(before.gifts, (_, old_gift, new_gift) => {
-      (some(earlier), some(later)) = (old_gift, new_gift) else return true
+      earlier = old_gift else return true
+      later = new_gift else return tx.now >= earlier.expires_at
       later == Gift { ..earlier, spent_at: later.spent_at }
         and not (later.spent_at is some(spent) and spent >= later.expires_at)
     })

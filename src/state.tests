@@ -83,6 +83,7 @@ test "a new link is a subscriber's, and lasts gift_days" {
 test "a link keeps its terms, and isn't spent late" {
   gift = gift_spent_at(none)
   expect is_allowed(state => state.gifts.put("fresh", gift_spent_at(gift.expires_at - 1ms)))
+  expect not is_allowed(state => state.gifts.remove("fresh"))
   for altered in [
     Gift { ..gift, giver: "ann" },
     Gift { ..gift, story: StoryId(2) },
