@@ -7,9 +7,16 @@ SPEC.md leaves these open. Each says what the service does until the owner decid
 - **What does a browser know after signing out?** Signing in copies the browser's history into the
   account, and the browser keeps its own. It doesn't learn the account's, since the next person at
   a shared computer would inherit that. So a story that was only read signed in costs the browser a
-  view, and each account that signs in on a browser takes on what was read there anonymously.
+  view or a gift. And each account that signs in on a browser takes on what was read there
+  anonymously, so at a library one visitor can use up everyone's allowance, and one gift reaches them
+  all. A browser's history could instead go only to its first account.
 - **Does reading a story as a subscriber, or during an emergency, unlock it?** No. Only a free view
   or a gift does, so the story is metered as usual once the subscription or the emergency ends.
+  That's so even if the reader then unlocks its running story, and it leaves that before they go back
+  to it. To keep it for them, the meter would have to remember everything that was read for free.
+- **Are two stories one, if one only passed through the other's running story?** No. A sign-in
+  looks at where each was when it was opened, and where it is now. So it can charge two views where
+  one reader making the same visits would have paid one. It could instead go through the regroupings.
 - **Does a story that moved between two running stories make them one?** At sign-in, a visitor's
   views are counted in the order they were made. If the one that moved was read first, it pays for
   their stories in both. If it wasn't, they count as two. They could instead always count as one.
@@ -17,6 +24,9 @@ SPEC.md leaves these open. Each says what the service does until the owner decid
   older one charged a reader too much, even an unchanged replay may differ from `recorded`, which
   stays true. Otherwise every old rule would have to be kept, and each visit would name its own.
 - **How long are visits kept?** For ever, so that any month can be replayed. Nothing erases a reader.
+- **Should anyone be let in while the disk is full?** Nobody is. Every view is recorded, so each gets
+  507, even a subscriber's or in an emergency, and `/healthz` still says 200. Those that cost nothing
+  could be let in unrecorded, and replays would miss them.
 
 ## Rules that must always hold
 1. Going back to a story that I unlocked this month never costs me another view, even if it has been
@@ -39,8 +49,10 @@ Stories
 - Unlocking a story, by a free view or a gift, unlocks the running story that it's in for the month,
   including later additions. It also unlocks one that it's moved to, for as long as it's there, or
   for the month once the reader opens a story in that one.
-- A story that leaves a running story stays unlocked for those who opened it, and not for the rest.
-- Regrouping never changes how many views a reader has used.
+- A story that leaves a running story stays unlocked for those who opened it while they had it
+  unlocked, and not for the rest.
+- Regrouping never changes how many views a reader has used. But a visitor's stories that have since
+  been grouped cost the account one view at sign-in.
 
 The allowance
 - A new allowance applies at once, to the month so far. It's at most 1,000, as is `gifts_per_month`.

@@ -95,6 +95,19 @@ test "a running story isn't charged again to an account whose story was moved in
   })
 }
 
+// NOTES.md has this as an open question.
+test "a merge doesn't know of a running story that a story only passed through" {
+  with_server(() => {
+    add_stories(["tremor"])
+    add_running_story("earthquake", ["rescue"])
+    _ = member("ann").reads("tremor")
+    change_story("tremor", `{"running_story":"earthquake"}`)
+    _ = guest("phone").reads("rescue")
+    for story in ["tremor", "rescue"] { change_story(story, `{"running_story":null}`) }
+    expect guest("phone").signs_in_as("ann") == 2
+  })
+}
+
 test "a view of a running story that's new to the account stays counted, even once it's split up" {
   with_server(() => {
     add_running_story("storm", ["warning", "landfall"])
