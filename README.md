@@ -63,12 +63,15 @@ are `newly_walled` and `no_longer_walled`, and for both `recorded` and `replayed
 and the `views` by reason.
 
 On four cores it decided 22,000 views a second. Replaying 3 million visits by 950,000 readers took
-3 s and 430 MB. A replay may take up to 10 minutes and 4 GiB.
+3 s and 430 MB. A replay may take up to 10 minutes and 4 GiB. One that runs out of memory gets 507,
+as 1.7 million readers do under `STET_MEMORY=1G`, and views carry on.
 
 ## What's proved, and what's tested
 Proved, for requests that complete, and trusting the store:
-- No route takes an unlock away, hands a free view back, or makes a name lead to another story. A
-  view of an unlocked story is let in and costs nothing, however stories are grouped by then.
+- A story that a reader has opened by a free view, a gift or an earlier unlock is let in for the rest
+  of the month and costs nothing, however stories are grouped by then. One that they could have opened
+  through its running story, and didn't, can be locked again by regrouping.
+- No route hands a free view back, or makes a name lead to another story.
 - A gift or a free view is spent exactly when the reader has no other way in, the gift first, and a
   free view only within the allowance. The wall is for exactly those who have neither.
 - A new gift link is a subscriber's, and lasts the `gift_days` of that moment. No route changes its
@@ -76,7 +79,8 @@ Proved, for requests that complete, and trusting the store:
   spent, and no route can change a spent gift.
 - After a sign-in, the account has every unlock of both histories, and no story is counted twice.
   It's only charged for views that the visitor spent on something that it hadn't unlocked, and the
-  merge adds none for a story that shares a running story with a counted one, now or as each was read.
+  merge adds none for a story that shares a running story with a counted one. For that, a story is
+  in both the running story that it was paid for in, and the one that it's in now.
 - A sign-in hands no view back. The account's all stay counted. So does each of the visitor's that's
   new to the account, unless another of theirs is counted for the same running story.
 - Every route keeps the saved groupings, histories and spent gifts in step with the record of visits
@@ -98,7 +102,8 @@ Only tested:
 - That requests and replies are translated correctly, that editors' changes are saved as they were
   sent, the limits on names and numbers, and where a month begins and ends.
 - Who may call each route, and that editors and strangers can't tell who read a story.
-- That a subscriber who asks for a link gets one, and how many they may give.
+- That a subscriber who asks for a link gets one, how many they may give, and the reason that a reader
+  is given for a link that's no good.
 - What a replay reports under a changed policy, and how any replay counts readers. The compiler
   checks that a replay saves nothing.
 - The whole server is compared with a plain model on 300 random runs, in which a month may end, and
