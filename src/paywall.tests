@@ -1,0 +1,103 @@
+// What becomes of a story that was read in an emergency or as a subscriber.
+import server/scenarios { day, kill, move_clock, start }
+import ./helpers {
+  add_running_story, add_stories, change_story, editor, gift_of, guest, member, set_allowance, site,
+  subscribe, with_server,
+}
+
+with scenarios
+
+fn with_storm(scene: fn()) {
+  with_server(() => {
+    set_allowance(1)
+    add_running_story("storm", ["shelters", "warning"])
+    add_stories(["sport"])
+    change_story("shelters", `{"emergency":{}}`)
+    scene()
+  })
+}
+
+fn end_emergency() { change_story("shelters", `{"emergency":null}`) }
+
+fn split_off_shelters() {
+  change_story("shelters", `{"emergency":null,"running_story":null}`)
+}
+
+test "a story that was read in an emergency is kept once its running story is paid for" {
+  with_storm(() => {
+    v = guest("v")
+    expect v.reads("shelters") == "emergency" and v.used() == 0
+    kill()
+    start([])
+    expect v.reads("warning") == "free_view" and v.used() == 1
+    split_off_shelters()
+    expect v.reads("shelters") == "earlier_unlock" and v.used() == 1
+  })
+}
+
+test "a story that was read as a subscriber is kept once a gift opens its running story" {
+  with_storm(() => {
+    end_emergency()
+    ann = member("ann")
+    subscribe("ann")
+    expect ann.reads("shelters") == "subscription"
+    expect site().delete("/accounts/ann/subscription").status() == 204
+    expect ann.follows(gift_of("warning"), "warning") == ("gift", "valid") and ann.used() == 0
+    split_off_shelters()
+    expect ann.reads("shelters") == "earlier_unlock" and ann.used() == 0
+  })
+}
+
+test "a sign-in keeps what the visitor read for the account, and not for the browser" {
+  with_storm(() => {
+    (v, ann) = (guest("v"), member("ann"))
+    expect v.reads("shelters") == "emergency" and ann.reads("warning") == "free_view"
+    expect v.signs_in_as("ann") == 1
+    split_off_shelters()
+    expect ann.reads("shelters") == "earlier_unlock" and ann.used() == 1
+    expect v.reads("shelters") == "free_view" and v.used() == 1
+  })
+}
+
+test "reading for free unlocks nothing by itself" {
+  with_storm(() => {
+    v = guest("v")
+    expect v.reads("shelters") == "emergency" and v.reads("sport") == "free_view"
+    end_emergency()
+    expect v.reads("shelters") == "wall" and v.reads("warning") == "wall"
+  })
+}
+
+test "a story that wasn't read isn't kept" {
+  with_storm(() => {
+    expect guest("v").reads("warning") == "free_view"
+    split_off_shelters()
+    expect guest("v").reads("shelters") == "wall"
+  })
+}
+
+test "a replay keeps a story that was read for free, by its own running stories" {
+  with_storm(() => {
+    _ = [guest("v").reads("shelters"), guest("v").reads("warning")]
+    split_off_shelters()
+    _ = guest("v").reads("shelters")
+    kept = `{"emergency":1,"subscription":0,"earlier_unlock":1,"gift":0,"free_view":1,"wall":0}`
+    same = editor().post("/replays", `{"month":"2027-03"}`)
+    expect same.json_at("recorded.views") == kept and same.json_at("replayed.views") == kept
+    apart = editor().post("/replays", `{"month":"2027-03","running_stories":false}`)
+    expect apart.json_at("replayed.views")
+      == `{"emergency":1,"subscription":0,"earlier_unlock":0,"gift":0,"free_view":1,"wall":1}`
+    expect apart.int_at("newly_walled") == 1
+  })
+}
+
+test "a story that was read last month isn't kept" {
+  with_storm(() => {
+    move_clock(30 * day)  // to 31 March
+    expect guest("v").reads("shelters") == "emergency"
+    move_clock(day)
+    expect guest("v").reads("warning") == "free_view"
+    split_off_shelters()
+    expect guest("v").reads("shelters") == "wall"
+  })
+}
