@@ -206,15 +206,33 @@ fn random_step(edit rng: random.Rng, today: Day) -> Step {
   }
 }
 
+// In breaking news, stories are freed, metered again and regrouped between most views.
+fn breaking_news_step(edit rng: random.Rng, today: Day) -> Step {
+  article = Article.all[rng.below(5)]
+  match rng.below(10) {
+    0 => :change(:set_free(article, far_off))
+    1 => :change(:set_free(article, none))
+    2..=3 => :change(:regroup(article, real_groups.get(rng.below(3))))
+    4..=5 => :view(:anonymous(:phone), article, none)
+    6..=7 => :view(:signed_in(:ann), article, none)
+    else => if rng.chance(0.2) { :sign_in(:phone, :ann) } else { random_step(edit rng, today) }
+  }
+}
+
 // Most stories start in a running story, so that regrouping has something to disturb. The clock
 // starts late in March, so that April often begins partway through.
-fn random_steps(edit rng: random.Rng) -> List<Step> {
+fn random_steps(edit rng: random.Rng, is_breaking: Bool = false) -> List<Step> {
   var steps =
     Article.all.map(article => Step.change(:regroup(article, real_groups.get(rng.below(3)))))
   var today = rng.between(20, 30)
   steps.push(:pass_days(today))
   for _ in 0..70 {
-    step = random_step(edit rng, today)
+    step = if is_breaking {
+      breaking_news_step(edit rng, today)
+    } else {
+      random_step(edit rng, today)
+    }
+
     if step is :pass_days(days) { today += days }
     steps.push(step)
   }
@@ -224,11 +242,9 @@ fn random_steps(edit rng: random.Rng) -> List<Step> {
 
 const seeds = 300
 
-test "the server and its replays agree with a plain model" {
-  set_time_limit(5m)
-  seed = each(0..seeds)
+fn compare_with_model(seed: Int, is_breaking: Bool) {
   var rng = random.new(seed)
-  steps = random_steps(edit rng)
+  steps = random_steps(edit rng, is_breaking)
   with_server(() => {
     var known = Known { names: Article.all.map(it => "{it.name}") }
     for article in Article.all { add_stories([article.name]) }
@@ -254,6 +270,16 @@ test "the server and its replays agree with a plain model" {
       }
     }
   })
+}
+
+test "the server and its replays agree with a plain model" {
+  set_time_limit(5m)
+  compare_with_model(each(0..seeds), is_breaking: false)
+}
+
+test "they agree with it in breaking news too" {
+  set_time_limit(5m)
+  compare_with_model(each(0..seeds), is_breaking: true)
 }
 
 test "the random steps often meet each reason, each kind of link, and each thing running out" {

@@ -272,3 +272,24 @@ pub fn History.merge(edit self, other: History, grouping: Grouping) {
   @stories.add_all(other.stories)
   @running_stories.add_all(other.running_stories)
 }
+
+// Proves that a reader who has read a story, however they were let in, and then uses an unlock of
+// its running story, never pays to go back to it. Editors may regroup anything between the views.
+// Nothing calls this code.
+pub fn going_back_is_free(
+  edit history: History,
+  views: [View; 3],
+  groupings: [Grouping; 3],
+) -> Bool {
+  claim result
+
+  [first, unlocking, back] = views
+  running = groupings[1].get(unlocking.story)
+  if running is none or groupings[1].get(first.story) != running { return true }
+  if history.view(first, groupings[0]) is :wall { return true }
+  was_unlocked = history.opens(unlocking.story, groupings[1])
+  is_bought = history.view(unlocking, groupings[1]) is (:gift | :free_view)
+  if not (was_unlocked or is_bought) { return true }
+  history.view(View { ..back, story: first.story }, groupings[2]) is not (:gift | :free_view
+    | :wall)
+}

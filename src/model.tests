@@ -46,6 +46,7 @@ pub data Trial {
 }
 
 data Unlock { month: Month, owner: Person, article: Article, group: Group?, is_counted: Bool }
+data FreeRead { month: Month, owner: Person, article: Article }
 data Link { until: Day, spent_in: Month? = none }
 
 // What a reader was told: the reason, and how their link stood if they had one.
@@ -61,6 +62,7 @@ pub data Model {
   paid_until: [Day?; 2] = [none; 2],
   newest_links: [Link?; 5] = [none; 5],
   unlocks: List<Unlock> = [],
+  free_reads: List<FreeRead> = [],
   views: List<Viewed> = [],
   sign_ins: List<(Month, Browser, Account)> = [],
 }
@@ -104,6 +106,15 @@ fn Model.is_unlocked(self, person: Person, article: Article) -> Bool {
   })
 }
 
+fn Model.read_by(self, person: Person) -> List<Article> {
+  @free_reads.filter(it => it.month == @month() and it.owner == person).map(it => it.article)
+}
+
+fn Model.open_again(edit self, owner: Person, article: Article) {
+  group = @group_of(article)
+  @unlocks.push(Unlock { month: @month(), owner, article, group, is_counted: false })
+}
+
 fn Model.link_status(self, link_for: Article, article: Article) -> Text {
   link = @newest_links[Int(link_for)] else return "unknown"
   if link_for != article { return "other_story" }
@@ -136,6 +147,14 @@ fn Model.view(edit self, person: Person, article: Article, link_for: Article?) {
       group,
       is_counted: reason == "free_view",
     })
+
+    for other in @read_by(person) {
+      if group is not none and @group_of(other) == group { @open_again(person, other) }
+    }
+  }
+
+  if reason == "emergency" or reason == "subscription" {
+    @free_reads.push(FreeRead { month, owner: person, article })
   }
 
   @views.push(Viewed { month, person, reason, link })
@@ -153,6 +172,14 @@ fn Model.sign_in(edit self, browser: Browser, account: Account) {
   }
 
   for unlock in theirs { @unlocks.push(Unlock { ..unlock, owner, is_counted: false }) }
+  for article in @read_by(:anonymous(browser)) {
+    @free_reads.push(FreeRead { month: @month(), owner, article })
+  }
+
+  for article in @read_by(owner) {
+    if @is_unlocked(owner, article) { @open_again(owner, article) }
+  }
+
   @sign_ins.push((@month(), browser, account))
 }
 
