@@ -10,10 +10,6 @@ SPEC.md leaves these open. Each says what the service does until the owner decid
   view or a gift. And each account that signs in on a browser takes on what was read there
   anonymously, so at a library one visitor can use up everyone's allowance, and one gift reaches them
   all. A browser's history could instead go only to its first account.
-- **Does reading a story as a subscriber, or during an emergency, unlock it?** No. Only a free view
-  or a gift does, so the story is metered as usual once the subscription or the emergency ends.
-  That's so even if the reader then unlocks its running story, and it leaves that before they go back
-  to it. To keep it for them, the meter would have to remember everything that was read for free.
 - **Are two stories one, if one only passed through the other's running story?** No. A sign-in
   looks at where each was when it was opened, and where it is now. So it can charge two views where
   one reader making the same visits would have paid one. It could instead go through the regroupings.
@@ -29,14 +25,15 @@ SPEC.md leaves these open. Each says what the service does until the owner decid
   could be let in unrecorded, and replays would miss them.
 
 ## Rules that must always hold
-1. Going back to a story that I unlocked this month never costs me another view, even if it has been
-   renamed or regrouped since.
+1. Going back to a story that I've read and had unlocked costs me nothing that month, however it's
+   renamed or regrouped. README.md gives the limit, for a story that only passes through.
 2. When I sign in, I lose nothing that I had unlocked, and no story is counted twice.
 3. Neither a gift nor a free view is spent on something that I could already open.
 4. I only hit the wall when I have no way in, and I never get more free views than the allowance.
 5. A gift link is only spent once.
 6. A replay changes nothing, and under an unchanged policy it tells me what really happened.
 7. Only editors can change stories or the policy, and only the site can act for readers.
+8. Reading for free never unlocks anything by itself.
 
 ## Other rules
 Stories
@@ -50,7 +47,8 @@ Stories
   including later additions. It also unlocks one that it's moved to, for as long as it's there, or
   for the month once the reader opens a story in that one.
 - A story that leaves a running story stays unlocked for those who opened it while they had it
-  unlocked, and not for the rest.
+  unlocked, and for those who read it for free and had it kept, as README.md says. It doesn't for
+  the rest.
 - Regrouping never changes how many views a reader has used. But a visitor's stories that have since
   been grouped cost the account one view at sign-in.
 

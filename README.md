@@ -5,6 +5,15 @@ that applies: an emergency, a subscription, an earlier unlock, a gift link, or o
 free views. Otherwise they hit the wall. Editors describe the stories, set the policy, and replay a
 month's visits under another one.
 
+A story that's opened in an emergency or as a subscriber is *read for free*. That costs nothing and
+unlocks nothing, but it's remembered for the month, and the story is unlocked for the rest of it:
+- when the reader opens a story that's then in the same running story, and that one is unlocked for
+  them, or they spend a free view or a gift on it. The view's reason makes no difference.
+- at a sign-in, if the visitor or the account has read it, and it's in a running story that the
+  merged history has unlocked.
+
+A story that only passes through an unlocked running story, between those moments, isn't kept.
+
 ## Running it
 Build it with `stet build`, and give it a token for the editors and one for the site's own servers.
 Each setting is a comma-separated list of `name:token`. Use long random tokens in place of these.

@@ -19,13 +19,16 @@ pub data View {
 pub type Outcome = emergency | subscription | earlier_unlock | gift | free_view | wall
 
 pub type History {
-  // Each story that the reader has opened by an unlock, and each running story that one was in at
+  // Each story that the reader has read and had unlocked, and each running story that one was in at
   // the time. Both are kept, so that regrouping can't take either away.
   pub readonly stories: Set<StoryId> = Set(),
   pub readonly running_stories: Set<RunningId> = Set(),
 
   // The stories that cost a free view, with the running story that each was in then.
   pub readonly counted: Map<StoryId, RunningId?> = Map(),
+
+  // The stories that were opened in an emergency or as a subscriber, which doesn't unlock them.
+  pub readonly free_reads: Set<StoryId> = Set(),
 }
   claim every story, running in @counted {
     @stories.has(story) and if running is some(id) { @running_stories.has(id) }
@@ -41,11 +44,13 @@ pub fn History.used(self) -> Size { @counted.size }
 pub spec fn History.plain(self) -> PlainHistory {
   claim every story: StoryId { result.stories.has(story) == @stories.has(story) }
   claim every id: RunningId { result.running_stories.has(id) == @running_stories.has(id) }
+  claim every story: StoryId { result.free_reads.has(story) == @free_reads.has(story) }
 
   PlainHistory {
     stories: SpecSet.of(@stories.keys()),
     running_stories: SpecSet.of(@running_stories.keys()),
     counted: @counted.entry_list(),
+    free_reads: SpecSet.of(@free_reads.keys()),
   }
 }
 
@@ -142,6 +147,13 @@ fn History.unlock(edit self, story: StoryId, running: RunningId?) {
   if running is some(id) { @running_stories.add(id) }
 }
 
+// Unlocks what was read for free and is in this running story, as opening it again would.
+fn History.keep_free_reads(edit self, running: RunningId, grouping: Grouping) {
+  for story in @free_reads {
+    if grouping.get(story) == some(running) { @stories.add(story) }
+  }
+}
+
 // The first row that fits wins, so a way in that costs nothing is always tried before one that
 // does.
 table choose(
@@ -184,12 +196,29 @@ pub fn History.view(edit self, view: View, grouping: Grouping) -> Outcome {
   claim @stories.has(view.story) == (was_unlocked or result is (:gift | :free_view))
   claim @includes(old self)
 
-  // Its running story is unlocked along with it, and nothing else is.
-  claim every story in @stories { story == view.story or (old @stories).has(story) }
+  // Its running story is unlocked along with it. So is what was read for free in that, and nothing
+  // else is.
+  claim every story: StoryId {
+    story == view.story
+      or @stories.has(story)
+        == ((old @stories).has(story)
+          or (@stories.has(view.story)
+            and (old @free_reads).has(story)
+            and grouping.row(story) is not none
+            and grouping.row(story) == grouping.row(view.story)))
+  }
+
   claim every running: RunningId {
     @running_stories.has(running)
       == ((old @running_stories).has(running)
         or (@stories.has(view.story) and grouping.row(view.story) == some(running)))
+  }
+
+  // A story that's opened in an emergency or as a subscriber is remembered.
+  claim every story: StoryId {
+    @free_reads.has(story)
+      == ((old @free_reads).has(story)
+        or (story == view.story and (view.is_free or view.is_subscriber)))
   }
 
   // This is for the proof about replays.
@@ -201,14 +230,44 @@ pub fn History.view(edit self, view: View, grouping: Grouping) -> Outcome {
     choose(view.is_free, view.is_subscriber, is_unlocked, view.has_gift, @used() < view.allowance)
 
   running = grouping.get(view.story)
-  if is_unlocked or outcome is (:gift | :free_view) { @unlock(view.story, running) }
+  if is_unlocked or outcome is (:gift | :free_view) {
+    @unlock(view.story, running)
+    if running is some(id) { @keep_free_reads(id, grouping) }
+  }
+
   if outcome is :free_view { @counted[view.story] = running }
+  if outcome is (:emergency | :subscription) { @free_reads.add(view.story) }
   outcome
 }
 
-// Takes in the history of a visitor who has signed in. Each of their free views is counted here
-// too, unless it bought something that this history already has.
+// Takes in the history of a visitor who has signed in.
 pub fn History.merge(edit self, other: History, grouping: Grouping) {
+  // No unlock is lost, no story is counted twice, and signing in doesn't win views back.
+  claim @includes(old self) and @includes(other)
+  claim @charges_once(old self, other, grouping)
+  claim @refunds_nothing(old self, other, grouping)
+  claim @counted.size >= old @counted.size
+
+  // This is for the proof about replays.
+  claim @plain() == (old self).plain().after_merge(other.plain(), grouping.contents())
+
+  @merge_unlocks(other, grouping)
+  @free_reads.add_all(other.free_reads)
+  @keep_open_reads(grouping)
+}
+
+// Unlocks what was read for free and is in any running story that's unlocked.
+fn History.keep_open_reads(edit self, grouping: Grouping) {
+  var open = copy @running_stories
+  open.extend(@stories.filter_map(story => grouping.get(story)))
+  for story in @free_reads.keys() {
+    if grouping.get(story) is some(id) and open.has(id) { @unlock(story, id) }
+  }
+}
+
+// Each of the visitor's free views is counted here too, unless it bought something that this
+// history already has.
+fn History.merge_unlocks(edit self, other: History, grouping: Grouping) {
   // The result has all that either had unlocked, and no more.
   claim @includes(old self) and @includes(other)
   claim every story in @stories { (old @stories).has(story) or other.stories.has(story) }
@@ -228,8 +287,9 @@ pub fn History.merge(edit self, other: History, grouping: Grouping) {
     }
   }
 
-  // This is for the proof about replays.
-  claim @plain() == (old self).plain().after_merge(other.plain(), grouping.contents())
+  claim identical(@free_reads, old @free_reads)
+  claim @counted.entry_list()
+    == (old self).plain().after_merge(other.plain(), grouping.contents()).counted
 
   spec own = @plain()
   spec views = other.counted.entry_list()

@@ -101,3 +101,55 @@ test "a story that was read last month isn't kept" {
     expect guest("v").reads("shelters") == "wall"
   })
 }
+
+test "opening a story that's unlocked keeps what was read for free, whatever the view's reason" {
+  reason = each("earlier_unlock", "emergency", "subscription")
+  with_storm(() => {
+    ann = member("ann")
+    expect ann.reads("shelters") == "emergency" and ann.reads("sport") == "free_view"
+    change_story("sport", `{"running_story":"storm"}`)
+    if reason == "emergency" { change_story("sport", `{"emergency":{}}`) }
+    if reason == "subscription" { subscribe("ann") }
+    expect ann.reads("sport") == reason
+    expect site().delete("/accounts/ann/subscription").status() == 204
+    split_off_shelters()
+    expect ann.reads("shelters") == "earlier_unlock" and ann.used() == 1
+  })
+}
+
+test "a story that only passes through an unlocked running story isn't kept" {
+  with_storm(() => {
+    v = guest("v")
+    change_story("shelters", `{"running_story":null}`)
+    expect v.reads("shelters") == "emergency" and v.reads("warning") == "free_view"
+    change_story("shelters", `{"running_story":"storm"}`)
+    split_off_shelters()
+    expect v.reads("shelters") == "wall"
+  })
+}
+
+test "a sign-in keeps a running story for the month only if a story in it was read for free" {
+  was_read = each(true, false)
+  with_storm(() => {
+    ann = member("ann")
+    if was_read { expect ann.reads("shelters") == "emergency" }
+    expect guest("v").reads("sport") == "free_view"
+    change_story("sport", `{"running_story":"storm"}`)
+    expect guest("v").signs_in_as("ann") == 1
+    change_story("sport", `{"running_story":null}`)
+    split_off_shelters()
+    expect ann.reads("warning") == if was_read { "earlier_unlock" } else { "wall" }
+  })
+}
+
+test "a story that a replay wouldn't have let the reader open isn't kept in it" {
+  with_storm(() => {
+    set_allowance(0)
+    expect guest("v").reads("shelters") == "emergency"
+    expect guest("v").follows(gift_of("warning"), "warning") == ("gift", "valid")
+    split_off_shelters()
+    expect guest("v").reads("shelters") == "earlier_unlock"
+    metered = editor().post("/replays", `{"month":"2027-03","emergencies":false}`)
+    expect metered.int_at("replayed.views.wall") == 2
+  })
+}

@@ -13,10 +13,16 @@ pub spec data PlainHistory {
   stories: SpecSet<StoryId>,
   running_stories: SpecSet<RunningId>,
   counted: List<Counted>,
+  free_reads: SpecSet<StoryId>,
 }
 
 pub spec fn empty_history() -> PlainHistory {
-  PlainHistory { stories: SpecSet<StoryId>(), running_stories: SpecSet<RunningId>(), counted: [] }
+  PlainHistory {
+    stories: SpecSet<StoryId>(),
+    running_stories: SpecSet<RunningId>(),
+    counted: [],
+    free_reads: SpecSet<StoryId>(),
+  }
 }
 
 pub spec fn PlainHistory.opens_running(self, running: RunningId?, groups: Groups) -> Bool {
@@ -39,10 +45,17 @@ pub spec fn PlainHistory.outcome(self, view: View, groups: Groups) -> Outcome {
 
 pub spec fn PlainHistory.after_view(self, view: View, groups: Groups) -> PlainHistory {
   outcome = @outcome(view, groups)
-  if not @opens(view.story, groups) and outcome is not (:gift | :free_view) { return self }
+  is_free_read = outcome is (:emergency | :subscription)
+  free_reads = if is_free_read { @free_reads.with_key(view.story) } else { @free_reads }
+  if not @opens(view.story, groups) and outcome is not (:gift | :free_view) {
+    return PlainHistory { ..self, free_reads }
+  }
+
   running = groups.get(view.story)
+  kept = @free_reads.filter(story => running is not none and groups.get(story) == running)
   PlainHistory {
-    stories: @stories.with_key(view.story),
+    free_reads,
+    stories: @stories.with_key(view.story).union(kept),
     running_stories: if running is some(id) {
       @running_stories.with_key(id)
     } else {
@@ -76,10 +89,21 @@ pub spec fn PlainHistory.new_among(self, views: [Counted], groups: Groups) -> [C
   if is_paid_for { added } else { added + [last] }
 }
 
+// The running stories that these stories are in.
+pub spec fn groups_of(stories: SpecSet<StoryId>, groups: Groups) -> SpecSet<RunningId> {
+  SpecSet.of(stories.keys().filter_map(story => groups.get(story)))
+}
+
 pub spec fn PlainHistory.after_merge(self, other: PlainHistory, groups: Groups) -> PlainHistory {
+  free_reads = @free_reads.union(other.free_reads)
+  kept = free_reads.filter(story => {
+    @opens_running(groups.get(story), groups) or other.opens_running(groups.get(story), groups)
+  })
+
   PlainHistory {
-    stories: @stories.union(other.stories),
-    running_stories: @running_stories.union(other.running_stories),
+    free_reads,
+    stories: @stories.union(other.stories).union(kept),
+    running_stories: @running_stories.union(other.running_stories).union(groups_of(kept, groups)),
     counted: @counted + @new_among(other.counted, groups),
   }
 }

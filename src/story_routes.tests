@@ -90,14 +90,13 @@ test "a story can't be given a name that would leave editors unable to change it
   })
 }
 
-// NOTES.md has this as an open question.
-test "a story that was only read while it was free, before any unlock, is metered once it leaves" {
+test "a story that was only read while it was free, before any unlock, costs no view once it leaves" {
   with_server(() => {
     add_running_story("storm", ["warning", "shelters"])
     change_story("shelters", `{"emergency":{}}`)
     expect guest("ann").reads("shelters") == "emergency"
     expect guest("ann").reads("warning") == "free_view"
     change_story("shelters", `{"emergency":null,"running_story":null}`)
-    expect guest("ann").reads("shelters") == "free_view"
+    expect guest("ann").reads("shelters") == "earlier_unlock"
   })
 }
