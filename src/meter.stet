@@ -3,7 +3,7 @@ import server/store
 import ./catalog { Grouping, RunningId, StoryId }
 import ./plain_meter { PlainHistory }
 
-// The limit keeps a history small enough to save whole at each unlock.
+// The limit keeps a history's row small enough to save whole at each unlock.
 pub type Allowance = Int where 0 <= it <= 1_000
 
 // The facts about a view, apart from the reader's history.
@@ -40,6 +40,24 @@ pub fn History.new() -> History { History {} }
 
 // How many free views the reader has had.
 pub fn History.used(self) -> Size { @counted.size }
+
+// What a history has of one story.
+pub data Mark { is_unlocked: Bool = false, is_free_read: Bool = false }
+
+pub fn History.add_mark(edit self, story: StoryId, mark: Mark) {
+  if mark.is_unlocked { @stories.add(story) }
+  if mark.is_free_read { @free_reads.add(story) }
+}
+
+// This with the free views and running stories of a later history, and none of its other stories.
+pub fn History.with_counts_of(self, later: History) -> History {
+  History {
+    ..self,
+    stories: @stories.union(Set.of(later.counted.keys())),
+    running_stories: later.running_stories,
+    counted: later.counted,
+  }
+}
 
 pub spec fn History.plain(self) -> PlainHistory {
   claim every story: StoryId { result.stories.has(story) == @stories.has(story) }
@@ -238,6 +256,13 @@ pub fn History.view(edit self, view: View, grouping: Grouping) -> Outcome {
   if outcome is :free_view { @counted[view.story] = running }
   if outcome is (:emergency | :subscription) { @free_reads.add(view.story) }
   outcome
+}
+
+// Whether the story would be unlocked after this view.
+pub fn History.would_unlock(self, view: View, grouping: Grouping) -> Bool {
+  var trial = copy self
+  _ = trial.view(view, grouping)
+  trial.stories.has(view.story)
 }
 
 // Takes in the history of a visitor who has signed in.

@@ -6,13 +6,13 @@ import ./meter { Outcome }
 import ./month { Month, month_of }
 import ./plain_meter { Groups, PlainHistory, empty_history, merges_alike, views_alike }
 import ./reader { Reader, account, visitor }
-import ./state { State }
-import ./visit { RecordedSignIn, RecordedView, Regrouping, Visit }
+import ./state { Regroupings, State }
+import ./visit { RecordedSignIn, RecordedView, Visit }
 
 // Each of its methods says how things stood just after the event with some number.
 pub spec data Past {
   visits: store.Table<(Month, Int), Visit, store.OnDisk>,
-  regroupings: store.Table<Int, Regrouping>,
+  regroupings: Regroupings,
 }
 
 pub spec fn past_of(state: State) -> Past {

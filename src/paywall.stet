@@ -1,6 +1,7 @@
 // Applies the meter to the stored data, and records each visit.
 import ./catalog { StoryId }
 import ./gift { GiftStatus, status_of }
+import ./histories
 import ./meter { History, Outcome, View }
 import ./month { month_of }
 import ./past { is_on_record, records, sign_in_is_on_record, view_is_on_record }
@@ -110,10 +111,7 @@ pub fn view(edit state: State, reader: Reader, story: StoryId, code: Str?, now: 
     has_gift: gift is some(:valid),
   }
 
-  earlier = state.history(month, reader)
-  var history = copy earlier
-  outcome = history.view(facts, state.grouping)
-  if history != earlier { state.histories.put((month, reader), history) }
+  outcome = histories.view(edit state, month, reader, facts)
   if outcome is :gift and code is some(spent) {
     _ = state.gifts.update(spent, row => { row.spent_at = now })
   }
@@ -153,9 +151,7 @@ pub fn sign_in(edit state: State, visitor_id: Str, account_id: Str, now: Moment)
   claim if is_on_record(old state) { is_on_record(state) }
 
   month = month_of(now)
-  var history = state.history(month, account(account_id))
-  history.merge(state.history(month, visitor(visitor_id)), state.grouping)
-  state.histories.put((month, account(account_id)), history)
+  histories.merge(edit state, month, account(account_id), visitor(visitor_id))
   state.record(month, :sign_in(RecordedSignIn { visitor_id, account_id }))
   proof sign_in_is_on_record(old state, state, month, RecordedSignIn { visitor_id, account_id })
 }

@@ -1,4 +1,5 @@
 // What becomes of a story that was read in an emergency or as a subscriber.
+import tasks
 import server/scenarios { day, kill, move_clock, start }
 import ./helpers {
   add_running_story, add_stories, change_story, editor, gift_of, guest, member, set_allowance, site,
@@ -151,5 +152,45 @@ test "a story that a replay wouldn't have let the reader open isn't kept in it" 
     expect guest("v").reads("shelters") == "earlier_unlock"
     metered = editor().post("/replays", `{"month":"2027-03","emergencies":false}`)
     expect metered.int_at("replayed.views.wall") == 2
+  })
+}
+
+test "a sign-in opens a running story that the account had been refused" {
+  with_storm(() => {
+    (v, ann) = (guest("v"), member("ann"))
+    set_allowance(0)
+    expect v.follows(gift_of("sport"), "sport") == ("gift", "valid")
+    change_story("sport", `{"running_story":"storm"}`)
+    add_stories(["flood"])
+    change_story("flood", `{"emergency":{}}`)
+    expect ann.reads("flood") == "emergency" and ann.reads("warning") == "wall"
+    expect v.signs_in_as("ann") == 0 and ann.reads("warning") == "earlier_unlock"
+  })
+}
+
+test "every story that was read for free in a running story is kept" {
+  with_storm(() => {
+    change_story("sport", `{"running_story":"storm","emergency":{}}`)
+    expect ["shelters", "sport", "warning"].map(story => guest("v").reads(story))
+      == ["emergency", "emergency", "free_view"]
+    split_off_shelters()
+    expect guest("v").reads("shelters") == "earlier_unlock"
+  })
+}
+
+test "stories that are read for free at the same time are all kept" {
+  with_storm(() => {
+    stories = ["shelters", "warning", "roads"]
+    expect editor()
+        .post("/stories", `{"name":"roads","running_story":"storm","emergency":{}}`)
+        .status()
+      == 201
+    _ = simulate(only: [], () => tasks.map_index(3, i => guest("v").reads(stories[i])))
+    for story in stories {
+      change_story(story, `{"emergency":null,"running_story":null}`)
+    }
+
+    expect stories.all(story => guest("v").reads(story) == "earlier_unlock")
+      and guest("v").used() == 1
   })
 }

@@ -6,7 +6,7 @@ import server/saved_state { Tx }
 import server/store
 import ./catalog { Grouping, RunningId, RunningStory, Story, StoryId, regroup }
 import ./gift { Gift }
-import ./meter { Allowance, History }
+import ./meter { Allowance, History, Mark }
 import ./month { Month, month_of }
 import ./past { earlier_events_stand, is_on_record, past_of }
 import ./reader { Reader, account }
@@ -28,6 +28,16 @@ GiftIndexes is store.Indexes<Text, Gift> {
   }
 }
 
+pub data RegroupingIndexes { running: store.Index<RunningId> }
+
+pub RegroupingIndexes is store.Indexes<Int, Regrouping> {
+  fn add_keys(edit self, _number: Int, change: Regrouping) {
+    if change.running is some(running) { @running.add(running) }
+  }
+}
+
+pub type Regroupings = store.Table<Int, Regrouping, store.InMemory, RegroupingIndexes>
+
 pub type State {
   pub policy: Policy = Policy {},
   pub story_names: store.Table<Text, StoryId> = store.Table(),
@@ -38,8 +48,12 @@ pub type State {
   pub subscriptions: store.Table<Text, Moment> = store.Table(),  // when each account's ends
   pub gifts: store.Table<Text, Gift, store.OnDisk, GiftIndexes> = store.Table(),  // by code
   pub histories: store.Table<(Month, Reader), History, store.OnDisk> = store.Table(),
+  pub marks: store.Table<(Month, Reader, StoryId), Mark, store.OnDisk> = store.Table(),
+
+  // `last_id` as it was when a view last went through the reader's marks for that running story.
+  pub checks: store.Table<(Month, Reader, RunningId), Int, store.OnDisk> = store.Table(),
   pub visits: store.Table<(Month, Int), Visit, store.OnDisk> = store.Table(),
-  pub regroupings: store.Table<Int, Regrouping> = store.Table(),
+  pub regroupings: Regroupings = store.Table(),
   pub last_id: Int = 0,
 }
 
@@ -92,7 +106,8 @@ pub fn State.is_subscriber(self, reader: Reader, now: Moment) -> Bool {
   reader.is_account and @subscriptions.get(reader.id) is some(until) and now < until
 }
 
-pub fn State.history(self, month: Month, reader: Reader) -> History {
+// The row has all of a reader's free views, but not all of their stories. See histories.stet.
+pub fn State.history_row(self, month: Month, reader: Reader) -> History {
   @histories.get((month, reader)) else History()
 }
 
@@ -109,6 +124,8 @@ pub State is saved_state.Stored {
       subscriptions: _,
       gifts,
       histories,
+      marks,
+      checks: _,
       visits,
       regroupings,
       last_id: _,
@@ -128,6 +145,16 @@ pub State is saved_state.Stored {
 
     kept_unlocks = tx.keeps_rule("nothing that's unlocked is locked again", unlocks_stay)
     proved require kept_unlocks
+
+    marks_stay = marks.all_changes(before.marks, (_, old_mark, new_mark) => {
+      earlier = old_mark else return true
+      new_mark is some(later)
+        and (later.is_unlocked or not earlier.is_unlocked)
+        and (later.is_free_read or not earlier.is_free_read)
+    })
+
+    kept_marks = tx.keeps_rule("a story's unlock or free read is never forgotten", marks_stay)
+    proved require kept_marks
 
     views_stay = histories.all_changes(before.histories, (_, old_history, new_history) => {
       earlier = old_history else return true

@@ -6,6 +6,7 @@ import ./reader { visitor }
 import ./visit { RecordedSignIn }
 
 const key = (month_of(Moment.epoch()), visitor("ann"))
+const mark_key = (key.0, key.1, StoryId(3))
 
 fn history_with(stories: [Int], running: Int = 10, has_gift: Bool = false) -> History {
   var history = History(), grouping = Grouping()
@@ -28,6 +29,7 @@ fn is_allowed(make_edit: fn(edit State)) -> Bool {
   before.story_names.insert("storm", StoryId(1))
   before.running_names.insert("weather", RunningId(10))
   before.histories.insert(key, history_with([1]))
+  before.marks.insert(mark_key, Mark { is_unlocked: true, is_free_read: true })
   before.policy.gift_days = 1
   before.subscriptions.insert("bo", Moment.epoch() + 1h)
   before.subscriptions.insert("lapsed", Moment.epoch())
@@ -53,6 +55,16 @@ test "nothing that's unlocked is locked again" {
   expect not is_allowed(state => state.histories.put(key, history_with([2])))
   expect not is_allowed(state => state.histories.put(key, history_with([1], running: 11)))
   expect not is_allowed(state => state.histories.remove(key))
+}
+
+test "a story's unlock or free read is never forgotten" {
+  expect is_allowed(state => state.marks.put((key.0, key.1, StoryId(4)), Mark {
+    is_free_read: true,
+  }))
+
+  expect not is_allowed(state => state.marks.put(mark_key, Mark { is_unlocked: true }))
+  expect not is_allowed(state => state.marks.put(mark_key, Mark { is_free_read: true }))
+  expect not is_allowed(state => state.marks.remove(mark_key))
 }
 
 test "a free view is never handed back" {
