@@ -1,7 +1,7 @@
 // The meter: what one reader has unlocked in one month, and how each view is decided.
 import server/store
 import ./catalog { Grouping, RunningId, StoryId }
-import ./plain_meter { PlainHistory }
+import ./plain_meter { PlainHistory, keeps_alike }
 
 // The limit keeps a history's row small enough to save whole at each unlock.
 pub type Allowance = Int where 0 <= it <= 1_000
@@ -44,13 +44,51 @@ pub fn History.used(self) -> Size { @counted.size }
 // What a history has of one story.
 pub data Mark { is_unlocked: Bool = false, is_free_read: Bool = false }
 
-pub fn History.add_mark(edit self, story: StoryId, mark: Mark) {
-  if mark.is_unlocked { @stories.add(story) }
-  if mark.is_free_read { @free_reads.add(story) }
+pub fn Mark.joined_to(self, earlier: Mark?) -> Mark {
+  other = earlier else return self
+  Mark {
+    is_unlocked: @is_unlocked or other.is_unlocked,
+    is_free_read: @is_free_read or other.is_free_read,
+  }
+}
+
+pub fn History.with_marks(take self, marks: Map<StoryId, Mark>) -> History {
+  claim (old self).is_row_of(result)
+  claim every story: StoryId {
+    result.stories.has(story)
+      == ((old @stories).has(story) or marks.get(story)?.is_unlocked == true)
+  }
+
+  claim every story: StoryId {
+    result.free_reads.has(story)
+      == ((old @free_reads).has(story) or marks.get(story)?.is_free_read == true)
+  }
+
+  for story, mark in marks {
+    if mark.is_unlocked { @stories.add(story) }
+    if mark.is_free_read { @free_reads.add(story) }
+  }
+
+  self
+}
+
+// Whether `loaded` is this with some marks added.
+pub spec fn History.is_row_of(self, loaded: History) -> Bool {
+  identical(loaded.counted, @counted)
+    and identical(loaded.running_stories, @running_stories)
+    and loaded.includes(self)
 }
 
 // This with the free views and running stories of a later history, and none of its other stories.
 pub fn History.with_counts_of(self, later: History) -> History {
+  claim every story: StoryId {
+    result.stories.has(story) == (@stories.has(story) or later.counted.has(story))
+  }
+
+  claim identical(result.running_stories, later.running_stories)
+    and identical(result.counted, later.counted)
+  claim identical(result.free_reads, @free_reads)
+
   History {
     ..self,
     stories: @stories.union(Set.of(later.counted.keys())),
@@ -145,6 +183,21 @@ pub spec fn History.charges_once(self, own: History, other: History, grouping: G
   }
 }
 
+// Whether both are so of a merge of two histories that are given plainly.
+pub spec fn counts_fairly(
+  merged: History,
+  own: PlainHistory,
+  other: PlainHistory,
+  grouping: Grouping,
+) -> Bool {
+  any first: History, second: History {
+    first.plain() == own
+      and second.plain() == other
+      and merged.charges_once(first, second, grouping)
+      and merged.refunds_nothing(first, second, grouping)
+  }
+}
+
 fn History.opens_running(self, running: RunningId?, grouping: Grouping) -> Bool {
   claim result == @has_unlocked_running(running, grouping)
   claim result == @plain().opens_running(running, grouping.contents())
@@ -167,6 +220,12 @@ fn History.unlock(edit self, story: StoryId, running: RunningId?) {
 
 // Unlocks what was read for free and is in this running story, as opening it again would.
 fn History.keep_free_reads(edit self, running: RunningId, grouping: Grouping) {
+  claim every story: StoryId {
+    @stories.has(story)
+      == ((old @stories).has(story)
+        or (@free_reads.has(story) and grouping.row(story) == some(running)))
+  }
+
   for story in @free_reads {
     if grouping.get(story) == some(running) { @stories.add(story) }
   }
@@ -232,6 +291,9 @@ pub fn History.view(edit self, view: View, grouping: Grouping) -> Outcome {
         or (@stories.has(view.story) and grouping.row(view.story) == some(running)))
   }
 
+  // Reading a locked story for free unlocks nothing.
+  claim if (view.is_free or view.is_subscriber) and not was_unlocked { (old self).includes(self) }
+
   // A story that's opened in an emergency or as a subscriber is remembered.
   claim every story: StoryId {
     @free_reads.has(story)
@@ -260,6 +322,8 @@ pub fn History.view(edit self, view: View, grouping: Grouping) -> Outcome {
 
 // Whether the story would be unlocked after this view.
 pub fn History.would_unlock(self, view: View, grouping: Grouping) -> Bool {
+  claim result == @plain().unlocks(view, grouping.contents())
+
   var trial = copy self
   _ = trial.view(view, grouping)
   trial.stories.has(view.story)
@@ -267,8 +331,31 @@ pub fn History.would_unlock(self, view: View, grouping: Grouping) -> Bool {
 
 // Takes in the history of a visitor who has signed in.
 pub fn History.merge(edit self, other: History, grouping: Grouping) {
-  // No unlock is lost, no story is counted twice, and signing in doesn't win views back.
+  // The result has all that either had unlocked or read for free. All that it gains besides is each
+  // free read that's in a running story that either had unlocked, and so that running story.
   claim @includes(old self) and @includes(other)
+  claim every story: StoryId {
+    @free_reads.has(story) == ((old @free_reads).has(story) or other.free_reads.has(story))
+  }
+
+  claim every story: StoryId {
+    @stories.has(story)
+      == ((old @stories).has(story)
+        or other.stories.has(story)
+        or (@free_reads.has(story)
+          and ((old self).has_unlocked(story, grouping) or other.has_unlocked(story, grouping))))
+  }
+
+  claim every running: RunningId {
+    @running_stories.has(running)
+      == ((old @running_stories).has(running)
+        or other.running_stories.has(running)
+        or any story in @free_reads {
+          @stories.has(story) and grouping.row(story) == some(running)
+        })
+  }
+
+  // No story is counted twice, and signing in doesn't win views back.
   claim @charges_once(old self, other, grouping)
   claim @refunds_nothing(old self, other, grouping)
   claim @counted.size >= old @counted.size
@@ -276,23 +363,84 @@ pub fn History.merge(edit self, other: History, grouping: Grouping) {
   // This is for the proof about replays.
   claim @plain() == (old self).plain().after_merge(other.plain(), grouping.contents())
 
-  @merge_unlocks(other, grouping)
-  @free_reads.add_all(other.free_reads)
+  @pool_with(other, grouping)
+  prove every id: RunningId {
+    @has_unlocked_running(id, grouping)
+      == ((old self).has_unlocked_running(id, grouping) or other.has_unlocked_running(id, grouping))
+  }
+
+  spec groups = grouping.contents()
+  spec pooled = self
+  proof keeps_alike(@plain(), (old self).plain().pooled_with(other.plain(), groups), groups, groups)
   @keep_open_reads(grouping)
+  proof keeps_plainly(pooled, self, grouping)
+}
+
+spec fn History.has_kept_open_reads(self, earlier: History, grouping: Grouping) -> Bool {
+  identical(@counted, earlier.counted)
+    and identical(@free_reads, earlier.free_reads)
+    and (every story: StoryId {
+      @stories.has(story)
+        == (earlier.stories.has(story)
+          or (@free_reads.has(story)
+            and earlier.has_unlocked_running(grouping.row(story), grouping)))
+    })
+    and every running: RunningId {
+      @running_stories.has(running)
+        == (earlier.running_stories.has(running)
+          or (earlier.has_unlocked_running(running, grouping)
+            and any story in @free_reads { grouping.row(story) == some(running) }))
+    }
+}
+
+proof fn keeps_plainly(earlier: History, later: History, grouping: Grouping) {
+  require later.has_kept_open_reads(earlier, grouping)
+  claim later.plain() == earlier.plain().keeping_open_reads(grouping.contents())
+
+  (before, groups) = (earlier.plain(), grouping.contents())
+  prove every story: StoryId { grouping.row(story) == groups.get(story) }
+  prove every id: RunningId {
+    earlier.has_unlocked_running(id, grouping) == before.opens_running(id, groups)
+  }
+
+  prove every story: StoryId {
+    later.stories.has(story) == before.keeping_open_reads(groups).stories.has(story)
+  }
+
+  prove every id: RunningId {
+    later.running_stories.has(id) == before.keeping_open_reads(groups).running_stories.has(id)
+  }
 }
 
 // Unlocks what was read for free and is in any running story that's unlocked.
 fn History.keep_open_reads(edit self, grouping: Grouping) {
+  claim @has_kept_open_reads(old self, grouping)
+
   var open = copy @running_stories
-  open.extend(@stories.filter_map(story => grouping.get(story)))
-  for story in @free_reads.keys() {
-    if grouping.get(story) is some(id) and open.has(id) { @unlock(story, id) }
+  for story in @stories {
+    if grouping.get(story) is some(id) { open.add(id) }
+  }
+
+  prove every id: RunningId { open.has(id) == @has_unlocked_running(id, grouping) }
+  for story in @free_reads {
+    invariant every running: RunningId {
+      @running_stories.has(running)
+        == ((old @running_stories).has(running)
+          or (open.has(running) and any seen in @free_reads {
+            not _rest.has(seen) and grouping.row(seen) == some(running)
+          }))
+    }
+
+    if grouping.get(story) is some(id) and open.has(id) {
+      @stories.add(story)
+      @running_stories.add(id)
+    }
   }
 }
 
-// Each of the visitor's free views is counted here too, unless it bought something that this
-// history already has.
-fn History.merge_unlocks(edit self, other: History, grouping: Grouping) {
+// Takes in all that a visitor has. Each of their free views is counted here too, unless it bought
+// something that this history already has.
+fn History.pool_with(edit self, other: History, grouping: Grouping) {
   // The result has all that either had unlocked, and no more.
   claim @includes(old self) and @includes(other)
   claim every story in @stories { (old @stories).has(story) or other.stories.has(story) }
@@ -312,9 +460,8 @@ fn History.merge_unlocks(edit self, other: History, grouping: Grouping) {
     }
   }
 
-  claim identical(@free_reads, old @free_reads)
-  claim @counted.entry_list()
-    == (old self).plain().after_merge(other.plain(), grouping.contents()).counted
+  // This is for the proof about replays.
+  claim @plain() == (old self).plain().pooled_with(other.plain(), grouping.contents())
 
   spec own = @plain()
   spec views = other.counted.entry_list()
@@ -335,6 +482,10 @@ fn History.merge_unlocks(edit self, other: History, grouping: Grouping) {
     }
 
     invariant @charges_once(old self, other, grouping)
+    invariant every held in @stories {
+      (old @stories).has(held) or (@counted.has(held) and not (old @counted).has(held))
+    }
+
     invariant every held in @running_stories {
       (old @running_stories).has(held) or @has_added_under(old self, held, grouping)
     }
@@ -356,6 +507,7 @@ fn History.merge_unlocks(edit self, other: History, grouping: Grouping) {
 
   @stories.add_all(other.stories)
   @running_stories.add_all(other.running_stories)
+  @free_reads.add_all(other.free_reads)
 }
 
 // Proves that a reader who has read a story, however they were let in, and then uses an unlock of

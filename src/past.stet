@@ -6,6 +6,7 @@ import ./meter { Outcome }
 import ./month { Month, month_of }
 import ./plain_meter { Groups, PlainHistory, empty_history, merges_alike, views_alike }
 import ./reader { Reader, account, visitor }
+import ./saved { checks_are_right, has_joined, only_adds_for, other_histories_stand, whole_history }
 import ./state { Regroupings, State }
 import ./visit { RecordedSignIn, RecordedView, Visit }
 
@@ -84,11 +85,6 @@ pub spec fn Past.is_sound(self, last: Int) -> Bool {
     }
 }
 
-pub spec fn saved_plainly(state: State, month: Month, reader: Reader) -> PlainHistory {
-  history = state.histories.row((month, reader)) else return empty_history()
-  history.plain()
-}
-
 pub spec fn was_spent_in(state: State, month: Month, code: Text) -> Bool {
   state.gifts.row(code)?.spent_at is some(spent) and month_of(spent) == month
 }
@@ -100,7 +96,7 @@ pub spec fn is_on_record(state: State) -> Bool {
   past.is_sound(state.last_id)
     and state.grouping.contents() == past.groups(state.last_id)
     and (every month: Month, reader: Reader {
-      saved_plainly(state, month, reader) == past.history(month, reader, state.last_id)
+      whole_history(state, month, reader) == past.history(month, reader, state.last_id)
     })
     and every month: Month, code: Text {
       was_spent_in(state, month, code) == past.has_spent(month, code, state.last_id)
@@ -108,6 +104,31 @@ pub spec fn is_on_record(state: State) -> Bool {
 }
 
 pub proof fn new_state_is_on_record() { claim is_on_record(State {}) }
+
+// Versions that made no checks kept the grouping on record too, so their data has right checks.
+pub proof fn older_data_has_right_checks(state: State) {
+  require state.last_id >= 0 and state.grouping.contents() == past_of(state).groups(state.last_id)
+  require every key: (Month, Reader, RunningId) { state.checks.row(key) is none }
+  claim checks_are_right(state)
+
+  prove every story: StoryId {
+    if state.grouping.row(story) is some(running) {
+      has_joined(state.regroupings, story, running, 0)
+    }
+  } by {
+    grouped_by_joining(past_of(state), story, state.last_id)
+  }
+}
+
+proof fn grouped_by_joining(past: Past, story: StoryId, number: Int) {
+  claim if past.groups(number).get(story) is some(running) {
+    has_joined(past.regroupings, story, running, 0)
+  }
+
+  decreases number
+
+  if 0 < number <= Int.max_value() { grouped_by_joining(past, story, number - 1) }
+}
 
 // Whether `after` has recorded this one visit since `before`, and regrouped nothing.
 pub spec fn records(before: State, after: State, month: Month, visit: Visit) -> Bool {
@@ -119,13 +140,13 @@ pub spec fn records(before: State, after: State, month: Month, visit: Visit) -> 
 }
 
 pub proof fn view_is_on_record(before: State, after: State, month: Month, view: RecordedView) {
-  spec earlier = saved_plainly(before, month, view.reader)
+  spec earlier = whole_history(before, month, view.reader)
   spec groups = before.grouping.contents()
 
   require records(before, after, month, :view(view))
   require view.outcome == earlier.outcome(view.facts, groups)
-  require saved_plainly(after, month, view.reader) == earlier.after_view(view.facts, groups)
-  require after.histories.differs_only_at(before.histories, (month, view.reader))
+  require whole_history(after, month, view.reader) == earlier.after_view(view.facts, groups)
+  require only_adds_for(before, after, month, view.reader)
   require view.facts.has_gift
     == (view.gift_code is some(code) and not was_spent_in(before, month, code))
   require every any_month: Month, code: Text {
@@ -139,6 +160,7 @@ pub proof fn view_is_on_record(before: State, after: State, month: Month, view: 
   if not is_on_record(before) { return }
   (past, later, last) = (past_of(before), past_of(after), before.last_id)
   earlier_events_stand(past, later, last)
+  other_histories_stand(before, after, month, view.reader)
   views_alike(
     earlier,
     past.history(month, view.reader, last),
@@ -148,7 +170,7 @@ pub proof fn view_is_on_record(before: State, after: State, month: Month, view: 
   )
   prove later.explains(month, last + 1, view)
   prove later.is_sound(last + 1)
-  prove saved_plainly(after, month, view.reader) == later.history(month, view.reader, last + 1)
+  prove whole_history(after, month, view.reader) == later.history(month, view.reader, last + 1)
 }
 
 pub proof fn sign_in_is_on_record(
@@ -158,13 +180,13 @@ pub proof fn sign_in_is_on_record(
   sign_in: RecordedSignIn,
 ) {
   spec reader = account(sign_in.account_id)
-  spec own = saved_plainly(before, month, reader)
-  spec anonymous = saved_plainly(before, month, visitor(sign_in.visitor_id))
+  spec own = whole_history(before, month, reader)
+  spec anonymous = whole_history(before, month, visitor(sign_in.visitor_id))
   spec groups = before.grouping.contents()
 
   require records(before, after, month, :sign_in(sign_in))
-  require saved_plainly(after, month, reader) == own.after_merge(anonymous, groups)
-  require after.histories.differs_only_at(before.histories, (month, reader))
+  require whole_history(after, month, reader) == own.after_merge(anonymous, groups)
+  require only_adds_for(before, after, month, reader)
   require identical(after.gifts, before.gifts)
 
   claim if is_on_record(before) { is_on_record(after) }
@@ -172,6 +194,7 @@ pub proof fn sign_in_is_on_record(
   if not is_on_record(before) { return }
   (past, later, last) = (past_of(before), past_of(after), before.last_id)
   earlier_events_stand(past, later, last)
+  other_histories_stand(before, after, month, reader)
   merges_alike(
     own,
     past.history(month, reader, last),
@@ -181,7 +204,7 @@ pub proof fn sign_in_is_on_record(
     past.groups(last),
   )
   prove later.is_sound(last + 1)
-  prove saved_plainly(after, month, reader) == later.history(month, reader, last + 1)
+  prove whole_history(after, month, reader) == later.history(month, reader, last + 1)
 }
 
 // Whether `later` has just the same events as this, up to `last`.

@@ -2,18 +2,23 @@
 import ./catalog { StoryId }
 import ./gift { GiftStatus, status_of }
 import ./histories
-import ./meter { History, Outcome, View }
+import ./meter { Outcome, View, counts_fairly }
 import ./month { month_of }
 import ./past { is_on_record, records, sign_in_is_on_record, view_is_on_record }
+import ./plain_meter { PlainHistory }
 import ./reader { Reader, account, visitor }
+import ./saved {
+  checks_are_right, checks_hold_for, joins_are_recorded, only_adds_for, saved_of,
+  visit_keeps_checks, whole_history,
+}
 import ./state { State }
 import ./visit { RecordedSignIn, RecordedView }
 
 // `gift` is how the reader's gift link stood when they came, if they had one.
 pub data Answer { outcome: Outcome, gift: GiftStatus? }
 
-spec fn saved_history(state: State, reader: Reader, now: Moment) -> History {
-  state.histories.row((month_of(now), reader)) else History()
+spec fn saved_history(state: State, reader: Reader, now: Moment) -> PlainHistory {
+  whole_history(state, month_of(now), reader)
 }
 
 spec fn is_in_emergency(state: State, story: StoryId, now: Moment) -> Bool {
@@ -29,7 +34,7 @@ spec fn has_paid(state: State, reader: Reader, now: Moment) -> Bool {
 spec fn can_open(state: State, reader: Reader, story: StoryId, now: Moment) -> Bool {
   is_in_emergency(state, story, now)
     or has_paid(state, reader, now)
-    or saved_history(state, reader, now).has_unlocked(story, state.grouping)
+    or saved_history(state, reader, now).opens(story, state.grouping.contents())
 }
 
 spec fn is_good_gift(state: State, code: Str?, story: StoryId, now: Moment) -> Bool {
@@ -40,22 +45,46 @@ spec fn is_good_gift(state: State, code: Str?, story: StoryId, now: Moment) -> B
     and now < gift.expires_at
 }
 
+pub spec fn facts_of(
+  state: State,
+  reader: Reader,
+  story: StoryId,
+  code: Str?,
+  now: Moment,
+) -> View {
+  View {
+    story,
+    allowance: state.policy.free_views,
+    is_free: is_in_emergency(state, story, now),
+    is_subscriber: has_paid(state, reader, now),
+    has_gift: is_good_gift(state, code, story, now),
+  }
+}
+
 pub fn view(edit state: State, reader: Reader, story: StoryId, code: Str?, now: Moment) -> Answer {
   spec could_open = can_open(old state, reader, story, now)
   spec had_gift = is_good_gift(old state, code, story, now)
   spec used = saved_history(old state, reader, now).counted.size
 
+  // This is so of every reader, since each change keeps `checks_are_right` true.
+  spec is_sound =
+    joins_are_recorded(old state) and checks_hold_for(old state, month_of(now), reader)
+
   // A reader hits the wall exactly when they have no way in.
-  claim (result.outcome is :wall)
-    == (not could_open and not had_gift and used >= old state.policy.free_views)
+  claim if is_sound {
+    (result.outcome is :wall)
+      == (not could_open and not had_gift and used >= old state.policy.free_views)
+  }
 
   // A free view is only counted as a last resort, and within the allowance.
-  claim saved_history(state, reader, now).counted.size
-    == used
-      + if not could_open and not had_gift and used < old state.policy.free_views { 1 } else { 0 }
+  claim if is_sound {
+    saved_history(state, reader, now).counted.size
+      == used
+        + if not could_open and not had_gift and used < old state.policy.free_views { 1 } else { 0 }
+  }
 
   // A gift is spent exactly when it's what lets the reader in.
-  claim (result.outcome is :gift) == (had_gift and not could_open)
+  claim if is_sound { (result.outcome is :gift) == (had_gift and not could_open) }
   claim if result.outcome is :gift {
     code is some(spent)
       and state.gifts.row(spent)?.spent_at == some(now)
@@ -64,19 +93,15 @@ pub fn view(edit state: State, reader: Reader, story: StoryId, code: Str?, now: 
     identical(state.gifts, old state.gifts)
   }
 
-  // The reason is the first that applies, and nobody else's history has any part in it.
-  claim result.outcome == saved_history(old state, reader, now)
-    .plain()
-    .outcome(
-      View {
-        story,
-        allowance: old state.policy.free_views,
-        is_free: is_in_emergency(old state, story, now),
-        is_subscriber: has_paid(old state, reader, now),
-        has_gift: had_gift,
-      },
-      (old state.grouping).contents(),
-    )
+  // The reason is the first that applies, and nobody else's history has any part in it. The history
+  // gains just what the meter says.
+  spec asked = facts_of(old state, reader, story, code, now)
+  claim if is_sound {
+    earlier = saved_history(old state, reader, now)
+    groups = (old state.grouping).contents()
+    result.outcome == earlier.outcome(asked, groups)
+      and saved_history(state, reader, now) == earlier.after_view(asked, groups)
+  }
 
   claim result.gift
     == if code is some(given) {
@@ -90,7 +115,8 @@ pub fn view(edit state: State, reader: Reader, story: StoryId, code: Str?, now: 
     saved_history(state, reader, now).stories.has(story)
   }
 
-  claim state.histories.differs_only_at(old state.histories, (month_of(now), reader))
+  claim only_adds_for(old state, state, month_of(now), reader)
+  claim if checks_are_right(old state) { checks_are_right(state) }
 
   // The visit is recorded as it happened.
   claim state.visits.row((month_of(now), state.last_id)) is some(:view(recorded))
@@ -98,7 +124,7 @@ pub fn view(edit state: State, reader: Reader, story: StoryId, code: Str?, now: 
     and recorded.facts.story == story
     and recorded.outcome == result.outcome
     and records(old state, state, month_of(now), :view(recorded))
-  claim if is_on_record(old state) { is_on_record(state) }
+  claim if checks_are_right(old state) and is_on_record(old state) { is_on_record(state) }
 
   month = month_of(now)
   link = if code is some(given) { state.gifts.get(given) } else { none }
@@ -119,12 +145,11 @@ pub fn view(edit state: State, reader: Reader, story: StoryId, code: Str?, now: 
   is_replayable = link is some(found) and found.is_valid_but_for_this_month(story, now)
   gift_code = if is_replayable { code } else { none }
   state.record(month, :view(RecordedView { reader, facts, gift_code, outcome }))
-  proof view_is_on_record(old state, state, month, RecordedView {
-    reader,
-    facts,
-    gift_code,
-    outcome,
-  })
+  proof if checks_are_right(old state) {
+    prove is_sound
+    visit_keeps_checks(old state, state, month, reader)
+    view_is_on_record(old state, state, month, RecordedView { reader, facts, gift_code, outcome })
+  }
 
   Answer { outcome, gift }
 }
@@ -135,23 +160,39 @@ pub fn sign_in(edit state: State, visitor_id: Str, account_id: Str, now: Moment)
   spec own = saved_history(old state, account(account_id), now)
   spec anonymous = saved_history(old state, visitor(visitor_id), now)
 
-  // No unlock is lost.
+  spec groups = (old state.grouping).contents()
+
+  // No unlock is lost, and the history gains just what the meter says.
   claim saved_history(state, account(account_id), now).includes(own)
   claim saved_history(state, account(account_id), now).includes(anonymous)
+  claim saved_history(state, account(account_id), now) == own.after_merge(anonymous, groups)
 
   // No story is counted twice, and no view is handed back.
-  claim saved_history(state, account(account_id), now).charges_once(own, anonymous, state.grouping)
-  claim saved_history(state, account(account_id), now)
-    .refunds_nothing(own, anonymous, state.grouping)
+  claim counts_fairly(
+    saved_of(state).row(month_of(now), account(account_id)),
+    own,
+    anonymous,
+    state.grouping,
+  )
   claim saved_history(state, account(account_id), now).counted.size >= own.counted.size
 
-  claim state.histories.differs_only_at(old state.histories, (month_of(now), account(account_id)))
+  claim only_adds_for(old state, state, month_of(now), account(account_id))
+  claim if checks_are_right(old state) { checks_are_right(state) }
 
   // The visit is recorded as it happened.
-  claim if is_on_record(old state) { is_on_record(state) }
+  claim (old state.visits).row((month_of(now), state.last_id)) is none
+  claim state.visits.row((month_of(now), state.last_id)) is some(:sign_in(recorded))
+    and recorded.visitor_id == visitor_id
+    and recorded.account_id == account_id
+    and records(old state, state, month_of(now), :sign_in(recorded))
+  claim if checks_are_right(old state) and is_on_record(old state) { is_on_record(state) }
 
   month = month_of(now)
   histories.merge(edit state, month, account(account_id), visitor(visitor_id))
   state.record(month, :sign_in(RecordedSignIn { visitor_id, account_id }))
+  proof if checks_are_right(old state) {
+    visit_keeps_checks(old state, state, month, account(account_id))
+  }
+
   proof sign_in_is_on_record(old state, state, month, RecordedSignIn { visitor_id, account_id })
 }

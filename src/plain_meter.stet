@@ -25,6 +25,10 @@ pub spec fn empty_history() -> PlainHistory {
   }
 }
 
+pub spec fn PlainHistory.includes(self, other: PlainHistory) -> Bool {
+  @stories.has_all(other.stories) and @running_stories.has_all(other.running_stories)
+}
+
 pub spec fn PlainHistory.opens_running(self, running: RunningId?, groups: Groups) -> Bool {
   running is some(id)
     and (@running_stories.has(id)
@@ -43,13 +47,16 @@ pub spec fn PlainHistory.outcome(self, view: View, groups: Groups) -> Outcome {
   if @counted.size < view.allowance { :free_view } else { :wall }
 }
 
+// Whether the view uses an unlock, or makes one.
+pub spec fn PlainHistory.unlocks(self, view: View, groups: Groups) -> Bool {
+  @opens(view.story, groups) or @outcome(view, groups) is (:gift | :free_view)
+}
+
 pub spec fn PlainHistory.after_view(self, view: View, groups: Groups) -> PlainHistory {
   outcome = @outcome(view, groups)
   is_free_read = outcome is (:emergency | :subscription)
   free_reads = if is_free_read { @free_reads.with_key(view.story) } else { @free_reads }
-  if not @opens(view.story, groups) and outcome is not (:gift | :free_view) {
-    return PlainHistory { ..self, free_reads }
-  }
+  if not @unlocks(view, groups) { return PlainHistory { ..self, free_reads } }
 
   running = groups.get(view.story)
   kept = @free_reads.filter(story => running is not none and groups.get(story) == running)
@@ -90,22 +97,54 @@ pub spec fn PlainHistory.new_among(self, views: [Counted], groups: Groups) -> [C
 }
 
 // The running stories that these stories are in.
-pub spec fn groups_of(stories: SpecSet<StoryId>, groups: Groups) -> SpecSet<RunningId> {
+spec fn groups_of(stories: SpecSet<StoryId>, groups: Groups) -> SpecSet<RunningId> {
+  opaque
+
+  claim every id: RunningId {
+    result.has(id) == any story: StoryId { stories.has(story) and groups.get(story) == some(id) }
+  }
+
   SpecSet.of(stories.keys().filter_map(story => groups.get(story)))
 }
 
-pub spec fn PlainHistory.after_merge(self, other: PlainHistory, groups: Groups) -> PlainHistory {
-  free_reads = @free_reads.union(other.free_reads)
-  kept = free_reads.filter(story => {
-    @opens_running(groups.get(story), groups) or other.opens_running(groups.get(story), groups)
-  })
+// This, once each free read that's in an unlocked running story has been opened again.
+pub spec fn PlainHistory.keeping_open_reads(self, groups: Groups) -> PlainHistory {
+  opaque
 
-  PlainHistory {
-    free_reads,
-    stories: @stories.union(other.stories).union(kept),
-    running_stories: @running_stories.union(other.running_stories).union(groups_of(kept, groups)),
-    counted: @counted + @new_among(other.counted, groups),
+  claim identical(result.counted, @counted) and identical(result.free_reads, @free_reads)
+  claim every story: StoryId {
+    result.stories.has(story)
+      == (@stories.has(story)
+        or (@free_reads.has(story) and @opens_running(groups.get(story), groups)))
   }
+
+  claim every id: RunningId {
+    result.running_stories.has(id)
+      == (@running_stories.has(id)
+        or (@opens_running(id, groups)
+          and any story: StoryId { @free_reads.has(story) and groups.get(story) == some(id) }))
+  }
+
+  kept = @free_reads.filter(story => @opens_running(groups.get(story), groups))
+  kept_running = groups_of(@free_reads, groups).filter(id => @opens_running(id, groups))
+  PlainHistory {
+    ..self,
+    stories: @stories.union(kept),
+    running_stories: @running_stories.union(kept_running),
+  }
+}
+
+pub spec fn PlainHistory.pooled_with(self, other: PlainHistory, groups: Groups) -> PlainHistory {
+  PlainHistory {
+    stories: @stories.union(other.stories),
+    running_stories: @running_stories.union(other.running_stories),
+    counted: @counted + @new_among(other.counted, groups),
+    free_reads: @free_reads.union(other.free_reads),
+  }
+}
+
+pub spec fn PlainHistory.after_merge(self, other: PlainHistory, groups: Groups) -> PlainHistory {
+  @pooled_with(other, groups).keeping_open_reads(groups)
 }
 
 // Equal sets and maps may be in different orders, so it takes a lemma to use one for the other.
@@ -133,6 +172,23 @@ pub proof fn merges_alike(
   claim a.after_merge(a_other, a_groups) == b.after_merge(b_other, b_groups)
 
   adds_alike(a, b, a_other.counted, a_groups, b_groups)
+  keeps_alike(
+    a.pooled_with(a_other, a_groups),
+    b.pooled_with(b_other, b_groups),
+    a_groups,
+    b_groups,
+  )
+}
+
+pub proof fn keeps_alike(a: PlainHistory, b: PlainHistory, a_groups: Groups, b_groups: Groups) {
+  require a == b and a_groups == b_groups
+  claim a.keeping_open_reads(a_groups) == b.keeping_open_reads(b_groups)
+
+  prove every id: RunningId {
+    a.opens_running(id, a_groups) == b.opens_running(id, b_groups)
+  }
+
+  prove groups_of(a.free_reads, a_groups) == groups_of(b.free_reads, b_groups)
 }
 
 proof fn adds_alike(
@@ -147,5 +203,103 @@ proof fn adds_alike(
 
   if views.last() is some(last) {
     adds_alike(a, b, views[..views.size - 1], a_groups, b_groups)
+  }
+}
+
+// Whether a story that's in `running` is as a view there leaves it. If the running story is
+// unlocked for the month, so is the story if it was read for free. If not, the story is locked.
+pub spec fn PlainHistory.is_settled(self, story: StoryId, running: RunningId) -> Bool {
+  if @running_stories.has(running) {
+    @stories.has(story) or not @free_reads.has(story)
+  } else {
+    not @stories.has(story)
+  }
+}
+
+// Whether this is `whole`, less some stories.
+pub spec fn PlainHistory.is_part_of(self, whole: PlainHistory) -> Bool {
+  @running_stories == whole.running_stories
+    and @counted == whole.counted
+    and whole.stories.has_all(@stories)
+    and whole.free_reads.has_all(@free_reads)
+}
+
+pub spec fn PlainHistory.agrees_on(self, whole: PlainHistory, story: StoryId) -> Bool {
+  @stories.has(story) == whole.stories.has(story)
+    and @free_reads.has(story) == whole.free_reads.has(story)
+}
+
+// Whether this is `earlier` with all that's in `part`, which has the latest counts.
+pub spec fn PlainHistory.is_joined(self, earlier: PlainHistory, part: PlainHistory) -> Bool {
+  @running_stories == part.running_stories
+    and @counted == part.counted
+    and (every story: StoryId {
+      @stories.has(story) == (earlier.stories.has(story) or part.stories.has(story))
+    })
+    and every story: StoryId {
+      @free_reads.has(story) == (earlier.free_reads.has(story) or part.free_reads.has(story))
+    }
+}
+
+// A view is decided alike by a part of a history, if all that it lacks of the running story is
+// settled.
+pub proof fn part_decides_alike(
+  part: PlainHistory,
+  whole: PlainHistory,
+  view: View,
+  groups: Groups,
+) {
+  require part.is_part_of(whole) and part.agrees_on(whole, view.story)
+  require every story: StoryId {
+    if groups.get(story) is some(running) and groups.get(view.story) == some(running) {
+      part.agrees_on(whole, story) or whole.is_settled(story, running)
+    }
+  }
+
+  claim part.outcome(view, groups) == whole.outcome(view, groups)
+  claim part.unlocks(view, groups) == whole.unlocks(view, groups)
+}
+
+// Whether a view can do without this story of its running story.
+pub spec fn PlainHistory.can_skip(
+  self,
+  story: StoryId,
+  running: RunningId,
+  view: View,
+  groups: Groups,
+) -> Bool {
+  @is_settled(story, running) and (@running_stories.has(running) or not @unlocks(view, groups))
+}
+
+// And if it can do without all of those, it makes the same changes to the part as to the whole.
+pub proof fn part_changes_alike(
+  part: PlainHistory,
+  whole: PlainHistory,
+  later: PlainHistory,
+  view: View,
+  groups: Groups,
+) {
+  require part.is_part_of(whole) and part.agrees_on(whole, view.story)
+  require every story: StoryId {
+    if groups.get(story) is some(running) and groups.get(view.story) == some(running) {
+      part.agrees_on(whole, story) or whole.can_skip(story, running, view, groups)
+    }
+  }
+
+  require later.is_joined(whole, part.after_view(view, groups))
+  claim part.outcome(view, groups) == whole.outcome(view, groups)
+  claim later == whole.after_view(view, groups)
+
+  part_decides_alike(part, whole, view, groups)
+}
+
+// A view settles every story in its running story, and unsettles no other.
+pub proof fn view_settles(earlier: PlainHistory, later: PlainHistory, view: View, groups: Groups) {
+  require later == earlier.after_view(view, groups)
+  claim every story: StoryId {
+    if groups.get(story) is some(running)
+        and (groups.get(view.story) == some(running) or earlier.is_settled(story, running)) {
+      later.is_settled(story, running)
+    }
   }
 }

@@ -20,20 +20,46 @@ pub fn others_history_is_hidden(
   other: Reader,
   month: Month,
   history: History,
+  marked: (StoryId, Mark),
+  checked: (RunningId, Int),
 ) -> ProofOnly<Bool> fails nothing {
-  claim result
+  claim if joins_are_recorded(old state) and checks_hold_for(old state, month_of(now), reader) {
+    result
+  }
 
   if other == reader { return proof_only(true) }
   var changed = copy state
 
   // allow(lost-edit): it's only compared with the original
   changed.histories.put((month, other), history)
+  changed.marks.put((month, other, marked.0), marked.1)
+  changed.checks.put((month, other, checked.0), checked.1)
   prove identical(
     changed.histories.row((month_of(now), reader)),
     state.histories.row((month_of(now), reader)),
   )
+  spec (own, same) =
+    (whole_history(state, month_of(now), reader), whole_history(changed, month_of(now), reader))
+  prove own == same
+  prove if checks_hold_for(state, month_of(now), reader) {
+    checks_hold_for(changed, month_of(now), reader)
+  }
+
+  proof if state.story_names.row(name) is some(story) {
+    facts = paywall.facts_of(state, reader, story, code, now)
+    prove identical(facts, paywall.facts_of(changed, reader, story, code, now))
+    views_alike(own, same, facts, state.grouping.contents(), state.grouping.contents())
+  }
+
   first = told(edit state, reader, name, code, now)
   second = told(edit changed, reader, name, code, now)
   prove first.0 == second.0
+  prove if joins_are_recorded(old state)
+      and checks_hold_for(old state, month_of(now), reader)
+      and first.1 is :decided(one)
+      and second.1 is :decided(two) {
+    one.reason == two.reason and one.gift == two.gift and one.meter.used == two.meter.used
+  }
+
   proof_only(identical(first, second))
 }

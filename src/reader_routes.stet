@@ -5,12 +5,14 @@ import error
 import json { Json }
 import server/http { Request, Response, SignedIn }
 import server/verbs { Verbs }
-import ./catalog { Name }
+import ./catalog { Name, RunningId, StoryId }
 import ./gift { GiftStatus }
-import ./meter { History, Outcome }
+import ./meter { History, Mark, Outcome }
 import ./month { Month, end_of, month_of }
 import ./paywall
+import ./plain_meter { views_alike }
 import ./reader { AccountId, Reader, VisitorId, account, visitor }
+import ./saved { checks_hold_for, joins_are_recorded, whole_history }
 import ./state { State, database }
 
 pub fn add_routes(edit router: http.Router<Text>) {

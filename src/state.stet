@@ -10,6 +10,7 @@ import ./meter { Allowance, History, Mark }
 import ./month { Month, month_of }
 import ./past { earlier_events_stand, is_on_record, past_of }
 import ./reader { Reader, account }
+import ./saved { checks_are_right, saved_of }
 import ./visit { Regrouping, Visit }
 
 pub type GiftDays = Int where 1 <= it <= 3650
@@ -36,6 +37,10 @@ pub RegroupingIndexes is store.Indexes<Int, Regrouping> {
   }
 }
 
+pub type Marks = store.Table<(Month, Reader, StoryId), Mark, store.OnDisk>
+
+// `last_id` as it was when a view last went through a reader's marks for a running story.
+pub type Checks = store.Table<(Month, Reader, RunningId), Int, store.OnDisk>
 pub type Regroupings = store.Table<Int, Regrouping, store.InMemory, RegroupingIndexes>
 
 pub type State {
@@ -48,10 +53,8 @@ pub type State {
   pub subscriptions: store.Table<Text, Moment> = store.Table(),  // when each account's ends
   pub gifts: store.Table<Text, Gift, store.OnDisk, GiftIndexes> = store.Table(),  // by code
   pub histories: store.Table<(Month, Reader), History, store.OnDisk> = store.Table(),
-  pub marks: store.Table<(Month, Reader, StoryId), Mark, store.OnDisk> = store.Table(),
-
-  // `last_id` as it was when a view last went through the reader's marks for that running story.
-  pub checks: store.Table<(Month, Reader, RunningId), Int, store.OnDisk> = store.Table(),
+  pub marks: Marks = store.Table(),
+  pub checks: Checks = store.Table(),
   pub visits: store.Table<(Month, Int), Visit, store.OnDisk> = store.Table(),
   pub regroupings: Regroupings = store.Table(),
   pub last_id: Int = 0,
@@ -63,6 +66,7 @@ pub const database = saved_state.Database<State>.new()
 
 // Returns a number that's greater than any that it has returned before.
 pub fn State.next_id(edit self) -> Int {
+  claim if checks_are_right(old self) { checks_are_right(self) }
   claim if is_on_record(old self) { is_on_record(self) }
 
   @last_id += 1
@@ -87,6 +91,7 @@ pub fn State.running_story(self, id: RunningId) -> RunningStory {
 }
 
 pub fn State.regroup(edit self, story: StoryId, running: RunningId?) {
+  claim if checks_are_right(old self) { checks_are_right(self) }
   claim if is_on_record(old self) { is_on_record(self) } by {
     earlier_events_stand(past_of(old self), past_of(self), old @last_id)
   }
@@ -98,6 +103,11 @@ pub fn State.regroup(edit self, story: StoryId, running: RunningId?) {
 }
 
 pub fn State.record(edit self, month: Month, take visit: Visit) {
+  claim identical(self, State { ..old self, visits: @visits, last_id: @last_id })
+  claim @last_id == old @last_id + 1 and (old @visits).row((month, @last_id)) is none
+  claim @visits.row((month, @last_id)) == some(old visit)
+  claim @visits.differs_only_at(old @visits, (month, @last_id))
+
   number = @next_id()
   @visits.insert((month, number), visit)
 }
@@ -108,6 +118,8 @@ pub fn State.is_subscriber(self, reader: Reader, now: Moment) -> Bool {
 
 // The row has all of a reader's free views, but not all of their stories. See histories.stet.
 pub fn State.history_row(self, month: Month, reader: Reader) -> History {
+  claim identical(result, saved_of(self).row(month, reader))
+
   @histories.get((month, reader)) else History()
 }
 
@@ -193,9 +205,12 @@ pub State is saved_state.Stored {
     kept_record = tx.keeps_rule("the record of a month is only added to", record_stays)
     proved require kept_record
 
-    // Whatever changes a grouping, a history or a spent gift records that, for replays to find.
     if not tx.skips_proof {
-      proved require if is_on_record(before) { is_on_record(after) }
+      // No check hides a mark that a view needs.
+      proved require if checks_are_right(before) { checks_are_right(after) }
+
+      // Whatever changes a grouping, a history or a spent gift records that, for replays to find.
+      proved require if checks_are_right(before) and is_on_record(before) { is_on_record(after) }
     }
   }
 }
