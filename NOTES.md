@@ -20,9 +20,6 @@ SPEC.md leaves these open. Each says what the service does until the owner decid
   older one charged a reader too much, even an unchanged replay may differ from `recorded`, which
   stays true. Otherwise every old rule would have to be kept, and each visit would name its own.
 - **How long are visits kept?** For ever, so that any month can be replayed. Nothing erases a reader.
-- **Should anyone be let in while the disk is full?** Nobody is. Every view is recorded, so each gets
-  507, even a subscriber's or in an emergency, and `/healthz` still says 200. Those that cost nothing
-  could be let in unrecorded, and replays would miss them.
 
 ## Rules that must always hold
 1. Going back to a story that I've read and had unlocked costs me nothing that month, however it's
@@ -34,6 +31,7 @@ SPEC.md leaves these open. Each says what the service does until the owner decid
 6. A replay changes nothing, and under an unchanged policy it tells me what really happened.
 7. Only editors can change stories or the policy, and only the site can act for readers.
 8. Reading for free never unlocks anything by itself.
+9. The health check doesn't say "ok" while readers are being refused for want of room.
 
 ## Other rules
 Stories

@@ -49,6 +49,9 @@ and for a day a repeat gets the first reply. `GET /healthz` needs no token.
 | `PUT /accounts/ID/subscription` | `until` | Start or renew one. `GET` shows it, and `DELETE` ends it |
 | `POST /accounts/ID/gifts` | `story` | Get a `code` to put in a gift link. `GET` lists them, with how many are `remaining` |
 
+A write gets 507 if there's no room to save it, on the disk or in the server's memory. `/healthz`
+answers 503 for 60 seconds after that, and then goes back to 200 by itself.
+
 A view's reply is 200, even at the wall. It has `allowed`, the reader's `meter`, and a `reason`:
 `emergency`, `subscription`, `earlier_unlock`, `gift`, `free_view` or `wall`. If a gift's code was
 sent, `gift` says how it stood on arrival: `valid`, `unknown`, `other_story`, `expired` or

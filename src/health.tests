@@ -19,8 +19,9 @@ test "the health check fails while a full disk refuses views, and recovers by it
     wait(1s)
     expect health() == 503 and editor().get("/policy").status() == 200
     set_disk_fault(:ok)
+    wait(1s)  // The store tries the disk again in its own time, as the 507's retry-after says.
     expect guest("v").reads("shelters") == "emergency"
-    wait(60s)
+    wait(59s)
     expect health() == 200
   })
 }

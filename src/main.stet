@@ -10,6 +10,7 @@ import server/saved_state
 import server/saved_state_disk
 import ./account_routes
 import ./gift_routes
+import ./health { Health, Refusals }
 import ./policy_routes
 import ./reader_routes
 import ./replay_routes
@@ -31,7 +32,7 @@ fn add_routes(edit router: http.Router<Text>) {
     reader_routes.add_routes(edit site)
   })
 
-  router.health("/healthz", () => true)
+  router.health("/healthz", health.is_well)
 }
 
 data Callers { editors: config.Tokens, sites: config.Tokens }
@@ -58,14 +59,14 @@ pub fn main() {
 
   // Check the settings first, since opening the data may upgrade it, and that can't be undone.
   http_config.validate(host)
-  with saved_state.Store = saved_state_disk.open(database, store_options) {
+  with saved_state.Store = saved_state_disk.open(database, store_options), Health = Refusals() {
     cores.each(config.core_count(port), _ => {
       http.serve(
         host,
         port,
         http_config,
         request => sign_in(callers, request),
-        http.coded_errors,
+        health.respond_to_failure,
         add_routes,
         store: database.upkeep(),
       )
