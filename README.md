@@ -74,8 +74,13 @@ Whatever it leaves out stays as it was at each visit. The reply has the number o
 are `newly_walled` and `no_longer_walled`, and for both `recorded` and `replayed`, `readers_walled`
 and the `views` by reason.
 
-On four cores it decided 22,000 views a second. Replaying 3 million visits by 950,000 readers took
-3 s and 430 MB. A replay may take up to 10 minutes and 4 GiB. One that runs out of memory gets 507,
+A reader's 20,000th story is decided about as quickly as their first. But a sign-in goes through all
+that both have read, and so may the next view in a running story, or the one that unlocks it. That
+took under 0.2 s for 20,000 stories, and 1.6 s for 150,000, while other writes waited. The store
+refuses a change of over 64 MiB with 413, which is 120,000 stories at once if an id has 500 bytes.
+
+On four cores it decided 20,000 views a second. Replaying 3 million visits by 590,000 readers took
+3 s and 470 MB. A replay may take up to 10 minutes and 4 GiB. One that runs out of memory gets 507,
 as 1.7 million readers do under `STET_MEMORY=1G`, and views carry on.
 
 ## What's proved, and what's tested

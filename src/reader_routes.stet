@@ -16,8 +16,12 @@ import ./saved { checks_hold_for, joins_are_recorded, whole_history }
 import ./state { State, database }
 
 pub fn add_routes(edit router: http.Router<Text>) {
-  router.write("POST /views", view)
-  router.write("POST /sign-ins", sign_in)
+  // One view or sign-in may unlock every story that a reader has read, and that has no limit.
+  router.with(http.Options { cpu: 60s, memory: 4 << 30 }, long => {
+    long.write("POST /views", view)
+    long.write("POST /sign-ins", sign_in)
+  })
+
   router.read("GET /meter", show_meter)
 }
 
