@@ -1,25 +1,10 @@
 # Notes
 
 ## Open questions
-SPEC.md leaves these open. Each says what the service does until the owner decides.
-
-- **Whose month is it?** A month is a calendar month in UTC, for every reader.
-- **What does a browser know after signing out?** Signing in copies the browser's history into the
-  account, and the browser keeps its own. It doesn't learn the account's, since the next person at
-  a shared computer would inherit that. So a story that was only read signed in costs the browser a
-  view or a gift. And each account that signs in on a browser takes on what was read there
-  anonymously, so at a library one visitor can use up everyone's allowance, and one gift reaches them
-  all. A browser's history could instead go only to its first account.
-- **Are two stories one, if one only passed through the other's running story?** No. A sign-in
-  looks at where each was when it was opened, and where it is now. So it can charge two views where
-  one reader making the same visits would have paid one. It could instead go through the regroupings.
-- **Does a story that moved between two running stories make them one?** At sign-in, a visitor's
-  views are counted in the order they were made. If the one that moved was read first, it pays for
-  their stories in both. If it wasn't, they count as two. They could instead always count as one.
-- **Should a replay repeat an older version's mistakes?** It doesn't: it uses today's meter. Where an
-  older one charged a reader too much, even an unchanged replay may differ from `recorded`, which
-  stays true. Otherwise every old rule would have to be kept, and each visit would name its own.
-- **How long are visits kept?** For ever, so that any month can be replayed. Nothing erases a reader.
+- **At sign-in, does a story that was only paid for count as "read"?** The service takes that word to
+  mean read in an emergency or as a subscriber. Such a story is kept as if it were opened again, so
+  the running story that it's in then stays unlocked for the month. A story that was only paid for,
+  and has since been moved, still unlocks its new running story just while it's there.
 
 ## Rules that must always hold
 1. Going back to a story that I've read and had unlocked costs me nothing that month, however it's
@@ -29,6 +14,8 @@ SPEC.md leaves these open. Each says what the service does until the owner decid
 4. I only hit the wall when I have no way in, and I never get more free views than the allowance.
 5. A gift link is only spent once.
 6. A replay changes nothing, and under an unchanged policy it tells me what really happened.
+   Replays use today's meter, so an unchanged replay of visits from before a fix may differ from
+   `recorded`, which stays true.
 7. Only editors can change stories or the policy, and only the site can act for readers.
 8. Reading for free never unlocks anything by itself.
 9. The health check doesn't say "ok" while readers are being refused for want of room.
@@ -43,15 +30,23 @@ Stories
   part that's just `.` or `..`, where `/`, `\` and `;` divide the parts.
 - Unlocking a story, by a free view or a gift, unlocks the running story that it's in for the month,
   including later additions. It also unlocks one that it's moved to, for as long as it's there, or
-  for the month once the reader opens a story in that one.
+  for the month once the reader opens a story in that one, or a sign-in keeps a free read there.
 - A story that leaves a running story stays unlocked for those who opened it while they had it
   unlocked, and for those who read it for free and had it kept, as README.md says. It doesn't for
-  the rest.
+  the rest. A free read from before the service remembered them isn't kept.
 - Regrouping never changes how many views a reader has used. But a visitor's stories that have since
   been grouped cost the account one view at sign-in.
 
 The allowance
+- A month is a calendar month in UTC, for every reader.
 - A new allowance applies at once, to the month so far. It's at most 1,000, as is `gifts_per_month`.
+
+Signing in
+- A browser never learns an account's history, and each account that signs in on it takes on the
+  browser's. The browser keeps its own.
+- A sign-in counts views in the order they were made, by where each story was when it was opened and
+  where it is now. So a story that moved between two running stories pays for both only if it was
+  read first, and one that only passed through a running story doesn't pay for that.
 - Merged histories can add up to more than the allowance. All that's in them stays unlocked.
 - At sign-in, a visitor's free view isn't counted if the account has unlocked the running story that
   it was read in, or the one that it's in now.
@@ -67,9 +62,14 @@ Gifts
 - A reader whose link is no good is treated as if they had none, so they may spend a free view.
 
 Replays
+- Visits are kept for ever, and no view is answered without being recorded.
+- A story counts as read for free if it's free under the replayed policy, or the reader subscribed.
 - Readers are taken to make the same visits, subscriptions and gift links under any policy. A gift
   that was really spent in another month stays spent. Spending it doesn't change the replay of a
   month that was over by then.
 - A visitor who signs in that month is counted as one reader with the first account that they use.
 - A story that a replay lists is changed for the whole month, whatever the replay turns off. Its
   running story needn't exist.
+
+Health
+- `/healthz` reuses its answer for a quarter of a second, and a restart forgets earlier refusals.

@@ -49,13 +49,18 @@ and for a day a repeat gets the first reply. `GET /healthz` needs no token.
 | `PUT /accounts/ID/subscription` | `until` | Start or renew one. `GET` shows it, and `DELETE` ends it |
 | `POST /accounts/ID/gifts` | `story` | Get a `code` to put in a gift link. `GET` lists them, with how many are `remaining` |
 
-A write gets 507 if there's no room to save it, on the disk or in the server's memory. `/healthz`
-answers 503 for 60 seconds after that, and then goes back to 200 by itself.
-
 A view's reply is 200, even at the wall. It has `allowed`, the reader's `meter`, and a `reason`:
 `emergency`, `subscription`, `earlier_unlock`, `gift`, `free_view` or `wall`. If a gift's code was
 sent, `gift` says how it stood on arrival: `valid`, `unknown`, `other_story`, `expired` or
 `already_spent`. It's only spent if the reason is `gift`.
+
+A write gets 507 if there's no room to save it, on the disk or in the server's memory. Every view is
+recorded, so that goes for a subscriber's too, and in an emergency. **A 507 isn't the wall,** and the
+site must choose what readers see then. `/healthz` answers 503 for 60 seconds after the last such
+refusal, and then goes back to 200 by itself.
+
+Each account that signs in on a browser takes on that visitor's history. **A new visitor id at
+sign-out** keeps people at a shared computer apart, and also starts a new allowance.
 
 | Editors call | With | To |
 |-|-|-|
@@ -88,7 +93,9 @@ Proved, for requests that complete, and trusting the store:
 - A story that a reader has opened by a free view, a gift or an earlier unlock is let in for the rest
   of the month and costs nothing, however stories are grouped by then. One that they could have opened
   through its running story, and didn't, can be locked again by regrouping.
-- No route hands a free view back, or makes a name lead to another story.
+- A story that's read for free is remembered, and that alone unlocks nothing and costs nothing. It's
+  unlocked at exactly the moments that are given above, and is then as safe as any other.
+- No route hands a free view back, forgets a free read, or makes a name lead to another story.
 - A gift or a free view is spent exactly when the reader has no other way in, the gift first, and a
   free view only within the allowance. The wall is for exactly those who have neither.
 - A new gift link is a subscriber's, and lasts the `gift_days` of that moment. No route changes its
@@ -100,6 +107,9 @@ Proved, for requests that complete, and trusting the store:
   in both the running story that it was paid for in, and the one that it's in now.
 - A sign-in hands no view back. The account's all stay counted. So does each of the visitor's that's
   new to the account, unless another of theirs is counted for the same running story.
+- A view loads only part of a history, and comes out just as if it had loaded it all. That relies on
+  a saved note of which stories it needn't look at. The notes are right in a new store and in an
+  older version's, and every route keeps them so.
 - Every route keeps the saved groupings, histories and spent gifts in step with the record of visits
   and regroupings, and none edits or removes what's recorded.
 - A replay that changes nothing has the month's real number of views for each reason, the same
@@ -123,8 +133,9 @@ Only tested:
   is given for a link that's no good.
 - What a replay reports under a changed policy, and how any replay counts readers. The compiler
   checks that a replay saves nothing.
-- The whole server is compared with a plain model on 300 random runs, in which a month may end, and
+- The health check, and that a reader's views don't slow down as they read more.
+- The whole server is compared with a plain model on 600 random runs, in which a month may end, and
   links, subscriptions and emergencies run out. Each run's replays change any mix of the allowance,
   the switches and the stories, and every number in their reports is compared.
 - Requests at the same time, crashes and disk faults, in simulation. The scripts in test/ try the
-  largest inputs, and a busy day of idempotency keys.
+  largest inputs, a busy day of idempotency keys, a reader of 20,000 stories, and a lack of memory.

@@ -1,14 +1,15 @@
 // Runs the meter on saved histories. A reader may read any number of stories, so a history's row
-// only has those that cost a free view. Each of the others has a mark of its own, and a view loads
-// just the few that it needs.
+// only gains those that cost a free view. Each of the others has a mark of its own, and a view
+// loads just the few that it needs. Once it has been through the marks for a running story, it
+// saves a check, so that the next view there can start from the stories that have joined since.
 import ./catalog { RunningId, StoryId }
 import ./meter { History, Mark, Outcome, View, counts_fairly }
 import ./month { Month }
 import ./plain_meter { merges_alike, part_changes_alike, part_decides_alike, view_settles }
 import ./reader { Reader }
 import ./saved {
-  checks_hold_for, edits_just_histories, has_joined, joins_are_recorded, only_adds_for,
-  only_adds_marks, saved_of, whole_history,
+  checks_hold_for, edits_just_histories, has_joined, joins_are_recorded, only_adds_for, saved_of,
+  whole_history,
 }
 import ./state { Checks, Marks, Regroupings, State }
 

@@ -95,7 +95,6 @@ test "a running story isn't charged again to an account whose story was moved in
   })
 }
 
-// NOTES.md has this as an open question.
 test "a merge doesn't know of a running story that a story only passed through" {
   with_server(() => {
     add_stories(["tremor"])

@@ -92,7 +92,7 @@ pub spec fn only_adds_for(before: State, after: State, month: Month, reader: Rea
     }
 }
 
-pub spec fn only_adds_marks(before: Saved, after: Saved, month: Month, reader: Reader) -> Bool {
+spec fn only_adds_marks(before: Saved, after: Saved, month: Month, reader: Reader) -> Bool {
   every key: (Month, Reader, StoryId) {
     if key.0 != month or key.1 != reader {
       after.marks.row(key) == before.marks.row(key)
