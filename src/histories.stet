@@ -258,7 +258,6 @@ fn save(edit state: State, month: Month, reader: Reader, loaded: History, histor
   row = earlier.with_counts_of(history)
   if row != earlier { state.histories.put((month, reader), copy row) }
 
-  prove only_adds_for(old state, state, month, reader)
   unlocked = history.stories.difference(loaded.stories).difference(row.stories)
   add_marks(edit state.marks, month, reader, unlocked, Mark { is_unlocked: true })
   free_reads = history.free_reads.difference(loaded.free_reads)

@@ -183,12 +183,6 @@ pub proof fn merges_alike(
 pub proof fn keeps_alike(a: PlainHistory, b: PlainHistory, a_groups: Groups, b_groups: Groups) {
   require a == b and a_groups == b_groups
   claim a.keeping_open_reads(a_groups) == b.keeping_open_reads(b_groups)
-
-  prove every id: RunningId {
-    a.opens_running(id, a_groups) == b.opens_running(id, b_groups)
-  }
-
-  prove groups_of(a.free_reads, a_groups) == groups_of(b.free_reads, b_groups)
 }
 
 proof fn adds_alike(
