@@ -360,6 +360,13 @@ pub fn History.merge(edit self, other: History, grouping: Grouping) {
   claim @refunds_nothing(old self, other, grouping)
   claim @counted.size >= old @counted.size
 
+  // So a visitor's view of a story that stands alone and is new to the account is always counted.
+  claim every story, running in other.counted {
+    if running is none and grouping.row(story) is none and not (old @stories).has(story) {
+      @counted.has(story)
+    }
+  }
+
   // This is for the proof about replays.
   claim @plain() == (old self).plain().after_merge(other.plain(), grouping.contents())
 
@@ -452,13 +459,6 @@ fn History.pool_with(edit self, other: History, grouping: Grouping) {
   claim @charges_once(old self, other, grouping)
   claim @refunds_nothing(old self, other, grouping)
   claim @counted.size >= old @counted.size
-
-  // So a visitor's view of a story that stands alone and is new to the account is always counted.
-  claim every story, running in other.counted {
-    if running is none and grouping.row(story) is none and not (old @stories).has(story) {
-      @counted.has(story)
-    }
-  }
 
   // This is for the proof about replays.
   claim @plain() == (old self).plain().pooled_with(other.plain(), grouping.contents())
