@@ -1,24 +1,25 @@
 # Notes
 
 ## Open questions
-- **At sign-in, does a story that was only paid for count as "read"?** The service takes that word to
-  mean read in an emergency or as a subscriber. Such a story is kept as if it were opened again, so
-  the running story that it's in then stays unlocked for the month. A story that was only paid for,
-  and has since been moved, still unlocks its new running story just while it's there.
+- **May a story that a replay lists have a null `audience`?** It gets 400, as it does when a story is
+  added or changed, though a null `access` there is taken as left out.
 
 ## Rules that must always hold
 1. Going back to a story that I've read and had unlocked costs me nothing that month, however it's
-   renamed or regrouped. README.md gives the limit, for a story that only passes through.
+   renamed or regrouped, and however its audience changes. README.md gives the limit, for a story
+   that only passes through.
 2. When I sign in, I lose nothing that I had unlocked, and no story is counted twice.
 3. Neither a gift nor a free view is spent on something that I could already open.
-4. I only hit the wall when I have no way in, and I never get more free views than the allowance.
+4. I only hit the wall when I have no way in, and I never get more free views than my allowance.
 5. A gift link is only spent once.
-6. A replay changes nothing, and under an unchanged policy it tells me what really happened.
-   Replays use today's meter, so an unchanged replay of visits from before a fix may differ from
-   `recorded`, which stays true.
+6. A replay changes nothing, and under an unchanged policy it tells me what really happened, however
+   audiences and allowances have changed since. Replays use today's meter, so an unchanged replay of
+   visits from before a fix may differ from `recorded`, which stays true.
 7. Only editors can change stories or the policy, and only the site can act for readers.
 8. Reading for free never unlocks anything by itself.
 9. The health check doesn't say "ok" while readers are being refused for want of room.
+10. If I'm outside a story's audience and haven't read it this month, only an emergency or a gift
+    link lets me in. No free view of mine is spent on a story while I'm outside its audience.
 
 ## Other rules
 Stories
@@ -37,7 +38,17 @@ Stories
 - Regrouping never changes how many views a reader has used. But a visitor's stories that have since
   been grouped cost the account one view at sign-in.
 
+Audiences
+- A story is for `everyone`, `accounts` or `subscribers`, and a change applies from the next view.
+  Every account is in `accounts`, and one whose subscription is active is in both.
+- An unlock only lets in a reader who's outside the audience if they've been let in to that very
+  story this month, which includes what an account took on at a sign-in. If not, their gift link is
+  spent, even though they have the running story unlocked.
+- A refusal for the audience is recorded, but costs nothing, unlocks and keeps nothing, and isn't a
+  read. Audiences make no difference to what any other view, or a sign-in, unlocks and keeps.
+
 The allowance
+- Visitors get `free_views`. Accounts get `account_free_views`, or `free_views` while that's null.
 - A month is a calendar month in UTC, for every reader.
 - A new allowance applies at once, to the month so far. It's at most 1,000, as is `gifts_per_month`.
 
@@ -47,15 +58,19 @@ Signing in
 - A sign-in counts views in the order they were made, by where each story was when it was opened and
   where it is now. So a story that moved between two running stories pays for both only if it was
   read first, and one that only passed through a running story doesn't pay for that.
-- Merged histories can add up to more than the allowance. All that's in them stays unlocked.
+- The views that are taken on count against the account's allowance, even if a story's audience has
+  since left the account out. They can add up to more than it, and all stay unlocked.
+- The stories that a sign-in keeps are those read in an emergency or as a subscriber. Each is kept as
+  if it were opened again, so its running story stays unlocked for the month. A story that was only
+  paid for, and has since been moved, unlocks its new running story just while it's there.
 - At sign-in, a visitor's free view isn't counted if the account has unlocked the running story that
   it was read in, or the one that it's in now.
 - At sign-in, a visitor's free view isn't counted if the account had the story by a gift. A gift that
   was spent isn't given back.
 
 Gifts
-- Only a subscriber can make a gift link, and making it uses one of their month's gifts, whatever
-  becomes of it. A new `gifts_per_month` applies at once.
+- Only a subscriber can make a gift link, for a story of any audience. Making it uses one of their
+  month's gifts, whatever becomes of it. A new `gifts_per_month` applies at once.
 - A link is for one story and the first reader who needs it. Its unlock ends with the month, as any
   other does, and is merged at sign-in, as any other is.
 - A link lasts `gift_days` from when it was made (at most 3,650), even if the subscription ends.
@@ -69,7 +84,10 @@ Replays
   month that was over by then.
 - A visitor who signs in that month is counted as one reader with the first account that they use.
 - A story that a replay lists is changed for the whole month, whatever the replay turns off. Its
-  running story needn't exist.
+  running story needn't exist. Its `access` doesn't change its audience, but `free` lets everyone in.
+- A replay's `free_views` only applies to an account where `account_free_views` is null: in the
+  replay if it's given there, and otherwise at that visit.
+- A reader who's refused for a story's audience counts as walled, in every number of the report.
 
 Health
 - `/healthz` reuses its answer for a quarter of a second, and a restart forgets earlier refusals.
