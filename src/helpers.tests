@@ -35,7 +35,7 @@ pub fn add_running_story(name: Str, stories: [Str]) {
   }
 }
 
-pub fn set_policy(field: Str, value: Int) {
+pub fn set_policy(field: Str, value: Int?) {
   expect editor().patch("/policy", json.object().put(field, value).finish()).status() == 200
 }
 

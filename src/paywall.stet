@@ -2,7 +2,7 @@
 import ./catalog { StoryId }
 import ./gift { GiftStatus, status_of }
 import ./histories
-import ./meter { Outcome, View, counts_fairly }
+import ./meter { Allowance, Outcome, View, counts_fairly }
 import ./month { month_of }
 import ./past { is_on_record, records, sign_in_is_on_record, view_is_on_record }
 import ./plain_meter { PlainHistory }
@@ -30,6 +30,11 @@ spec fn has_paid(state: State, reader: Reader, now: Moment) -> Bool {
   reader.is_account and state.subscriptions.row(reader.id) is some(paid) and now < paid
 }
 
+spec fn own_allowance(state: State, reader: Reader) -> Allowance {
+  if reader.is_account and state.policy.account_free_views is some(views) { return views }
+  state.policy.free_views
+}
+
 // Whether the reader can open the story without spending anything.
 spec fn can_open(state: State, reader: Reader, story: StoryId, now: Moment) -> Bool {
   is_in_emergency(state, story, now)
@@ -54,7 +59,7 @@ pub spec fn facts_of(
 ) -> View {
   View {
     story,
-    allowance: state.policy.free_views,
+    allowance: own_allowance(state, reader),
     is_free: is_in_emergency(state, story, now),
     is_subscriber: has_paid(state, reader, now),
     has_gift: is_good_gift(state, code, story, now),
@@ -65,6 +70,7 @@ pub fn view(edit state: State, reader: Reader, story: StoryId, code: Str?, now: 
   spec could_open = can_open(old state, reader, story, now)
   spec had_gift = is_good_gift(old state, code, story, now)
   spec used = saved_history(old state, reader, now).counted.size
+  spec allowance = own_allowance(old state, reader)
 
   // This is so of every reader, since each change keeps `checks_are_right` true.
   spec is_sound =
@@ -72,15 +78,13 @@ pub fn view(edit state: State, reader: Reader, story: StoryId, code: Str?, now: 
 
   // A reader hits the wall exactly when they have no way in.
   claim if is_sound {
-    (result.outcome is :wall)
-      == (not could_open and not had_gift and used >= old state.policy.free_views)
+    (result.outcome is :wall) == (not could_open and not had_gift and used >= allowance)
   }
 
   // A free view is only counted as a last resort, and within the allowance.
   claim if is_sound {
     saved_history(state, reader, now).counted.size
-      == used
-        + if not could_open and not had_gift and used < old state.policy.free_views { 1 } else { 0 }
+      == used + if not could_open and not had_gift and used < allowance { 1 } else { 0 }
   }
 
   // A gift is spent exactly when it's what lets the reader in.
@@ -131,7 +135,7 @@ pub fn view(edit state: State, reader: Reader, story: StoryId, code: Str?, now: 
   gift = code.map(_ => status_of(link, story, now))
   facts = View {
     story,
-    allowance: state.policy.free_views,
+    allowance: state.policy.allowance_of(reader),
     is_free: state.story(story).is_free(now),
     is_subscriber: state.is_subscriber(reader, now),
     has_gift: gift is some(:valid),

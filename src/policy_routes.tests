@@ -1,6 +1,8 @@
 import json
-import server/scenarios
-import ./helpers { add_stories, editor, guest, set_allowance, with_server }
+import server/scenarios { kill, start }
+import ./helpers {
+  add_stories, editor, guest, member, set_allowance, set_policy, site, with_server,
+}
 
 with scenarios
 
@@ -32,6 +34,7 @@ test "each number is accepted up to its limit, and changing one leaves the other
   with_server(() => {
     for (field, least, most) in [
       ("free_views", 0, 1000),
+      ("account_free_views", 0, 1000),
       ("gifts_per_month", 0, 1000),
       ("gift_days", 1, 3650),
     ] {
@@ -42,6 +45,33 @@ test "each number is accepted up to its limit, and changing one leaves the other
     }
 
     expect editor().get("/policy").body
-      == `{"free_views":1000,"gifts_per_month":1000,"gift_days":3650}`
+      == `{"free_views":1000,"account_free_views":1000,"gifts_per_month":1000,"gift_days":3650}`
+  })
+}
+
+test "accounts get the visitors' allowance while their own is null" {
+  with_server(() => {
+    expect editor().get("/policy").json_at("account_free_views") == "null"
+    expect site().get("/meter?account=ann").int_at("allowance") == 5
+    set_policy("account_free_views", 9)
+    set_allowance(2)
+    kill()
+    start([])
+    expect site().get("/meter?account=ann").int_at("allowance") == 9
+    expect site().get("/meter?visitor=ann").int_at("allowance") == 2
+    set_policy("account_free_views", none)
+    expect site().get("/meter?account=ann").int_at("allowance") == 2
+  })
+}
+
+test "accounts may get fewer views than visitors, and keep what they take on at a sign-in" {
+  with_server(() => {
+    add_stories(["a", "b"])
+    set_policy("account_free_views", 0)
+    expect member("ann").reads("a") == "wall" and guest("v").reads("a") == "free_view"
+    expect site()
+      .post("/sign-ins", `{"visitor":"v","account":"ann"}`).body
+      .starts_with(`{"allowance":0,"used":1,"remaining":0,`)
+    expect member("ann").reads("a") == "earlier_unlock" and member("ann").reads("b") == "wall"
   })
 }

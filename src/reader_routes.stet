@@ -37,7 +37,7 @@ data Meter is Json { allowance: Int, used: Int, remaining: Int, resets_at: Momen
 
 fn meter_of(state: State, reader: Reader, now: Moment) -> Meter {
   month = month_of(now)
-  allowance = state.policy.free_views
+  allowance = state.policy.allowance_of(reader)
   used = state.history_row(month, reader).used()
 
   // A reader is over the allowance if it has been lowered, or if two histories add up to more.

@@ -15,10 +15,17 @@ import ./visit { Regrouping, Visit }
 
 pub type GiftDays = Int where 1 <= it <= 3650
 
-pub data Policy is Json {
+pub data Policy {
   free_views: Allowance = 5,
+  account_free_views: Allowance? = none,
   gifts_per_month: Allowance = 10,
   gift_days: GiftDays = 30,
+}
+
+pub Policy is Json { writes_null = true }
+
+pub fn Policy.allowance_of(self, reader: Reader) -> Allowance {
+  if reader.is_account { @account_free_views else @free_views } else { @free_views }
 }
 
 pub data GiftIndexes { giver: store.Index<(Text, Month)> }
