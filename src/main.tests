@@ -3,14 +3,17 @@ import random
 import time
 import server/access_test { Customer }
 import server/request_search
-import server/scenarios { Reply, anonymous, day, kill, move_clock, served_routes, start }
+import server/scenarios {
+  Reply, TestClient, anonymous, day, kill, move_clock, served_routes, start,
+}
 import server/two_worlds
 import ./helpers {
   Who, add_running_story, add_stories, change_story, editor, gift_of, guest, member, set_allowance,
   set_policy, site, with_server,
 }
 import ./model {
-  Account, Article, Browser, Day, Edit, Group, Listed, Model, Month, Person, Step, Trial, far_off,
+  Account, Article, Browser, Day, Edit, FewViews, Group, Listed, Model, Month, Person, Step, Trial,
+  far_off,
 }
 
 with scenarios
@@ -35,16 +38,26 @@ test "each route refuses strangers, and all tokens but those of its own kind" {
 }
 
 test "editors and strangers can't tell who read a story" {
+  (one, other) = each(
+    (member("ann"), guest("phone")),
+    (member("ann"), member("bo")),
+    (guest("laptop"), guest("phone")),
+  )
+
   two_worlds.run(with_server, worlds => {
     add_stories(["a"])
+
+    // A replay can give accounts their own allowance, so editors can tell one from a visitor.
+    var outsiders: List<TestClient> = [anonymous()]
+    if one.field == other.field { outsiders.push(editor()) }
     _ = worlds.secretly_either(
       owner: site(),
-      outsiders: [editor(), anonymous()],
-      () => member("ann").asks_for("a"),
-      () => guest("phone").asks_for("a"),
+      outsiders,
+      () => one.asks_for("a"),
+      () => other.asks_for("a"),
     )
 
-    _ = member("ann").used()  // The site can tell.
+    _ = one.used()  // The site can tell.
     expect editor().post("/replays", `{"month":"2027-03","free_views":0}`).int_at("readers") == 1
   })
 }
@@ -89,6 +102,7 @@ fn Known.make_edit(edit self, change: Edit) {
       expect site().delete("/accounts/{account.name}/subscription").status() == 204
     }
     :set_allowance(views) => set_allowance(views)
+    :set_account_allowance(views) => set_policy("account_free_views", views)
     :set_gift_days(days) => set_policy("gift_days", days)
   }
 }
@@ -104,6 +118,7 @@ fn Known.take_step(edit self, step: Step, expected: Model) {
       expect reply.json_at("allowed") == "{viewed.reason != "wall"}"
       if viewed.link is some(status) { expect reply.text_at("gift") == status }
       expect reply.int_at("meter.used") == expected.used(person)
+      expect reply.int_at("meter.allowance") == expected.allowance_of(person)
     }
     :give(article) => @codes[Int(article)] = gift_of(article.name)
     :sign_in(browser, account) => {
@@ -146,13 +161,14 @@ fn ask_for_replay(month: Month, trial: Trial) -> Reply {
     running_story: listed.group.map(group => group.map(it => "{it.name}")),
   })
 
-  body = json.object()
+  var body = json.object()
     .put("month", month.text)
     .put("free_views", trial.allowance)
     .put("gift_links", trial.has_links)
     .put("emergencies", trial.has_emergencies)
     .put("running_stories", trial.has_groups)
     .put("stories", stories)
+  if trial.account_allowance is some(views) { body = body.put("account_free_views", views) }
   editor().post("/replays", body.finish())
 }
 
@@ -240,11 +256,32 @@ fn random_steps(edit rng: random.Rng, is_breaking: Bool = false) -> List<Step> {
   steps
 }
 
+// The same steps, with editors changing what each tier gets in between.
+fn with_tier_changes(edit rng: random.Rng, steps: [Step]) -> List<Step> {
+  var mixed = List<Step>()
+  for step in steps {
+    if rng.chance(0.05) {
+      mixed.push(:change(:set_account_allowance(FewViews.of(rng.below(6)))))
+    }
+
+    mixed.push(step)
+  }
+
+  mixed
+}
+
+fn random_tier_trial(edit rng: random.Rng) -> Trial {
+  var trial = random_trial(edit rng)
+  if rng.chance(0.6) { trial.account_allowance = some(FewViews.of(rng.below(7))) }
+  trial
+}
+
 const seeds = 300
 
-fn compare_with_model(seed: Int, is_breaking: Bool) {
+fn compare_with_model(seed: Int, is_breaking: Bool, has_tiers: Bool = false) {
   var rng = random.new(seed)
-  steps = random_steps(edit rng, is_breaking)
+  var steps = random_steps(edit rng, is_breaking)
+  if has_tiers { steps = with_tier_changes(edit rng, steps) }
   with_server(() => {
     var known = Known { names: Article.all.map(it => "{it.name}") }
     for article in Article.all { add_stories([article.name]) }
@@ -258,12 +295,16 @@ fn compare_with_model(seed: Int, is_breaking: Bool) {
     }
 
     for month in Month.all {
-      trials = [
+      var trials: List<Trial> = [
         Trial {},
         Trial { allowance: seed % 4 },
         random_trial(edit rng),
         random_trial(edit rng),
       ]
+      if has_tiers {
+        trials += [random_tier_trial(edit rng), random_tier_trial(edit rng)]
+      }
+
       for trial in trials {
         imagined = if trial == (Trial {}) { actual } else { model.replay(steps, month, trial) }
         expect_report(ask_for_replay(month, trial), month, actual, imagined)
@@ -280,6 +321,11 @@ test "the server and its replays agree with a plain model" {
 test "they agree with it in breaking news too" {
   set_time_limit(5m)
   compare_with_model(each(0..seeds), is_breaking: true)
+}
+
+test "they agree with it while editors change what each tier gets" {
+  set_time_limit(5m)
+  compare_with_model(each(0..seeds), is_breaking: each(false, true), has_tiers: true)
 }
 
 test "the random steps often meet each reason, each kind of link, and each thing running out" {

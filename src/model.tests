@@ -23,6 +23,7 @@ pub type Edit =
   | set_free(Article, until: Day?)
   | set_subscriber(Account, until: Day?)
   | set_allowance(FewViews)
+  | set_account_allowance(FewViews?)
   | set_gift_days(Int)
 
 // A view may come by the newest gift link for some story, which needn't be the one that's viewed.
@@ -39,6 +40,7 @@ pub data Listed { article: Article, is_free: Bool?, group: Group?? }
 
 pub data Trial {
   allowance: FewViews? = none,
+  account_allowance: FewViews?? = none,
   has_links: Bool = true,
   has_emergencies: Bool = true,
   has_groups: Bool = true,
@@ -56,6 +58,7 @@ pub data Model {
   trial: Trial = Trial {},
   today: Day = 0,
   allowance: Int = 2,
+  account_allowance: FewViews? = none,
   gift_days: Int = 30,
   groups: [Group?; 5] = [none; 5],
   free_until: [Day?; 5] = [none; 5],
@@ -89,6 +92,12 @@ fn Model.group_of(self, article: Article) -> Group? {
   }
 
   if @trial.has_groups { @groups[Int(article)] } else { none }
+}
+
+pub fn Model.allowance_of(self, person: Person) -> Int {
+  for_accounts = if @trial.account_allowance is some(tried) { tried } else { @account_allowance }
+  if person is :signed_in(_) and for_accounts is some(views) { return views }
+  @trial.allowance else @allowance
 }
 
 fn Model.unlocks_of(self, person: Person) -> List<Unlock> {
@@ -130,7 +139,7 @@ fn Model.reason(self, person: Person, article: Article, has_gift: Bool) -> Text 
 
   if @is_unlocked(person, article) { return "earlier_unlock" }
   if has_gift and @trial.has_links { return "gift" }
-  if @used(person) < (@trial.allowance else @allowance) { "free_view" } else { "wall" }
+  if @used(person) < @allowance_of(person) { "free_view" } else { "wall" }
 }
 
 fn Model.view(edit self, person: Person, article: Article, link_for: Article?) {
@@ -192,6 +201,7 @@ pub fn Model.apply(edit self, step: Step) {
     :change(:set_free(article, until)) => @free_until[Int(article)] = until
     :change(:set_subscriber(account, until)) => @paid_until[Int(account)] = until
     :change(:set_allowance(views)) => @allowance = views
+    :change(:set_account_allowance(views)) => @account_allowance = views
     :change(:set_gift_days(days)) => @gift_days = days
     :pass_days(days) => @today += days
     :change(:rename(_)) | :crash => {}

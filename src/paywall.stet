@@ -148,11 +148,14 @@ pub fn view(edit state: State, reader: Reader, story: StoryId, code: Str?, now: 
 
   is_replayable = link is some(found) and found.is_valid_but_for_this_month(story, now)
   gift_code = if is_replayable { code } else { none }
-  state.record(month, :view(RecordedView { reader, facts, gift_code, outcome }))
+  visitors_allowance = state.policy.account_allowance_of(reader).map(_ => state.policy.free_views)
+  viewed = RecordedView { reader, facts, gift_code, outcome, visitors_allowance }
+  spec entry = viewed
+  state.record(month, :view(viewed))
   proof if checks_are_right(old state) {
     prove is_sound
     visit_keeps_checks(old state, state, month, reader)
-    view_is_on_record(old state, state, month, RecordedView { reader, facts, gift_code, outcome })
+    view_is_on_record(old state, state, month, entry)
   }
 
   Answer { outcome, gift }

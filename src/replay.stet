@@ -15,6 +15,7 @@ import ./visit { RecordedSignIn, RecordedView, Regrouping, Visit }
 // How the policy differs from what was in force at each visit. By default, it doesn't.
 pub data Proposal {
   free_views: Allowance? = none,
+  account_free_views: Allowance?? = none,  // `some(none)` gives accounts `free_views`.
   has_gift_links: Bool = true,
   has_emergencies: Bool = true,
   has_running_stories: Bool = true,
@@ -26,11 +27,22 @@ pub data Proposal {
 
 pub spec fn Proposal.changes_nothing(self) -> Bool {
   @free_views is none
+    and @account_free_views is none
     and @has_gift_links
     and @has_emergencies
     and @has_running_stories
     and @is_free.is_empty()
     and @running.is_empty()
+}
+
+fn Proposal.allowance_at(self, recorded: RecordedView) -> Allowance {
+  given = recorded.facts.allowance
+  for_visitors = @free_views else recorded.visitors_allowance else given
+  if recorded.reader.is_account and @account_free_views is some(proposed) {
+    return proposed else for_visitors
+  }
+
+  if recorded.visitors_allowance is none { for_visitors } else { given }
 }
 
 // Views, by how they were decided.
@@ -124,7 +136,7 @@ fn Replay.facts_of(self, recorded: RecordedView) -> View {
   facts = recorded.facts
   View {
     ..facts,
-    allowance: @proposal.free_views else facts.allowance,
+    allowance: @proposal.allowance_at(recorded),
     is_free: @proposal.is_free.get(facts.story) else (@proposal.has_emergencies and facts.is_free),
     has_gift: @proposal.has_gift_links
       and recorded.gift_code is some(code)

@@ -23,6 +23,7 @@ data StoryPolicy { name: Name, access: Access?, running_story: Name?? }
 data NewReplay is Json {
   month: time.YearMonth,
   free_views: Allowance?,
+  account_free_views: Allowance?? = none,
   gift_links: Bool = true,
   emergencies: Bool = true,
   running_stories: Bool = true,
@@ -37,6 +38,7 @@ fn proposal_of(state: State, new: NewReplay) -> Proposal {
 
   var proposal = Proposal {
     free_views: new.free_views,
+    account_free_views: new.account_free_views,
     has_gift_links: new.gift_links,
     has_emergencies: new.emergencies,
     has_running_stories: new.running_stories,

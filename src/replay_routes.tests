@@ -2,7 +2,7 @@ import tasks
 import server/scenarios { Reply, day, kill, move_clock, start }
 import ./helpers {
   add_running_story, add_stories, change_story, editor, gift_of, guest, member, set_allowance,
-  with_server,
+  set_policy, with_server,
 }
 
 with scenarios
@@ -234,5 +234,30 @@ test "stories that are listed together stay together when running stories are tu
     report = replay_march(`"running_stories":false,"stories":` + together)
     expect report.int_at("replayed.views.earlier_unlock") == 2
     expect report.int_at("replayed.views.wall") == 1
+  })
+}
+
+test "an allowance that a replay leaves out stays as it was at each visit" {
+  with_server(() => {
+    add_stories(["a", "b", "c", "d"])
+    set_allowance(1)
+    set_policy("account_free_views", 3)
+    for story in ["a", "b", "c", "d"] { _ = [guest("v").reads(story), member("ann").reads(story)] }
+    set_allowance(2)
+    set_policy("account_free_views", none)
+    for (policy, by_visitor, by_account) in [
+      ("", 1, 3),
+      (`"free_views":0`, 0, 3),
+      (`"account_free_views":0`, 1, 0),
+      (`"account_free_views":1000`, 1, 4),
+      (`"account_free_views":null`, 1, 1),
+      (`"account_free_views":null,"free_views":4`, 4, 4),
+    ] {
+      expect replay_march(policy).int_at("replayed.views.free_view") == by_visitor + by_account
+    }
+
+    for views in ["-1", "1001"] {
+      expect replay_march(`"account_free_views":` + views).status() == 400
+    }
   })
 }

@@ -24,8 +24,13 @@ pub data Policy {
 
 pub Policy is Json { writes_null = true }
 
+// What this reader gets in place of `free_views`, if anything.
+pub fn Policy.account_allowance_of(self, reader: Reader) -> Allowance? {
+  if reader.is_account { @account_free_views } else { none }
+}
+
 pub fn Policy.allowance_of(self, reader: Reader) -> Allowance {
-  if reader.is_account { @account_free_views else @free_views } else { @free_views }
+  @account_allowance_of(reader) else @free_views
 }
 
 pub data GiftIndexes { giver: store.Index<(Text, Month)> }

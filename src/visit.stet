@@ -1,7 +1,7 @@
 // What's recorded so that a month can be replayed. Visits and regroupings are numbered from one
 // counter, which puts them all in order.
 import ./catalog { RunningId, StoryId }
-import ./meter { Outcome, View }
+import ./meter { Allowance, Outcome, View }
 import ./reader { Reader }
 
 pub type Visit = view(RecordedView) | sign_in(RecordedSignIn)
@@ -14,6 +14,9 @@ pub data RecordedView {
   // another policy, a link that had been spent may not have been.
   gift_code: Text?,
   outcome: Outcome,
+
+  // What `free_views` was, if the reader's allowance was `account_free_views` in its place.
+  visitors_allowance: Allowance? = none,
 }
 
 pub data RecordedSignIn { visitor_id: Text, account_id: Text }
