@@ -31,7 +31,10 @@ pub fn view(edit state: State, month: Month, reader: Reader, facts: View) -> Out
       and checks_hold_for(state, month, reader)
   }
 
-  running = state.grouping.get(facts.story)
+  // A reader who's shut out keeps nothing in the running story, so it mustn't be saved as checked.
+  is_shut_out = facts.restriction is not none
+    and load_part(state, month, reader, [facts.story]).shuts_out(facts)
+  running = if is_shut_out { none } else { state.grouping.get(facts.story) }
   others = if running is some(id) { unchecked(state, month, reader, facts, id) } else { [] }
   loaded = load_part(state, month, reader, others + [facts.story])
   var history = copy loaded
@@ -40,7 +43,7 @@ pub fn view(edit state: State, month: Month, reader: Reader, facts: View) -> Out
   spec later = whole_history(state, month, reader)
   proof if joins_are_recorded(old state) and checks_hold_for(old state, month, reader) {
     part_changes_alike(loaded.plain(), earlier, later, facts, groups)
-    view_settles(earlier, later, facts, groups)
+    if not is_shut_out { view_settles(earlier, later, facts, groups) }
   }
 
   if running is some(id) and not others.is_empty() {

@@ -6,6 +6,9 @@ import ./plain_meter { PlainHistory, keeps_alike }
 // The limit keeps a history's row small enough to save whole at each unlock.
 pub type Allowance = Int where 0 <= it <= 1_000
 
+// Who a story is kept for, when that leaves the reader out.
+pub type Restriction = accounts_only | subscribers_only
+
 // The facts about a view, apart from the reader's history.
 pub data View {
   story: StoryId,
@@ -13,10 +16,21 @@ pub data View {
   is_free: Bool = false,
   is_subscriber: Bool = false,
   has_gift: Bool = false,
+  restriction: Restriction? = none,  // none for a reader who's in the story's audience
 }
 
-// Why the reader may open the story, or `wall` if they may not.
-pub type Outcome = emergency | subscription | earlier_unlock | gift | free_view | wall
+// Why the reader may open the story, or why not.
+pub type Outcome =
+  | emergency
+  | subscription
+  | earlier_unlock
+  | gift
+  | free_view
+  | wall
+  | accounts_only
+  | subscribers_only
+
+pub fn Outcome.is_refusal(self) -> Bool { self is (:wall | :accounts_only | :subscribers_only) }
 
 pub type History {
   // Each story that the reader has read and had unlocked, and each running story that one was in at
@@ -213,6 +227,16 @@ fn History.opens(self, story: StoryId, grouping: Grouping) -> Bool {
   @stories.has(story) or @opens_running(grouping.get(story), grouping)
 }
 
+fn History.has_read(self, story: StoryId) -> Bool { @stories.has(story) or @free_reads.has(story) }
+
+// Whether the view is refused whatever other stories are unlocked.
+pub fn History.shuts_out(self, view: View) -> Bool {
+  claim result == @plain().shuts_out(view)
+
+  view.restriction is not none
+    and not (view.is_free or view.is_subscriber or view.has_gift or @has_read(view.story))
+}
+
 fn History.unlock(edit self, story: StoryId, running: RunningId?) {
   @stories.add(story)
   if running is some(id) { @running_stories.add(id) }
@@ -236,32 +260,42 @@ fn History.keep_free_reads(edit self, running: RunningId, grouping: Grouping) {
 table choose(
   is_free: Bool,
   is_subscriber: Bool,
-  is_unlocked: Bool,
+  can_use_unlock: Bool,
   has_gift: Bool,
+  restriction: Restriction?,
   has_views_left: Bool,
 ) -> Outcome {
-  true | _    | _    | _    | _    => :emergency
-  _    | true | _    | _    | _    => :subscription
-  _    | _    | true | _    | _    => :earlier_unlock
-  _    | _    | _    | true | _    => :gift
-  _    | _    | _    | _    | true => :free_view
-  _    | _    | _    | _    | _    => :wall
+  true | _    | _    | _    | _                       | _     => :emergency
+  _    | true | _    | _    | _                       | _     => :subscription
+  _    | _    | true | _    | _                       | _     => :earlier_unlock
+  _    | _    | _    | true | _                       | _     => :gift
+  _    | _    | _    | _    | some(:accounts_only)    | _     => :accounts_only
+  _    | _    | _    | _    | some(:subscribers_only) | _     => :subscribers_only
+  _    | _    | _    | _    | none                    | true  => :free_view
+  _    | _    | _    | _    | none                    | false => :wall
 }
 
 // Decides a view, and notes what it unlocked and what it cost.
 pub fn History.view(edit self, view: View, grouping: Grouping) -> Outcome {
   spec was_unlocked = (old self).has_unlocked(view.story, grouping)
-  spec could_open = view.is_free or view.is_subscriber or was_unlocked
+  spec had_read = (old @stories).has(view.story) or (old @free_reads).has(view.story)
+  spec is_in_audience = view.restriction is none
+  spec could_open =
+    view.is_free or view.is_subscriber or (was_unlocked and (is_in_audience or had_read))
+  spec needs_view = not could_open and not view.has_gift
 
   // Nothing is spent on what the reader could already open, and a gift goes before a free view.
-  claim if could_open { result is not (:gift | :free_view | :wall) }
+  claim if could_open { result is (:emergency | :subscription | :earlier_unlock) }
   claim (result is :gift) == (not could_open and view.has_gift)
   claim (result is :free_view)
-    == (not could_open and not view.has_gift and old @counted.size < view.allowance)
+    == (needs_view and is_in_audience and old @counted.size < view.allowance)
 
-  // The wall is for those with no way in, and for all of them.
-  claim (result is :wall)
-    == (not could_open and not view.has_gift and old @counted.size >= view.allowance)
+  // Those with no way in are all refused, and nobody else is. Only the audience gets the wall.
+  claim (result is :wall) == (needs_view and is_in_audience and old @counted.size >= view.allowance)
+  claim (result is :accounts_only) == (needs_view and view.restriction is some(:accounts_only))
+  claim (result is :subscribers_only)
+    == (needs_view and view.restriction is some(:subscribers_only))
+  claim if result.is_refusal() { identical(self, old self) }
 
   // A free view costs one, and nothing else costs any.
   claim @counted.size == old @counted.size + if result is :free_view { 1 } else { 0 }
@@ -270,7 +304,8 @@ pub fn History.view(edit self, view: View, grouping: Grouping) -> Outcome {
   claim every story, running in old @counted { @counted.get(story) == some(running) }
 
   // The story stays unlocked under any grouping, and nothing else is locked again.
-  claim @stories.has(view.story) == (was_unlocked or result is (:gift | :free_view))
+  claim @stories.has(view.story)
+    == ((was_unlocked and not result.is_refusal()) or result is (:gift | :free_view))
   claim @includes(old self)
 
   // Its running story is unlocked along with it. So is what was read for free in that, and nothing
@@ -306,8 +341,16 @@ pub fn History.view(edit self, view: View, grouping: Grouping) -> Outcome {
   claim @plain() == (old self).plain().after_view(view, grouping.contents())
 
   is_unlocked = @opens(view.story, grouping)
-  outcome =
-    choose(view.is_free, view.is_subscriber, is_unlocked, view.has_gift, @used() < view.allowance)
+  can_use_unlock = is_unlocked and (view.restriction is none or @has_read(view.story))
+  outcome = choose(
+    view.is_free,
+    view.is_subscriber,
+    can_use_unlock,
+    view.has_gift,
+    view.restriction,
+    @used() < view.allowance,
+  )
+  if outcome.is_refusal() { return outcome }
 
   running = grouping.get(view.story)
   if is_unlocked or outcome is (:gift | :free_view) {
@@ -511,8 +554,8 @@ fn History.pool_with(edit self, other: History, grouping: Grouping) {
 }
 
 // Proves that a reader who has read a story, however they were let in, and then uses an unlock of
-// its running story, never pays to go back to it. Editors may regroup anything between the views.
-// Nothing calls this code.
+// its running story, never pays to go back to it. Editors may regroup anything, and change any
+// audience, between the views. Nothing calls this code.
 pub fn going_back_is_free(
   edit history: History,
   views: [View; 3],
@@ -523,10 +566,11 @@ pub fn going_back_is_free(
   [first, unlocking, back] = views
   running = groupings[1].get(unlocking.story)
   if running is none or groupings[1].get(first.story) != running { return true }
-  if history.view(first, groupings[0]) is :wall { return true }
+  if history.view(first, groupings[0]).is_refusal() { return true }
   was_unlocked = history.opens(unlocking.story, groupings[1])
-  is_bought = history.view(unlocking, groupings[1]) is (:gift | :free_view)
-  if not (was_unlocked or is_bought) { return true }
-  history.view(View { ..back, story: first.story }, groupings[2]) is not (:gift | :free_view
-    | :wall)
+  outcome = history.view(unlocking, groupings[1])
+  if outcome is (:accounts_only | :subscribers_only) { return true }
+  if not (was_unlocked or outcome is (:gift | :free_view)) { return true }
+  again = history.view(View { ..back, story: first.story }, groupings[2])
+  again is (:emergency | :subscription | :earlier_unlock)
 }

@@ -57,3 +57,15 @@ test "a story that moved between two running stories pays for both, if it was re
     expect own.used() == used
   }
 }
+
+test "an unlocked running story only opens a restricted story that has been read" {
+  grouping = grouping_of([1, 1])
+  var history = history_of([0], grouping)
+  outcomes = [0, 1, 1].map(story => {
+    view = View { story: StoryId(story), allowance: 5, restriction: :accounts_only }
+    history.view(view, grouping)
+  })
+
+  expect outcomes == [:earlier_unlock, :accounts_only, :accounts_only]
+  expect history == history_of([0], grouping)
+}

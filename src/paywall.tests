@@ -82,12 +82,14 @@ test "a replay keeps a story that was read for free, by its own running stories"
     _ = [guest("v").reads("shelters"), guest("v").reads("warning")]
     split_off_shelters()
     _ = guest("v").reads("shelters")
-    kept = `{"emergency":1,"subscription":0,"earlier_unlock":1,"gift":0,"free_view":1,"wall":0}`
+    kept = `{"emergency":1,"subscription":0,"earlier_unlock":1,"gift":0,"free_view":1,"wall":0,`
+      + `"accounts_only":0,"subscribers_only":0}`
     same = editor().post("/replays", `{"month":"2027-03"}`)
     expect same.json_at("recorded.views") == kept and same.json_at("replayed.views") == kept
     apart = editor().post("/replays", `{"month":"2027-03","running_stories":false}`)
     expect apart.json_at("replayed.views")
-      == `{"emergency":1,"subscription":0,"earlier_unlock":0,"gift":0,"free_view":1,"wall":1}`
+      == `{"emergency":1,"subscription":0,"earlier_unlock":0,"gift":0,"free_view":1,"wall":1,`
+        + `"accounts_only":0,"subscribers_only":0}`
     expect apart.int_at("newly_walled") == 1
   })
 }

@@ -39,17 +39,32 @@ pub spec fn PlainHistory.opens(self, story: StoryId, groups: Groups) -> Bool {
   @stories.has(story) or @opens_running(groups.get(story), groups)
 }
 
+pub spec fn PlainHistory.has_read(self, story: StoryId) -> Bool {
+  @stories.has(story) or @free_reads.has(story)
+}
+
+pub spec fn PlainHistory.shuts_out(self, view: View) -> Bool {
+  view.restriction is not none
+    and not (view.is_free or view.is_subscriber or view.has_gift or @has_read(view.story))
+}
+
 pub spec fn PlainHistory.outcome(self, view: View, groups: Groups) -> Outcome {
   if view.is_free { return :emergency }
   if view.is_subscriber { return :subscription }
-  if @opens(view.story, groups) { return :earlier_unlock }
+  if @opens(view.story, groups) and (view.restriction is none or @has_read(view.story)) {
+    return :earlier_unlock
+  }
+
   if view.has_gift { return :gift }
+  if view.restriction is some(:accounts_only) { return :accounts_only }
+  if view.restriction is some(:subscribers_only) { return :subscribers_only }
   if @counted.size < view.allowance { :free_view } else { :wall }
 }
 
 // Whether the view uses an unlock, or makes one.
 pub spec fn PlainHistory.unlocks(self, view: View, groups: Groups) -> Bool {
-  @opens(view.story, groups) or @outcome(view, groups) is (:gift | :free_view)
+  (@opens(view.story, groups) and not @shuts_out(view))
+    or @outcome(view, groups) is (:gift | :free_view)
 }
 
 pub spec fn PlainHistory.after_view(self, view: View, groups: Groups) -> PlainHistory {
@@ -274,7 +289,7 @@ pub proof fn part_changes_alike(
   groups: Groups,
 ) {
   require part.is_part_of(whole) and part.agrees_on(whole, view.story)
-  require every story: StoryId {
+  require whole.shuts_out(view) or every story: StoryId {
     if groups.get(story) is some(running) and groups.get(view.story) == some(running) {
       part.agrees_on(whole, story) or whole.can_skip(story, running, view, groups)
     }
@@ -284,12 +299,13 @@ pub proof fn part_changes_alike(
   claim part.outcome(view, groups) == whole.outcome(view, groups)
   claim later == whole.after_view(view, groups)
 
-  part_decides_alike(part, whole, view, groups)
+  if not whole.shuts_out(view) { part_decides_alike(part, whole, view, groups) }
 }
 
-// A view settles every story in its running story, and unsettles no other.
+// Unless the reader is shut out, a view settles every story in its running story, and unsettles no
+// other.
 pub proof fn view_settles(earlier: PlainHistory, later: PlainHistory, view: View, groups: Groups) {
-  require later == earlier.after_view(view, groups)
+  require later == earlier.after_view(view, groups) and not earlier.shuts_out(view)
   claim every story: StoryId {
     if groups.get(story) is some(running)
         and (groups.get(view.story) == some(running) or earlier.is_settled(story, running)) {

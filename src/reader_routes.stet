@@ -61,7 +61,7 @@ fn decide(edit state: State, reader: Reader, name: Str, code: Str?, now: Moment)
   answer = paywall.view(edit state, reader, story, code, now)
   reason = answer.outcome
   meter = meter_of(state, reader, now)
-  Decision { allowed: reason is not :wall, reason, gift: answer.gift, meter }
+  Decision { allowed: not reason.is_refusal(), reason, gift: answer.gift, meter }
 }
 
 fn view(site: SignedIn<Text>, request: Request, asked: NewView) -> Response {

@@ -53,6 +53,8 @@ pub data Outcomes {
   gift: Int = 0,
   free_view: Int = 0,
   wall: Int = 0,
+  accounts_only: Int = 0,
+  subscribers_only: Int = 0,
 }
 
 pub spec fn Outcomes.count(self, outcome: Outcome) -> Int {
@@ -63,6 +65,8 @@ pub spec fn Outcomes.count(self, outcome: Outcome) -> Int {
     :gift => @gift
     :free_view => @free_view
     :wall => @wall
+    :accounts_only => @accounts_only
+    :subscribers_only => @subscribers_only
   }
 }
 
@@ -74,6 +78,8 @@ fn Outcomes.add(edit self, outcome: Outcome) {
     :gift => @gift += 1
     :free_view => @free_view += 1
     :wall => @wall += 1
+    :accounts_only => @accounts_only += 1
+    :subscribers_only => @subscribers_only += 1
   }
 }
 
@@ -167,8 +173,8 @@ fn Replay.view(edit self, recorded: RecordedView) {
   outcome = reader.history.view(facts, @grouping)
   reader.fate.join(Fate {
     has_viewed: true,
-    was_walled: recorded.outcome is :wall,
-    would_be_walled: outcome is :wall,
+    was_walled: recorded.outcome.is_refusal(),
+    would_be_walled: outcome.is_refusal(),
   })
 
   if outcome is :gift and recorded.gift_code is some(code) { @spent_gifts.add(code) }

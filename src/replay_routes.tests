@@ -23,9 +23,11 @@ test "a replay says how many readers another allowance would have stopped, and c
     expect replay_march(`"free_views":1`).body
       == `{"readers":2,`
         + `"recorded":{"readers_walled":1,"views":`
-        + `{"emergency":0,"subscription":0,"earlier_unlock":1,"gift":0,"free_view":4,"wall":2}},`
+        + `{"emergency":0,"subscription":0,"earlier_unlock":1,"gift":0,"free_view":4,"wall":2,`
+        + `"accounts_only":0,"subscribers_only":0}},`
         + `"replayed":{"readers_walled":2,"views":`
-        + `{"emergency":0,"subscription":0,"earlier_unlock":1,"gift":0,"free_view":2,"wall":4}},`
+        + `{"emergency":0,"subscription":0,"earlier_unlock":1,"gift":0,"free_view":2,"wall":4,`
+        + `"accounts_only":0,"subscribers_only":0}},`
         + `"newly_walled":1,"no_longer_walled":0}`
     expect replay_march(`"free_views":3`).int_at("no_longer_walled") == 1
     expect guest("bo").used() == 2 and guest("ann").reads("c") == "wall"
