@@ -1,5 +1,6 @@
 // What editors say about stories.
 import server/store
+import ./audience { Audience }
 
 // What the site and the editors call a story, such as its slug or its path. A new name has to be a
 // `Segment` too, but a saved one may not be.
@@ -13,7 +14,7 @@ pub type RunningId = distinct Int
 // it.
 pub data Emergency { until: Moment? }
 
-pub data Story { name: Name, emergency: Emergency? = none }
+pub data Story { name: Name, emergency: Emergency? = none, audience: Audience = :everyone }
 
 pub fn Story.is_free(self, now: Moment) -> Bool {
   emergency = @emergency else return false

@@ -27,6 +27,10 @@ pub fn change_story(name: Str, changes: Str) {
   expect editor().patch("/stories/{name}", changes).status() == 200
 }
 
+pub fn set_audience(story: Str, audience: Str) {
+  change_story(story, json.object().put("audience", audience).finish())
+}
+
 pub fn add_running_story(name: Str, stories: [Str]) {
   expect editor().post("/running-stories", json.object().put("name", name).finish()).status() == 201
   for story in stories {

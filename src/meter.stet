@@ -1,13 +1,11 @@
 // The meter: what one reader has unlocked in one month, and how each view is decided.
 import server/store
+import ./audience { Restriction }
 import ./catalog { Grouping, RunningId, StoryId }
 import ./plain_meter { PlainHistory, keeps_alike }
 
 // The limit keeps a history's row small enough to save whole at each unlock.
 pub type Allowance = Int where 0 <= it <= 1_000
-
-// Who a story is kept for, when that leaves the reader out.
-pub type Restriction = accounts_only | subscribers_only
 
 // The facts about a view, apart from the reader's history.
 pub data View {

@@ -1,4 +1,5 @@
 // Applies the meter to the stored data, and records each visit.
+import ./audience { Restriction, restriction_of }
 import ./catalog { StoryId }
 import ./gift { GiftStatus, status_of }
 import ./histories
@@ -35,11 +36,24 @@ spec fn own_allowance(state: State, reader: Reader) -> Allowance {
   state.policy.free_views
 }
 
+// This is none for a reader who's in the story's audience.
+spec fn restriction_on(state: State, reader: Reader, story: StoryId, now: Moment) -> Restriction? {
+  audience = state.stories.row(story)?.audience
+  if audience is some(:accounts) and not reader.is_account { return :accounts_only }
+  if audience is some(:subscribers) and not has_paid(state, reader, now) {
+    return :subscribers_only
+  }
+
+  none
+}
+
 // Whether the reader can open the story without spending anything.
 spec fn can_open(state: State, reader: Reader, story: StoryId, now: Moment) -> Bool {
+  history = saved_history(state, reader, now)
   is_in_emergency(state, story, now)
     or has_paid(state, reader, now)
-    or saved_history(state, reader, now).opens(story, state.grouping.contents())
+    or (history.opens(story, state.grouping.contents())
+      and (restriction_on(state, reader, story, now) is none or history.has_read(story)))
 }
 
 spec fn is_good_gift(state: State, code: Str?, story: StoryId, now: Moment) -> Bool {
@@ -63,6 +77,7 @@ pub spec fn facts_of(
     is_free: is_in_emergency(state, story, now),
     is_subscriber: has_paid(state, reader, now),
     has_gift: is_good_gift(state, code, story, now),
+    restriction: restriction_on(state, reader, story, now),
   }
 }
 
@@ -71,20 +86,25 @@ pub fn view(edit state: State, reader: Reader, story: StoryId, code: Str?, now: 
   spec had_gift = is_good_gift(old state, code, story, now)
   spec used = saved_history(old state, reader, now).counted.size
   spec allowance = own_allowance(old state, reader)
+  spec restriction = restriction_on(old state, reader, story, now)
+  spec needs_view = not could_open and not had_gift
 
   // This is so of every reader, since each change keeps `checks_are_right` true.
   spec is_sound =
     joins_are_recorded(old state) and checks_hold_for(old state, month_of(now), reader)
 
-  // A reader hits the wall exactly when they have no way in.
+  // A reader is refused exactly when they have no way in.
   claim if is_sound {
-    (result.outcome is :wall) == (not could_open and not had_gift and used >= allowance)
+    (result.outcome is :wall) == (needs_view and restriction is none and used >= allowance)
+      and (result.outcome is :accounts_only) == (needs_view and restriction is some(:accounts_only))
+      and (result.outcome is :subscribers_only)
+        == (needs_view and restriction is some(:subscribers_only))
   }
 
   // A free view is only counted as a last resort, and within the allowance.
   claim if is_sound {
     saved_history(state, reader, now).counted.size
-      == used + if not could_open and not had_gift and used < allowance { 1 } else { 0 }
+      == used + if needs_view and restriction is none and used < allowance { 1 } else { 0 }
   }
 
   // A gift is spent exactly when it's what lets the reader in.
@@ -133,12 +153,15 @@ pub fn view(edit state: State, reader: Reader, story: StoryId, code: Str?, now: 
   month = month_of(now)
   link = if code is some(given) { state.gifts.get(given) } else { none }
   gift = code.map(_ => status_of(link, story, now))
+  described = state.story(story)
+  is_subscriber = state.is_subscriber(reader, now)
   facts = View {
     story,
     allowance: state.policy.allowance_of(reader),
-    is_free: state.story(story).is_free(now),
-    is_subscriber: state.is_subscriber(reader, now),
+    is_free: described.is_free(now),
+    is_subscriber,
     has_gift: gift is some(:valid),
+    restriction: restriction_of(described.audience, reader.is_account, is_subscriber),
   }
 
   outcome = histories.view(edit state, month, reader, facts)

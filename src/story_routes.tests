@@ -50,7 +50,7 @@ test "stories are listed in pages, and a name may be a path" {
 test "a story costs nothing during an emergency, and is metered once an editor ends that" {
   with_server(() => {
     expect editor().post("/stories", `{"name":"shelters","emergency":{}}`).body
-      == `{"name":"shelters","emergency":{"until":null},"running_story":null}`
+      == `{"name":"shelters","emergency":{"until":null},"running_story":null,"audience":"everyone"}`
     change_story("shelters", `{"name":"open-shelters"}`)
     expect guest("ann").reads("shelters") == "emergency" and guest("ann").used() == 0
     change_story("shelters", `{"emergency":null}`)
@@ -98,5 +98,42 @@ test "a story that was only read while it was free, before any unlock, costs no 
     expect guest("ann").reads("warning") == "free_view"
     change_story("shelters", `{"emergency":null,"running_story":null}`)
     expect guest("ann").reads("shelters") == "earlier_unlock"
+  })
+}
+
+test "a story's audience is shown with it, and stays until it's changed" {
+  with_server(() => {
+    added = editor().post("/stories", `{"name":"probe","audience":"subscribers"}`)
+    expect added.text_at("audience") == "subscribers"
+    change_story("probe", `{"name":"inquiry","emergency":null}`)
+    kill()
+    start([])
+    expect editor().get("/stories/probe").text_at("audience") == "subscribers"
+    changed = editor().patch("/stories/probe", `{"audience":"accounts"}`)
+    expect changed.text_at("audience") == "accounts"
+    expect editor().get("/stories").text_at("stories.0.audience") == "accounts"
+  })
+}
+
+test "an audience that's unknown or null is refused" {
+  with_server(() => {
+    add_stories(["probe"])
+    for value in [
+      "null",
+      `"staff"`,
+      `"Accounts"`,
+      `""`,
+      "1",
+      "false",
+      `["accounts"]`,
+      `{"accounts":[]}`,
+      `{"accounts":null}`,
+    ] {
+      body = `{"name":"inquiry","audience":` + value + "}"
+      expect editor().post("/stories", body).status() == 400
+      expect editor().patch("/stories/probe", body).status() == 400
+    }
+
+    expect editor().get("/stories/inquiry").status() == 404
   })
 }
