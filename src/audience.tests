@@ -1,8 +1,9 @@
-import server/scenarios { day, hour, move_clock }
+import server/scenarios { Reply, day, hour, move_clock }
 import ./helpers {
-  add_running_story, add_stories, change_story, gift_of, guest, member, set_allowance, set_audience,
-  set_policy, site, subscribe, with_server,
+  add_running_story, add_stories, change_story, gift_of, guest, member, replay_march, set_allowance,
+  set_audience, set_policy, site, subscribe, with_server,
 }
+import ./meter { Outcome }
 
 with scenarios
 
@@ -126,5 +127,65 @@ test "last month's read doesn't open a restricted story" {
     expect v.follows(gift_of("probe"), "probe") == ("gift", "valid")
     move_clock(31 * day)
     expect v.reads("report") == "free_view" and v.reads("probe") == "subscribers_only"
+  })
+}
+
+// The reasons that any replayed view had, as in "2 free_view, 1 wall".
+fn replayed(report: Reply) -> Text {
+  counts = Outcome.all.map(reason => (report.int_at("replayed.views.{reason.name}"), reason))
+  counts.filter(it => it.0 > 0).map(it => "{it.0} {it.1.name}").join(", ")
+}
+
+test "a replay uses the audiences of each visit's time, unless they're turned off or listed" {
+  with_scandal(() => {
+    visit_as_visitor_and_subscriber()
+    set_audience("probe", "everyone")
+    same = replay_march()
+    expect same.json_at("replayed") == same.json_at("recorded")
+    expect replayed(same)
+      == "2 subscription, 1 free_view, 1 wall, 1 accounts_only, 2 subscribers_only"
+    expect replayed(replay_march(`"audiences":false`))
+      == "2 subscription, 2 earlier_unlock, 1 free_view, 2 wall"
+    listed =
+      replay_march(`"audiences":false,"stories":[{"name":"report","audience":"subscribers"}]`)
+    expect replayed(listed)
+      == "2 subscription, 1 earlier_unlock, 1 free_view, 2 wall, 1 subscribers_only"
+  })
+}
+
+test "a replay gives accounts its free_views just where their own is null, and any refusal walls" {
+  with_scandal(() => {
+    expect ann.reads("sport") == "free_view" and ann.reads("arts") == "wall"
+    set_policy("account_free_views", 2)
+    expect ann.reads("arts") == "free_view" and ann.reads("report") == "wall"
+    expect replayed(replay_march(`"free_views":5`)) == "1 earlier_unlock, 2 free_view, 1 wall"
+
+    policy = `"free_views":5,"account_free_views":null`
+    shared = replay_march(policy)
+    expect replayed(shared) == "1 earlier_unlock, 3 free_view"
+    expect shared.int_at("no_longer_walled") == 1
+
+    listed = replay_march(policy + `,"stories":[{"name":"sport","audience":"subscribers"}]`)
+    expect replayed(listed) == "1 earlier_unlock, 2 free_view, 1 subscribers_only"
+    expect listed.int_at("replayed.readers_walled") == 1 and listed.int_at("no_longer_walled") == 0
+  })
+}
+
+test "a listed story's access leaves its audience, but one that's free lets everyone in" {
+  with_scandal(() => {
+    _ = [v.reads("probe"), ann.reads("probe")]
+    for (changes, views) in [
+      (`"access":"metered"`, "2 subscribers_only"),
+      (`"access":"free"`, "2 emergency"),
+      (`"access":"free","audience":"accounts"`, "2 emergency"),
+      (`"audience":"accounts"`, "1 free_view, 1 accounts_only"),
+      (`"audience":"everyone"`, "2 free_view"),
+    ] {
+      expect replayed(replay_march(`"stories":[{"name":"probe",` + changes + "}]")) == views
+    }
+
+    for value in ["null", `"staff"`] {
+      expect replay_march(`"stories":[{"name":"probe","audience":` + value + "}]").status() == 400
+    }
   })
 }

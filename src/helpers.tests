@@ -56,6 +56,11 @@ pub fn gift_of(story: Str) -> Text {
   site().post("/accounts/giver/gifts", json.object().put("story", story).finish()).text_at("code")
 }
 
+pub fn replay_march(policy: Str = "") -> Reply {
+  separator = if policy.is_empty() { "" } else { "," }
+  editor().post("/replays", `{"month":"2027-03"` + separator + policy + "}")
+}
+
 // A reader, as the site names them.
 pub data Who { field: Text, id: Text }
 

@@ -3,6 +3,7 @@
 part replay_proof
 
 import json { Json }
+import ./audience { Audience, Restriction, restriction_of }
 import ./catalog { Grouping, RunningId, StoryId, regroup }
 import ./meter { Allowance, History, Outcome, View }
 import ./month { Month }
@@ -19,10 +20,12 @@ pub data Proposal {
   has_gift_links: Bool = true,
   has_emergencies: Bool = true,
   has_running_stories: Bool = true,
+  has_audiences: Bool = true,
 
   // These hold for the whole month, and come before the switches above.
   is_free: Map<StoryId, Bool> = Map(),
   running: Map<StoryId, RunningId?> = Map(),
+  audience: Map<StoryId, Audience> = Map(),
 }
 
 pub spec fn Proposal.changes_nothing(self) -> Bool {
@@ -31,8 +34,10 @@ pub spec fn Proposal.changes_nothing(self) -> Bool {
     and @has_gift_links
     and @has_emergencies
     and @has_running_stories
+    and @has_audiences
     and @is_free.is_empty()
     and @running.is_empty()
+    and @audience.is_empty()
 }
 
 fn Proposal.allowance_at(self, recorded: RecordedView) -> Allowance {
@@ -43,6 +48,15 @@ fn Proposal.allowance_at(self, recorded: RecordedView) -> Allowance {
   }
 
   if recorded.visitors_allowance is none { for_visitors } else { given }
+}
+
+fn Proposal.restriction_at(self, recorded: RecordedView) -> Restriction? {
+  facts = recorded.facts
+  if @audience.get(facts.story) is some(listed) {
+    return restriction_of(listed, recorded.reader.is_account, facts.is_subscriber)
+  }
+
+  if @has_audiences { facts.restriction } else { none }
 }
 
 // Views, by how they were decided.
@@ -147,6 +161,7 @@ fn Replay.facts_of(self, recorded: RecordedView) -> View {
     has_gift: @proposal.has_gift_links
       and recorded.gift_code is some(code)
       and not @spent_gifts.has(code),
+    restriction: @proposal.restriction_at(recorded),
   }
 }
 

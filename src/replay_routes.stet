@@ -4,6 +4,7 @@ import json { Json }
 import time
 import server/http { Request, SignedIn }
 import server/verbs { Verbs }
+import ./audience { Audience, given_audience }
 import ./catalog { Name, RunningId, StoryId }
 import ./meter { Allowance }
 import ./replay { Proposal, Report }
@@ -18,7 +19,7 @@ pub fn add_routes(edit router: http.Router<Text>) {
 type Access = metered | free
 
 // A field that's left out stays as it was at each visit. A null takes the story out of its group.
-data StoryPolicy { name: Name, access: Access?, running_story: Name?? }
+data StoryPolicy { name: Name, access: Access?, running_story: Name??, audience: Audience?? }
 
 data NewReplay is Json {
   month: time.YearMonth,
@@ -27,6 +28,7 @@ data NewReplay is Json {
   gift_links: Bool = true,
   emergencies: Bool = true,
   running_stories: Bool = true,
+  audiences: Bool = true,
   stories: List<StoryPolicy> = [],
 }
 
@@ -42,6 +44,7 @@ fn proposal_of(state: State, new: NewReplay) -> Proposal {
     has_gift_links: new.gift_links,
     has_emergencies: new.emergencies,
     has_running_stories: new.running_stories,
+    has_audiences: new.audiences,
   }
 
   var listed = Set<StoryId>(), imagined = Map<Text, RunningId>()
@@ -49,6 +52,7 @@ fn proposal_of(state: State, new: NewReplay) -> Proposal {
     story = state.story_named(policy.name)
     if not listed.add(story) { fail error.bad_request(code: "story_listed_twice") }
     if policy.access is some(access) { proposal.is_free[story] = access is :free }
+    if given_audience(policy.audience) is some(audience) { proposal.audience[story] = audience }
     if policy.running_story is some(running_name) {
       proposal.running[story] = running_name.map(name => running_id(state, edit imagined, name))
     }

@@ -1,16 +1,11 @@
 import tasks
 import server/scenarios { Reply, day, kill, move_clock, start }
 import ./helpers {
-  add_running_story, add_stories, change_story, editor, gift_of, guest, member, set_allowance,
-  set_policy, with_server,
+  add_running_story, add_stories, change_story, editor, gift_of, guest, member, replay_march,
+  set_allowance, set_policy, with_server,
 }
 
 with scenarios
-
-fn replay_march(policy: Str = "") -> Reply {
-  separator = if policy.is_empty() { "" } else { "," }
-  editor().post("/replays", `{"month":"2027-03"` + separator + policy + "}")
-}
 
 fn walled(report: Reply) -> Int { report.int_at("replayed.readers_walled") }
 
