@@ -1,7 +1,8 @@
+import tasks
 import server/scenarios { Reply, day, hour, move_clock }
 import ./helpers {
-  add_running_story, add_stories, change_story, gift_of, guest, member, replay_march, set_allowance,
-  set_audience, set_policy, site, subscribe, with_server,
+  add_running_story, add_stories, change_story, editor, gift_of, guest, member, replay_march,
+  set_allowance, set_audience, set_policy, site, subscribe, with_server,
 }
 import ./meter { Outcome }
 
@@ -187,5 +188,23 @@ test "a listed story's access leaves its audience, but one that's free lets ever
     for value in ["null", `"staff"`] {
       expect replay_march(`"stories":[{"name":"probe","audience":` + value + "}]").status() == 400
     }
+  })
+}
+
+test "views that race a change of audience and of allowance are replayed as they happened" {
+  with_scandal(() => {
+    code = gift_of("sport")
+    replies = simulate(only: [], () => tasks.map_index(4, i => match i {
+      0 => v.asks_for("sport", code)
+      1 => ann.asks_for("sport", code)
+      2 => editor().patch("/stories/sport", `{"audience":"accounts"}`)
+      else => editor().patch("/policy", `{"account_free_views":0}`)
+    }))
+
+    reasons = replies[..2].map(it => it.text_at("reason"))
+    expect reasons is (["gift", "free_view" | "wall"] | ["free_view" | "accounts_only", "gift"])
+    expect v.used() + ann.used() == reasons.count(it => it == "free_view")
+    report = replay_march()
+    expect reasons.all(it => report.int_at("replayed.views.{it}") == 1)
   })
 }

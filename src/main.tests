@@ -9,11 +9,11 @@ import server/scenarios {
 import server/two_worlds
 import ./helpers {
   Who, add_running_story, add_stories, change_story, editor, gift_of, guest, member, set_allowance,
-  set_policy, site, with_server,
+  set_audience, set_policy, site, with_server,
 }
 import ./model {
-  Account, Article, Browser, Day, Edit, FewViews, Group, Listed, Model, Month, Person, Step, Trial,
-  far_off,
+  Account, Article, Audience, Browser, Day, Edit, FewViews, Group, Listed, Model, Month, Person,
+  Step, Trial, far_off,
 }
 
 with scenarios
@@ -94,6 +94,7 @@ fn Known.make_edit(edit self, change: Edit) {
       change_story(article.name, `{"emergency":` + emergency + "}")
     }
     :set_free(article, none) => change_story(article.name, `{"emergency":null}`)
+    :set_audience(article, audience) => set_audience(article.name, audience.name)
     :set_subscriber(account, some(until)) => {
       expect site().put("/accounts/{account.name}/subscription", lasting_until(until)).status()
         == 200
@@ -115,7 +116,7 @@ fn Known.take_step(edit self, step: Step, expected: Model) {
       reply = who(person).asks_for(@names[Int(article)], code)
       viewed = expected.views.last() else panic("the model has taken this step")
       expect reply.text_at("reason") == viewed.reason
-      expect reply.json_at("allowed") == "{viewed.reason != "wall"}"
+      expect reply.json_at("allowed") == "{viewed.was_let_in()}"
       if viewed.link is some(status) { expect reply.text_at("gift") == status }
       expect reply.int_at("meter.used") == expected.used(person)
       expect reply.int_at("meter.allowance") == expected.allowance_of(person)
@@ -134,10 +135,11 @@ fn Known.take_step(edit self, step: Step, expected: Model) {
 }
 
 const reasons = ["emergency", "subscription", "earlier_unlock", "gift", "free_view", "wall"]
+const audience_reasons = ["accounts_only", "subscribers_only"]
 
 fn expect_tally(report: Reply, side: Str, month: Month, expected: Model) {
   expect report.int_at("{side}.readers_walled") == expected.walled(month).size
-  for reason in reasons {
+  for reason in reasons[..] + audience_reasons {
     expect report.int_at("{side}.views.{reason}")
       == expected.views.count(it => it.month == month and it.reason == reason)
   }
@@ -152,13 +154,14 @@ fn expect_report(report: Reply, month: Month, actual: Model, imagined: Model) {
   expect report.int_at("no_longer_walled") == were.count(it => not would_be.has(it))
 }
 
-data ListedJson is Json { name: Text, access: Text?, running_story: Text?? }
+data ListedJson is Json { name: Text, access: Text?, running_story: Text??, audience: Text? }
 
 fn ask_for_replay(month: Month, trial: Trial) -> Reply {
   stories = trial.listed.map(listed => ListedJson {
     name: listed.article.name,
     access: listed.is_free.map(is_free => if is_free { "free" } else { "metered" }),
     running_story: listed.group.map(group => group.map(it => "{it.name}")),
+    audience: listed.audience.map(it => "{it.name}"),
   })
 
   var body = json.object()
@@ -167,6 +170,7 @@ fn ask_for_replay(month: Month, trial: Trial) -> Reply {
     .put("gift_links", trial.has_links)
     .put("emergencies", trial.has_emergencies)
     .put("running_stories", trial.has_groups)
+    .put("audiences", trial.has_audiences)
     .put("stories", stories)
   if trial.account_allowance is some(views) { body = body.put("account_free_views", views) }
   editor().post("/replays", body.finish())
@@ -256,7 +260,8 @@ fn random_steps(edit rng: random.Rng, is_breaking: Bool = false) -> List<Step> {
   steps
 }
 
-// The same steps, with editors changing what each tier gets in between.
+// The same steps, with editors changing what each tier gets in between, and some readers coming
+// back with a new link once any emergency is over.
 fn with_tier_changes(edit rng: random.Rng, steps: [Step]) -> List<Step> {
   var mixed = List<Step>()
   for step in steps {
@@ -264,7 +269,14 @@ fn with_tier_changes(edit rng: random.Rng, steps: [Step]) -> List<Step> {
       mixed.push(:change(:set_account_allowance(FewViews.of(rng.below(6)))))
     }
 
+    if rng.chance(0.25) {
+      mixed.push(:change(:set_audience(Article.all[rng.below(5)], Audience.all[rng.below(3)])))
+    }
+
     mixed.push(step)
+    if step is :view(person, article, _) and rng.chance(0.05) {
+      mixed += [:change(:set_free(article, none)), :give(article), :view(person, article, article)]
+    }
   }
 
   mixed
@@ -273,6 +285,8 @@ fn with_tier_changes(edit rng: random.Rng, steps: [Step]) -> List<Step> {
 fn random_tier_trial(edit rng: random.Rng) -> Trial {
   var trial = random_trial(edit rng)
   if rng.chance(0.6) { trial.account_allowance = some(FewViews.of(rng.below(7))) }
+  trial.has_audiences = rng.chance(0.6)
+  for edit listed in trial.listed { listed.audience = Audience.all.get(rng.below(5)) }
   trial
 }
 
@@ -356,6 +370,30 @@ test "the random steps often meet each reason, each kind of link, and each thing
 
   expect met.size == 2 * reasons.size + 5 + 3
   for _, times in met { expect times >= 20 }
+}
+
+test "the steps with tier changes often meet each way that a reader outside the audience can fare" {
+  var met = Map<(Text, Bool, Bool), Int>()
+  for seed in 0..seeds {
+    for is_breaking in [false, true] {
+      var world = Model {}, rng = random.new(seed)
+      steps = random_steps(edit rng, is_breaking)
+      for step in with_tier_changes(edit rng, steps) {
+        before = world
+        world.apply(step)
+        :view(person, article, _) = step else continue
+        if before.is_in_audience(person, article) { continue }
+        viewed = world.views.last() else panic("the model has taken this step")
+        met.increment(
+          (viewed.reason, before.is_unlocked(person, article), before.has_read(person, article))
+        )
+      }
+    }
+  }
+
+  // An emergency fits all four pairs, and an earlier unlock one. A gift or a refusal fits the rest.
+  expect met.size == 4 + 1 + 3 * 3
+  expect met.filter((_, times) => times < 10).keys() == []
 }
 
 // Uses each route once, which gives the search requests to vary.

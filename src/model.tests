@@ -6,6 +6,7 @@ pub type Group = red | blue | green | pink  // Editors only add the first two.
 pub type Browser = phone | laptop
 pub type Account = ann | bo
 pub type Person = anonymous(Browser) | signed_in(Account)
+pub type Audience = everyone | accounts | subscribers
 pub type FewViews = Int where 0 <= it <= 3
 
 // The clock moves by whole days, and day 0 is 1 March 2027.
@@ -21,6 +22,7 @@ pub type Edit =
   | rename(Article)
   | regroup(Article, Group?)
   | set_free(Article, until: Day?)
+  | set_audience(Article, Audience)
   | set_subscriber(Account, until: Day?)
   | set_allowance(FewViews)
   | set_account_allowance(FewViews?)
@@ -36,7 +38,7 @@ pub type Step =
   | crash
 
 // What a replay changes. `group` is `some(none)` to take a story out of its running story.
-pub data Listed { article: Article, is_free: Bool?, group: Group?? }
+pub data Listed { article: Article, is_free: Bool?, group: Group??, audience: Audience? = none }
 
 pub data Trial {
   allowance: FewViews? = none,
@@ -44,15 +46,20 @@ pub data Trial {
   has_links: Bool = true,
   has_emergencies: Bool = true,
   has_groups: Bool = true,
+  has_audiences: Bool = true,
   listed: List<Listed> = [],
 }
 
 data Unlock { month: Month, owner: Person, article: Article, group: Group?, is_counted: Bool }
-data FreeRead { month: Month, owner: Person, article: Article }
+data Read { month: Month, owner: Person, article: Article }
 data Link { until: Day, spent_in: Month? = none }
 
 // What a reader was told: the reason, and how their link stood if they had one.
 pub data Viewed { month: Month, person: Person, reason: Text, link: Text? }
+
+pub fn Viewed.was_let_in(self) -> Bool {
+  not ["wall", "accounts_only", "subscribers_only"].has(@reason)
+}
 
 pub data Model {
   trial: Trial = Trial {},
@@ -61,11 +68,13 @@ pub data Model {
   account_allowance: FewViews? = none,
   gift_days: Int = 30,
   groups: [Group?; 5] = [none; 5],
+  audiences: [Audience; 5] = [:everyone; 5],
   free_until: [Day?; 5] = [none; 5],
   paid_until: [Day?; 2] = [none; 2],
   newest_links: [Link?; 5] = [none; 5],
   unlocks: List<Unlock> = [],
-  free_reads: List<FreeRead> = [],
+  reads: List<Read> = [],
+  free_reads: List<Read> = [],
   views: List<Viewed> = [],
   sign_ins: List<(Month, Browser, Account)> = [],
 }
@@ -94,6 +103,30 @@ fn Model.group_of(self, article: Article) -> Group? {
   if @trial.has_groups { @groups[Int(article)] } else { none }
 }
 
+fn Model.audience_of(self, article: Article) -> Audience {
+  for listed in @trial.listed {
+    if listed.article == article and listed.audience is some(answer) { return answer }
+  }
+
+  if @trial.has_audiences { @audiences[Int(article)] } else { :everyone }
+}
+
+fn Model.has_paid(self, person: Person) -> Bool {
+  person is :signed_in(account) and @is_before(@paid_until[Int(account)])
+}
+
+pub fn Model.is_in_audience(self, person: Person, article: Article) -> Bool {
+  match @audience_of(article) {
+    :everyone => true
+    :accounts => person is :signed_in(_)
+    :subscribers => @has_paid(person)
+  }
+}
+
+pub fn Model.has_read(self, owner: Person, article: Article) -> Bool {
+  @reads.has(Read { month: @month(), owner, article })
+}
+
 pub fn Model.allowance_of(self, person: Person) -> Int {
   for_accounts = if @trial.account_allowance is some(tried) { tried } else { @account_allowance }
   if person is :signed_in(_) and for_accounts is some(views) { return views }
@@ -106,7 +139,7 @@ fn Model.unlocks_of(self, person: Person) -> List<Unlock> {
 
 pub fn Model.used(self, person: Person) -> Int { @unlocks_of(person).count(it => it.is_counted) }
 
-fn Model.is_unlocked(self, person: Person, article: Article) -> Bool {
+pub fn Model.is_unlocked(self, person: Person, article: Article) -> Bool {
   group = @group_of(article)
   @unlocks_of(person).any(unlock => {
     is_same_group =
@@ -133,10 +166,13 @@ fn Model.link_status(self, link_for: Article, article: Article) -> Text {
 
 fn Model.reason(self, person: Person, article: Article, has_gift: Bool) -> Text {
   if @is_free(article) { return "emergency" }
-  if person is :signed_in(account) and @is_before(@paid_until[Int(account)]) {
-    return "subscription"
+  if not @is_in_audience(person, article) {
+    if @is_unlocked(person, article) and @has_read(person, article) { return "earlier_unlock" }
+    if has_gift and @trial.has_links { return "gift" }
+    return "{@audience_of(article).name}_only"
   }
 
+  if @has_paid(person) { return "subscription" }
   if @is_unlocked(person, article) { return "earlier_unlock" }
   if has_gift and @trial.has_links { return "gift" }
   if @used(person) < @allowance_of(person) { "free_view" } else { "wall" }
@@ -146,6 +182,11 @@ fn Model.view(edit self, person: Person, article: Article, link_for: Article?) {
   month = @month()
   link = link_for.map(it => @link_status(it, article))
   reason = @reason(person, article, link == "valid")
+  viewed = Viewed { month, person, reason, link }
+  @views.push(viewed)
+  if not viewed.was_let_in() { return }
+
+  @reads.push(Read { month, owner: person, article })
   if reason == "gift" and edit @newest_links[Int(article)] is some(spent) { spent.spent_in = month }
   if reason == "gift" or reason == "free_view" or @is_unlocked(person, article) {
     group = @group_of(article)
@@ -163,10 +204,8 @@ fn Model.view(edit self, person: Person, article: Article, link_for: Article?) {
   }
 
   if reason == "emergency" or reason == "subscription" {
-    @free_reads.push(FreeRead { month, owner: person, article })
+    @free_reads.push(Read { month, owner: person, article })
   }
-
-  @views.push(Viewed { month, person, reason, link })
 }
 
 fn Model.sign_in(edit self, browser: Browser, account: Account) {
@@ -182,11 +221,17 @@ fn Model.sign_in(edit self, browser: Browser, account: Account) {
 
   for unlock in theirs { @unlocks.push(Unlock { ..unlock, owner, is_counted: false }) }
   for article in @read_by(:anonymous(browser)) {
-    @free_reads.push(FreeRead { month: @month(), owner, article })
+    @free_reads.push(Read { month: @month(), owner, article })
   }
 
   for article in @read_by(owner) {
     if @is_unlocked(owner, article) { @open_again(owner, article) }
+  }
+
+  for article in Article.all {
+    if @has_read(:anonymous(browser), article) {
+      @reads.push(Read { month: @month(), owner, article })
+    }
   }
 
   @sign_ins.push((@month(), browser, account))
@@ -199,6 +244,7 @@ pub fn Model.apply(edit self, step: Step) {
     :sign_in(browser, account) => @sign_in(browser, account)
     :change(:regroup(article, group)) => @groups[Int(article)] = group
     :change(:set_free(article, until)) => @free_until[Int(article)] = until
+    :change(:set_audience(article, audience)) => @audiences[Int(article)] = audience
     :change(:set_subscriber(account, until)) => @paid_until[Int(account)] = until
     :change(:set_allowance(views)) => @allowance = views
     :change(:set_account_allowance(views)) => @account_allowance = views
@@ -225,7 +271,7 @@ pub fn Model.readers(self, month: Month, is_wanted: fn(Viewed) -> Bool) -> List<
 }
 
 pub fn Model.walled(self, month: Month) -> List<Person> {
-  @readers(month, it => it.reason == "wall")
+  @readers(month, it => not it.was_let_in())
 }
 
 pub fn Model.was_spent_in_another_month(self, link_for: Article) -> Bool {
