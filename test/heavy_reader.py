@@ -47,10 +47,10 @@ def wait_until_up():
     raise AssertionError("the server didn't start")
 
 
-def seconds_to_read(connection, account, story):
+def seconds_to_read(connection, account, story, reason="subscription"):
     began = time.perf_counter()
     reply = call(connection, "POST", "/views", {"account": account, "story": story})
-    assert reply["reason"] == "subscription", reply
+    assert reply["reason"] == reason, reply
     return time.perf_counter() - began
 
 
@@ -78,6 +78,20 @@ def check_sign_in():
         call(connection, "PATCH", "/stories/" + story["name"], split, EDITOR)
         view = {"account": "ann", "story": story["name"]}
         assert call(connection, "POST", "/views", view)["reason"] == reason
+
+
+def check_refusals():
+    """A refusal saves no check, so it mustn't need one: not even after a sign-in drops them all."""
+    connection = connect()
+    probe = {"name": "probe", "running_story": "unlocked", "audience": "subscribers"}
+    call(connection, "POST", "/stories", probe, EDITOR)
+    call(connection, "POST", "/sign-ins", {"visitor": "phone", "account": "ann"})
+    heavy, light = [], []
+    for _ in range(TIMED):
+        heavy.append(seconds_to_read(connection, "ann", "probe", "subscribers_only"))
+        light.append(seconds_to_read(connection, "newcomer", "probe", "subscribers_only"))
+    ratio = statistics.median(heavy) / statistics.median(light)
+    assert ratio < 3, f"a refusal took {ratio:.1f} times as long"
 
 
 def set_up():
@@ -110,6 +124,7 @@ try:
     for running in [None, "unlocked", "locked"]:
         check_speed(running)
     check_sign_in()
+    check_refusals()
     report = call(connect(), "POST", "/replays", {"month": time.strftime("%Y-%m", time.gmtime())}, EDITOR)
     assert report["replayed"] == report["recorded"], report
 finally:

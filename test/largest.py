@@ -80,6 +80,12 @@ def check_kept(code, month):
     report = call(EDITOR, "POST", "/replays", {"month": month, "stories": together})
     assert (report["readers"], report["no_longer_walled"]) == (2, 1), report
 
+    # So is this. Each story was viewed once without a link.
+    restricted = [{"name": story, "audience": "subscribers"} for story in stories[:1900]]
+    trial = {"month": month, "account_free_views": ALLOWANCE, "stories": restricted}
+    views = call(EDITOR, "POST", "/replays", trial)["replayed"]["views"]
+    assert (views["subscribers_only"], views["free_view"], views["gift"]) == (1900, 102, 1), views
+
 
 stories = [longest(number) for number in range(2 * ALLOWANCE + 2)]
 visitor, account = {"visitor": longest("visitor")}, {"account": longest("account")}
