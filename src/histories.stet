@@ -41,6 +41,20 @@ pub fn view(edit state: State, month: Month, reader: Reader, facts: View) -> Out
   outcome = history.view(facts, state.grouping)
   if history != loaded { save(edit state, month, reader, loaded, history) }
   spec later = whole_history(state, month, reader)
+  prove every id: RunningId {
+    later.running_stories.has(id) == history.running_stories.has(id)
+  }
+
+  prove every story: StoryId {
+    later.stories.has(story) == (earlier.stories.has(story) or history.stories.has(story))
+  }
+
+  prove every story: StoryId {
+    later.free_reads.has(story) == (earlier.free_reads.has(story) or history.free_reads.has(story))
+  }
+
+  prove later.is_joined(earlier, history.plain())
+  prove is_shut_out == earlier.shuts_out(facts)
   proof if joins_are_recorded(old state) and checks_hold_for(old state, month, reader) {
     part_changes_alike(loaded.plain(), earlier, later, facts, groups)
     if not is_shut_out { view_settles(earlier, later, facts, groups) }

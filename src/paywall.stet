@@ -1,7 +1,7 @@
 // Applies the meter to the stored data, and records each visit.
 import ./audience { Restriction, restriction_of }
 import ./catalog { StoryId }
-import ./gift { GiftStatus, status_of }
+import ./gift { Gift, GiftStatus, status_of }
 import ./histories
 import ./meter { Allowance, Outcome, View, counts_fairly }
 import ./month { month_of }
@@ -107,11 +107,33 @@ pub fn view(edit state: State, reader: Reader, story: StoryId, code: Str?, now: 
       == used + if needs_view and restriction is none and used < allowance { 1 } else { 0 }
   }
 
+  // Outside the audience, no free view is spent, and a story that's new to the reader takes an
+  // emergency or a gift.
+  claim if is_sound and restriction is not none {
+    saved_history(state, reader, now).counted.size == used
+      and (result.outcome is (:accounts_only | :subscribers_only)
+        or is_in_emergency(old state, story, now)
+        or had_gift
+        or saved_history(old state, reader, now).has_read(story))
+  }
+
+  // Going back to a story that was read and unlocked is free, whatever its audience is by then.
+  claim if is_sound and saved_history(old state, reader, now).stories.has(story) {
+    result.outcome is (:emergency | :subscription | :earlier_unlock)
+  }
+
+  // A refusal costs nothing, unlocks and keeps nothing, and isn't a read.
+  claim if is_sound and result.outcome is (:wall | :accounts_only | :subscribers_only) {
+    saved_history(state, reader, now) == saved_history(old state, reader, now)
+  }
+
   // A gift is spent exactly when it's what lets the reader in.
   claim if is_sound { (result.outcome is :gift) == (had_gift and not could_open) }
   claim if result.outcome is :gift {
-    code is some(spent)
-      and state.gifts.row(spent)?.spent_at == some(now)
+    had_gift
+      and code is some(spent)
+      and (old state.gifts).row(spent) is some(unspent)
+      and state.gifts.row(spent) == some(Gift { ..unspent, spent_at: now })
       and state.gifts.differs_only_at(old state.gifts, spent)
   } else {
     identical(state.gifts, old state.gifts)
@@ -143,6 +165,7 @@ pub fn view(edit state: State, reader: Reader, story: StoryId, code: Str?, now: 
   claim if checks_are_right(old state) { checks_are_right(state) }
 
   // The visit is recorded as it happened.
+  claim (old state.visits).row((month_of(now), state.last_id)) is none
   claim state.visits.row((month_of(now), state.last_id)) is some(:view(recorded))
     and recorded.reader == reader
     and recorded.facts.story == story

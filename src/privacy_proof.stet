@@ -41,6 +41,7 @@ pub fn others_history_is_hidden(
   spec (own, same) =
     (whole_history(state, month_of(now), reader), whole_history(changed, month_of(now), reader))
   prove own == same
+  prove joins_are_recorded(changed) == joins_are_recorded(state)
   prove if checks_hold_for(state, month_of(now), reader) {
     checks_hold_for(changed, month_of(now), reader)
   }
@@ -54,11 +55,23 @@ pub fn others_history_is_hidden(
   first = told(edit state, reader, name, code, now)
   second = told(edit changed, reader, name, code, now)
   prove first.0 == second.0
+  prove if first.1 is :refused(_) or second.1 is :refused(_) { identical(first.1, second.1) }
+  prove if joins_are_recorded(old state) and checks_hold_for(old state, month_of(now), reader) {
+    whole_history(state, month_of(now), reader).counted.size
+      == whole_history(changed, month_of(now), reader).counted.size
+  }
+
   prove if joins_are_recorded(old state)
       and checks_hold_for(old state, month_of(now), reader)
       and first.1 is :decided(one)
       and second.1 is :decided(two) {
     one.reason == two.reason and one.gift == two.gift and one.meter.used == two.meter.used
+  }
+
+  prove if first.1 is :decided(one) and second.1 is :decided(two) {
+    if one.reason == two.reason and one.gift == two.gift and one.meter.used == two.meter.used {
+      identical(one, two)
+    }
   }
 
   proof_only(identical(first, second))
