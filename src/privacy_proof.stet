@@ -34,10 +34,6 @@ pub fn others_history_is_hidden(
   changed.histories.put((month, other), history)
   changed.marks.put((month, other, marked.0), marked.1)
   changed.checks.put((month, other, checked.0), checked.1)
-  prove identical(
-    changed.histories.row((month_of(now), reader)),
-    state.histories.row((month_of(now), reader)),
-  )
   spec (own, same) =
     (whole_history(state, month_of(now), reader), whole_history(changed, month_of(now), reader))
   prove own == same
@@ -55,7 +51,6 @@ pub fn others_history_is_hidden(
   first = told(edit state, reader, name, code, now)
   second = told(edit changed, reader, name, code, now)
   prove first.0 == second.0
-  prove if first.1 is :refused(_) or second.1 is :refused(_) { identical(first.1, second.1) }
   prove if joins_are_recorded(old state) and checks_hold_for(old state, month_of(now), reader) {
     whole_history(state, month_of(now), reader).counted.size
       == whole_history(changed, month_of(now), reader).counted.size
@@ -66,12 +61,6 @@ pub fn others_history_is_hidden(
       and first.1 is :decided(one)
       and second.1 is :decided(two) {
     one.reason == two.reason and one.gift == two.gift and one.meter.used == two.meter.used
-  }
-
-  prove if first.1 is :decided(one) and second.1 is :decided(two) {
-    if one.reason == two.reason and one.gift == two.gift and one.meter.used == two.meter.used {
-      identical(one, two)
-    }
   }
 
   proof_only(identical(first, second))
