@@ -5,6 +5,10 @@ that applies: an emergency, a subscription, an earlier unlock, a gift link, or o
 free views. Otherwise they hit the wall. Editors describe the stories, set the policy, and replay a
 month's visits under another one.
 
+A story's *audience* is `everyone`, `accounts` or `subscribers`. A reader who's outside it can't
+spend a free view on it, and an earlier unlock only lets them in if they've already read that very
+story this month. An emergency or a gift link lets anyone in. Accounts may have their own allowance.
+
 A story that's opened in an emergency or as a subscriber is *read for free*. That costs nothing and
 unlocks nothing, but it's remembered for the month, and the story is unlocked for the rest of it:
 - when the reader opens a story that's then in the same running story, and that one is unlocked for
@@ -45,14 +49,15 @@ and for a day a repeat gets the first reply. `GET /healthz` needs no token.
 |-|-|-|
 | `POST /views` | `visitor` or `account`, `story`, `gift?` | Decide a view |
 | `POST /sign-ins` | `visitor`, `account` | Merge the visitor's history into the account, and get its meter |
-| `GET /meter` | `?visitor=` or `?account=` | Get `allowance`, `used`, `remaining` and `resets_at` |
+| `GET /meter` | `?visitor=` or `?account=` | Get that reader's `allowance`, `used`, `remaining` and `resets_at` |
 | `PUT /accounts/ID/subscription` | `until` | Start or renew one. `GET` shows it, and `DELETE` ends it |
 | `POST /accounts/ID/gifts` | `story` | Get a `code` to put in a gift link. `GET` lists them, with how many are `remaining` |
 
 A view's reply is 200, even at the wall. It has `allowed`, the reader's `meter`, and a `reason`:
-`emergency`, `subscription`, `earlier_unlock`, `gift`, `free_view` or `wall`. If a gift's code was
-sent, `gift` says how it stood on arrival: `valid`, `unknown`, `other_story`, `expired` or
-`already_spent`. It's only spent if the reason is `gift`.
+`emergency`, `subscription`, `earlier_unlock`, `gift` or `free_view`, or for a refusal `wall`,
+`accounts_only` or `subscribers_only`. If a gift's code was sent, `gift` says how it stood on
+arrival: `valid`, `unknown`, `other_story`, `expired` or `already_spent`. It's only spent if the
+reason is `gift`.
 
 A write gets 507 if there's no room to save it, on the disk or in the server's memory. Every view is
 recorded, so that goes for a subscriber's too, and in an emergency. **A 507 isn't the wall,** and the
@@ -64,20 +69,22 @@ sign-out** keeps people at a shared computer apart, and also starts a new allowa
 
 | Editors call | With | To |
 |-|-|-|
-| `POST /stories` | `name`, `emergency?`, `running_story?` | Add a metered story. `GET` lists them |
-| `PATCH /stories/NAME` | any of those | Rename, free or regroup it. A null ends the emergency or the grouping. `GET` shows it |
+| `POST /stories` | `name`, `emergency?`, `running_story?`, `audience?` (`everyone`) | Add a metered story. `GET` lists them |
+| `PATCH /stories/NAME` | any of those | Rename, free, regroup or restrict it. A null ends the emergency or the grouping. `GET` shows it |
 | `POST /running-stories` | `name` | Add one. `GET` lists them |
 | `PATCH /running-stories/NAME` | `name` | Rename it |
-| `PATCH /policy` | `free_views?` (5), `gifts_per_month?` (10), `gift_days?` (30) | Change the policy. `GET` shows it |
+| `PATCH /policy` | `free_views?` (5), `account_free_views?` (null), `gifts_per_month?` (10), `gift_days?` (30) | Change the policy. `GET` shows it |
 | `POST /replays` | `month`, and what to change | See who would have hit the wall |
 
-An `emergency` is `{}`, which lasts until it's ended, or `{"until": time}`.
+An `emergency` is `{}`, which lasts until it's ended, or `{"until": time}`. While
+`account_free_views` is null, accounts get `free_views`, as visitors always do.
 
-A replay may set `free_views`, turn off `gift_links`, `emergencies` or `running_stories` with
-`false`, and list `stories`, each as `{"name", "access"?: "metered" or "free", "running_story"?}`.
+A replay may set `free_views` and `account_free_views`, which may be null. It may turn off
+`gift_links`, `emergencies`, `running_stories` or `audiences` with `false`, and list `stories`, each
+as `{"name", "access"?: "metered" or "free", "running_story"?, "audience"?}`.
 Whatever it leaves out stays as it was at each visit. The reply has the number of `readers`, how many
 are `newly_walled` and `no_longer_walled`, and for both `recorded` and `replayed`, `readers_walled`
-and the `views` by reason.
+and the `views` by reason. Any of the three refusals counts as being walled.
 
 A reader's 20,000th story is decided about as quickly as their first. But a sign-in goes through all
 that both have read, and so may the next view in a running story, or the one that unlocks it. That
@@ -91,13 +98,17 @@ as 1.7 million readers do under `STET_MEMORY=1G`, and views carry on.
 ## What's proved, and what's tested
 Proved, for requests that complete, and trusting the store:
 - A story that a reader has opened by a free view, a gift or an earlier unlock is let in for the rest
-  of the month and costs nothing, however stories are grouped by then. One that they could have opened
-  through its running story, and didn't, can be locked again by regrouping.
+  of the month and costs nothing, whatever its audience and grouping are by then. One that they could
+  have opened through its running story, and didn't, can be closed again by changing either.
+- A reader who's outside a story's audience, and hasn't read it that month, is only let in by an
+  emergency or a gift. No view from outside the audience costs a free view. A refusal is recorded,
+  and leaves the reader's history and every gift as they were.
 - A story that's read for free is remembered, and that alone unlocks nothing and costs nothing. It's
   unlocked at exactly the moments that are given above, and is then as safe as any other.
 - No route hands a free view back, forgets a free read, or makes a name lead to another story.
 - A gift or a free view is spent exactly when the reader has no other way in, the gift first, and a
-  free view only within the allowance. The wall is for exactly those who have neither.
+  free view only within the audience and the reader's own allowance. Exactly those who have neither
+  are refused: by the wall if they're in the audience, and otherwise for the story's audience.
 - A new gift link is a subscriber's, and lasts the `gift_days` of that moment. No route changes its
   story or its expiry, removes it early or spends it late. The gift that lets a reader in is marked as
   spent, and no route can change a spent gift.
@@ -127,15 +138,18 @@ The rules that are named in `State.rules` are also checked at run time, at every
 
 Only tested:
 - That requests and replies are translated correctly, that editors' changes are saved as they were
-  sent, the limits on names and numbers, and where a month begins and ends.
-- Who may call each route, and that editors and strangers can't tell who read a story.
+  sent, the allowance that a `meter` shows, the limits on names and numbers, and where a month begins
+  and ends.
+- Who may call each route, and that editors and strangers can't tell who read a story. A replay does
+  tell editors whether it was a visitor, an account or a subscriber.
 - That a subscriber who asks for a link gets one, how many they may give, and the reason that a reader
   is given for a link that's no good.
 - What a replay reports under a changed policy, and how any replay counts readers. The compiler
   checks that a replay saves nothing.
 - The health check, and that a reader's views don't slow down as they read more.
-- The whole server is compared with a plain model on 600 random runs, in which a month may end, and
-  links, subscriptions and emergencies run out. Each run's replays change any mix of the allowance,
-  the switches and the stories, and every number in their reports is compared.
+- The whole server is compared with a plain model on 1,200 random runs, in which a month may end, and
+  links, subscriptions and emergencies run out. In half, audiences and the accounts' allowance change
+  too. Replays change any mix of the allowances, the switches and the stories, and every number in
+  their reports is compared.
 - Requests at the same time, crashes and disk faults, in simulation. The scripts in test/ try the
   largest inputs, a busy day of idempotency keys, a reader of 20,000 stories, and a lack of memory.
