@@ -1,8 +1,9 @@
 # Notes
 
 ## Open questions
-- **May a story that a replay lists have a null `audience`?** It gets 400, as it does when a story is
-  added or changed, though a null `access` there is taken as left out.
+- **Does a replay's `only` leave other stories' views out of the meter, or just out of the report?**
+  Just out of the report, under any policy. Otherwise a reader who spent their last free view on
+  another story would be let in by an unchanged replay, though they really hit the wall (rule 6).
 
 ## Rules that must always hold
 1. Going back to a story that I've read and had unlocked costs me nothing that month, however it's
@@ -13,13 +14,17 @@
 4. I only hit the wall when I have no way in, and I never get more free views than my allowance.
 5. A gift link is only spent once.
 6. A replay changes nothing, and under an unchanged policy it tells me what really happened, however
-   audiences and allowances have changed since. Replays use today's meter, so an unchanged replay of
-   visits from before a fix may differ from `recorded`, which stays true.
+   audiences and allowances have changed since, and whichever stories I ask about. Replays use
+   today's meter, so an unchanged replay of visits from before a fix may differ from `recorded`,
+   which stays true.
 7. Only editors can change stories or the policy, and only the site can act for readers.
 8. Reading for free never unlocks anything by itself.
 9. The health check doesn't say "ok" while readers are being refused for want of room.
 10. If I'm outside a story's audience and haven't read it this month, only an emergency or a gift
     link lets me in. No free view of mine is spent on a story while I'm outside its audience.
+11. A replay's recorded `views` add up to the number of views that the stories in `only` had that
+    month, refusals included. So do the replayed ones.
+12. If I put every story in `only`, I get the same report as I do without it.
 
 ## Other rules
 Stories
@@ -85,9 +90,15 @@ Replays
 - A visitor who signs in that month is counted as one reader with the first account that they use.
 - A story that a replay lists is changed for the whole month, whatever the replay turns off. Its
   running story needn't exist. Its `access` doesn't change its audience, but `free` lets everyone in.
+- A null `audience` on a story that a replay lists gets 400. A null `access` is taken as left out.
 - A replay's `free_views` only applies to an account where `account_free_views` is null: in the
   replay if it's given there, and otherwise at that visit.
 - A reader who's refused for a story's audience counts as walled, in every number of the report.
+- Views of stories outside `only` still spend free views and gifts, and unlock running stories. So
+  listing such a story in `stories` can change the report.
+- `only` takes any name that a story has had, and a story that's given twice counts once. An empty
+  list gets 400, as does a text that can't be a name. A name that's no story's gets 404 with
+  `unknown_story`, even if a running story has it.
 
 Health
 - `/healthz` reuses its answer for a quarter of a second, and a restart forgets earlier refusals.
