@@ -10,6 +10,7 @@ import ./month { Month }
 import ./past { Past, is_on_record, past_of }
 import ./plain_meter { PlainHistory, empty_history, merges_alike, views_alike }
 import ./reader { Reader, account, visitor }
+import ./selection { Selection }
 import ./state { State }
 import ./visit { RecordedSignIn, RecordedView, Regrouping, Visit }
 
@@ -124,6 +125,7 @@ data Replayed { history: History = History(), fate: Fate = Fate {} }
 
 type Replay {
   proposal: Proposal,
+  selection: Selection,
   grouping: Grouping,
   readers: Map<Reader, Replayed> = Map(),
   first_accounts: Map<Text, Text> = Map(),  // the first that each visitor signed in to
@@ -132,6 +134,7 @@ type Replay {
   replayed_views: Outcomes = Outcomes {},
 }
   claim every method { identical(@proposal, old @proposal) }
+  claim every method { identical(@selection, old @selection) }
 
   // A story that's listed stays where it was put, whatever is turned off.
   claim every story, running in @proposal.running { @grouping.row(story) == running }
@@ -139,12 +142,13 @@ type Replay {
     every story: StoryId { @proposal.running.has(story) or @grouping.row(story) is none }
   }
 
-fn Replay.new(take proposal: Proposal) -> Replay {
+fn Replay.new(take proposal: Proposal, take selection: Selection) -> Replay {
   claim identical(result.proposal, old proposal)
+  claim identical(result.selection, old selection)
 
   var grouping = Grouping()
   for story, running in proposal.running { regroup(edit grouping, story, running) }
-  Replay { proposal, grouping }
+  Replay { proposal, selection, grouping }
 }
 
 fn Replay.regroup(edit self, change: Regrouping) {
@@ -186,13 +190,16 @@ fn Replay.view(edit self, recorded: RecordedView) {
   facts = @facts_of(recorded)
   edit reader = @readers.get_or_insert(recorded.reader, Replayed {})
   outcome = reader.history.view(facts, @grouping)
+  if outcome is :gift and recorded.gift_code is some(code) { @spent_gifts.add(code) }
+
+  // Every view goes through the meter, since what it spends or unlocks decides later ones.
+  if not @selection.has(facts.story) { return }
   reader.fate.join(Fate {
     has_viewed: true,
     was_walled: recorded.outcome.is_refusal(),
     would_be_walled: outcome.is_refusal(),
   })
 
-  if outcome is :gift and recorded.gift_code is some(code) { @spent_gifts.add(code) }
   @recorded_views.add(recorded.outcome)
   @replayed_views.add(outcome)
 }
@@ -232,7 +239,7 @@ fn Replay.finish(take self) -> Report {
 
 fn Replay.count(self, test: fn(Fate) -> Bool) -> Int { @readers.count((_, it) => test(it.fate)) }
 
-pub fn run(state: State, month: Month, take proposal: Proposal) -> Report {
+pub fn run(state: State, month: Month, take proposal: Proposal, selection: Selection) -> Report {
   spec is_unchanged = (old proposal).changes_nothing() and is_on_record(state)
   spec record = past_of(state)
 
@@ -244,7 +251,7 @@ pub fn run(state: State, month: Month, take proposal: Proposal) -> Report {
     }
   }
 
-  var replay = Replay(proposal)
+  var replay = Replay(proposal, selection)
   spec var done = 0  // the number of the last event that was applied
   prove if is_unchanged { record.is_sound(state.last_id) }
 

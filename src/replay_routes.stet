@@ -8,6 +8,7 @@ import ./audience { Audience, given_audience }
 import ./catalog { Name, RunningId, StoryId }
 import ./meter { Allowance }
 import ./replay { Proposal, Report }
+import ./selection { Selection }
 import ./state { State, database }
 
 pub fn add_routes(edit router: http.Router<Text>) {
@@ -21,6 +22,8 @@ type Access = metered | free
 // A field that's left out stays as it was at each visit. A null takes the story out of its group.
 data StoryPolicy { name: Name, access: Access?, running_story: Name??, audience: Audience?? }
 
+type StoryNames = List<Name> where not it.is_empty(), "can't be empty"
+
 data NewReplay is Json {
   month: time.YearMonth,
   free_views: Allowance?,
@@ -30,6 +33,7 @@ data NewReplay is Json {
   running_stories: Bool = true,
   audiences: Bool = true,
   stories: List<StoryPolicy> = [],
+  only: StoryNames? = none,
 }
 
 fn proposal_of(state: State, new: NewReplay) -> Proposal {
@@ -67,6 +71,13 @@ fn running_id(state: State, edit imagined: Map<Text, RunningId>, name: Str) -> R
   state.running_names.get(name) else imagined.get_or_insert(name, unused)
 }
 
+fn selection_of(state: State, only: StoryNames?) -> Selection {
+  names = only else return :every_story
+  :only(Set.of(names.map(name => state.story_named(name))))
+}
+
 fn replay_month(_: SignedIn<Text>, request: Request, new: NewReplay) -> Report {
-  database.read(request, state => replay.run(state, new.month.first_day(), proposal_of(state, new)))
+  database.read(request, state => {
+    replay.run(state, new.month.first_day(), proposal_of(state, new), selection_of(state, new.only))
+  })
 }
