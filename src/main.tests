@@ -59,6 +59,7 @@ test "editors and strangers can't tell who read a story" {
 
     _ = one.used()  // The site can tell.
     expect editor().post("/replays", `{"month":"2027-03","free_views":0}`).int_at("readers") == 1
+    expect editor().post("/replays", `{"month":"2027-03","only":["a"]}`).int_at("readers") == 1
   })
 }
 
@@ -156,7 +157,7 @@ fn expect_report(report: Reply, month: Month, actual: Model, imagined: Model) {
 
 data ListedJson is Json { name: Text, access: Text?, running_story: Text??, audience: Text? }
 
-fn ask_for_replay(month: Month, trial: Trial) -> Reply {
+fn ask_for_replay(month: Month, trial: Trial, only: List<Text>? = none) -> Reply {
   stories = trial.listed.map(listed => ListedJson {
     name: listed.article.name,
     access: listed.is_free.map(is_free => if is_free { "free" } else { "metered" }),
@@ -172,6 +173,7 @@ fn ask_for_replay(month: Month, trial: Trial) -> Reply {
     .put("running_stories", trial.has_groups)
     .put("audiences", trial.has_audiences)
     .put("stories", stories)
+    .put("only", only)
   if trial.account_allowance is some(views) { body = body.put("account_free_views", views) }
   editor().post("/replays", body.finish())
 }
@@ -293,7 +295,7 @@ fn random_tier_trial(edit rng: random.Rng) -> Trial {
 const seeds = 300
 
 fn compare_with_model(seed: Int, is_breaking: Bool, has_tiers: Bool = false) {
-  var rng = random.new(seed)
+  var rng = random.new(seed), picker = random.new(seeds + seed)
   var steps = random_steps(edit rng, is_breaking)
   if has_tiers { steps = with_tier_changes(edit rng, steps) }
   with_server(() => {
@@ -321,7 +323,13 @@ fn compare_with_model(seed: Int, is_breaking: Bool, has_tiers: Bool = false) {
 
       for trial in trials {
         imagined = if trial == (Trial {}) { actual } else { model.replay(steps, month, trial) }
-        expect_report(ask_for_replay(month, trial), month, actual, imagined)
+        whole = ask_for_replay(month, trial)
+        expect_report(whole, month, actual, imagined)
+        expect ask_for_replay(month, trial, only: known.names).body == whole.body
+
+        only = List.filled_by(1 + picker.below(4), _ => Article.all[picker.below(5)])
+        narrowed = ask_for_replay(month, trial, only: only.map(it => "{it.name}"))
+        expect_report(narrowed, month, actual.narrowed_to(only), imagined.narrowed_to(only))
       }
     }
   })
@@ -408,6 +416,8 @@ fn set_up_newsroom(name: Str) -> Customer {
   _ = [guest(name).reads("{name}-1"), guest(name).follows(gift_of("{name}-2"), "{name}-2").0]
   _ = guest(name).signs_in_as(name)
   expect editor().post("/replays", `{"month":"2027-03"}`).status() == 200
+  narrowed = json.object().put("month", "2027-03").put("only", ["{name}-1"]).finish()
+  expect editor().post("/replays", narrowed).status() == 200
   Customer { people: [editor(), site()] }
 }
 

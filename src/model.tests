@@ -55,7 +55,7 @@ data Read { month: Month, owner: Person, article: Article }
 data Link { until: Day, spent_in: Month? = none }
 
 // What a reader was told: the reason, and how their link stood if they had one.
-pub data Viewed { month: Month, person: Person, reason: Text, link: Text? }
+pub data Viewed { month: Month, person: Person, article: Article, reason: Text, link: Text? }
 
 pub fn Viewed.was_let_in(self) -> Bool {
   not ["wall", "accounts_only", "subscribers_only"].has(@reason)
@@ -182,7 +182,7 @@ fn Model.view(edit self, person: Person, article: Article, link_for: Article?) {
   month = @month()
   link = link_for.map(it => @link_status(it, article))
   reason = @reason(person, article, link == "valid")
-  viewed = Viewed { month, person, reason, link }
+  viewed = Viewed { month, person, article, reason, link }
   @views.push(viewed)
   if not viewed.was_let_in() { return }
 
@@ -272,6 +272,11 @@ pub fn Model.readers(self, month: Month, is_wanted: fn(Viewed) -> Bool) -> List<
 
 pub fn Model.walled(self, month: Month) -> List<Person> {
   @readers(month, it => not it.was_let_in())
+}
+
+// What's left for a report that only asks about these stories.
+pub fn Model.narrowed_to(self, only: [Article]) -> Model {
+  Model { ..self, views: @views.filter(it => only.has(it.article)) }
 }
 
 pub fn Model.was_spent_in_another_month(self, link_for: Article) -> Bool {

@@ -86,6 +86,13 @@ def check_kept(code, month):
     views = call(EDITOR, "POST", "/replays", trial)["replayed"]["views"]
     assert (views["subscribers_only"], views["free_view"], views["gift"]) == (1900, 102, 1), views
 
+    # And so are these, which ask about every story, and about all but the one that the friend read.
+    whole = call(EDITOR, "POST", "/replays", {"month": month})
+    assert call(EDITOR, "POST", "/replays", {"month": month, "only": stories}) == whole
+    report = call(EDITOR, "POST", "/replays", {"month": month, "only": stories[1:]})
+    assert report["readers"] == 1 and report["replayed"] == report["recorded"], report
+    assert sum(report["recorded"]["views"].values()) == len(stories) - 1, report
+
 
 stories = [longest(number) for number in range(2 * ALLOWANCE + 2)]
 visitor, account = {"visitor": longest("visitor")}, {"account": longest("account")}
