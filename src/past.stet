@@ -7,6 +7,7 @@ import ./month { Month, month_of }
 import ./plain_meter { Groups, PlainHistory, empty_history, merges_alike, views_alike }
 import ./reader { Reader, account, visitor }
 import ./saved { checks_are_right, has_joined, only_adds_for, other_histories_stand, whole_history }
+import ./selection { Selection }
 import ./state { Regroupings, State }
 import ./visit { RecordedSignIn, RecordedView, Visit }
 
@@ -56,13 +57,30 @@ pub spec fn Past.has_spent(self, month: Month, code: Text, number: Int) -> Bool 
       and view.gift_code == some(code))
 }
 
-// How many of the month's views had this outcome.
-pub spec fn Past.decided(self, month: Month, outcome: Outcome, number: Int) -> Int {
+// How many views the selected stories had in the month, refusals included.
+pub spec fn Past.viewed(self, month: Month, selection: Selection, number: Int) -> Int {
   decreases number
 
   if not (0 < number <= Int.max_value()) { return 0 }
-  is_one = @visits.row((month, number)) is some(:view(view)) and view.outcome == outcome
-  @decided(month, outcome, number - 1) + if is_one { 1 } else { 0 }
+  is_one = @visits.row((month, number)) is some(:view(view)) and selection.has(view.facts.story)
+  @viewed(month, selection, number - 1) + if is_one { 1 } else { 0 }
+}
+
+// How many of those had this outcome.
+pub spec fn Past.decided(
+  self,
+  month: Month,
+  selection: Selection,
+  outcome: Outcome,
+  number: Int,
+) -> Int {
+  decreases number
+
+  if not (0 < number <= Int.max_value()) { return 0 }
+  is_one = @visits.row((month, number)) is some(:view(view))
+    and selection.has(view.facts.story)
+    and view.outcome == outcome
+  @decided(month, selection, outcome, number - 1) + if is_one { 1 } else { 0 }
 }
 
 // Whether this view's outcome follows from the events before it.

@@ -85,6 +85,17 @@ pub spec fn Outcomes.count(self, outcome: Outcome) -> Int {
   }
 }
 
+pub spec fn Outcomes.total(self) -> Int {
+  @emergency
+    + @subscription
+    + @earlier_unlock
+    + @gift
+    + @free_view
+    + @wall
+    + @accounts_only
+    + @subscribers_only
+}
+
 fn Outcomes.add(edit self, outcome: Outcome) {
   match outcome {
     :emergency => @emergency += 1
@@ -125,7 +136,6 @@ data Replayed { history: History = History(), fate: Fate = Fate {} }
 
 type Replay {
   proposal: Proposal,
-  selection: Selection,
   grouping: Grouping,
   readers: Map<Reader, Replayed> = Map(),
   first_accounts: Map<Text, Text> = Map(),  // the first that each visitor signed in to
@@ -134,7 +144,6 @@ type Replay {
   replayed_views: Outcomes = Outcomes {},
 }
   claim every method { identical(@proposal, old @proposal) }
-  claim every method { identical(@selection, old @selection) }
 
   // A story that's listed stays where it was put, whatever is turned off.
   claim every story, running in @proposal.running { @grouping.row(story) == running }
@@ -142,13 +151,12 @@ type Replay {
     every story: StoryId { @proposal.running.has(story) or @grouping.row(story) is none }
   }
 
-fn Replay.new(take proposal: Proposal, take selection: Selection) -> Replay {
+fn Replay.new(take proposal: Proposal) -> Replay {
   claim identical(result.proposal, old proposal)
-  claim identical(result.selection, old selection)
 
   var grouping = Grouping()
   for story, running in proposal.running { regroup(edit grouping, story, running) }
-  Replay { proposal, selection, grouping }
+  Replay { proposal, grouping }
 }
 
 fn Replay.regroup(edit self, change: Regrouping) {
@@ -169,21 +177,31 @@ fn Replay.facts_of(self, recorded: RecordedView) -> View {
   }
 }
 
-fn Replay.view(edit self, recorded: RecordedView) {
-  spec decided = (old self).plain_history(recorded.reader)
-    .outcome((old self).facts_of(recorded), (old @grouping).contents())
+fn Replay.view(edit self, recorded: RecordedView, is_selected: Bool) {
+  spec earlier = (old self).plain_history(recorded.reader)
+  spec asked = (old self).facts_of(recorded)
+  spec decided = earlier.outcome(asked, (old @grouping).contents())
 
-  // The meter decides the view, by this replay's grouping.
-  claim @replayed_views.count(decided) == (old @replayed_views).count(decided) + 1
+  // The meter decides the view, by this replay's grouping. It's only counted if it's selected.
+  claim @plain_history(recorded.reader) == earlier.after_view(asked, (old @grouping).contents())
+  claim every it: Outcome {
+    @replayed_views.count(it)
+      == (old @replayed_views).count(it) + if is_selected and it == decided { 1 } else { 0 }
+  }
+
+  claim every it: Outcome {
+    @recorded_views.count(it)
+      == (old @recorded_views).count(it)
+        + if is_selected and it == recorded.outcome { 1 } else { 0 }
+  }
 
   // A story that's listed is free or metered as it says, whatever is turned off.
-  claim (@replayed_views.emergency > old @replayed_views.emergency)
-    == match @proposal.is_free.get(recorded.facts.story) {
-      some(is_free) => is_free
-      none => recorded.facts.is_free and @proposal.has_emergencies
-    }
+  claim (decided is :emergency) == match @proposal.is_free.get(recorded.facts.story) {
+    some(is_free) => is_free
+    none => recorded.facts.is_free and @proposal.has_emergencies
+  }
 
-  claim if not @proposal.has_gift_links { @replayed_views.gift == old @replayed_views.gift }
+  claim if not @proposal.has_gift_links { decided is not :gift }
 
   claim if @proposal.changes_nothing() { @is_after_view(old self, recorded) }
 
@@ -193,7 +211,7 @@ fn Replay.view(edit self, recorded: RecordedView) {
   if outcome is :gift and recorded.gift_code is some(code) { @spent_gifts.add(code) }
 
   // Every view goes through the meter, since what it spends or unlocks decides later ones.
-  if not @selection.has(facts.story) { return }
+  if not is_selected { return }
   reader.fate.join(Fate {
     has_viewed: true,
     was_walled: recorded.outcome.is_refusal(),
@@ -215,6 +233,7 @@ fn Replay.sign_in(edit self, recorded: RecordedSignIn) {
 
 fn Replay.finish(take self) -> Report {
   claim result.recorded.views == old @recorded_views
+  claim result.replayed.views == old @replayed_views
   claim if (old self).has_agreed() { result.shows_no_change() }
 
   // A visitor who signed in is the same person as the account, and mustn't be counted twice.
@@ -243,25 +262,45 @@ pub fn run(state: State, month: Month, take proposal: Proposal, selection: Selec
   spec is_unchanged = (old proposal).changes_nothing() and is_on_record(state)
   spec record = past_of(state)
 
-  // Under an unchanged policy, every view of the month is counted, and comes out as it really did.
-  claim if is_unchanged { result.shows_no_change() }
-  claim if is_unchanged {
+  // Under any policy, each side counts every view of the selected stories, and no other.
+  claim result.replayed.views.total() == result.recorded.views.total()
+  claim if is_on_record(state) {
+    result.recorded.views.total() == record.viewed(month, selection, state.last_id)
+  }
+
+  claim if is_on_record(state) {
     every outcome: Outcome {
-      result.replayed.views.count(outcome) == record.decided(month, outcome, state.last_id)
+      result.recorded.views.count(outcome)
+        == record.decided(month, selection, outcome, state.last_id)
     }
   }
 
-  var replay = Replay(proposal, selection)
+  // Under an unchanged policy, each of those views comes out as it really did.
+  claim if is_unchanged { result.shows_no_change() }
+  claim if is_unchanged {
+    every outcome: Outcome {
+      result.replayed.views.count(outcome)
+        == record.decided(month, selection, outcome, state.last_id)
+    }
+  }
+
+  var replay = Replay(proposal)
   spec var done = 0  // the number of the last event that was applied
-  prove if is_unchanged { record.is_sound(state.last_id) }
+  prove if is_on_record(state) { record.is_sound(state.last_id) }
 
   // Those of earlier months are applied too, to find how stories were grouped as this one began.
   regroupings = state.regroupings.all().to_list()
   var applied = 0
   for row in state.visits.all().under(month) {
     invariant if is_unchanged { replay.has_reached(state, month, done, applied) }
-    invariant if is_unchanged { are_visits_after(_rest.rows_left(), record, month, done) }
+    invariant replay.replayed_views.total() == replay.recorded_views.total()
+    invariant if is_on_record(state) {
+      0 <= done <= state.last_id
+        and are_visits_after(_rest.rows_left(), record, month, done)
+        and replay.recorded_views.are_recorded(record, month, selection, done)
+    }
 
+    spec visited = done  // the number of the last visit
     (_, number) = row.key()
     prove row.key().0 == month and state.visits.row((month, number)) is not none
     while regroupings.get(applied) is some((made, change)) and made < number {
@@ -280,14 +319,21 @@ pub fn run(state: State, month: Month, take proposal: Proposal, selection: Selec
 
     spec before = replay
     match row.value() {
-      :view(recorded) => replay.view(recorded)
+      :view(recorded) => replay.view(recorded, selection.has(recorded.facts.story))
       :sign_in(recorded) => replay.sign_in(recorded)
     }
 
     proof if is_unchanged { repeats_visit(before, replay, record, month, done, number) }
+    proof if is_on_record(state) {
+      no_more_are_decided(record, month, selection, visited, number - 1)
+    }
+
     spec done = number
   }
 
-  proof if is_unchanged { no_more_are_decided(record, month, done, state.last_id) }
+  proof if is_on_record(state) {
+    no_more_are_decided(record, month, selection, done, state.last_id)
+  }
+
   replay.finish()
 }

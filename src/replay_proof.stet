@@ -13,14 +13,24 @@ spec fn Replay.has_agreed(self) -> Bool {
     and every _, it in @readers { it.fate.would_be_walled == it.fate.was_walled }
 }
 
+// Whether these are the selected stories' views, up to the event with this number.
+spec fn Outcomes.are_recorded(
+  self,
+  past: Past,
+  month: Month,
+  selection: Selection,
+  number: Int,
+) -> Bool {
+  @total() == past.viewed(month, selection, number) and every outcome: Outcome {
+    @count(outcome) == past.decided(month, selection, outcome, number)
+  }
+}
+
 // Whether this stands as the paywall did just after the event with this number.
 spec fn Replay.has_repeated(self, past: Past, month: Month, number: Int) -> Bool {
   opaque
   @proposal.changes_nothing()
     and @has_agreed()
-    and (every outcome: Outcome {
-      @recorded_views.count(outcome) == past.decided(month, outcome, number)
-    })
     and @grouping.contents() == past.groups(number)
     and (every reader: Reader {
       @plain_history(reader) == past.history(month, reader, number)
@@ -86,10 +96,6 @@ spec fn Replay.is_after_view(self, before: Replay, recorded: RecordedView) -> Bo
       @spent_gifts.has(code)
         == (before.spent_gifts.has(code) or (outcome is :gift and recorded.gift_code == some(code)))
     })
-    and (every it: Outcome {
-      @recorded_views.count(it)
-        == before.recorded_views.count(it) + if it == recorded.outcome { 1 } else { 0 }
-    })
     and if before.has_agreed() and outcome == recorded.outcome { @has_agreed() }
 }
 
@@ -103,7 +109,6 @@ spec fn Replay.is_after_sign_in(self, before: Replay, recorded: RecordedSignIn) 
     and @plain_history(reader)
       == before.plain_history(reader).after_merge(anonymous, before.grouping.contents())
     and @changes_no_history_but(reader, before)
-    and @recorded_views == before.recorded_views
     and if before.has_agreed() { @has_agreed() }
 }
 
@@ -218,13 +223,14 @@ proof fn skips_gap(replay: Replay, past: Past, month: Month, from: Int, to: Int)
   if from < to { skips_gap(replay, past, month, from, to - 1) }
 }
 
-proof fn no_more_are_decided(past: Past, month: Month, from: Int, to: Int) {
+proof fn no_more_are_decided(past: Past, month: Month, selection: Selection, from: Int, to: Int) {
   require has_no_visit(past, month, from, to)
+  claim past.viewed(month, selection, to) == past.viewed(month, selection, from)
   claim every outcome: Outcome {
-    past.decided(month, outcome, to) == past.decided(month, outcome, from)
+    past.decided(month, selection, outcome, to) == past.decided(month, selection, outcome, from)
   }
 
   decreases to
 
-  if from < to { no_more_are_decided(past, month, from, to - 1) }
+  if from < to { no_more_are_decided(past, month, selection, from, to - 1) }
 }

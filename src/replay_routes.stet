@@ -72,6 +72,19 @@ fn running_id(state: State, edit imagined: Map<Text, RunningId>, name: Str) -> R
 }
 
 fn selection_of(state: State, only: StoryNames?) -> Selection {
+  // Just the named stories are selected, and only a name that's no story's is refused.
+  claim fails == (only is some(given) and given.any(name => state.story_names.row(name) is none))
+  claim if succeeds {
+    every story: StoryId {
+      result.has(story)
+        == if only is some(given) {
+          given.any(name => state.story_names.row(name) == some(story))
+        } else {
+          true
+        }
+    }
+  }
+
   names = only else return :every_story
   :only(Set.of(names.map(name => state.story_named(name))))
 }
