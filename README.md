@@ -74,7 +74,7 @@ sign-out** keeps people at a shared computer apart, and also starts a new allowa
 | `POST /running-stories` | `name` | Add one. `GET` lists them |
 | `PATCH /running-stories/NAME` | `name` | Rename it |
 | `PATCH /policy` | `free_views?` (5), `account_free_views?` (null), `gifts_per_month?` (10), `gift_days?` (30) | Change the policy. `GET` shows it |
-| `POST /replays` | `month`, and what to change | See who would have hit the wall |
+| `POST /replays` | `month`, `only?`, and what to change | See who would have hit the wall |
 
 An `emergency` is `{}`, which lasts until it's ended, or `{"until": time}`. While
 `account_free_views` is null, accounts get `free_views`, as visitors always do.
@@ -85,6 +85,11 @@ as `{"name", "access"?: "metered" or "free", "running_story"?, "audience"?}`.
 Whatever it leaves out stays as it was at each visit. The reply has the number of `readers`, how many
 are `newly_walled` and `no_longer_walled`, and for both `recorded` and `replayed`, `readers_walled`
 and the `views` by reason. Any of the three refusals counts as being walled.
+
+`only` is a list of one or more stories' names, and narrows the report to them. `views` are then
+those stories' views, `readers` are those who asked for one of them, and a reader is walled if they
+were refused one. **Other stories still count against the allowance,** and unlock their running
+stories, as they really did. A replay's body may have 1 MiB, or about 20,000 names of 50 bytes.
 
 A reader's 20,000th story is decided about as quickly as their first. But a sign-in goes through all
 that both have read, and so may the next view in a running story, or the one that unlocks it. That
@@ -123,10 +128,13 @@ Proved, for requests that complete, and trusting the store:
   older version's, and every route keeps them so.
 - Every route keeps the saved groupings, histories and spent gifts in step with the record of visits
   and regroupings, and none edits or removes what's recorded.
-- A replay that changes nothing has the month's real number of views for each reason, the same
-  `recorded` and `replayed`, and nobody newly or no longer walled. That holds even if the clock has
-  been set back. It's for data that this version made, starting from an empty store: nothing checks
-  the saved rows against the record as the server runs.
+- In any replay, the recorded and the replayed `views` each add up to the number of views that the
+  stories in `only` had that month, or that all stories had if it's left out. The recorded ones are
+  right for each reason. `only` selects just the stories that it names, and refuses an unknown name.
+- A replay that changes nothing has the same `recorded` and `replayed`, and nobody newly or no longer
+  walled, with or without `only`. That holds even if the clock has been set back. This and the counts
+  above are for data that this version made, starting from an empty store: nothing checks the saved
+  rows against the record as the server runs.
 - In a replay, a story that's listed as free, as metered or in a running story stays so, whatever is
   turned off. Reading that list and the switches from the request is only tested.
 - Changing one reader's history makes no difference to another's meter, or to the decision or
@@ -141,15 +149,16 @@ Only tested:
   sent, the allowance that a `meter` shows, the limits on names and numbers, and where a month begins
   and ends.
 - Who may call each route, and that editors and strangers can't tell who read a story. A replay does
-  tell editors whether it was a visitor, an account or a subscriber.
+  tell editors whether it was a visitor, an account or a subscriber, and with `only`, how many
+  readers two stories share.
 - That a subscriber who asks for a link gets one, how many they may give, and the reason that a reader
   is given for a link that's no good.
-- What a replay reports under a changed policy, and how any replay counts readers. The compiler
-  checks that a replay saves nothing.
+- The reasons that a replay reports under a changed policy, how any replay counts readers, and that
+  putting every story in `only` gives the same report. The compiler checks that a replay saves nothing.
 - The health check, and that a reader's views don't slow down as they read more.
 - The whole server is compared with a plain model on 1,200 random runs, in which a month may end, and
   links, subscriptions and emergencies run out. In half, audiences and the accounts' allowance change
-  too. Replays change any mix of the allowances, the switches and the stories, and every number in
-  their reports is compared.
+  too. Replays change any mix of the allowances, the switches and the stories, with and without
+  `only`, and every number in their reports is compared.
 - Requests at the same time, crashes and disk faults, in simulation. The scripts in test/ try the
   largest inputs, a busy day of idempotency keys, a reader of 20,000 stories, and a lack of memory.
