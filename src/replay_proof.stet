@@ -109,6 +109,7 @@ spec fn Replay.is_after_sign_in(self, before: Replay, recorded: RecordedSignIn) 
     and @plain_history(reader)
       == before.plain_history(reader).after_merge(anonymous, before.grouping.contents())
     and @changes_no_history_but(reader, before)
+    and @recorded_views == before.recorded_views
     and if before.has_agreed() { @has_agreed() }
 }
 
