@@ -101,61 +101,77 @@ On four cores it decided 20,000 views a second. Replaying 3 million visits by 59
 as 1.7 million readers do under `STET_MEMORY=1G`, and views carry on.
 
 ## What's proved, and what's tested
-Proved, for requests that complete, and trusting the store:
+The proofs trust the store. They start from a request that has been read, so they take it that the
+right reader, story, time and settings are passed on. They don't say that a request finishes, or how
+soon.
+
+Proved about views:
 - A story that a reader has opened by a free view, a gift or an earlier unlock is let in for the rest
-  of the month and costs nothing, whatever its audience and grouping are by then. One that they could
-  have opened through its running story, and didn't, can be closed again by changing either.
+  of the month and costs nothing, whatever its audience and grouping are by then. That doesn't cover
+  the other stories in its running story. Until they're opened, editors can close them again.
+- A gift or a free view is spent exactly when the reader has no other way in, and the gift goes
+  first. A free view is only spent if they're in the story's audience, and have one left. A reader
+  with no way in at all is refused, with `wall` if they're in the audience, and otherwise with
+  `accounts_only` or `subscribers_only`.
 - A reader who's outside a story's audience, and hasn't read it that month, is only let in by an
-  emergency or a gift. No view from outside the audience costs a free view. A refusal is recorded,
-  and leaves the reader's history and every gift as they were.
+  emergency or a gift. An account has also read whatever it took on from a browser at a sign-in.
+- A refusal is recorded, and leaves the reader's history and every gift as they were.
 - A story that's read for free is remembered, and that alone unlocks nothing and costs nothing. It's
-  unlocked at exactly the moments that are given above, and is then as safe as any other.
-- No route hands a free view back, forgets a free read, or makes a name lead to another story.
-- A gift or a free view is spent exactly when the reader has no other way in, the gift first, and a
-  free view only within the audience and the reader's own allowance. Exactly those who have neither
-  are refused: by the wall if they're in the audience, and otherwise for the story's audience.
+  unlocked at exactly the moments that the top of this page gives, and then stays unlocked.
+- For speed, a view loads only part of a reader's history. It comes out just as if it had loaded it
+  all, also on data that an older version saved.
+- Changing one reader's history makes no difference to another's meter, or to the answer that they
+  get for a view. That goes for a browser and its account too. But a sign-in gives the account the
+  browser's history, and whoever has a gift link can see that it's spent.
+
+Proved about sign-ins:
+- The account ends up with every unlock of both histories, and no story is counted twice.
+- The account is only charged for free views that the visitor spent on something that it hadn't
+  unlocked. It's not charged for a story that shares a running story with one that's counted. For
+  that, a story is in both the running story that it was paid for in, and the one that it's in now.
+- No view is handed back. The account's own views all stay counted. So does each of the visitor's
+  that's new to the account, unless another of theirs is counted for the same running story. The
+  total can be more than the allowance.
+
+Proved about every route:
+- None hands a free view back, forgets a free read, or makes a name lead to another story.
 - A new gift link is a subscriber's, and lasts the `gift_days` of that moment. No route changes its
   story or its expiry, removes it early or spends it late. The gift that lets a reader in is marked as
   spent, and no route can change a spent gift.
-- After a sign-in, the account has every unlock of both histories, and no story is counted twice.
-  It's only charged for views that the visitor spent on something that it hadn't unlocked, and the
-  merge adds none for a story that shares a running story with a counted one. For that, a story is
-  in both the running story that it was paid for in, and the one that it's in now.
-- A sign-in hands no view back. The account's all stay counted. So does each of the visitor's that's
-  new to the account, unless another of theirs is counted for the same running story.
-- A view loads only part of a history, and comes out just as if it had loaded it all. That relies on
-  a saved note of which stories it needn't look at. The notes are right in a new store and in an
-  older version's, and every route keeps them so.
-- Every route keeps the saved groupings, histories and spent gifts in step with the record of visits
-  and regroupings, and none edits or removes what's recorded.
-- In any replay, the recorded and the replayed `views` each add up to the number of views that the
-  stories in `only` had that month, or that all stories had if it's left out. The recorded ones are
-  right for each reason. `only` selects just the stories that it names, and refuses an unknown name.
+- Each change to a grouping, a history or whether a gift is spent is recorded for replays, and no
+  route edits or removes what's recorded.
+
+Proved about replays:
+- `only` selects just the stories that it names, and refuses an unknown name.
+- The recorded and the replayed `views` each add up to the number of views that the stories in `only`
+  had that month, or that all stories had if it's left out. The recorded ones are right for each
+  reason.
 - A replay that changes nothing has the same `recorded` and `replayed`, and nobody newly or no longer
-  walled, with or without `only`. That holds even if the clock has been set back. This and the counts
-  above are for data that this version made, starting from an empty store: nothing checks the saved
-  rows against the record as the server runs.
-- In a replay, a story that's listed as free, as metered or in a running story stays so, whatever is
-  turned off. Reading that list and the switches from the request is only tested.
-- Changing one reader's history makes no difference to another's meter, or to the decision or
-  refusal that they get for a view. That goes for a browser and its account too. The proof trusts the
-  handlers to pass the right reader, and says nothing of timing. A sign-in is meant to tell the
-  account, and whoever has a link can see that it's spent.
+  walled. That holds for any choice of stories, and even if the clock has been set back.
+- As a replay decides each view, a story that's listed as free, as metered or in a running story
+  stays so, whatever is turned off.
+
+The proofs of a replay's numbers are for data that this version made, starting from an empty store.
+Nothing checks the saved histories against the record as the server runs.
 
 The rules that are named in `State.rules` are also checked at run time, at every change.
 
 Only tested:
-- That requests and replies are translated correctly, that editors' changes are saved as they were
-  sent, the allowance that a `meter` shows, the limits on names and numbers, and where a month begins
-  and ends.
+- That requests are read and replies are written correctly, including a view's `allowed` and the
+  numbers in a `meter`.
+- That editors' changes and subscriptions are saved as they were sent, the limits on names and
+  numbers, and where a month begins and ends.
 - Who may call each route, and that editors and strangers can't tell who read a story. A replay does
   tell editors whether it was a visitor, an account or a subscriber, and with `only`, how many
   readers two stories share.
 - That a subscriber who asks for a link gets one, how many they may give, and the reason that a reader
   is given for a link that's no good.
-- The reasons that a replay reports under a changed policy, how any replay counts readers, and that
-  putting every story in `only` gives the same report. The compiler checks that a replay saves nothing.
-- The health check, and that a reader's views don't slow down as they read more.
+- That a replay makes the changes that were asked for and no others, and the reasons that it then
+  reports. The compiler checks that a replay saves nothing.
+- How any replay counts readers and walled readers, and that putting every story in `only` gives the
+  same report.
+- The health check, and that a reader's views don't slow down as they read more. Their sign-ins and
+  replays do, and REVIEWS.md says by how much.
 - The whole server is compared with a plain model on 1,200 random runs, in which a month may end, and
   links, subscriptions and emergencies run out. In half, audiences and the accounts' allowance change
   too. Replays change any mix of the allowances, the switches and the stories, with and without
