@@ -26,6 +26,25 @@ test "the health check fails while a full disk refuses views, and recovers by it
   })
 }
 
+test "the health check fails for 60 seconds after a failing disk refuses a view" {
+  with_server(() => {
+    add_stories(["a"])
+    set_disk_fault(:error)
+    expect guest("v").asks_for("a").status() == 503
+    wait(1s)
+    expect health() == 503
+    expect editor().get("/policy").status() == 200
+      and site().get("/meter?visitor=w").status() == 200
+    set_disk_fault(:ok)
+    wait(5s)
+    expect guest("w").reads("a") == "free_view"
+    wait(53s)
+    expect health() == 503
+    wait(2s)
+    expect health() == 200
+  })
+}
+
 // A request that would succeed, for each route that saves.
 const writes: List<(Text, Text, Text)> = [
   ("POST", "/views", `{"visitor":"v","story":"a"}`),
