@@ -1,5 +1,7 @@
 import tasks
-import server/scenarios { anonymous, hour, move_clock, served_routes, set_disk_fault, wait }
+import server/scenarios {
+  DiskFault, TestClient, anonymous, hour, move_clock, served_routes, set_disk_fault, wait,
+}
 import ./helpers {
   add_running_story, add_stories, change_story, editor, guest, set_allowance, site, subscribe,
   with_server,
@@ -59,25 +61,55 @@ const writes: List<(Text, Text, Text)> = [
   ("PATCH", "/policy", `{"free_views":1}`),
 ]
 
+fn caller_of(path: Str) -> TestClient {
+  if ["/stories", "/running", "/policy"].any(it => path.starts_with(it)) {
+    editor()
+  } else {
+    site()
+  }
+}
+
 test "any write that's refused for want of room fails the health check for 60 seconds" {
   (method, path, body) = each(writes)
   with_server(() => {
     expect served_routes().count(it => it.0 != "GET" and it.1 != "/replays") == writes.size
     add_running_story("storm", ["a"])
     subscribe("ann")
-    client = if ["/stories", "/running", "/policy"].any(it => path.starts_with(it)) {
-      editor()
-    } else {
-      site()
-    }
-
     set_disk_fault(:full)
-    expect client.call(method, path, body).status() == 507
+    expect caller_of(path).call(method, path, body).status() == 507
     for seconds in 1..=62 {
       wait(1s)
       if seconds != 60 {
         expect (seconds, health()) == (seconds, if seconds < 60 { 503 } else { 200 })
       }
+    }
+  })
+}
+
+// This names no status, so it holds however the store words a refusal.
+test "however the disk fails, the health check fails just when a good write was lately refused" {
+  (method, path, body) = each(writes)
+  fault = each(DiskFault.full, :error, :error_after(1), :error_after(2), :slow(2s))
+  with_server(() => {
+    add_running_story("storm", ["a"])
+    subscribe("ann")
+    set_disk_fault(fault)
+
+    // A store that already knows of the fault refuses in another way than at first.
+    for is_view in [false, true, true, true] {
+      reply = if is_view {
+        guest("w").asks_for("a")
+      } else {
+        caller_of(path).call(method, path, body)
+      }
+
+      for pause in [1s, 57s] {
+        wait(pause)
+        expect health() == if reply.status() < 300 { 200 } else { 503 }
+      }
+
+      wait(3s)
+      expect health() == 200
     }
   })
 }

@@ -1,10 +1,13 @@
 #!/usr/bin/env python3
 """Breaks the real data folder, and sees that the health check says so."""
 import os
+import pathlib
 import shutil
 import time
 
-from service import EDITOR, SITE, connect, send, serving
+from service import EDITOR, SITE, connect, post_all, send, serving
+
+BATCH, MOST_BATCHES = 2_000, 100
 
 
 def status_of(method, path, body=None, token=SITE):
@@ -20,6 +23,22 @@ def health():
     return status_of("GET", "/healthz")
 
 
+def visitors(batch):
+    return [f"{batch}-{number}".ljust(500, "x") for number in range(BATCH)]
+
+
+def table_files(data):
+    return list(pathlib.Path(data, "store").glob("*.table"))
+
+
+def view_until_a_table_has_a_file(data):
+    for batch in range(MOST_BATCHES):
+        post_all("/views", [{"visitor": visitor, "story": "a"} for visitor in visitors(batch)])
+        if table_files(data):
+            return
+    raise AssertionError("the store wrote no table")
+
+
 with serving("replaced"):
     assert status_of("POST", "/stories", {"name": "a"}, EDITOR) == 201
     refusals = [view(visitor=""), view(EDITOR), view(story="b"), view(gift="x" * 70_000)]
@@ -28,4 +47,19 @@ with serving("replaced"):
     os.rename("replaced", "moved")
     shutil.copytree("moved", "replaced")
     assert view() == 503
+    assert health() == 503
+
+with serving("damaged") as server:
+    assert status_of("POST", "/stories", {"name": "a"}, EDITOR) == 201
+    view_until_a_table_has_a_file("damaged")
+    assert health() == 200
+    server.terminate()
+    server.wait()
+for table in table_files("damaged"):
+    contents = bytearray(table.read_bytes())
+    for at in range(4096, len(contents) * 7 // 10, 512):
+        contents[at] ^= 1
+    table.write_bytes(contents)
+with serving("damaged"):
+    assert any(view(visitor=visitor) == 500 for visitor in visitors(0))
     assert health() == 503

@@ -1,50 +1,12 @@
 #!/usr/bin/env python3
 """A subscriber's 20,000th story is decided about as quickly as a first, however they're grouped."""
-import http.client
-import json
-import multiprocessing
-import os
 import statistics
-import subprocess
 import time
 
-EDITOR, SITE = "editor-token-0123456789", "site-token-0123456789"
+from service import EDITOR, call, connect, post_all, serving
+
 STORIES = 20_000
 TIMED = 200
-CONNECTIONS = 16
-
-
-def connect():
-    return http.client.HTTPConnection("127.0.0.1", int(os.environ["PORT"]), timeout=60)
-
-
-def call(connection, method, path, body, token=SITE):
-    headers = {"authorization": f"Bearer {token}", "content-type": "application/json"}
-    connection.request(method, path, body and json.dumps(body).encode(), headers)
-    reply = connection.getresponse()
-    text = reply.read()
-    assert reply.status < 300, (method, path, body, reply.status, text)
-    return text and json.loads(text)
-
-
-def post_each(path, bodies, token):
-    connection = connect()
-    for body in bodies:
-        call(connection, "POST", path, body, token)
-
-
-def post_all(path, bodies, token=SITE):
-    with multiprocessing.get_context("fork").Pool(CONNECTIONS) as pool:
-        pool.starmap(post_each, [(path, bodies[i::CONNECTIONS], token) for i in range(CONNECTIONS)])
-
-
-def wait_until_up():
-    for _ in range(300):
-        try:
-            return connect().connect()
-        except ConnectionError:
-            time.sleep(0.1)
-    raise AssertionError("the server didn't start")
 
 
 def seconds_to_read(connection, account, story, reason="subscription"):
@@ -115,11 +77,7 @@ stories = [
 while time.gmtime().tm_mon != time.gmtime(time.time() + 60).tm_mon:
     time.sleep(1)
 
-settings = {"EDITOR_TOKENS": f"eve:{EDITOR}", "SITE_TOKENS": f"web:{SITE}", "DATA": "data"}
-with open("server.log", "a") as log:
-    server = subprocess.Popen([os.environ["PROGRAM"]], env=os.environ | settings, stderr=log)
-try:
-    wait_until_up()
+with serving("data"):
     set_up()
     for running in [None, "unlocked", "locked"]:
         check_speed(running)
@@ -127,5 +85,3 @@ try:
     check_refusals()
     report = call(connect(), "POST", "/replays", {"month": time.strftime("%Y-%m", time.gmtime())}, EDITOR)
     assert report["replayed"] == report["recorded"], report
-finally:
-    server.kill()

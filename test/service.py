@@ -2,11 +2,13 @@
 import contextlib
 import http.client
 import json
+import multiprocessing
 import os
 import subprocess
 import time
 
 EDITOR, SITE = "editor-token-0123456789", "site-token-0123456789"
+CONNECTIONS = 16
 
 
 def connect():
@@ -18,6 +20,23 @@ def send(connection, method, path, body=None, token=SITE):
     connection.request(method, path, body and json.dumps(body).encode(), headers)
     reply = connection.getresponse()
     return reply.status, reply.read()
+
+
+def call(connection, method, path, body=None, token=SITE):
+    status, text = send(connection, method, path, body, token)
+    assert status < 300, (method, path, body, status, text)
+    return text and json.loads(text)
+
+
+def post_each(path, bodies, token):
+    connection = connect()
+    for body in bodies:
+        call(connection, "POST", path, body, token)
+
+
+def post_all(path, bodies, token=SITE):
+    with multiprocessing.get_context("fork").Pool(CONNECTIONS) as pool:
+        pool.starmap(post_each, [(path, bodies[i::CONNECTIONS], token) for i in range(CONNECTIONS)])
 
 
 def wait_until_up():
