@@ -19,7 +19,7 @@
    which stays true.
 7. Only editors can change stories or the policy, and only the site can act for readers.
 8. Reading for free never unlocks anything by itself.
-9. The health check doesn't say "ok" while readers are being refused for want of room.
+9. The health check doesn't say "ok" while readers are being refused because nothing can be saved.
 10. If I'm outside a story's audience and haven't read it this month, only an emergency or a gift
     link lets me in. No free view of mine is spent on a story while I'm outside its audience.
 11. A replay's recorded `views` add up to the number of views that the stories in `only` had that
@@ -102,3 +102,5 @@ Replays
 
 Health
 - `/healthz` reuses its answer for a quarter of a second, and a restart forgets earlier refusals.
+- A write that gets 503 for waiting too long in line fails the health check too, since that's how a
+  disk that hangs shows itself.

@@ -59,10 +59,12 @@ A view's reply is 200, even at the wall. It has `allowed`, the reader's `meter`,
 arrival: `valid`, `unknown`, `other_story`, `expired` or `already_spent`. It's only spent if the
 reason is `gift`.
 
-A write gets 507 if there's no room to save it, on the disk or in the server's memory. Every view is
-recorded, so that goes for a subscriber's too, and in an emergency. **A 507 isn't the wall,** and the
-site must choose what readers see then. `/healthz` answers 503 for 60 seconds after the last such
-refusal, and then goes back to 200 by itself.
+A write gets 507 if there's no room to save it, on the disk or in the server's memory. It gets 503 if
+the disk fails or is read-only, or the data folder has been replaced, and 500 with `damaged` if it
+meets a damaged file. Every view is recorded, so that goes for a subscriber's too, and in an
+emergency. **None of these is the wall,** and the site must choose what readers see then. `/healthz`
+answers 503 for 60 seconds after the last such refusal, and then goes back to 200 by itself. A bad
+request or a failed replay doesn't count.
 
 Each account that signs in on a browser takes on that visitor's history. **A new visitor id at
 sign-out** keeps people at a shared computer apart, and also starts a new allowance.
