@@ -1,9 +1,7 @@
 # Notes
 
 ## Open questions
-- **Does a replay's `only` leave other stories' views out of the meter, or just out of the report?**
-  Just out of the report, under any policy. Otherwise a reader who spent their last free view on
-  another story would be let in by an unchanged replay, though they really hit the wall (rule 6).
+None.
 
 ## Rules that must always hold
 1. Going back to a story that I've read and had unlocked costs me nothing that month, however it's
@@ -25,6 +23,8 @@
 11. A replay's recorded `views` add up to the number of views that the stories in `only` had that
     month, refusals included. So do the replayed ones.
 12. If I put every story in `only`, I get the same report as I do without it.
+13. A replay's `only` leaves other stories' views out of the report, under any policy. They still go
+    through the meter.
 
 ## Other rules
 Stories
@@ -34,6 +34,7 @@ Stories
 - A name or a reader's id has 1 to 500 bytes, is compared exactly, and isn't `.` or `..`.
 - A new name or an account's id has to fit in a path. So it has no ASCII control character, and no
   part that's just `.` or `..`, where `/`, `\` and `;` divide the parts.
+- A story whose only name, from an early version, doesn't fit in a path can't be edited.
 - Unlocking a story, by a free view or a gift, unlocks the running story that it's in for the month,
   including later additions. It also unlocks one that it's moved to, for as long as it's there, or
   for the month once the reader opens a story in that one, or a sign-in keeps a free read there.
@@ -59,7 +60,7 @@ The allowance
 
 Signing in
 - A browser never learns an account's history, and each account that signs in on it takes on the
-  browser's. The browser keeps its own.
+  browser's unlocks, including a gift's, even beyond the allowance. The browser keeps its own.
 - A sign-in counts views in the order they were made, by where each story was when it was opened and
   where it is now. So a story that moved between two running stories pays for both only if it was
   read first, and one that only passed through a running story doesn't pay for that.
@@ -76,8 +77,8 @@ Signing in
 Gifts
 - Only a subscriber can make a gift link, for a story of any audience. Making it uses one of their
   month's gifts, whatever becomes of it. A new `gifts_per_month` applies at once.
-- A link is for one story and the first reader who needs it. Its unlock ends with the month, as any
-  other does, and is merged at sign-in, as any other is.
+- A link is for one story and the first reader who needs it. Its unlock ends with the month, however
+  late it was spent, and is merged at sign-in, as any other is.
 - A link lasts `gift_days` from when it was made (at most 3,650), even if the subscription ends.
 - A reader whose link is no good is treated as if they had none, so they may spend a free view.
 
@@ -88,6 +89,7 @@ Replays
   that was really spent in another month stays spent. Spending it doesn't change the replay of a
   month that was over by then.
 - A visitor who signs in that month is counted as one reader with the first account that they use.
+  If they only signed in during an earlier month, the two are counted apart.
 - A story that a replay lists is changed for the whole month, whatever the replay turns off. Its
   running story needn't exist. Its `access` doesn't change its audience, but `free` lets everyone in.
 - A null `audience` on a story that a replay lists gets 400. A null `access` is taken as left out.
