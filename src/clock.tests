@@ -1,0 +1,57 @@
+import server/scenarios { day, hour, move_clock }
+import ./helpers {
+  add_stories, guest, member, set_allowance, set_policy, site, subscribe, with_server,
+}
+
+with scenarios
+
+// From the start of a scene.
+const until_april = 30 * day + 15 * hour
+
+fn expect_true_meter(visitor: Str, new_story: Str) {
+  shown = site().get("/meter?visitor={visitor}")
+  viewed = guest(visitor).asks_for(new_story)
+  expect viewed.text_at("reason")
+    == if shown.int_at("remaining") > 0 { "free_view" } else { "wall" }
+  expect viewed.text_at("meter.resets_at") == shown.text_at("resets_at")
+}
+
+fn expect_true_gifts(subscriber: Str) {
+  remaining = site().get("/accounts/{subscriber}/gifts").int_at("remaining")
+  given = site().post("/accounts/{subscriber}/gifts", `{"story":"a"}`)
+  expect given.status() == if remaining > 0 { 201 } else { 409 }
+}
+
+fn expect_true_subscription(account: Str) {
+  is_active = site().get("/accounts/{account}/subscription").json_at("is_active") == "true"
+  expect (member(account).reads("a") == "subscription") == is_active
+}
+
+test "the meter and the gifts that are left stay true if the clock goes back over a month's end" {
+  step_back = each(30s, 5m)
+  with_server(() => {
+    add_stories(["a", "b"])
+    set_allowance(1)
+    set_policy("gifts_per_month", 1)
+    subscribe("sue")
+    move_clock(until_april + 5s)
+    expect guest("v").reads("a") == "free_view"
+    expect site().post("/accounts/sue/gifts", `{"story":"a"}`).status() == 201
+    move_clock(-1 * step_back)
+    expect_true_meter("v", "b")
+    expect_true_gifts("sue")
+  })
+}
+
+test "a subscription is shown truly if the clock goes back over its end" {
+  with_server(() => {
+    add_stories(["a"])
+    set_allowance(0)
+    expect site().put("/accounts/ann/subscription", `{"until":"2027-03-01T10:00:00Z"}`).status()
+      == 200
+    move_clock(hour + 5s)
+    expect member("ann").reads("a") == "wall"
+    move_clock(-1 * 30s)
+    expect_true_subscription("ann")
+  })
+}
