@@ -1,4 +1,7 @@
-import server/scenarios { day, hour, move_clock }
+import random
+import server/scenarios {
+  DiskFault, day, hour, kill, main_host, move_clock, set_disk_fault, start, wait,
+}
 import ./helpers {
   add_stories, guest, member, set_allowance, set_policy, site, subscribe, with_server,
 }
@@ -53,5 +56,58 @@ test "a subscription is shown truly if the clock goes back over its end" {
     expect member("ann").reads("a") == "wall"
     move_clock(-1 * 30s)
     expect_true_subscription("ann")
+  })
+}
+
+// Ann's subscription ends with the month, and the clock stays within a few minutes of that.
+test "what's shown is what a reader then gets, however the clock has been moved" {
+  set_time_limit(2m)
+  var rng = random.new(each(0..100))
+  with_server(() => {
+    add_stories(["a"])
+    set_allowance(2)
+    set_policy("gifts_per_month", 2)
+    subscribe("sue")
+    expect site().put("/accounts/ann/subscription", `{"until":"2027-04-01T00:00:00Z"}`).status()
+      == 200
+    move_clock(until_april)
+    var seconds = 0
+    for step in 0..60 {
+      match rng.below(12) {
+        0..=4 => {
+          next = rng.between(-9, 9) * 10
+          move_clock((next - seconds) * 1s)
+          seconds = next
+        }
+        5 => wait(5s)
+        6 => expect guest("v").asks_for("unknown").status() == 404
+        7 => {
+          add_stories(["new-{step}"])
+          expect_true_meter("v", "new-{step}")
+        }
+        8 => expect_true_gifts("sue")
+        9..=10 => expect_true_subscription("ann")
+        else => {
+          kill()
+          start([])
+        }
+      }
+    }
+  })
+}
+
+test "looking saves nothing, and works on a full or a broken disk" {
+  fault = each(DiskFault.ok, :full, :error)
+  with_server(() => {
+    add_stories(["a"])
+    set_disk_fault(fault)
+    _ = guest("v").asks_for("a")
+    move_clock(-1 * 30s)
+    changes = main_host().edit_disk(disk => disk.changes_tried)
+    for path in ["/meter?visitor=w", "/accounts/ann/gifts", "/accounts/ann/subscription"] {
+      expect site().get(path).status() == 200
+    }
+
+    expect main_host().edit_disk(disk => disk.changes_tried) == changes
   })
 }
