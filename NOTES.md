@@ -25,6 +25,8 @@ None.
 12. If I put every story in `only`, I get the same report as I do without it.
 13. A replay's `only` leaves other stories' views out of the report, under any policy. They still go
     through the meter.
+14. What I'm shown of my free views, gifts and subscription is what I get if I act at once, even
+    after the clock is set back.
 
 ## Other rules
 Stories
@@ -101,6 +103,10 @@ Replays
 - `only` takes any name that a story has had, and a story that's given twice counts once. An empty
   list gets 400, as does a text that can't be a name. A name that's no story's gets 404 with
   `unknown_story`, even if a running story has it.
+
+The clock
+- If the clock is set back to within a minute before the last view, sign-in, new gift link or
+  renewal, time stands still until it catches up, even across a restart. A larger step is followed.
 
 Health
 - `/healthz` reuses its answer for a quarter of a second, and a restart forgets earlier refusals.

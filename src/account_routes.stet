@@ -25,8 +25,11 @@ fn subscription_of(state: State, id: Str, now: Moment) -> Subscription {
 }
 
 fn show_subscription(_: SignedIn<Text>, request: Request, id: WithSlashes) -> Subscription {
-  now = Clock.now()
-  database.read(request, state => subscription_of(state, account_id(id), now))
+  machine_time = Clock.now()
+  database.read(
+    request,
+    state => subscription_of(state, account_id(id), state.clock.at(machine_time)),
+  )
 }
 
 data PaidUntil is Json { until: Moment }
@@ -38,9 +41,10 @@ fn set_subscription(
   paid: PaidUntil,
 ) -> Response {
   subscriber = account_id(id)
-  database.write(request, site, (state, tx) => {
+  database.write(request, site, (state, _) => {
+    now = state.tick()
     state.subscriptions.put(subscriber, paid.until)
-    http.json_of(200, subscription_of(state, subscriber, tx.now))
+    http.json_of(200, subscription_of(state, subscriber, now))
   })
 }
 

@@ -3,7 +3,7 @@ import server/scenarios {
   DiskFault, day, hour, kill, main_host, move_clock, set_disk_fault, start, wait,
 }
 import ./helpers {
-  add_stories, guest, member, set_allowance, set_policy, site, subscribe, with_server,
+  add_stories, change_story, guest, member, set_allowance, set_policy, site, subscribe, with_server,
 }
 
 with scenarios
@@ -109,5 +109,19 @@ test "looking saves nothing, and works on a full or a broken disk" {
     }
 
     expect main_host().edit_disk(disk => disk.changes_tried) == changes
+  })
+}
+
+test "a small step back of the clock takes no unlock away, and brings no emergency back" {
+  with_server(() => {
+    add_stories(["a", "b"])
+    set_allowance(1)
+    change_story("b", `{"emergency":{"until":"2027-04-01T00:00:00Z"}}`)
+    move_clock(until_april + 5s)
+    expect guest("v").reads("a") == "free_view"
+    move_clock(-1 * 55s)
+    expect guest("v").reads("a") == "earlier_unlock" and guest("v").reads("b") == "wall"
+    move_clock(-1 * 10s)
+    expect guest("v").reads("b") == "emergency"
   })
 }

@@ -34,8 +34,9 @@ Gifts is Json { writes_null = true }
 // Lists the newest first.
 fn list(_: SignedIn<Text>, request: Request, id: WithSlashes, wanted: Wanted) -> Gifts {
   giver = account_id(id)
-  month = month_of(Clock.now())
+  machine_time = Clock.now()
   database.read(request, state => {
+    month = month_of(state.clock.at(machine_time))
     walk = state.gifts.all_by(it => it.giver).under(giver).reversed()
     page = walk.page(wanted.from, wanted.limit, (code, gift) => some(shown(state, code, gift)))
     Gifts { remaining: gifts_left(state, giver, month), gifts: page.items, next: page.next }
@@ -47,20 +48,19 @@ data NewGift is Json { story: Name }
 fn give(site: SignedIn<Text>, request: Request, id: WithSlashes, new: NewGift) -> Response {
   giver = account_id(id)
   database.write(request, site, (state, tx) => {
+    now = state.tick()
     story = state.story_named(new.story)
-    if not state.is_subscriber(account(giver), tx.now) {
+    if not state.is_subscriber(account(giver), now) {
       fail error.forbidden(code: "not_a_subscriber")
     }
 
-    if gifts_left(state, giver, month_of(tx.now)) == 0 {
-      fail error.conflict(code: "no_gifts_left")
-    }
+    if gifts_left(state, giver, month_of(now)) == 0 { fail error.conflict(code: "no_gifts_left") }
 
     // The code isn't hidden from the site, which shows a giver their links again. So a retry under
     // an idempotency key can get the same link, and doesn't lose one of the month's gifts.
     code = tx.new_id()
-    expires_at = tx.now + 24h * state.policy.gift_days
-    gift = Gift { giver, story, given_at: tx.now, expires_at }
+    expires_at = now + 24h * state.policy.gift_days
+    gift = Gift { giver, story, given_at: now, expires_at }
     state.gifts.insert(code, gift)
     Created(shown(state, code, gift)).respond()
   })

@@ -48,8 +48,8 @@ data Whose is http.Query { visitor: VisitorId?, account: AccountId? }
 
 fn show_meter(_: SignedIn<Text>, request: Request, whose: Whose) -> Meter {
   reader = one_reader(whose.visitor, whose.account)
-  now = Clock.now()
-  database.read(request, state => meter_of(state, reader, now))
+  machine_time = Clock.now()
+  database.read(request, state => meter_of(state, reader, state.clock.at(machine_time)))
 }
 
 // `gift` is whatever was in the reader's link, so a limit on it would turn readers away.
@@ -66,16 +66,18 @@ fn decide(edit state: State, reader: Reader, name: Str, code: Str?, now: Moment)
 
 fn view(site: SignedIn<Text>, request: Request, asked: NewView) -> Response {
   reader = one_reader(asked.visitor, asked.account)
-  database.write(request, site, (state, tx) => {
-    http.json_of(200, decide(edit state, reader, asked.story, asked.gift, tx.now))
+  database.write(request, site, (state, _) => {
+    now = state.tick()
+    http.json_of(200, decide(edit state, reader, asked.story, asked.gift, now))
   })
 }
 
 data NewSignIn is Json { visitor: VisitorId, account: AccountId }
 
 fn sign_in(site: SignedIn<Text>, request: Request, new: NewSignIn) -> Response {
-  database.write(request, site, (state, tx) => {
-    paywall.sign_in(edit state, new.visitor, new.account, tx.now)
-    http.json_of(200, meter_of(state, account(new.account), tx.now))
+  database.write(request, site, (state, _) => {
+    now = state.tick()
+    paywall.sign_in(edit state, new.visitor, new.account, now)
+    http.json_of(200, meter_of(state, account(new.account), now))
   })
 }

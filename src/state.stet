@@ -5,6 +5,7 @@ import json { Json }
 import server/saved_state { Tx }
 import server/store
 import ./catalog { Grouping, RunningId, RunningStory, Story, StoryId, regroup }
+import ./clock { SteadyClock }
 import ./gift { Gift }
 import ./meter { Allowance, History, Mark }
 import ./month { Month, month_of }
@@ -70,6 +71,7 @@ pub type State {
   pub visits: store.Table<(Month, Int), Visit, store.OnDisk> = store.Table(),
   pub regroupings: Regroupings = store.Table(),
   pub last_id: Int = 0,
+  pub clock: SteadyClock = SteadyClock {},
 }
 
 pub State is store.Tables
@@ -83,6 +85,15 @@ pub fn State.next_id(edit self) -> Int {
 
   @last_id += 1
   @last_id
+}
+
+// Returns the time of this change. A read gets the same from `clock.at`.
+pub fn State.tick(edit self) -> Moment {
+  claim if checks_are_right(old self) { checks_are_right(self) }
+  claim if is_on_record(old self) { is_on_record(self) }
+
+  @clock.latest = @clock.at(Clock.now())
+  @clock.latest
 }
 
 // Finds a story by any name that it has had.
@@ -153,6 +164,7 @@ pub State is saved_state.Stored {
       visits,
       regroupings,
       last_id: _,
+      clock,
     } = after
 
     names_stay = story_names.all_old_rows(before.story_names, _ => false)
@@ -194,9 +206,9 @@ pub State is saved_state.Stored {
 
     given_fairly = gifts.all_changes(before.gifts, (_, old_gift, new_gift) => {
       (none, some(gift)) = (old_gift, new_gift) else return true
-      before.is_subscriber(account(gift.giver), tx.now)
-        and gift.given_at == tx.now
-        and gift.expires_at == tx.now + 24h * before.policy.gift_days
+      before.is_subscriber(account(gift.giver), clock.latest)
+        and gift.given_at == clock.latest
+        and gift.expires_at == clock.latest + 24h * before.policy.gift_days
     })
 
     kept_given = tx.keeps_rule("a new link is a subscriber's, and lasts gift_days", given_fairly)
@@ -204,7 +216,7 @@ pub State is saved_state.Stored {
 
     terms_stay = gifts.all_changes(before.gifts, (_, old_gift, new_gift) => {
       earlier = old_gift else return true
-      later = new_gift else return tx.now >= earlier.expires_at
+      later = new_gift else return clock.latest >= earlier.expires_at
       later == Gift { ..earlier, spent_at: later.spent_at }
         and not (later.spent_at is some(spent) and spent >= later.expires_at)
     })
