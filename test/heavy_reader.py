@@ -3,7 +3,7 @@
 import statistics
 import time
 
-from service import EDITOR, call, connect, post_all, serving
+from service import EDITOR, call, connect, post_all, serving, wait_out_a_months_end
 
 STORIES = 20_000
 TIMED = 200
@@ -73,10 +73,7 @@ stories = [
     for number in range(STORIES)
 ]
 
-# What was read is forgotten with each month, so don't run across the end of one.
-while time.gmtime().tm_mon != time.gmtime(time.time() + 60).tm_mon:
-    time.sleep(1)
-
+wait_out_a_months_end()
 with serving("data"):
     set_up()
     for running in [None, "unlocked", "locked"]:

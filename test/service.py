@@ -59,3 +59,24 @@ def serving(data):
     finally:
         server.kill()
         server.wait()
+
+
+def wait_out_a_months_end():
+    """What was read is forgotten with each month, so don't run across the end of one."""
+    while time.gmtime().tm_mon != time.gmtime(time.time() + 120).tm_mon:
+        time.sleep(1)
+
+
+def cpu_seconds(server):
+    with open(f"/proc/{server.pid}/stat") as stat:
+        user, system = stat.read().rpartition(")")[2].split()[11:13]
+    return (int(user) + int(system)) / os.sysconf("SC_CLK_TCK")
+
+
+@contextlib.contextmanager
+def within(seconds, server, what):
+    """Goes by the server's CPU time, which other work on the machine hardly changes."""
+    began = cpu_seconds(server)
+    yield
+    took = cpu_seconds(server) - began
+    assert took <= seconds, f"{what} took {took:.2f} s, and may take {seconds:.2f} s"
