@@ -27,6 +27,8 @@ None.
     through the meter.
 14. What I'm shown of my free views, gifts and subscription is what I get if I act at once, even
     after the clock is set back.
+15. However I came by a large history, my ordinary views stay about as quick as a new reader's, and
+    sign-ins and replays take time in step with its size.
 
 ## Other rules
 Stories
