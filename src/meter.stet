@@ -218,6 +218,17 @@ fn History.opens_running(self, running: RunningId?, grouping: Grouping) -> Bool 
   @running_stories.has(id) or @stories.any(story => grouping.get(story) == some(id))
 }
 
+fn History.all_open_running(self, grouping: Grouping) -> Set<RunningId> {
+  claim every id: RunningId { result.has(id) == @has_unlocked_running(id, grouping) }
+
+  var open = copy @running_stories
+  for story in @stories {
+    if grouping.get(story) is some(id) { open.add(id) }
+  }
+
+  open
+}
+
 fn History.opens(self, story: StoryId, grouping: Grouping) -> Bool {
   claim result == @has_unlocked(story, grouping)
   claim result == @plain().opens(story, grouping.contents())
@@ -411,7 +422,7 @@ pub fn History.merge(edit self, other: History, grouping: Grouping) {
   // This is for the proof about replays.
   claim @plain() == (old self).plain().after_merge(other.plain(), grouping.contents())
 
-  @pool_with(other, grouping)
+  @pool_with(other, @all_open_running(grouping), grouping)
   prove every id: RunningId {
     @has_unlocked_running(id, grouping)
       == ((old self).has_unlocked_running(id, grouping) or other.has_unlocked_running(id, grouping))
@@ -464,12 +475,7 @@ proof fn keeps_plainly(earlier: History, later: History, grouping: Grouping) {
 fn History.keep_open_reads(edit self, grouping: Grouping) {
   claim @has_kept_open_reads(old self, grouping)
 
-  var open = copy @running_stories
-  for story in @stories {
-    if grouping.get(story) is some(id) { open.add(id) }
-  }
-
-  prove every id: RunningId { open.has(id) == @has_unlocked_running(id, grouping) }
+  open = @all_open_running(grouping)
   for story in @free_reads {
     invariant every running: RunningId {
       @running_stories.has(running)
@@ -486,9 +492,46 @@ fn History.keep_open_reads(edit self, grouping: Grouping) {
   }
 }
 
+// Whether, of the running stories that `other` has unlocked, this has just those that are in
+// `open`.
+spec fn History.shares_just(
+  self,
+  open: Set<RunningId>,
+  other: History,
+  grouping: Grouping,
+) -> Bool {
+  opaque
+  every id: RunningId {
+    if other.has_unlocked_running(id, grouping) {
+      open.has(id) == @has_unlocked_running(id, grouping)
+    }
+  }
+}
+
+// Whether this history already has what one of a visitor's free views bought.
+fn History.has_bought(
+  self,
+  story: StoryId,
+  other: History,
+  open: Set<RunningId>,
+  grouping: Grouping,
+) -> Bool {
+  proved require @shares_just(open, other, grouping) and other.counted.has(story)
+  claim result == not @lacks(story, other.counted[story], grouping)
+  claim result
+    == (@plain().opens(story, grouping.contents())
+      or @plain().opens_running(other.counted[story], grouping.contents()))
+
+  @stories.has(story)
+    or (other.counted[story] is some(then) and open.has(then))
+    or (grouping.get(story) is some(now) and open.has(now))
+}
+
 // Takes in all that a visitor has. Each of their free views is counted here too, unless it bought
-// something that this history already has.
-fn History.pool_with(edit self, other: History, grouping: Grouping) {
+// something that this history already has. `open` says which of their running stories this has too.
+fn History.pool_with(edit self, other: History, take open: Set<RunningId>, grouping: Grouping) {
+  proved require @shares_just(open, other, grouping)
+
   // The result has all that either had unlocked, and no more.
   claim @includes(old self) and @includes(other)
   claim every story in @stories { (old @stories).has(story) or other.stories.has(story) }
@@ -522,6 +565,7 @@ fn History.pool_with(edit self, other: History, grouping: Grouping) {
         == (own.running_stories.has(held) or any view in added { view.value == some(held) })
     }
 
+    invariant @shares_just(open, other, grouping)
     invariant @charges_once(old self, other, grouping)
     invariant every held in @stories {
       (old @stories).has(held) or (@counted.has(held) and not (old @counted).has(held))
@@ -540,9 +584,11 @@ fn History.pool_with(edit self, other: History, grouping: Grouping) {
     }
 
     spec done += 1
-    if @opens(story, grouping) or @opens_running(running, grouping) { continue }
+    if @has_bought(story, other, open, grouping) { continue }
     @unlock(story, running)
     @counted[story] = running
+    if running is some(id) { open.add(id) }
+    if grouping.get(story) is some(id) { open.add(id) }
     spec added = added + [views[done - 1]]
   }
 
