@@ -80,3 +80,16 @@ def within(seconds, server, what):
     yield
     took = cpu_seconds(server) - began
     assert took <= seconds, f"{what} took {took:.2f} s, and may take {seconds:.2f} s"
+
+
+def replay_within(seconds, server, **fields):
+    """Takes the best of three, since the store may be tidying its files meanwhile."""
+    body = {"month": time.strftime("%Y-%m", time.gmtime())} | fields
+    took = float("inf")
+    for _ in range(3):
+        began = cpu_seconds(server)
+        report = call(connect(), "POST", "/replays", body, EDITOR)
+        took = min(took, cpu_seconds(server) - began)
+    assert took <= seconds, f"the replay took {took:.2f} s, and may take {seconds:.2f} s"
+    assert report["replayed"] == report["recorded"], report
+    return report
