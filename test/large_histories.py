@@ -1,6 +1,7 @@
 #!/usr/bin/env python3
 """The account "heavy" comes by a large history in each way that there is, and nothing crawls."""
-from service import EDITOR, call, connect, post_all, serving, wait_out_a_months_end, within
+from service import EDITOR, call, connect, post_all, replay_within, serving
+from service import wait_out_a_months_end, within
 
 SIZE = 6_000
 ALLOWANCE = 1_000
@@ -103,3 +104,4 @@ for come_by, place in [
         post_all("/running-stories", [{"name": name} for name in names], EDITOR)
         come_by(place)
         check_sign_in(server)
+        replay_within(0.2, server)
