@@ -1,4 +1,6 @@
 // The meter: what one reader has unlocked in one month, and how each view is decided.
+part indexed_history
+
 import server/store
 import ./audience { Restriction }
 import ./catalog { Grouping, RunningId, StoryId }
@@ -349,7 +351,14 @@ pub fn History.view(edit self, view: View, grouping: Grouping) -> Outcome {
   claim result == (old self).plain().outcome(view, grouping.contents())
   claim @plain() == (old self).plain().after_view(view, grouping.contents())
 
-  is_unlocked = @opens(view.story, grouping)
+  running = grouping.get(view.story)
+  outcome = @decide(view, running, @opens(view.story, grouping))
+  if @stories.has(view.story) and running is some(id) { @keep_free_reads(id, grouping) }
+  outcome
+}
+
+// The part of a view that's about its own story, which is in `running`.
+fn History.decide(edit self, view: View, running: RunningId?, is_unlocked: Bool) -> Outcome {
   can_use_unlock = is_unlocked and (view.restriction is none or @has_read(view.story))
   outcome = choose(
     view.is_free,
@@ -361,12 +370,7 @@ pub fn History.view(edit self, view: View, grouping: Grouping) -> Outcome {
   )
   if outcome.is_refusal() { return outcome }
 
-  running = grouping.get(view.story)
-  if is_unlocked or outcome is (:gift | :free_view) {
-    @unlock(view.story, running)
-    if running is some(id) { @keep_free_reads(id, grouping) }
-  }
-
+  if is_unlocked or outcome is (:gift | :free_view) { @unlock(view.story, running) }
   if outcome is :free_view { @counted[view.story] = running }
   if outcome is (:emergency | :subscription) { @free_reads.add(view.story) }
   outcome

@@ -5,7 +5,7 @@ part replay_proof
 import json { Json }
 import ./audience { Audience, Restriction, restriction_of }
 import ./catalog { Grouping, RunningId, StoryId, regroup }
-import ./meter { Allowance, History, Outcome, View }
+import ./meter { Allowance, History, IndexedHistory, Move, Outcome, View, move_is_caught_up }
 import ./month { Month }
 import ./past { Past, is_on_record, past_of }
 import ./plain_meter { PlainHistory, empty_history, merges_alike, views_alike }
@@ -132,11 +132,12 @@ fn Fate.join(edit self, other: Fate) {
   @would_be_walled = @would_be_walled or other.would_be_walled
 }
 
-data Replayed { history: History = History(), fate: Fate = Fate {} }
+data Replayed { indexed: IndexedHistory = IndexedHistory(), fate: Fate = Fate {} }
 
 type Replay {
   proposal: Proposal,
   grouping: Grouping,
+  moves: List<Move> = [],
   readers: Map<Reader, Replayed> = Map(),
   first_accounts: Map<Text, Text> = Map(),  // the first that each visitor signed in to
   spent_gifts: Set<Text> = Set(),
@@ -144,6 +145,7 @@ type Replay {
   replayed_views: Outcomes = Outcomes {},
 }
   claim every method { identical(@proposal, old @proposal) }
+  claim every _, it in @readers { it.indexed.can_catch_up(@grouping, @moves) }
 
   // A story that's listed stays where it was put, whatever is turned off.
   claim every story, running in @proposal.running { @grouping.row(story) == running }
@@ -161,7 +163,11 @@ fn Replay.new(take proposal: Proposal) -> Replay {
 
 fn Replay.regroup(edit self, change: Regrouping) {
   if not @proposal.has_running_stories or @proposal.running.has(change.story) { return }
+  @moves.push(Move { story: change.story, from: @grouping.get(change.story) })
   regroup(edit @grouping, change.story, change.running)
+  prove every _, it in @readers { it.indexed.can_catch_up(@grouping, @moves) } by {
+    move_is_caught_up(it.indexed, old @grouping, @grouping, old @moves, change.story)
+  }
 }
 
 fn Replay.facts_of(self, recorded: RecordedView) -> View {
@@ -207,7 +213,7 @@ fn Replay.view(edit self, recorded: RecordedView, is_selected: Bool) {
 
   facts = @facts_of(recorded)
   edit reader = @readers.get_or_insert(recorded.reader, Replayed {})
-  outcome = reader.history.view(facts, @grouping)
+  outcome = reader.indexed.view(facts, @grouping, @moves)
   if outcome is :gift and recorded.gift_code is some(code) { @spent_gifts.add(code) }
 
   // Every view goes through the meter, since what it spends or unlocks decides later ones.
@@ -226,9 +232,9 @@ fn Replay.sign_in(edit self, recorded: RecordedSignIn) {
   claim if @proposal.changes_nothing() { @is_after_sign_in(old self, recorded) }
 
   _ = @first_accounts.get_or_insert(recorded.visitor_id, recorded.account_id)
-  anonymous = copy (@readers.get(visitor(recorded.visitor_id))?.history else History())
+  anonymous = copy (@readers.get(visitor(recorded.visitor_id))?.indexed.history else History())
   edit reader = @readers.get_or_insert(account(recorded.account_id), Replayed {})
-  reader.history.merge(anonymous, @grouping)
+  reader.indexed.merge(anonymous, @grouping, @moves)
 }
 
 fn Replay.finish(take self) -> Report {

@@ -4,7 +4,7 @@ part of replay
 
 spec fn Replay.plain_history(self, reader: Reader) -> PlainHistory {
   replayed = @readers.get(reader) else return empty_history()
-  replayed.history.plain()
+  replayed.indexed.history.plain()
 }
 
 // Whether every view so far has come out as it was recorded.
