@@ -5,6 +5,10 @@ part of meter
 // A history of up to this size is quick to search, and isn't worth an index's memory.
 const longest_unindexed = 100
 
+fn History.total_size(self) -> Int { @stories.size + @free_reads.size + @running_stories.size }
+
+pub fn History.is_long(self) -> Bool { @total_size() > longest_unindexed }
+
 // A regrouping. A list of them that only grows tells each index what it has missed.
 pub data Move { story: StoryId, from: RunningId? }
 
@@ -209,6 +213,7 @@ proof fn index_opens_rightly(index: Index, history: History, grouping: Grouping)
 
 // Does what `keep_free_reads` does, and unlocks the running story if it kept any.
 fn History.keep_by(edit self, edit index: Index, running: RunningId) {
+  claim @grew_from(old self)
   claim identical(@counted, old @counted) and identical(@free_reads, old @free_reads)
   claim every story: StoryId {
     @stories.has(story) == ((old @stories).has(story) or (old index).free_reads.has(running, story))
@@ -235,6 +240,7 @@ fn History.view_by(edit self, edit index: Index, view: View, grouping: Grouping)
   proved require index.fits(self, grouping) and index.has_touched_enough(@running_stories)
   claim index.fits(self, grouping) and index.has_touched_enough(@running_stories)
   claim result == (old self).plain().outcome(view, grouping.contents())
+  claim @grew_from(old self)
   claim @plain() == (old self).plain().after_view(view, grouping.contents())
 
   running = grouping.get(view.story)
@@ -269,6 +275,7 @@ fn History.keep_open_reads_by(edit self, edit index: Index, grouping: Grouping) 
   proved require index.fits(self, grouping) and index.has_touched_enough(@running_stories)
   claim index.fits(self, grouping) and index.has_touched_enough(@running_stories)
   claim @has_kept_open_reads(old self, grouping)
+  claim @grew_from(old self)
 
   open = replace(edit index.touched, Set()).filter(running => index.opens(running, self))
   proof index_opens_rightly(old index, self, grouping)
@@ -309,6 +316,7 @@ fn History.keep_open_reads_by(edit self, edit index: Index, grouping: Grouping) 
 fn History.merge_by(edit self, edit index: Index, other: History, grouping: Grouping) {
   proved require index.fits(self, grouping) and index.has_touched_enough(@running_stories)
   claim index.fits(self, grouping) and index.has_touched_enough(@running_stories)
+  claim @grew_from(old self)
   claim @plain() == (old self).plain().after_merge(other.plain(), grouping.contents())
 
   shared = other.all_open_running(grouping).filter(running => index.opens(running, self))
@@ -352,12 +360,11 @@ fn IndexedHistory.refresh(edit self, grouping: Grouping, moves: [Move]) {
     index.fits(@history, grouping) and index.has_touched_enough(@history.running_stories)
   }
 
-  size = @history.stories.size + @history.free_reads.size + @history.running_stories.size
   seen = replace(edit @moves_seen, moves.size)
-  if edit @index is some(index) and moves.size - seen <= size {
+  if edit @index is some(index) and moves.size - seen <= @history.total_size() {
     index.catch_up(@history, grouping, moves, seen)
   } else {
-    @index = if size > longest_unindexed { Box.of(Index(@history, grouping)) } else { none }
+    @index = if @history.is_long() { Box.of(Index(@history, grouping)) } else { none }
   }
 }
 
@@ -365,6 +372,7 @@ pub fn IndexedHistory.view(edit self, view: View, grouping: Grouping, moves: [Mo
   proved require @can_catch_up(grouping, moves)
   claim @can_catch_up(grouping, moves)
   claim result == (old @history).plain().outcome(view, grouping.contents())
+  claim @history.grew_from(old @history)
   claim @history.plain() == (old @history).plain().after_view(view, grouping.contents())
 
   @refresh(grouping, moves)
@@ -375,6 +383,7 @@ pub fn IndexedHistory.view(edit self, view: View, grouping: Grouping, moves: [Mo
 pub fn IndexedHistory.merge(edit self, other: History, grouping: Grouping, moves: [Move]) {
   proved require @can_catch_up(grouping, moves)
   claim @can_catch_up(grouping, moves)
+  claim @history.grew_from(old @history)
   claim @history.plain() == (old @history).plain().after_merge(other.plain(), grouping.contents())
 
   @refresh(grouping, moves)

@@ -1,5 +1,5 @@
 // The meter: what one reader has unlocked in one month, and how each view is decided.
-part indexed_history
+part extent, indexed_history
 
 import server/store
 import ./audience { Restriction }
@@ -255,6 +255,7 @@ fn History.unlock(edit self, story: StoryId, running: RunningId?) {
 
 // Unlocks what was read for free and is in this running story, as opening it again would.
 fn History.keep_free_reads(edit self, running: RunningId, grouping: Grouping) {
+  claim @grew_from(old self)
   claim every story: StoryId {
     @stories.has(story)
       == ((old @stories).has(story)
@@ -348,6 +349,7 @@ pub fn History.view(edit self, view: View, grouping: Grouping) -> Outcome {
   }
 
   // This is for the proof about replays.
+  claim @grew_from(old self)
   claim result == (old self).plain().outcome(view, grouping.contents())
   claim @plain() == (old self).plain().after_view(view, grouping.contents())
 
@@ -424,6 +426,7 @@ pub fn History.merge(edit self, other: History, grouping: Grouping) {
   }
 
   // This is for the proof about replays.
+  claim @grew_from(old self)
   claim @plain() == (old self).plain().after_merge(other.plain(), grouping.contents())
 
   @pool_with(other, @all_open_running(grouping), grouping)
@@ -478,6 +481,7 @@ proof fn keeps_plainly(earlier: History, later: History, grouping: Grouping) {
 // Unlocks what was read for free and is in any running story that's unlocked.
 fn History.keep_open_reads(edit self, grouping: Grouping) {
   claim @has_kept_open_reads(old self, grouping)
+  claim @grew_from(old self)
 
   open = @all_open_running(grouping)
   for story in @free_reads {
@@ -549,6 +553,7 @@ fn History.pool_with(edit self, other: History, take open: Set<RunningId>, group
   claim @counted.size >= old @counted.size
 
   // This is for the proof about replays.
+  claim @grew_from(old self)
   claim @plain() == (old self).plain().pooled_with(other.plain(), grouping.contents())
 
   spec own = @plain()

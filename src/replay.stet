@@ -5,7 +5,10 @@ part replay_proof
 import json { Json }
 import ./audience { Audience, Restriction, restriction_of }
 import ./catalog { Grouping, RunningId, StoryId, regroup }
-import ./meter { Allowance, History, IndexedHistory, Move, Outcome, View, move_is_caught_up }
+import ./meter {
+  Allowance, Extent, History, IndexedHistory, Move, Outcome, View, gains_merge_alike,
+  growth_keeps_starts, merged_has_start, move_is_caught_up,
+}
 import ./month { Month }
 import ./past { Past, is_on_record, past_of }
 import ./plain_meter { PlainHistory, empty_history, merges_alike, views_alike }
@@ -143,9 +146,15 @@ type Replay {
   spent_gifts: Set<Text> = Set(),
   recorded_views: Outcomes = Outcomes {},
   replayed_views: Outcomes = Outcomes {},
+
+  // How much an account has already taken of a visitor's history, if that's long.
+  merged: Map<(Reader, Reader), Extent> = Map(),
 }
   claim every method { identical(@proposal, old @proposal) }
   claim every _, it in @readers { it.indexed.can_catch_up(@grouping, @moves) }
+  claim every pair, extent in @merged {
+    history_in(@readers, pair.0).has_start_of(history_in(@readers, pair.1), extent)
+  }
 
   // A story that's listed stays where it was put, whatever is turned off.
   claim every story, running in @proposal.running { @grouping.row(story) == running }
@@ -214,6 +223,7 @@ fn Replay.view(edit self, recorded: RecordedView, is_selected: Bool) {
   facts = @facts_of(recorded)
   edit reader = @readers.get_or_insert(recorded.reader, Replayed {})
   outcome = reader.indexed.view(facts, @grouping, @moves)
+  proof growth_keeps_starts(history_in(old @readers, recorded.reader), reader.indexed.history)
   if outcome is :gift and recorded.gift_code is some(code) { @spent_gifts.add(code) }
 
   // Every view goes through the meter, since what it spends or unlocks decides later ones.
@@ -232,15 +242,29 @@ fn Replay.sign_in(edit self, recorded: RecordedSignIn) {
   claim if @proposal.changes_nothing() { @is_after_sign_in(old self, recorded) }
 
   _ = @first_accounts.get_or_insert(recorded.visitor_id, recorded.account_id)
-  anonymous = copy (@readers.get(visitor(recorded.visitor_id))?.indexed.history else History())
-  edit reader = @readers.get_or_insert(account(recorded.account_id), Replayed {})
-  reader.indexed.merge(anonymous, @grouping, @moves)
+  (own, anonymous) = (account(recorded.account_id), visitor(recorded.visitor_id))
+  var gained = History(), extent: Extent? = none
+  if @readers.get(anonymous) is some(found) {
+    history = found.indexed.history
+    gained = history.since(@merged.get((own, anonymous)) else Extent {})
+    if history.is_long() { extent = history.extent() }
+  }
+
+  spec (earlier, whole) = (history_in(@readers, own), history_in(@readers, anonymous))
+  prove earlier.has_start_of(whole, @merged.get((own, anonymous)) else Extent {})
+  proof gains_merge_alike(earlier, gained, whole, @grouping.contents())
+  @readers.get_or_insert(own, Replayed {}).indexed.merge(gained, @grouping, @moves)
+  proof growth_keeps_starts(earlier, history_in(@readers, own))
+  proof merged_has_start(history_in(@readers, own), earlier, whole, @grouping.contents())
+  if extent is some(reached) { @merged[(own, anonymous)] = reached }
 }
 
 fn Replay.finish(take self) -> Report {
   claim result.recorded.views == old @recorded_views
   claim result.replayed.views == old @replayed_views
   claim if (old self).has_agreed() { result.shows_no_change() }
+
+  @merged.clear()  // It's about the visitors' histories, which go next.
 
   // A visitor who signed in is the same person as the account, and mustn't be counted twice.
   for visitor_id, account_id in @first_accounts {

@@ -7,6 +7,10 @@ spec fn Replay.plain_history(self, reader: Reader) -> PlainHistory {
   replayed.indexed.history.plain()
 }
 
+spec fn history_in(readers: Map<Reader, Replayed>, reader: Reader) -> History {
+  readers.get(reader)?.indexed.history else History()
+}
+
 // Whether every view so far has come out as it was recorded.
 spec fn Replay.has_agreed(self) -> Bool {
   @replayed_views == @recorded_views
