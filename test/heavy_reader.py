@@ -3,17 +3,10 @@
 import statistics
 import time
 
-from service import EDITOR, call, connect, post_all, serving, wait_out_a_months_end
+from service import EDITOR, call, connect, post_all, seconds_to_read, serving, wait_out_a_months_end
 
 STORIES = 20_000
 TIMED = 200
-
-
-def seconds_to_read(connection, account, story, reason="subscription"):
-    began = time.perf_counter()
-    reply = call(connection, "POST", "/views", {"account": account, "story": story})
-    assert reply["reason"] == reason, reply
-    return time.perf_counter() - began
 
 
 def check_speed(running):

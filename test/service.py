@@ -93,3 +93,10 @@ def replay_within(seconds, server, **fields):
     assert took <= seconds, f"the replay took {took:.2f} s, and may take {seconds:.2f} s"
     assert report["replayed"] == report["recorded"], report
     return report
+
+
+def seconds_to_read(connection, account, story, reason="subscription", **fields):
+    began = time.perf_counter()
+    reply = call(connection, "POST", "/views", {"account": account, "story": story} | fields)
+    assert reply["reason"] == reason, reply
+    return time.perf_counter() - began

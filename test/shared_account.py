@@ -1,0 +1,40 @@
+#!/usr/bin/env python3
+"""4,000 visitors spend their free views and sign in to one account, whose views stay quick."""
+from statistics import median
+
+from service import EDITOR, call, connect, post_all, seconds_to_read, serving, wait_out_a_months_end
+
+stories = [f"s{number}" for number in range(20_000)]
+views = [{"visitor": f"v{at // 5}", "story": story} for at, story in enumerate(stories)]
+
+
+def check_speed(run):
+    connection = connect()
+    for running in [None, "r"]:
+        shared, new = [], []
+        for number in range(200):
+            name = f"{run}-{running}-{number}"
+            call(connection, "POST", "/stories", {"name": name, "running_story": running}, EDITOR)
+            shared.append(seconds_to_read(connection, "uni", name))
+            new.append(seconds_to_read(connection, "new", name))
+        ratio = median(shared) / median(new)
+        assert ratio < 2, f"a story in {running} took {ratio:.1f} times as long"
+
+
+wait_out_a_months_end()
+with serving("data"):
+    call(connect(), "POST", "/running-stories", {"name": "r"}, EDITOR)
+    post_all("/stories", [{"name": name} for name in stories + ["unread"]], EDITOR)
+    for account in ["uni", "new"]:
+        call(connect(), "PUT", f"/accounts/{account}/subscription", {"until": "9999-01-01T00:00:00Z"})
+    post_all("/views", views)
+    post_all("/sign-ins", [{"visitor": view["visitor"], "account": "uni"} for view in views[::5]])
+    check_speed("first")
+
+with serving("data"):
+    meter = call(connect(), "GET", "/meter?account=uni")
+    assert (meter["used"], meter["remaining"]) == (20_000, 0)
+    check_speed("restarted")
+    call(connect(), "DELETE", "/accounts/uni/subscription")
+    for story, reason in [(stories[12_345], "earlier_unlock"), ("unread", "wall")]:
+        assert call(connect(), "POST", "/views", {"account": "uni", "story": story})["reason"] == reason
