@@ -1,10 +1,14 @@
 #!/usr/bin/env python3
 """The account "heavy" comes by a large history in each way that there is, and nothing crawls."""
-from service import EDITOR, call, connect, post_all, replay_within, serving
+from collections import defaultdict
+from statistics import median
+
+from service import EDITOR, call, connect, post_all, replay_within, seconds_to_read, serving
 from service import wait_out_a_months_end, within
 
 SIZE = 6_000
 ALLOWANCE = 1_000
+TIMED = 60
 STORIES = [f"s{number}" for number in range(SIZE)]
 
 
@@ -86,6 +90,45 @@ def check_sign_in(server):
     assert meter["used"] == used + ALLOWANCE
 
 
+def check_views():
+    """Each kind of view, by turns with a new account, which evens out a busy machine."""
+    connection = connect()
+    took = defaultdict(lambda: {"heavy": [], "light": []})
+
+    def read(kind, reason, story):
+        for account, times in took[kind].items():
+            link = {}
+            if reason == "gift":
+                link["gift"] = call(connection, "POST", "/accounts/sue/gifts", {"story": story})["code"]
+            times.append(seconds_to_read(connection, account, story, reason, **link))
+
+    def new_story(name, running):
+        call(connection, "POST", "/stories", {"name": name, "running_story": running}, EDITOR)
+        return name
+
+    for account in ["heavy", "light", "sue"]:
+        subscribe(account)
+    for turn in range(TIMED):
+        for account in ["heavy", "light"]:
+            call(connection, "POST", "/sign-ins", {"visitor": f"late-{turn}", "account": account})
+        for running in [None, "r0", "r1"]:
+            read(f"a story in {running}", "subscription", new_story(f"{running}-{turn}", running))
+
+    call(connection, "PATCH", "/policy", {"free_views": 0}, EDITOR)
+    for account in ["heavy", "light"]:
+        call(connection, "DELETE", f"/accounts/{account}/subscription")
+    for turn in range(TIMED):
+        name = f"given-{turn}"
+        call(connection, "POST", "/running-stories", {"name": name}, EDITOR)
+        new_story(name, name)
+        for reason in ["wall", "gift", "earlier_unlock"]:
+            read(reason, reason, name)
+
+    for kind, times in took.items():
+        ratio = median(times["heavy"]) / median(times["light"])
+        assert ratio < 3, f"{kind} took {ratio:.1f} times as long"
+
+
 for come_by, place in [
     (by_subscribing, in_two),
     (by_many_browsers, alone),
@@ -104,4 +147,5 @@ for come_by, place in [
         post_all("/running-stories", [{"name": name} for name in names], EDITOR)
         come_by(place)
         check_sign_in(server)
+        check_views()
         replay_within(0.2, server)
