@@ -6,7 +6,11 @@ part of meter
 pub data Extent { stories: Size = 0, running_stories: Size = 0, free_reads: Size = 0 }
 
 pub fn History.extent(self) -> Extent {
-  Extent { stories: @stories.size, running_stories: @running_stories.size, free_reads: @free_reads.size }
+  Extent {
+    stories: @stories.size,
+    running_stories: @running_stories.size,
+    free_reads: @free_reads.size,
+  }
 }
 
 spec fn grew_from<K: Key + Copy>(later: Set<K>, earlier: Set<K>) -> Bool {
@@ -55,23 +59,50 @@ pub fn History.since(self, extent: Extent) -> History {
     if running is some(id) { running_stories.add(id) }
   }
 
-  History { stories, running_stories, counted: @counted, free_reads: keys_from(@free_reads, extent.free_reads) }
+  History {
+    stories,
+    running_stories,
+    counted: @counted,
+    free_reads: keys_from(@free_reads, extent.free_reads),
+  }
 }
 
 pub spec fn History.gains_alike(self, a: History, b: History) -> Bool {
-  (every story: StoryId { @stories.has(story) or a.stories.has(story) == b.stories.has(story) })
-    and (every story: StoryId { @free_reads.has(story) or a.free_reads.has(story) == b.free_reads.has(story) })
-    and every id: RunningId { @running_stories.has(id) or a.running_stories.has(id) == b.running_stories.has(id) }
+  (every story: StoryId {
+    @stories.has(story) or a.stories.has(story) == b.stories.has(story)
+  })
+    and (every story: StoryId {
+      @free_reads.has(story) or a.free_reads.has(story) == b.free_reads.has(story)
+    })
+    and every id: RunningId {
+      @running_stories.has(id) or a.running_stories.has(id) == b.running_stories.has(id)
+    }
 }
 
-pub proof fn gains_merge_alike(own: History, gained: History, whole: History, groups: plain_meter.Groups) {
+pub proof fn gains_merge_alike(
+  own: History,
+  gained: History,
+  whole: History,
+  groups: plain_meter.Groups,
+) {
   require own.gains_alike(gained, whole) and gained.plain().counted == whole.plain().counted
-  claim own.plain().after_merge(gained.plain(), groups) == own.plain().after_merge(whole.plain(), groups)
+  claim own.plain().after_merge(gained.plain(), groups)
+    == own.plain().after_merge(whole.plain(), groups)
 
-  keeps_alike(own.plain().pooled_with(gained.plain(), groups), own.plain().pooled_with(whole.plain(), groups), groups, groups)
+  keeps_alike(
+    own.plain().pooled_with(gained.plain(), groups),
+    own.plain().pooled_with(whole.plain(), groups),
+    groups,
+    groups,
+  )
 }
 
-pub proof fn merged_has_start(merged: History, own: History, other: History, groups: plain_meter.Groups) {
+pub proof fn merged_has_start(
+  merged: History,
+  own: History,
+  other: History,
+  groups: plain_meter.Groups,
+) {
   require merged.plain() == own.plain().after_merge(other.plain(), groups)
   claim merged.has_start_of(other, other.extent())
 }

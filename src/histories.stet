@@ -1,23 +1,39 @@
-// Runs the meter on saved histories. A reader may read any number of stories, so a history's row
-// only gains those that cost a free view. Each of the others has a mark of its own, and a view
-// loads just the few that it needs. Once it has been through the marks for a running story, it
-// saves a check, so that the next view there can start from the stories that have joined since.
+// Runs the meter on saved histories. A history has no limit, so its row only gains the first few
+// free views and unlocked running stories. Each other story or running story has a mark of its own,
+// and a view loads just the few that it needs. Each later free view is a charge, which a view only
+// has to count. Once a view has been through the marks for a running story, it saves a check, so
+// that the next view there can start from the stories that have joined since.
 import ./catalog { RunningId, StoryId }
-import ./meter { History, Mark, Outcome, View, counts_fairly }
+import ./meter { Charge, History, Mark, Outcome, View }
 import ./month { Month }
-import ./plain_meter { merges_alike, part_changes_alike, part_decides_alike, view_settles }
+import ./plain_meter {
+  PlainHistory, merge_is_fair, merges_alike, part_merges_alike, part_changes_alike,
+  part_decides_alike, view_settles,
+}
 import ./reader { Reader }
 import ./saved {
-  checks_hold_for, edits_just_histories, has_joined, joins_are_recorded, only_adds_for, saved_of,
-  whole_history,
+  checks_hold_for, edits_just_histories, has_joined, joins_are_recorded, only_adds_charges,
+  only_adds_for, save_keeps_what_was_paid_for, saved_of, whole_history,
 }
-import ./state { Checks, Marks, Regroupings, State }
+import ./state { Checks, Marks, Regroupings, RunningMarks, State }
+
+// How many free views and running stories a row takes. One that an older version saved may have
+// more.
+const room_in_row = 32
+
+// How many free views the reader has had.
+pub fn used(state: State, month: Month, reader: Reader) -> Int {
+  claim result == whole_history(state, month, reader).counted.size
+
+  state.history_row(month, reader).used() + state.charge_count(month, reader)
+}
 
 pub fn view(edit state: State, month: Month, reader: Reader, facts: View) -> Outcome {
   spec earlier = whole_history(old state, month, reader)
   spec groups = (old state.grouping).contents()
 
   claim edits_just_histories(old state, state)
+  claim if saved_of(old state).has_what_was_paid_for() { saved_of(state).has_what_was_paid_for() }
   claim only_adds_for(old state, state, month, reader)
   claim if result is :gift { facts.has_gift }
   claim if result is (:earlier_unlock | :gift | :free_view) {
@@ -33,16 +49,24 @@ pub fn view(edit state: State, month: Month, reader: Reader, facts: View) -> Out
 
   // A reader who's shut out keeps nothing in the running story, so it mustn't be saved as checked.
   is_shut_out = facts.restriction is not none
-    and load_part(state, month, reader, [facts.story]).shuts_out(facts)
-  running = if is_shut_out { none } else { state.grouping.get(facts.story) }
-  others = if running is some(id) { unchecked(state, month, reader, facts, id) } else { [] }
-  loaded = load_part(state, month, reader, others + [facts.story])
+    and load_part(state, month, reader, [facts.story], none).shuts_out(facts)
+  running = state.grouping.get(facts.story)
+  others = if running is some(id) and not is_shut_out {
+    unchecked(state, month, reader, facts, id)
+  } else {
+    []
+  }
+
+  loaded = load_part(state, month, reader, others + [facts.story], running)
+  asked = less_charges(state, month, reader, facts)
+  prove loaded.plain().stands_in_for(earlier, asked, facts, groups)
   var history = copy loaded
-  outcome = history.view(facts, state.grouping)
+  outcome = history.view(asked, state.grouping)
   if history != loaded { save(edit state, month, reader, loaded, history) }
   spec later = whole_history(state, month, reader)
   prove every id: RunningId {
-    later.running_stories.has(id) == history.running_stories.has(id)
+    later.running_stories.has(id)
+      == (earlier.running_stories.has(id) or history.running_stories.has(id))
   }
 
   prove every story: StoryId {
@@ -53,10 +77,10 @@ pub fn view(edit state: State, month: Month, reader: Reader, facts: View) -> Out
     later.free_reads.has(story) == (earlier.free_reads.has(story) or history.free_reads.has(story))
   }
 
-  prove later.is_joined(earlier, history.plain())
+  prove later.is_joined(earlier, history.plain(), loaded.counted.size)
   prove is_shut_out == earlier.shuts_out(facts)
   proof if joins_are_recorded(old state) and checks_hold_for(old state, month, reader) {
-    part_changes_alike(loaded.plain(), earlier, later, facts, groups)
+    part_changes_alike(loaded.plain(), earlier, later, asked, facts, groups)
     if not is_shut_out { view_settles(earlier, later, facts, groups) }
   }
 
@@ -67,30 +91,35 @@ pub fn view(edit state: State, month: Month, reader: Reader, facts: View) -> Out
   outcome
 }
 
+// The view as it's put to a history that was loaded without its charges.
+fn less_charges(state: State, month: Month, reader: Reader, facts: View) -> View {
+  View { ..facts, allowance: max(facts.allowance - state.charge_count(month, reader), 0) }
+}
+
 pub fn merge(edit state: State, month: Month, account: Reader, visitor: Reader) {
   spec own = whole_history(old state, month, account)
   spec theirs = whole_history(old state, month, visitor)
 
   claim edits_just_histories(old state, state)
+  claim if saved_of(old state).has_what_was_paid_for() { saved_of(state).has_what_was_paid_for() }
   claim only_adds_for(old state, state, month, account)
   claim whole_history(state, month, account)
     == own.after_merge(theirs, (old state.grouping).contents())
-  claim counts_fairly(saved_of(state).row(month, account), own, theirs, state.grouping)
+  claim if own.has_what_it_paid_for() {
+    whole_history(state, month, account).counts_fairly(own, theirs, (old state.grouping).contents())
+  }
+
   claim checks_hold_for(state, month, account)
 
-  loaded = load_whole(state, month, account)
+  loaded = load_all_but_charges(state, month, account)
   anonymous = load_whole(state, month, visitor)
   var history = copy loaded
   history.merge(anonymous, state.grouping)
-  proof merges_alike(
-    loaded.plain(),
-    own,
-    anonymous.plain(),
-    theirs,
-    state.grouping.contents(),
-    state.grouping.contents(),
-  )
   save(edit state, month, account, loaded, history)
+  spec (merged, groups) = (whole_history(state, month, account), state.grouping.contents())
+  proof part_merges_alike(loaded.plain(), own, merged, anonymous.plain(), groups)
+  proof merges_alike(own, own, anonymous.plain(), theirs, groups, groups)
+  proof merge_is_fair(merged, own, theirs, groups)
   forget_checks(edit state.checks, month, account)
 }
 
@@ -105,9 +134,53 @@ fn forget_checks(edit checks: Checks, month: Month, reader: Reader) {
 
 fn load_whole(state: State, month: Month, reader: Reader) -> History {
   claim result.plain() == whole_history(state, month, reader)
+
+  load_all_but_charges(state, month, reader).with_charges(all_charges(state, month, reader))
+}
+
+fn load_all_but_charges(state: State, month: Month, reader: Reader) -> History {
+  claim result.plain()
+    == PlainHistory { ..whole_history(state, month, reader), counted: result.plain().counted }
   claim saved_of(state).row(month, reader).is_row_of(result)
 
-  state.history_row(month, reader).with_marks(all_marks(state.marks, month, reader))
+  marks = all_marks(state.marks, month, reader)
+  state.history_row(month, reader)
+    .with_marks(marks, all_running_marks(state.running_marks, month, reader))
+}
+
+fn all_charges(state: State, month: Month, reader: Reader) -> List<Charge> {
+  claim result.map(it => it.plain()) == saved_of(state).charged(month, reader)
+
+  var found = List<Charge>()
+  for number in 0..state.charge_count(month, reader) {
+    invariant found.size == number
+    invariant every at, it in found { state.charges.row((month, reader, at)) == some(it) }
+
+    found.push(state.charges.get((month, reader, number)) else panic("a charge is never removed"))
+  }
+
+  found
+}
+
+fn all_running_marks(marks: RunningMarks, month: Month, reader: Reader) -> Set<RunningId> {
+  claim every id: RunningId {
+    result.has(id) == (marks.row((month, reader, id)) is not none)
+  }
+
+  var found = Set<RunningId>()
+  for row in marks.all().under((month, reader)) {
+    invariant every id: RunningId {
+      found.has(id)
+        == (marks.row((month, reader, id)) is not none
+          and not _rest.rows_left().has((month, reader, id)))
+    }
+
+    prove row.key().0 == month
+    prove row.key().1 == reader
+    found.add(row.key().2)
+  }
+
+  found
 }
 
 fn all_marks(marks: Marks, month: Month, reader: Reader) -> Map<StoryId, Mark> {
@@ -132,12 +205,22 @@ fn all_marks(marks: Marks, month: Month, reader: Reader) -> Map<StoryId, Mark> {
   found
 }
 
-// Loads the row, and the marks of just these stories.
-fn load_part(state: State, month: Month, reader: Reader, stories: [StoryId]) -> History {
+// Loads the row, and the marks of just these stories and this running story.
+fn load_part(
+  state: State,
+  month: Month,
+  reader: Reader,
+  stories: [StoryId],
+  running: RunningId?,
+) -> History {
   spec whole = whole_history(state, month, reader)
 
   claim saved_of(state).row(month, reader).is_row_of(result)
   claim result.plain().is_part_of(whole)
+  claim if running is some(id) {
+    result.running_stories.has(id) == whole.running_stories.has(id)
+  }
+
   claim every story: StoryId {
     if stories.has(story) or state.marks.row((month, reader, story)) is none {
       result.plain().agrees_on(whole, story)
@@ -154,7 +237,9 @@ fn load_part(state: State, month: Month, reader: Reader, stories: [StoryId]) -> 
     if state.marks.get((month, reader, story)) is some(mark) { found[story] = mark }
   }
 
-  state.history_row(month, reader).with_marks(found)
+  var found_running = Set<RunningId>()
+  if running is some(id) and state.running_marks.has((month, reader, id)) { found_running.add(id) }
+  state.history_row(month, reader).with_marks(found, found_running)
 }
 
 // The other stories whose marks may matter to this view, of a story in `running`. Those that were
@@ -181,13 +266,14 @@ fn unchecked(
   checked = state.checks.get((month, reader, running)) else 0
   newcomers = joined_since(state, month, reader, running, checked)
   if checked == 0 { return newcomers }
-  part = load_part(state, month, reader, newcomers + [facts.story])
+  part = load_part(state, month, reader, newcomers + [facts.story], running)
+  asked = less_charges(state, month, reader, facts)
   proof if checks_hold_for(state, month, reader) {
-    part_decides_alike(part.plain(), whole, facts, state.grouping.contents())
+    part_decides_alike(part.plain(), whole, asked, facts, state.grouping.contents())
   }
 
   is_first_unlock =
-    not part.running_stories.has(running) and part.would_unlock(facts, state.grouping)
+    not part.running_stories.has(running) and part.would_unlock(asked, state.grouping)
   if is_first_unlock { joined_since(state, month, reader, running, 0) } else { newcomers }
 }
 
@@ -266,21 +352,27 @@ fn save(edit state: State, month: Month, reader: Reader, loaded: History, histor
   proved require history.includes(loaded)
   proved require history.counted.entry_list().starts_with(loaded.counted.entry_list())
   claim edits_just_histories(old state, state)
+  claim if saved_of(old state).has_what_was_paid_for() { saved_of(state).has_what_was_paid_for() }
   claim only_adds_for(old state, state, month, reader) and identical(state.checks, old state.checks)
   claim whole_history(state, month, reader)
-    .is_joined(whole_history(old state, month, reader), history.plain())
-  claim saved_of(state).row(month, reader).counted == history.counted
+    .is_joined(whole_history(old state, month, reader), history.plain(), loaded.counted.size)
 
   earlier = state.history_row(month, reader)
-  row = earlier.with_counts_of(history)
+  has_room = history.used() + history.running_stories.size <= room_in_row
+    and state.charge_count(month, reader) == 0
+  row = if has_room { earlier.with_counts_of(history) } else { copy earlier }
   if row != earlier { state.histories.put((month, reader), copy row) }
 
+  running =
+    history.running_stories.difference(loaded.running_stories).difference(row.running_stories)
+  add_running_marks(edit state.running_marks, month, reader, running)
   unlocked = history.stories.difference(loaded.stories).difference(row.stories)
   add_marks(edit state.marks, month, reader, unlocked, Mark { is_unlocked: true })
   free_reads = history.free_reads.difference(loaded.free_reads)
   add_marks(edit state.marks, month, reader, free_reads, Mark { is_free_read: true })
+  add_charges(edit state, month, reader, history.charges_from(row.used()))
   prove every id: RunningId {
-    saved_of(state).row(month, reader).running_stories.has(id) == history.running_stories.has(id)
+    saved_of(state).row(month, reader).running_stories.has(id) == row.running_stories.has(id)
   }
 
   prove every story: StoryId {
@@ -299,6 +391,64 @@ fn save(edit state: State, month: Month, reader: Reader, loaded: History, histor
 
   prove every story: StoryId {
     saved_of(state).row(month, reader).free_reads.has(story) == earlier.free_reads.has(story)
+  }
+
+  prove saved_of(state).row(month, reader).counted.entry_list() == row.counted.entry_list()
+  prove saved_of(state).charged(month, reader)
+    == saved_of(old state).charged(month, reader) + history.counted.entry_list()[row.counted.size..]
+  proof save_keeps_what_was_paid_for(old state, state, month, reader, history, loaded.counted.size)
+}
+
+fn add_charges(edit state: State, month: Month, reader: Reader, charges: [Charge]) {
+  claim identical(state, State {
+    ..old state,
+    charges: state.charges,
+    charge_counts: state.charge_counts,
+  })
+
+  claim only_adds_charges(saved_of(old state), saved_of(state), month, reader)
+  claim saved_of(state).charged(month, reader)
+    == saved_of(old state).charged(month, reader) + charges.map(it => it.plain())
+
+  if charges.is_empty() { return }
+  first = state.charge_count(month, reader)
+  for done, charge in charges {
+    invariant only_adds_charges(saved_of(old state), saved_of(state), month, reader)
+    invariant every number: Int {
+      state.charges.row((month, reader, number))
+        == if first <= number < first + done {
+          some(charges[number - first])
+        } else {
+          (old state.charges).row((month, reader, number))
+        }
+    }
+
+    state.charges.insert((month, reader, first + done), charge)
+  }
+
+  state.charge_counts.put((month, reader), first + charges.size)
+}
+
+fn add_running_marks(
+  edit marks: RunningMarks,
+  month: Month,
+  reader: Reader,
+  added: Set<RunningId>,
+) {
+  claim every key: (Month, Reader, RunningId) {
+    (marks.row(key) is not none)
+      == ((old marks).row(key) is not none
+        or (key.0 == month and key.1 == reader and added.has(key.2)))
+  }
+
+  for id in added {
+    invariant every key: (Month, Reader, RunningId) {
+      (marks.row(key) is not none)
+        == ((old marks).row(key) is not none
+          or (key.0 == month and key.1 == reader and added.has(key.2) and not _rest.has(key.2)))
+    }
+
+    marks.put((month, reader, id), ())
   }
 }
 

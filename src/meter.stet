@@ -4,9 +4,9 @@ part extent, indexed_history
 import server/store
 import ./audience { Restriction }
 import ./catalog { Grouping, RunningId, StoryId }
-import ./plain_meter { PlainHistory, keeps_alike }
+import ./plain_meter { Counted, PlainHistory, keeps_alike }
 
-// The limit keeps a history's row small enough to save whole at each unlock.
+// The limit keeps a visitor's free views few enough to go through at each sign-in.
 pub type Allowance = Int where 0 <= it <= 1_000
 
 // The facts about a view, apart from the reader's history.
@@ -66,8 +66,21 @@ pub fn Mark.joined_to(self, earlier: Mark?) -> Mark {
   }
 }
 
-pub fn History.with_marks(take self, marks: Map<StoryId, Mark>) -> History {
+// A free view, and the running story that its story was in then.
+pub data Charge { story: StoryId, running: RunningId? }
+
+pub spec fn Charge.plain(self) -> Counted { Counted { key: @story, value: @running } }
+
+pub fn History.with_marks(
+  take self,
+  marks: Map<StoryId, Mark>,
+  running_marks: Set<RunningId>,
+) -> History {
   claim (old self).is_row_of(result)
+  claim every id: RunningId {
+    result.running_stories.has(id) == ((old @running_stories).has(id) or running_marks.has(id))
+  }
+
   claim every story: StoryId {
     result.stories.has(story)
       == ((old @stories).has(story) or marks.get(story)?.is_unlocked == true)
@@ -83,14 +96,43 @@ pub fn History.with_marks(take self, marks: Map<StoryId, Mark>) -> History {
     if mark.is_free_read { @free_reads.add(story) }
   }
 
+  @running_stories.add_all(running_marks)
   self
+}
+
+// This with more free views, whose stories and running stories it already has.
+pub fn History.with_charges(take self, charges: [Charge]) -> History {
+  claim identical(result.stories, old @stories) and identical(result.free_reads, old @free_reads)
+  claim identical(result.running_stories, old @running_stories)
+  claim result.counted.entry_list() == (old @counted).entry_list() + charges.map(it => it.plain())
+
+  for done, charge in charges {
+    invariant @counted.entry_list()
+      == (old @counted).entry_list() + charges[..done].map(it => it.plain())
+
+    if @counted.has(charge.story) { panic("a story is only charged for once") }
+    if not @stories.has(charge.story)
+        or (charge.running is some(id) and not @running_stories.has(id)) {
+      panic("what a free view bought stays unlocked")
+    }
+
+    @counted[charge.story] = charge.running
+  }
+
+  self
+}
+
+// The free views from this position on.
+pub fn History.charges_from(self, start: Size) -> List<Charge> {
+  proved require start <= @counted.size
+  claim result.map(it => it.plain()) == @counted.entry_list()[start..]
+
+  @counted.entry_list()[start..].map(it => Charge { story: it.key, running: it.value })
 }
 
 // Whether `loaded` is this with some marks added.
 pub spec fn History.is_row_of(self, loaded: History) -> Bool {
-  identical(loaded.counted, @counted)
-    and identical(loaded.running_stories, @running_stories)
-    and loaded.includes(self)
+  identical(loaded.counted, @counted) and loaded.includes(self)
 }
 
 // This with the free views and running stories of a later history, and none of its other stories.
@@ -194,21 +236,6 @@ pub spec fn History.charges_once(self, own: History, other: History, grouping: G
           }
         }
     }
-  }
-}
-
-// Whether both are so of a merge of two histories that are given plainly.
-pub spec fn counts_fairly(
-  merged: History,
-  own: PlainHistory,
-  other: PlainHistory,
-  grouping: Grouping,
-) -> Bool {
-  any first: History, second: History {
-    first.plain() == own
-      and second.plain() == other
-      and merged.charges_once(first, second, grouping)
-      and merged.refunds_nothing(first, second, grouping)
   }
 }
 
@@ -559,7 +586,7 @@ fn History.pool_with(edit self, other: History, take open: Set<RunningId>, group
   spec own = @plain()
   spec views = other.counted.entry_list()
   spec var done = 0
-  spec var added: List<plain_meter.Counted> = []
+  spec var added: List<Counted> = []
   for story, running in other.counted {
     // So far, this is `own` and the views in `added`.
     invariant 0 <= done <= views.size and _rest.entry_list() == views[done..]

@@ -3,7 +3,7 @@ import ./audience { Restriction, restriction_of }
 import ./catalog { StoryId }
 import ./gift { Gift, GiftStatus, status_of }
 import ./histories
-import ./meter { Allowance, Outcome, View, counts_fairly }
+import ./meter { Allowance, Outcome, View }
 import ./month { month_of }
 import ./past { is_on_record, records, sign_in_is_on_record, view_is_on_record }
 import ./plain_meter { PlainHistory }
@@ -163,6 +163,7 @@ pub fn view(edit state: State, reader: Reader, story: StoryId, code: Str?, now: 
 
   claim only_adds_for(old state, state, month_of(now), reader)
   claim if checks_are_right(old state) { checks_are_right(state) }
+  claim if saved_of(old state).has_what_was_paid_for() { saved_of(state).has_what_was_paid_for() }
 
   // The visit is recorded as it happened.
   claim (old state.visits).row((month_of(now), state.last_id)) is none
@@ -220,17 +221,16 @@ pub fn sign_in(edit state: State, visitor_id: Str, account_id: Str, now: Moment)
   claim saved_history(state, account(account_id), now).includes(anonymous)
   claim saved_history(state, account(account_id), now) == own.after_merge(anonymous, groups)
 
-  // No story is counted twice, and no view is handed back.
-  claim counts_fairly(
-    saved_of(state).row(month_of(now), account(account_id)),
-    own,
-    anonymous,
-    state.grouping,
-  )
+  // No story is counted twice, and no view is handed back. Each change keeps the condition true.
+  claim if saved_of(old state).has_what_was_paid_for() {
+    saved_history(state, account(account_id), now).counts_fairly(own, anonymous, groups)
+  }
+
   claim saved_history(state, account(account_id), now).counted.size >= own.counted.size
 
   claim only_adds_for(old state, state, month_of(now), account(account_id))
   claim if checks_are_right(old state) { checks_are_right(state) }
+  claim if saved_of(old state).has_what_was_paid_for() { saved_of(state).has_what_was_paid_for() }
 
   // The visit is recorded as it happened.
   claim (old state.visits).row((month_of(now), state.last_id)) is none

@@ -162,6 +162,77 @@ pub spec fn PlainHistory.after_merge(self, other: PlainHistory, groups: Groups) 
   @pooled_with(other, groups).keeping_open_reads(groups)
 }
 
+// Whether all that the free views bought is unlocked.
+pub spec fn PlainHistory.has_what_it_paid_for(self) -> Bool {
+  opaque
+  every view in @counted {
+    @stories.has(view.key) and if view.value is some(id) { @running_stories.has(id) }
+  }
+}
+
+spec fn PlainHistory.lacks(self, view: Counted, groups: Groups) -> Bool {
+  not @opens(view.key, groups) and not @opens_running(view.value, groups)
+}
+
+// A view is for its story, the running story that it was in then, and the one that it's in now.
+spec fn are_for_the_same(a: Counted, b: Counted, groups: Groups) -> Bool {
+  a.key == b.key or any id: RunningId {
+    (a.value == some(id) or groups.get(a.key) == some(id))
+      and (b.value == some(id) or groups.get(b.key) == some(id))
+  }
+}
+
+// Whether merging `other` into `own` to make this handed no view back, and counted nothing twice.
+// It's what History.refunds_nothing and History.charges_once say, for histories that are saved.
+pub spec fn PlainHistory.counts_fairly(
+  self,
+  own: PlainHistory,
+  other: PlainHistory,
+  groups: Groups,
+) -> Bool {
+  opaque
+  own.counted.size <= @counted.size
+    and @counted[..own.counted.size] == own.counted
+    and own.adds_fairly(@counted[own.counted.size..], other.counted, groups)
+}
+
+spec fn PlainHistory.adds_fairly(self, added: [Counted], views: [Counted], groups: Groups) -> Bool {
+  (every view in views {
+    if @lacks(view, groups) {
+      any it in added { are_for_the_same(it, view, groups) }
+    }
+  })
+    and (every it in added { views.has(it) and @lacks(it, groups) })
+    and (every it in added {
+      every own in @counted { not are_for_the_same(own, it, groups) }
+    })
+    and every at, it in added {
+      every before in 0..at { not are_for_the_same(added[before], it, groups) }
+    }
+}
+
+pub proof fn merge_is_fair(
+  merged: PlainHistory,
+  own: PlainHistory,
+  other: PlainHistory,
+  groups: Groups,
+) {
+  require merged == own.after_merge(other, groups)
+  claim if own.has_what_it_paid_for() { merged.counts_fairly(own, other, groups) }
+
+  if own.has_what_it_paid_for() { new_views_are_fair(own, other.counted, groups) }
+  prove merged.counted[own.counted.size..] == own.new_among(other.counted, groups)
+}
+
+proof fn new_views_are_fair(own: PlainHistory, views: [Counted], groups: Groups) {
+  require own.has_what_it_paid_for()
+  claim own.adds_fairly(own.new_among(views, groups), views, groups)
+
+  prove every a: Counted, b: Counted { pays_for(a, b, groups) == are_for_the_same(a, b, groups) }
+
+  if not views.is_empty() { new_views_are_fair(own, views[..views.size - 1], groups) }
+}
+
 // Equal sets and maps may be in different orders, so it takes a lemma to use one for the other.
 pub proof fn views_alike(
   a: PlainHistory,
@@ -207,7 +278,7 @@ proof fn adds_alike(
   a_groups: Groups,
   b_groups: Groups,
 ) {
-  require a == b and a_groups == b_groups
+  require a.stories == b.stories and a.running_stories == b.running_stories and a_groups == b_groups
   claim a.new_among(views, a_groups) == b.new_among(views, b_groups)
 
   if views.last() is some(last) {
@@ -225,12 +296,9 @@ pub spec fn PlainHistory.is_settled(self, story: StoryId, running: RunningId) ->
   }
 }
 
-// Whether this is `whole`, less some stories.
+// Whether this has nothing unlocked or read that `whole` hasn't.
 pub spec fn PlainHistory.is_part_of(self, whole: PlainHistory) -> Bool {
-  @running_stories == whole.running_stories
-    and @counted == whole.counted
-    and whole.stories.has_all(@stories)
-    and whole.free_reads.has_all(@free_reads)
+  whole.includes(self) and whole.free_reads.has_all(@free_reads)
 }
 
 pub spec fn PlainHistory.agrees_on(self, whole: PlainHistory, story: StoryId) -> Bool {
@@ -238,10 +306,36 @@ pub spec fn PlainHistory.agrees_on(self, whole: PlainHistory, story: StoryId) ->
     and @free_reads.has(story) == whole.free_reads.has(story)
 }
 
-// Whether this is `earlier` with all that's in `part`, which has the latest counts.
-pub spec fn PlainHistory.is_joined(self, earlier: PlainHistory, part: PlainHistory) -> Bool {
-  @running_stories == part.running_stories
-    and @counted == part.counted
+// Whether this is a part of `whole` that has the view's story and its running story, and `asked` is
+// the view with an allowance that makes up for the free views that it lacks.
+pub spec fn PlainHistory.stands_in_for(
+  self,
+  whole: PlainHistory,
+  asked: View,
+  view: View,
+  groups: Groups,
+) -> Bool {
+  @is_part_of(whole)
+    and @agrees_on(whole, view.story)
+    and (if groups.get(view.story) is some(id) {
+      @running_stories.has(id) == whole.running_stories.has(id)
+    })
+    and asked == (View { ..view, allowance: asked.allowance })
+    and (@counted.size < asked.allowance) == (whole.counted.size < view.allowance)
+}
+
+// Whether this is `earlier` with all that's in `part`, whose free views are new from `start` on.
+pub spec fn PlainHistory.is_joined(
+  self,
+  earlier: PlainHistory,
+  part: PlainHistory,
+  start: Int,
+) -> Bool {
+  0 <= start <= part.counted.size
+    and @counted == earlier.counted + part.counted[start..]
+    and (every id: RunningId {
+      @running_stories.has(id) == (earlier.running_stories.has(id) or part.running_stories.has(id))
+    })
     and (every story: StoryId {
       @stories.has(story) == (earlier.stories.has(story) or part.stories.has(story))
     })
@@ -250,23 +344,43 @@ pub spec fn PlainHistory.is_joined(self, earlier: PlainHistory, part: PlainHisto
     }
 }
 
+// A merge makes the same changes to a part of a history that only lacks free views.
+pub proof fn part_merges_alike(
+  part: PlainHistory,
+  whole: PlainHistory,
+  later: PlainHistory,
+  other: PlainHistory,
+  groups: Groups,
+) {
+  require part == PlainHistory { ..whole, counted: part.counted }
+  require later.is_joined(whole, part.after_merge(other, groups), part.counted.size)
+  claim later == whole.after_merge(other, groups)
+
+  adds_alike(part, whole, other.counted, groups, groups)
+  prove every id: RunningId {
+    part.pooled_with(other, groups).opens_running(id, groups)
+      == whole.pooled_with(other, groups).opens_running(id, groups)
+  }
+}
+
 // A view is decided alike by a part of a history, if all that it lacks of the running story is
 // settled.
 pub proof fn part_decides_alike(
   part: PlainHistory,
   whole: PlainHistory,
+  asked: View,
   view: View,
   groups: Groups,
 ) {
-  require part.is_part_of(whole) and part.agrees_on(whole, view.story)
+  require part.stands_in_for(whole, asked, view, groups)
   require every story: StoryId {
     if groups.get(story) is some(running) and groups.get(view.story) == some(running) {
       part.agrees_on(whole, story) or whole.is_settled(story, running)
     }
   }
 
-  claim part.outcome(view, groups) == whole.outcome(view, groups)
-  claim part.unlocks(view, groups) == whole.unlocks(view, groups)
+  claim part.outcome(asked, groups) == whole.outcome(view, groups)
+  claim part.unlocks(asked, groups) == whole.unlocks(view, groups)
 }
 
 // Whether a view can do without this story of its running story.
@@ -285,21 +399,22 @@ pub proof fn part_changes_alike(
   part: PlainHistory,
   whole: PlainHistory,
   later: PlainHistory,
+  asked: View,
   view: View,
   groups: Groups,
 ) {
-  require part.is_part_of(whole) and part.agrees_on(whole, view.story)
+  require part.stands_in_for(whole, asked, view, groups)
   require whole.shuts_out(view) or every story: StoryId {
     if groups.get(story) is some(running) and groups.get(view.story) == some(running) {
       part.agrees_on(whole, story) or whole.can_skip(story, running, view, groups)
     }
   }
 
-  require later.is_joined(whole, part.after_view(view, groups))
-  claim part.outcome(view, groups) == whole.outcome(view, groups)
+  require later.is_joined(whole, part.after_view(asked, groups), part.counted.size)
+  claim part.outcome(asked, groups) == whole.outcome(view, groups)
   claim later == whole.after_view(view, groups)
 
-  if not whole.shuts_out(view) { part_decides_alike(part, whole, view, groups) }
+  if not whole.shuts_out(view) { part_decides_alike(part, whole, asked, view, groups) }
 }
 
 // Unless the reader is shut out, a view settles every story in its running story, and unsettles no

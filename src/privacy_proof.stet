@@ -21,6 +21,9 @@ pub fn others_history_is_hidden(
   month: Month,
   history: History,
   marked: (StoryId, Mark),
+  marked_running: RunningId,
+  charged: (Int, Charge),
+  charge_count: Size,
   checked: (RunningId, Int),
 ) -> ProofOnly<Bool> fails nothing {
   claim if joins_are_recorded(old state) and checks_hold_for(old state, month_of(now), reader) {
@@ -33,9 +36,14 @@ pub fn others_history_is_hidden(
   // allow(lost-edit): it's only compared with the original
   changed.histories.put((month, other), history)
   changed.marks.put((month, other, marked.0), marked.1)
+  changed.running_marks.put((month, other, marked_running), ())
+  changed.charges.put((month, other, charged.0), charged.1)
+  changed.charge_counts.put((month, other), charge_count)
   changed.checks.put((month, other, checked.0), checked.1)
   spec (own, same) =
     (whole_history(state, month_of(now), reader), whole_history(changed, month_of(now), reader))
+  prove saved_of(state).charged(month_of(now), reader)
+    == saved_of(changed).charged(month_of(now), reader)
   prove own == same
   prove joins_are_recorded(changed) == joins_are_recorded(state)
   prove if checks_hold_for(state, month_of(now), reader) {

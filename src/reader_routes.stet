@@ -7,12 +7,13 @@ import server/http { Request, Response, SignedIn }
 import server/verbs { Verbs }
 import ./catalog { Name, RunningId, StoryId }
 import ./gift { GiftStatus }
-import ./meter { History, Mark, Outcome }
+import ./histories
+import ./meter { Charge, History, Mark, Outcome }
 import ./month { Month, end_of, month_of }
 import ./paywall
 import ./plain_meter { views_alike }
 import ./reader { AccountId, Reader, VisitorId, account, visitor }
-import ./saved { checks_hold_for, joins_are_recorded, whole_history }
+import ./saved { checks_hold_for, joins_are_recorded, saved_of, whole_history }
 import ./state { State, database }
 
 pub fn add_routes(edit router: http.Router<Text>) {
@@ -38,7 +39,7 @@ data Meter is Json { allowance: Int, used: Int, remaining: Int, resets_at: Momen
 fn meter_of(state: State, reader: Reader, now: Moment) -> Meter {
   month = month_of(now)
   allowance = state.policy.allowance_of(reader)
-  used = state.history_row(month, reader).used()
+  used = histories.used(state, month, reader)
 
   // A reader is over the allowance if it has been lowered, or if two histories add up to more.
   Meter { allowance, used, remaining: max(allowance - used, 0), resets_at: end_of(month) }

@@ -258,3 +258,22 @@ test "an allowance that a replay leaves out stays as it was at each visit" {
     }
   })
 }
+
+test "a heavy visitor's later sign-ins are replayed in full, for each account" {
+  with_server(() => {
+    names = List.filled_by(120, number => "s{number}")
+    add_stories(names.map(it => it[..]))
+    set_allowance(120)
+    set_policy("account_free_views", 0)
+    for at, name in names {
+      expect guest("v").reads(name) == "free_view"
+      if at < 95 { continue }
+      account = ["ann", "bo"][at % 2]
+      expect member(account).reads(name) == "wall" and guest("v").signs_in_as(account) == at + 1
+      expect [0, at - 1, at].all(it => member(account).reads(names[it]) == "earlier_unlock")
+    }
+
+    report = replay_march()
+    expect report.json_at("replayed") == report.json_at("recorded")
+  })
+}

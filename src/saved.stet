@@ -1,17 +1,29 @@
-// What the saved rows, marks and checks add up to, for proofs alone. Every change keeps
+// What the saved rows, marks, charges and checks add up to, for proofs alone. Every change keeps
 // `checks_are_right` true, and from that a view is proved to load all the marks that matter.
 import server/store
 import ./catalog { Grouping, RunningId, StoryId }
-import ./meter { History, Mark }
+import ./meter { Charge, History, Mark }
 import ./month { Month }
-import ./plain_meter { PlainHistory }
+import ./plain_meter { Counted, PlainHistory }
 import ./reader { Reader }
-import ./state { Marks, Regroupings, State }
+import ./state { ChargeCounts, Charges, Marks, Regroupings, RunningMarks, State }
 
-pub spec data Saved { histories: store.Table<(Month, Reader), History, store.OnDisk>, marks: Marks }
+pub spec data Saved {
+  histories: store.Table<(Month, Reader), History, store.OnDisk>,
+  marks: Marks,
+  running_marks: RunningMarks,
+  charges: Charges,
+  charge_counts: ChargeCounts,
+}
 
 pub spec fn saved_of(state: State) -> Saved {
-  Saved { histories: state.histories, marks: state.marks }
+  Saved {
+    histories: state.histories,
+    marks: state.marks,
+    running_marks: state.running_marks,
+    charges: state.charges,
+    charge_counts: state.charge_counts,
+  }
 }
 
 pub spec fn Saved.row(self, month: Month, reader: Reader) -> History {
@@ -33,7 +45,37 @@ spec fn Saved.marked(self, month: Month, reader: Reader) -> SpecSet<StoryId> {
   SpecSet.of(keys.filter(key => key.0 == month and key.1 == reader).map(key => key.2))
 }
 
-// A reader's whole history, which is their row and all of their marks.
+spec fn Saved.marked_running(self, month: Month, reader: Reader) -> SpecSet<RunningId> {
+  opaque
+
+  claim every id: RunningId {
+    result.has(id) == (@running_marks.row((month, reader, id)) is not none)
+  }
+
+  keys = @running_marks.contents().keys()
+  SpecSet.of(keys.filter(key => key.0 == month and key.1 == reader).map(key => key.2))
+}
+
+pub spec fn Saved.charge_count(self, month: Month, reader: Reader) -> Size {
+  @charge_counts.row((month, reader)) else 0
+}
+
+// Each number below the count has a row, so the default is never used.
+pub spec fn Saved.charge(self, month: Month, reader: Reader, number: Int) -> Counted {
+  found = if 0 <= number <= Int.max_value() { @charges.row((month, reader, number)) } else { none }
+  (found else Charge { story: StoryId(0), running: none }).plain()
+}
+
+pub spec fn Saved.charged(self, month: Month, reader: Reader) -> [Counted] {
+  opaque
+
+  claim result.size == @charge_count(month, reader)
+  claim every number, it in result { it == @charge(month, reader, number) }
+
+  range_list(0, @charge_count(month, reader)).map(number => @charge(month, reader, number))
+}
+
+// A reader's whole history, which is their row and all of their marks and charges.
 pub spec fn Saved.whole(self, month: Month, reader: Reader) -> PlainHistory {
   opaque
 
@@ -48,15 +90,18 @@ pub spec fn Saved.whole(self, month: Month, reader: Reader) -> PlainHistory {
   }
 
   claim every id: RunningId {
-    result.running_stories.has(id) == @row(month, reader).running_stories.has(id)
+    result.running_stories.has(id)
+      == (@row(month, reader).running_stories.has(id)
+        or @running_marks.row((month, reader, id)) is not none)
   }
 
-  claim result.counted == @row(month, reader).counted.entry_list()
+  claim result.counted == @row(month, reader).counted.entry_list() + @charged(month, reader)
 
   row = @row(month, reader).plain()
   marked = @marked(month, reader)
   PlainHistory {
-    ..row,
+    counted: row.counted + @charged(month, reader),
+    running_stories: row.running_stories.union(@marked_running(month, reader)),
     stories: row.stories.union(marked.filter(story => @mark(month, reader, story).is_unlocked)),
     free_reads: row.free_reads.union(
       marked.filter(story => @mark(month, reader, story).is_free_read)
@@ -68,12 +113,26 @@ pub spec fn whole_history(state: State, month: Month, reader: Reader) -> PlainHi
   saved_of(state).whole(month, reader)
 }
 
-// Whether nothing has changed but histories, marks and checks.
+pub spec fn Saved.has_what_was_paid_for(self) -> Bool {
+  opaque
+  every month: Month, reader: Reader { @whole(month, reader).has_what_it_paid_for() }
+}
+
+// That covers a new store, and one that an older version saved.
+pub proof fn rows_have_what_was_paid_for(saved: Saved) {
+  require every key: (Month, Reader) { saved.charge_counts.row(key) is none }
+  claim saved.has_what_was_paid_for()
+}
+
+// Whether nothing has changed but histories, marks, charges and checks.
 pub spec fn edits_just_histories(before: State, after: State) -> Bool {
   identical(after, State {
     ..before,
     histories: after.histories,
     marks: after.marks,
+    running_marks: after.running_marks,
+    charges: after.charges,
+    charge_counts: after.charge_counts,
     checks: after.checks,
   })
 }
@@ -87,6 +146,8 @@ pub spec fn only_adds_for(before: State, after: State, month: Month, reader: Rea
     and later.includes(earlier)
     and (every story, _ in earlier.counted { later.counted.has(story) })
     and only_adds_marks(saved_of(before), saved_of(after), month, reader)
+    and only_adds_running_marks(before.running_marks, after.running_marks, month, reader)
+    and only_adds_charges(saved_of(before), saved_of(after), month, reader)
     and every key: (Month, Reader, RunningId) {
       (key.0 == month and key.1 == reader) or after.checks.row(key) == before.checks.row(key)
     }
@@ -104,6 +165,27 @@ spec fn only_adds_marks(before: Saved, after: Saved, month: Month, reader: Reade
       true
     }
   }
+}
+
+spec fn only_adds_running_marks(
+  before: RunningMarks,
+  after: RunningMarks,
+  month: Month,
+  reader: Reader,
+) -> Bool {
+  every key: (Month, Reader, RunningId) {
+    after.row(key) == before.row(key)
+      or (key.0 == month and key.1 == reader and before.row(key) is none)
+  }
+}
+
+pub spec fn only_adds_charges(before: Saved, after: Saved, month: Month, reader: Reader) -> Bool {
+  after.charge_counts.differs_only_at(before.charge_counts, (month, reader))
+    and after.charge_count(month, reader) >= before.charge_count(month, reader)
+    and every key: (Month, Reader, Int) {
+      after.charges.row(key) == before.charges.row(key)
+        or (key.0 == month and key.1 == reader and before.charges.row(key) is none)
+    }
 }
 
 // Whether the story was put in `running` after the event with this number.
@@ -158,6 +240,31 @@ pub proof fn other_histories_stand(before: State, after: State, month: Month, re
   claim every its_month: Month, other: Reader {
     (its_month == month and other == reader)
       or whole_history(after, its_month, other) == whole_history(before, its_month, other)
+  }
+
+  prove every its_month: Month, other: Reader {
+    (its_month == month and other == reader)
+      or saved_of(after).charged(its_month, other) == saved_of(before).charged(its_month, other)
+  }
+}
+
+pub proof fn save_keeps_what_was_paid_for(
+  before: State,
+  after: State,
+  month: Month,
+  reader: Reader,
+  part: History,
+  start: Int,
+) {
+  require only_adds_for(before, after, month, reader)
+  require whole_history(after, month, reader)
+    .is_joined(whole_history(before, month, reader), part.plain(), start)
+  claim if saved_of(before).has_what_was_paid_for() { saved_of(after).has_what_was_paid_for() }
+
+  other_histories_stand(before, after, month, reader)
+  prove part.plain().has_what_it_paid_for()
+  prove if whole_history(before, month, reader).has_what_it_paid_for() {
+    whole_history(after, month, reader).has_what_it_paid_for()
   }
 }
 

@@ -7,11 +7,11 @@ import server/store
 import ./catalog { Grouping, RunningId, RunningStory, Story, StoryId, regroup }
 import ./clock { SteadyClock }
 import ./gift { Gift }
-import ./meter { Allowance, History, Mark }
+import ./meter { Allowance, Charge, History, Mark }
 import ./month { Month, month_of }
 import ./past { earlier_events_stand, is_on_record, past_of }
 import ./reader { Reader, account }
-import ./saved { checks_are_right, saved_of }
+import ./saved { checks_are_right, saved_of, whole_history }
 import ./visit { Regrouping, Visit }
 
 pub type GiftDays = Int where 1 <= it <= 3650
@@ -52,6 +52,12 @@ pub RegroupingIndexes is store.Indexes<Int, Regrouping> {
 
 pub type Marks = store.Table<(Month, Reader, StoryId), Mark, store.OnDisk>
 
+// The unlocked running stories and the free views that a history's row had no room for. A reader's
+// charges are numbered from 0.
+pub type RunningMarks = store.Table<(Month, Reader, RunningId), (), store.OnDisk>
+pub type Charges = store.Table<(Month, Reader, Int), Charge, store.OnDisk>
+pub type ChargeCounts = store.Table<(Month, Reader), Size, store.OnDisk>
+
 // `last_id` as it was when a view last went through a reader's marks for a running story.
 pub type Checks = store.Table<(Month, Reader, RunningId), Int, store.OnDisk>
 pub type Regroupings = store.Table<Int, Regrouping, store.InMemory, RegroupingIndexes>
@@ -67,6 +73,9 @@ pub type State {
   pub gifts: store.Table<Text, Gift, store.OnDisk, GiftIndexes> = store.Table(),  // by code
   pub histories: store.Table<(Month, Reader), History, store.OnDisk> = store.Table(),
   pub marks: Marks = store.Table(),
+  pub running_marks: RunningMarks = store.Table(),
+  pub charges: Charges = store.Table(),
+  pub charge_counts: ChargeCounts = store.Table(),
   pub checks: Checks = store.Table(),
   pub visits: store.Table<(Month, Int), Visit, store.OnDisk> = store.Table(),
   pub regroupings: Regroupings = store.Table(),
@@ -139,11 +148,17 @@ pub fn State.is_subscriber(self, reader: Reader, now: Moment) -> Bool {
   reader.is_account and @subscriptions.get(reader.id) is some(until) and now < until
 }
 
-// The row has all of a reader's free views, but not all of their stories. See histories.stet.
+// The row may have only part of the history. See histories.stet.
 pub fn State.history_row(self, month: Month, reader: Reader) -> History {
   claim identical(result, saved_of(self).row(month, reader))
 
   @histories.get((month, reader)) else History()
+}
+
+pub fn State.charge_count(self, month: Month, reader: Reader) -> Size {
+  claim result == saved_of(self).charge_count(month, reader)
+
+  @charge_counts.get((month, reader)) else 0
 }
 
 pub State is saved_state.Stored {
@@ -160,6 +175,9 @@ pub State is saved_state.Stored {
       gifts,
       histories,
       marks,
+      running_marks,
+      charges,
+      charge_counts,
       checks: _,
       visits,
       regroupings,
@@ -179,7 +197,9 @@ pub State is saved_state.Stored {
         and later.running_stories.has_all(earlier.running_stories)
     })
 
-    kept_unlocks = tx.keeps_rule("nothing that's unlocked is locked again", unlocks_stay)
+    running_marks_stay = running_marks.all_old_rows(before.running_marks, _ => false)
+    kept_unlocks =
+      tx.keeps_rule("nothing that's unlocked is locked again", unlocks_stay and running_marks_stay)
     proved require kept_unlocks
 
     marks_stay = marks.all_changes(before.marks, (_, old_mark, new_mark) => {
@@ -197,7 +217,12 @@ pub State is saved_state.Stored {
       new_history is some(later) and earlier.counted.all((story, _) => later.counted.has(story))
     })
 
-    kept_views = tx.keeps_rule("a free view is never handed back", views_stay)
+    charges_stay = charges.all_old_rows(before.charges, _ => false)
+      and charge_counts.all_changes(
+        before.charge_counts,
+        (_, earlier, later) => (later else 0) >= (earlier else 0),
+      )
+    kept_views = tx.keeps_rule("a free view is never handed back", views_stay and charges_stay)
     proved require kept_views
 
     spent_stay = gifts.all_old_rows(before.gifts, gift => gift.spent_at is none)
@@ -230,6 +255,11 @@ pub State is saved_state.Stored {
     proved require kept_record
 
     if not tx.skips_proof {
+      // A charge is never saved without its unlock.
+      proved require if saved_of(before).has_what_was_paid_for() {
+        saved_of(after).has_what_was_paid_for()
+      }
+
       // No check hides a mark that a view needs.
       proved require if checks_are_right(before) { checks_are_right(after) }
 
