@@ -7,7 +7,7 @@ import ./catalog { RunningId, StoryId }
 import ./meter { Charge, History, Mark, Outcome, View }
 import ./month { Month }
 import ./plain_meter {
-  PlainHistory, merge_is_fair, merges_alike, part_merges_alike, part_changes_alike,
+  PlainHistory, merge_is_fair, merge_settles, merges_alike, part_merges_alike, part_changes_alike,
   part_decides_alike, view_settles,
 }
 import ./reader { Reader }
@@ -109,7 +109,7 @@ pub fn merge(edit state: State, month: Month, account: Reader, visitor: Reader) 
     whole_history(state, month, account).counts_fairly(own, theirs, (old state.grouping).contents())
   }
 
-  claim checks_hold_for(state, month, account)
+  claim if checks_hold_for(old state, month, account) { checks_hold_for(state, month, account) }
 
   loaded = load_all_but_charges(state, month, account)
   anonymous = load_whole(state, month, visitor)
@@ -120,16 +120,42 @@ pub fn merge(edit state: State, month: Month, account: Reader, visitor: Reader) 
   proof part_merges_alike(loaded.plain(), own, merged, anonymous.plain(), groups)
   proof merges_alike(own, own, anonymous.plain(), theirs, groups, groups)
   proof merge_is_fair(merged, own, theirs, groups)
-  forget_checks(edit state.checks, month, account)
-}
+  proof merge_settles(merged, own, theirs, groups)
 
-// The visitor's stories may be in running stories that were checked without them.
-fn forget_checks(edit checks: Checks, month: Month, reader: Reader) {
-  claim every key: (Month, Reader, RunningId) {
-    checks.row(key) == if key.0 == month and key.1 == reader { none } else { (old checks).row(key) }
+  // The visitor may bring unlocked stories to running stories that were checked without them. That
+  // doesn't matter in one that's unlocked for the month.
+  unsettled = anonymous.all_open_running(state.grouping).difference(history.running_stories)
+  prove every story: StoryId {
+    if state.grouping.row(story) is some(id) and own.is_settled(story, id) {
+      merged.is_settled(story, id) or unsettled.has(id)
+    }
   }
 
-  _ = checks.remove_range(:under((month, reader)))
+  forget_checks(edit state.checks, month, account, unsettled)
+}
+
+fn forget_checks(edit checks: Checks, month: Month, reader: Reader, running: Set<RunningId>) {
+  claim every key: (Month, Reader, RunningId) {
+    checks.row(key)
+      == if key.0 == month and key.1 == reader and running.has(key.2) {
+        none
+      } else {
+        (old checks).row(key)
+      }
+  }
+
+  for id in running {
+    invariant every key: (Month, Reader, RunningId) {
+      checks.row(key)
+        == if key.0 == month and key.1 == reader and running.has(key.2) and not _rest.has(key.2) {
+          none
+        } else {
+          (old checks).row(key)
+        }
+    }
+
+    checks.remove((month, reader, id))
+  }
 }
 
 fn load_whole(state: State, month: Month, reader: Reader) -> History {

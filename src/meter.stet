@@ -247,7 +247,7 @@ fn History.opens_running(self, running: RunningId?, grouping: Grouping) -> Bool 
   @running_stories.has(id) or @stories.any(story => grouping.get(story) == some(id))
 }
 
-fn History.all_open_running(self, grouping: Grouping) -> Set<RunningId> {
+pub fn History.all_open_running(self, grouping: Grouping) -> Set<RunningId> {
   claim every id: RunningId { result.has(id) == @has_unlocked_running(id, grouping) }
 
   var open = copy @running_stories

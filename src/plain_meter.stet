@@ -428,3 +428,19 @@ pub proof fn view_settles(earlier: PlainHistory, later: PlainHistory, view: View
     }
   }
 }
+
+// A merge only unsettles a story that the visitor has unlocked, in a running story that isn't.
+pub proof fn merge_settles(
+  merged: PlainHistory,
+  own: PlainHistory,
+  other: PlainHistory,
+  groups: Groups,
+) {
+  require merged == own.after_merge(other, groups)
+  claim every story: StoryId {
+    if groups.get(story) is some(running) and own.is_settled(story, running) {
+      merged.is_settled(story, running)
+        or (other.stories.has(story) and not merged.running_stories.has(running))
+    }
+  }
+}
