@@ -93,14 +93,20 @@ those stories' views, `readers` are those who asked for one of them, and a reade
 were refused one. **Other stories still count against the allowance,** and unlock their running
 stories, as they really did. A replay's body may have 1 MiB, or about 20,000 names of 50 bytes.
 
-A reader's 20,000th story is decided about as quickly as their first. But a sign-in goes through all
-that both have read, and so may the next view in a running story, or the one that unlocks it. That
-took under 0.2 s for 20,000 stories, and 1.6 s for 150,000, while other writes waited. The store
-refuses a change of over 64 MiB with 413, which is 120,000 stories at once if an id has 500 bytes.
+A reader's 20,000th story is decided about as quickly as their first, however they came by the rest.
+That's about 0.5 ms, also for an account that 4,000 browsers have signed in to. A large history that
+an older version saved may stay slow until its month ends.
 
-On four cores it decided 20,000 views a second. Replaying 3 million visits by 590,000 readers took
-3 s and 470 MB. A replay may take up to 10 minutes and 4 GiB. One that runs out of memory gets 507,
-as 1.7 million readers do under `STET_MEMORY=1G`, and views carry on.
+A sign-in goes through all that both have read, once, whatever the allowance. So may a reader's first
+view in a running story, or the one that unlocks it. That took under 0.1 s for 20,000 stories, and
+0.7 s for 150,000, while other writes waited. The store refuses a change of over 64 MiB with 413,
+which is 120,000 stories and running stories at once if an id has 500 bytes.
+
+On four cores it decided 12,000 to 17,000 views a second. A replay's time grows in step with the
+month's visits, and with what accounts take on at sign-ins. One reader's 150,000 visits took 0.2 s,
+and 3 million by 600,000 readers took 4 s and 520 MB. A replay may take up to 10 minutes and 4 GiB.
+One that runs out of memory gets 507, as 1.7 million readers do under `STET_MEMORY=1G`, and views
+carry on.
 
 ## What's proved, and what's tested
 The proofs trust the store. They start from a request that has been read, so they take it that the
@@ -150,6 +156,8 @@ Proved about replays:
   reason.
 - A replay that changes nothing has the same `recorded` and `replayed`, and nobody newly or no longer
   walled. That holds for any choice of stories, and even if the clock has been set back.
+- For speed, a replay keeps an index of a long history. Under any policy, each view comes out just as
+  it would without one.
 - As a replay decides each view, a story that's listed as free, as metered or in a running story
   stays so, whatever is turned off.
 
@@ -172,11 +180,15 @@ Only tested:
   reports. The compiler checks that a replay saves nothing.
 - How any replay counts readers and walled readers, and that putting every story in `only` gives the
   same report.
-- The health check, and that a reader's views don't slow down as they read more. Their sign-ins and
-  replays do, and REVIEWS.md says by how much.
+- The health check, on a disk that's full or fails its syncs, a replaced data folder and a damaged
+  file. A read-only disk and one that hangs were only tried by hand.
+- That the free views, gifts and subscription that are shown are what a reader then gets, however the
+  clock is set.
+- That views, sign-ins and replays keep their speed, for each way of coming by a large history.
 - The whole server is compared with a plain model on 1,200 random runs, in which a month may end, and
   links, subscriptions and emergencies run out. In half, audiences and the accounts' allowance change
   too. Replays change any mix of the allowances, the switches and the stories, with and without
   `only`, and every number in their reports is compared.
 - Requests at the same time, crashes and disk faults, in simulation. The scripts in test/ try the
-  largest inputs, a busy day of idempotency keys, a reader of 20,000 stories, and a lack of memory.
+  largest inputs, a busy day of idempotency keys, readers of up to 40,000 stories, and a lack of
+  memory.
