@@ -439,7 +439,6 @@ fn add_charges(edit state: State, month: Month, reader: Reader, charges: [Charge
   if charges.is_empty() { return }
   first = state.charge_count(month, reader)
   for done, charge in charges {
-    invariant only_adds_charges(saved_of(old state), saved_of(state), month, reader)
     invariant every number: Int {
       state.charges.row((month, reader, number))
         == if first <= number < first + done {

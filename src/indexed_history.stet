@@ -164,12 +164,7 @@ fn Index.file_all(edit self, stories: Set<StoryId>, history: History, grouping: 
   claim @adds_to(old self, history, grouping)
   claim every story in stories { @has_filed(story, history, grouping) }
 
-  for story in stories {
-    invariant @adds_to(old self, history, grouping)
-    invariant every it in stories { _rest.has(it) or @has_filed(it, history, grouping) }
-
-    @file(story, history, grouping)
-  }
+  for story in stories { @file(story, history, grouping) }
 }
 
 fn Index.new(history: History, grouping: Grouping) -> Index {
@@ -188,7 +183,6 @@ fn Index.catch_up(edit self, history: History, grouping: Grouping, moves: [Move]
 
   for at in seen..moves.size {
     invariant @fits_but_for(history, grouping, moves, at)
-    invariant @has_touched_enough(history.running_stories)
 
     move = moves[at]
     if move.from is some(running) {

@@ -106,10 +106,7 @@ pub fn History.with_charges(take self, charges: [Charge]) -> History {
   claim identical(result.running_stories, old @running_stories)
   claim result.counted.entry_list() == (old @counted).entry_list() + charges.map(it => it.plain())
 
-  for done, charge in charges {
-    invariant @counted.entry_list()
-      == (old @counted).entry_list() + charges[..done].map(it => it.plain())
-
+  for charge in charges {
     if @counted.has(charge.story) { panic("a story is only charged for once") }
     if not @stories.has(charge.story)
         or (charge.running is some(id) and not @running_stories.has(id)) {

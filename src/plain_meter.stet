@@ -221,13 +221,13 @@ pub proof fn merge_is_fair(
   claim if own.has_what_it_paid_for() { merged.counts_fairly(own, other, groups) }
 
   if own.has_what_it_paid_for() { new_views_are_fair(own, other.counted, groups) }
-  prove merged.counted[own.counted.size..] == own.new_among(other.counted, groups)
 }
 
 proof fn new_views_are_fair(own: PlainHistory, views: [Counted], groups: Groups) {
   require own.has_what_it_paid_for()
   claim own.adds_fairly(own.new_among(views, groups), views, groups)
 
+  // The test that a merge makes is the one that fairness asks for.
   prove every a: Counted, b: Counted { pays_for(a, b, groups) == are_for_the_same(a, b, groups) }
 
   if not views.is_empty() { new_views_are_fair(own, views[..views.size - 1], groups) }

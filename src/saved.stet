@@ -262,7 +262,6 @@ pub proof fn save_keeps_what_was_paid_for(
   claim if saved_of(before).has_what_was_paid_for() { saved_of(after).has_what_was_paid_for() }
 
   other_histories_stand(before, after, month, reader)
-  prove part.plain().has_what_it_paid_for()
   prove if whole_history(before, month, reader).has_what_it_paid_for() {
     whole_history(after, month, reader).has_what_it_paid_for()
   }
