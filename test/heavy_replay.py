@@ -1,6 +1,7 @@
 #!/usr/bin/env python3
-"""One reader asks for all of two large running stories, with one unlocked, and replays stay quick."""
-from service import EDITOR, call, connect, post_all, replay_within, serving, wait_out_a_months_end
+"""One reader asks for all of two large running stories, with one unlocked, and is replayed."""
+from service import EDITOR, call, connect, post_all, replay_within, serving, subscribe
+from service import wait_out_a_months_end
 
 
 def add_stories(count):
@@ -18,7 +19,7 @@ wait_out_a_months_end()
 with serving("subscriber") as server:
     names = add_stories(40_000)
     call(connect(), "POST", "/views", {"account": "heavy", "story": "lead"})
-    call(connect(), "PUT", "/accounts/heavy/subscription", {"until": "9999-01-01T00:00:00Z"})
+    subscribe("heavy")
     post_all("/views", [{"account": "heavy", "story": name} for name in names])
     report = replay_within(1, server)
     assert (report["readers"], views_of(report)) == (1, {"free_view": 1, "subscription": 40_000})

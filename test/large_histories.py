@@ -4,7 +4,7 @@ from collections import defaultdict
 from statistics import median
 
 from service import EDITOR, call, connect, post_all, replay_within, seconds_to_read, serving
-from service import wait_out_a_months_end, within
+from service import subscribe, wait_out_a_months_end, within
 
 SIZE = 6_000
 ALLOWANCE = 1_000
@@ -27,10 +27,6 @@ def in_its_own(number):
 def add_stories(place, **fields):
     stories = [{"name": name, "running_story": place(at)} for at, name in enumerate(STORIES)]
     post_all("/stories", [story | fields for story in stories], EDITOR)
-
-
-def subscribe(account):
-    call(connect(), "PUT", f"/accounts/{account}/subscription", {"until": "9999-01-01T00:00:00Z"})
 
 
 def by_subscribing(place):
@@ -99,7 +95,8 @@ def check_views():
         for account, times in took[kind].items():
             link = {}
             if reason == "gift":
-                link["gift"] = call(connection, "POST", "/accounts/sue/gifts", {"story": story})["code"]
+                gift = call(connection, "POST", "/accounts/sue/gifts", {"story": story})
+                link["gift"] = gift["code"]
             times.append(seconds_to_read(connection, account, story, reason, **link))
 
     def new_story(name, running):

@@ -100,3 +100,7 @@ def seconds_to_read(connection, account, story, reason="subscription", **fields)
     reply = call(connection, "POST", "/views", {"account": account, "story": story} | fields)
     assert reply["reason"] == reason, reply
     return time.perf_counter() - began
+
+
+def subscribe(account):
+    call(connect(), "PUT", f"/accounts/{account}/subscription", {"until": "9999-01-01T00:00:00Z"})

@@ -2,7 +2,8 @@
 """4,000 visitors spend their free views and sign in to one account, whose views stay quick."""
 from statistics import median
 
-from service import EDITOR, call, connect, post_all, seconds_to_read, serving, wait_out_a_months_end
+from service import EDITOR, call, connect, post_all, seconds_to_read, serving, subscribe
+from service import wait_out_a_months_end
 
 stories = [f"s{number}" for number in range(20_000)]
 views = [{"visitor": f"v{at // 5}", "story": story} for at, story in enumerate(stories)]
@@ -26,7 +27,7 @@ with serving("data"):
     call(connect(), "POST", "/running-stories", {"name": "r"}, EDITOR)
     post_all("/stories", [{"name": name} for name in stories + ["unread"]], EDITOR)
     for account in ["uni", "new"]:
-        call(connect(), "PUT", f"/accounts/{account}/subscription", {"until": "9999-01-01T00:00:00Z"})
+        subscribe(account)
     post_all("/views", views)
     post_all("/sign-ins", [{"visitor": view["visitor"], "account": "uni"} for view in views[::5]])
     check_speed("first")
@@ -37,4 +38,5 @@ with serving("data"):
     check_speed("restarted")
     call(connect(), "DELETE", "/accounts/uni/subscription")
     for story, reason in [(stories[12_345], "earlier_unlock"), ("unread", "wall")]:
-        assert call(connect(), "POST", "/views", {"account": "uni", "story": story})["reason"] == reason
+        view = {"account": "uni", "story": story}
+        assert call(connect(), "POST", "/views", view)["reason"] == reason
