@@ -39,6 +39,14 @@ def view_until_a_table_has_a_file(data):
     raise AssertionError("the store wrote no table")
 
 
+def damage(path):
+    contents = bytearray(path.read_bytes())
+    for at in range(0, len(contents), 512):
+        contents[at] ^= 1
+    with open(path, "r+b") as file:
+        file.write(contents)
+
+
 with serving("replaced"):
     assert status_of("POST", "/stories", {"name": "a"}, EDITOR) == 201
     refusals = [view(visitor=""), view(EDITOR), view(story="b"), view(gift="x" * 70_000)]
@@ -55,11 +63,10 @@ with serving("damaged") as server:
     assert health() == 200
     server.terminate()
     server.wait()
-for table in table_files("damaged"):
-    contents = bytearray(table.read_bytes())
-    for at in range(4096, len(contents) * 7 // 10, 512):
-        contents[at] ^= 1
-    table.write_bytes(contents)
+
+# A restart empties the store's cache. It may refuse to start on a damaged file, so that comes after.
 with serving("damaged"):
+    for table in table_files("damaged"):
+        damage(table)
     assert any(view(visitor=visitor) == 500 for visitor in visitors(0))
     assert health() == 503
