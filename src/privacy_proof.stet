@@ -45,17 +45,33 @@ pub fn others_history_is_hidden(
   prove saved_of(state).charged(month_of(now), reader)
     == saved_of(changed).charged(month_of(now), reader)
   prove own == same  // and the replies depend on no other history
+  prove joins_are_recorded(changed) == joins_are_recorded(state)
   prove if checks_hold_for(state, month_of(now), reader) {
     checks_hold_for(changed, month_of(now), reader)
   }
 
   proof if state.story_names.row(name) is some(story) {
     facts = paywall.facts_of(state, reader, story, code, now)
+    prove identical(facts, paywall.facts_of(changed, reader, story, code, now))
     views_alike(own, same, facts, state.grouping.contents(), state.grouping.contents())
   }
 
   first = told(edit state, reader, name, code, now)
   second = told(edit changed, reader, name, code, now)
+
+  // The replies agree, part by part. Without these steps, the proof takes the longer search.
+  prove first.0 == second.0
+  prove if joins_are_recorded(old state) and checks_hold_for(old state, month_of(now), reader) {
+    whole_history(state, month_of(now), reader).counted.size
+      == whole_history(changed, month_of(now), reader).counted.size
+  }
+
+  prove if joins_are_recorded(old state)
+      and checks_hold_for(old state, month_of(now), reader)
+      and first.1 is :decided(one)
+      and second.1 is :decided(two) {
+    one.reason == two.reason and one.gift == two.gift and one.meter.used == two.meter.used
+  }
 
   proof_only(identical(first, second))
 }
