@@ -1,8 +1,8 @@
 import tasks
 import server/scenarios { Reply, day, hour, move_clock }
 import ./helpers {
-  add_running_story, add_stories, change_story, editor, gift_of, guest, member, replay_march,
-  set_allowance, set_audience, set_policy, site, subscribe, with_server,
+  add_running_story, add_stories, change_story, editor, expect_no_change, gift_of, guest, member,
+  replay_march, set_allowance, set_audience, set_policy, site, subscribe, tally, with_server,
 }
 import ./meter { Outcome }
 
@@ -206,5 +206,22 @@ test "views that race a change of audience and of allowance are replayed as they
     expect v.used() + ann.used() == reasons.count(it => it == "free_view")
     report = replay_march()
     expect reasons.all(it => report.int_at("replayed.views.{it}") == 1)
+  })
+}
+
+test "each account that signs in on a browser takes on the story that its gift opened" {
+  with_server(() => {
+    add_stories(["probe"])
+    set_audience("probe", "subscribers")
+    expect v.follows(gift_of("probe"), "probe") == ("gift", "valid")
+    for account in ["ann", "bo"] {
+      expect v.signs_in_as(account) == 0 and member(account).reads("probe") == "earlier_unlock"
+    }
+
+    expect member("cy").reads("probe") == "subscribers_only"
+    expect_no_change(replay_march(), 3, "2 earlier_unlock, 1 gift, 1 subscribers_only, 1 walled")
+    without_links = replay_march(`"gift_links":false`)
+    expect tally(without_links, "replayed") == "4 subscribers_only, 3 walled"
+    expect without_links.int_at("newly_walled") == 2
   })
 }

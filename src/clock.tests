@@ -125,3 +125,26 @@ test "a small step back of the clock takes no unlock away, and brings no emergen
     expect guest("v").reads("b") == "emergency"
   })
 }
+
+fn expect_meter(visitor: Str, remaining: Int, resets_on: Str) {
+  shown = site().get("/meter?visitor={visitor}")
+  expect shown.int_at("remaining") == remaining
+  expect shown.text_at("resets_at") == "{resets_on}T00:00:00.000Z"
+}
+
+test "time stands still through a small step back across a restart, and follows a larger one" {
+  with_server(() => {
+    add_stories(["a", "b"])
+    set_allowance(1)
+    move_clock(until_april + 5s)
+    expect guest("v").reads("a") == "free_view"
+    kill()
+    move_clock(-1 * 30s)
+    start([])
+    expect_meter("v", 0, "2027-05-01")
+    expect guest("v").reads("b") == "wall"
+    move_clock(-1 * 5m)
+    expect_meter("v", 1, "2027-04-01")
+    expect guest("v").reads("b") == "free_view"
+  })
+}

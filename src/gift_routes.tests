@@ -171,3 +171,29 @@ test "whatever fails, a gift isn't spent without unlocking its story" {
     expect guest("ann").used() == 0
   })
 }
+
+// Each link on a page, as its story and whether it's spent.
+fn links_on(page: scenarios.Reply) -> List<(Text, Bool)> {
+  List.filled_by(
+    page.int_at("gifts.size"),
+    at => (page.text_at("gifts.{at}.story"), page.json_at("gifts.{at}.is_spent") == "true"),
+  )
+}
+
+test "a giver's links are listed newest first, in pages, under their stories' latest names" {
+  with_server(() => {
+    add_stories(["a", "b", "c"])
+    subscribe("sue")
+    codes = ["a", "b", "c"].map(story => {
+      site().post("/accounts/sue/gifts", json.object().put("story", story).finish()).text_at("code")
+    })
+
+    expect guest("v").follows(codes[0], "a") == ("gift", "valid")
+    change_story("a", `{"name":"lead"}`)
+    first = site().get("/accounts/sue/gifts?limit=2")
+    last = site().get("/accounts/sue/gifts?limit=2&from={first.text_at("next")}")
+    expect links_on(first) == [("c", false), ("b", false)]
+    expect links_on(last) == [("lead", true)] and last.json_at("next") == "null"
+    expect first.int_at("remaining") == 7 and last.int_at("remaining") == 7
+  })
+}

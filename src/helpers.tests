@@ -3,6 +3,7 @@
 import json
 import server/scenarios { Reply, TestClient, as_user }
 import ./main
+import ./meter { Outcome }
 
 pub fn with_server(scene: fn()) {
   tokens = ["EDITOR_TOKENS=eve:[REDACTED]", "SITE_TOKENS=web:[REDACTED]"]
@@ -59,6 +60,22 @@ pub fn gift_of(story: Str) -> Text {
 pub fn replay_march(policy: Str = "") -> Reply {
   separator = if policy.is_empty() { "" } else { "," }
   editor().post("/replays", `{"month":"2027-03"` + separator + policy + "}")
+}
+
+// One side of a report, without the reasons that have no views, as in "2 wall, 1 walled".
+pub fn tally(report: Reply, side: Str) -> Text {
+  views = Outcome.all.filter_map(reason => {
+    count = report.int_at("{side}.views.{reason.name}")
+    if count == 0 { none } else { some("{count} {reason.name}") }
+  })
+
+  (views + ["{report.int_at("{side}.readers_walled")} walled"]).join(", ")
+}
+
+pub fn expect_no_change(report: Reply, readers: Int, both_sides: Str) {
+  expect report.status() == 200 and report.int_at("readers") == readers
+  expect tally(report, "recorded") == both_sides and tally(report, "replayed") == both_sides
+  expect report.int_at("newly_walled") == 0 and report.int_at("no_longer_walled") == 0
 }
 
 // A reader, as the site names them.

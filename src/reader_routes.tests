@@ -1,8 +1,8 @@
 import tasks
-import server/scenarios { day, hour, move_clock }
+import server/scenarios { day, hour, kill, move_clock, start }
 import ./helpers {
-  add_running_story, add_stories, change_story, gift_of, guest, member, set_allowance, site,
-  with_server,
+  add_running_story, add_stories, change_story, expect_no_change, gift_of, guest, member,
+  replay_march, set_allowance, site, with_server,
 }
 
 with scenarios
@@ -160,5 +160,27 @@ test "two browsers sign in while the account reads, and nothing is lost or count
     }))
 
     expect member("ann").used() == 3
+  })
+}
+
+test "a view that's repeated under its idempotency key after a kill is only counted once" {
+  with_server(() => {
+    add_stories(["a"])
+    (keyed, body) = (site().with_header("idempotency-key", "k"), `{"visitor":"v","story":"a"}`)
+    first = keyed.post("/views", body)
+    expect first.text_at("reason") == "free_view"
+    kill()
+    start([])
+    again = keyed.post("/views", body)
+    expect again.status() == 200 and again.body == first.body
+    expect guest("v").reads("a") == "earlier_unlock"
+    expect_no_change(replay_march(), 1, "1 earlier_unlock, 1 free_view, 0 walled")
+  })
+}
+
+test "a meter needs one reader" {
+  with_server(() => {
+    refused = site().get(each("/meter", "/meter?visitor=v&account=ann"))
+    expect refused.status() == 400 and refused.text_at("error") == "one_reader"
   })
 }

@@ -2,7 +2,7 @@ import tasks
 import server/scenarios { Reply, day, kill, move_clock, start }
 import ./helpers {
   add_running_story, add_stories, change_story, editor, gift_of, guest, member, replay_march,
-  set_allowance, set_policy, with_server,
+  set_allowance, set_policy, tally, with_server,
 }
 
 with scenarios
@@ -74,6 +74,30 @@ test "a saved history keeps the order of its views, which a merge can depend on"
     start([])
     _ = guest("phone").signs_in_as("ann")
     expect member("ann").reads("d") == reason
+    report = replay_march()
+    expect report.json_at("replayed") == report.json_at("recorded")
+  })
+}
+
+test "it keeps that order for the views that its row had no room for" {
+  (order, used, reason) = each((["a", "b", "c"], 41, "free_view"), (["b", "a", "c"], 42, "wall"))
+  with_server(() => {
+    set_allowance(50)
+    add_running_story("storm", ["a"])
+    add_running_story("flood", [])
+    add_stories(["b", "c", "d"])
+    for number in 0..40 {
+      add_stories(["s{number}"])
+      expect guest("v").reads("s{number}") == "free_view"
+    }
+
+    for story in order { expect guest("v").reads(story) == "free_view" }
+    for story in ["a", "c"] { change_story(story, `{"running_story":"flood"}`) }
+    change_story("b", `{"running_story":"storm"}`)
+    set_allowance(42)
+    kill()
+    start([])
+    expect guest("v").signs_in_as("ann") == used and member("ann").reads("d") == reason
     report = replay_march()
     expect report.json_at("replayed") == report.json_at("recorded")
   })
@@ -204,6 +228,26 @@ test "a replay can meter, free or regroup a story" {
 
     expect replay_march(`"stories":[{"name":"typo"}]`).status() == 404
     expect replay_march(`"stories":[{"name":"a"},{"name":"a"}]`).status() == 400
+  })
+}
+
+test "a replay lists a story by any of its names, but only once, and a null access changes nothing" {
+  with_server(() => {
+    set_allowance(0)
+    add_stories(["a"])
+    change_story("a", `{"emergency":{}}`)
+    expect guest("v").reads("a") == "emergency"
+    change_story("a", `{"name":"b"}`)
+    for (access, replayed) in [
+      ("null", "1 emergency, 0 walled"),
+      (`"metered"`, "1 wall, 1 walled"),
+    ] {
+      report = replay_march(`"stories":[{"name":"a","access":` + access + "}]")
+      expect tally(report, "replayed") == replayed
+    }
+
+    refused = replay_march(`"stories":[{"name":"a"},{"name":"b"}]`)
+    expect refused.status() == 400 and refused.text_at("error") == "story_listed_twice"
   })
 }
 

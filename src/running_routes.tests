@@ -69,3 +69,16 @@ test "a change that names an unknown running story does nothing" {
     expect editor().get("/stories/b").status() == 404
   })
 }
+
+test "running stories are listed newest first, in pages of 1 to 200" {
+  with_server(() => {
+    for name in ["storm", "budget", "election"] { add_running_story(name, []) }
+    expect editor().patch("/running-stories/storm", `{"name":"hurricane"}`).status() == 200
+    first = editor().get("/running-stories?limit=2")
+    expect first.json_at("running_stories") == `[{"name":"election"},{"name":"budget"}]`
+    expect editor().get("/running-stories?limit=2&from={first.text_at("next")}").body
+      == `{"running_stories":[{"name":"hurricane"}],"next":null}`
+    expect [1, 200, 0, 201].map(limit => editor().get("/running-stories?limit={limit}").status())
+      == [200, 200, 400, 400]
+  })
+}

@@ -1,9 +1,8 @@
-import server/scenarios { Reply }
+import server/scenarios
 import ./helpers {
-  add_running_story, add_stories, change_story, gift_of, guest, member, replay_march, set_allowance,
-  set_audience, subscribe, with_server,
+  add_running_story, add_stories, change_story, expect_no_change, gift_of, guest, member,
+  replay_march, set_allowance, set_audience, subscribe, tally, with_server,
 }
-import ./meter { Outcome }
 
 with scenarios
 
@@ -23,22 +22,6 @@ fn after_six_views(scene: fn()) {
     expect member("sue").reads("probe") == "subscription"
     scene()
   })
-}
-
-// One side of a report, without the reasons that have no views.
-fn tally(report: Reply, side: Str) -> Text {
-  views = Outcome.all.filter_map(reason => {
-    count = report.int_at("{side}.views.{reason.name}")
-    if count == 0 { none } else { some("{count} {reason.name}") }
-  })
-
-  (views + ["{report.int_at("{side}.readers_walled")} walled"]).join(", ")
-}
-
-fn expect_no_change(report: Reply, readers: Int, both_sides: Str) {
-  expect report.status() == 200 and report.int_at("readers") == readers
-  expect tally(report, "recorded") == both_sides and tally(report, "replayed") == both_sides
-  expect report.int_at("newly_walled") == 0 and report.int_at("no_longer_walled") == 0
 }
 
 test "a replay of one story says how many readers it turned away" {
