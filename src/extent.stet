@@ -45,7 +45,7 @@ pub spec fn History.has_start_of(self, other: History, extent: Extent) -> Bool {
     and has_start_of(@free_reads, other.free_reads, extent.free_reads)
 }
 
-// What this has gained since it was of that extent, and all of its free views, which are few.
+// What this has gained since it was of that extent, and all of its counted views, which are few.
 pub fn History.since(self, extent: Extent) -> History {
   claim result.plain().counted == @plain().counted
   claim every own: History {

@@ -1,10 +1,12 @@
-// Runs the meter on saved histories. A history has no limit, so its row only gains the first few
-// free views and unlocked running stories. Each other story or running story has a mark of its own,
-// and a view loads just the few that it needs. Each later free view is a charge, which a view only
-// has to count. Once a view has been through the marks for a running story, it saves a check, so
-// that the next view there can start from the stories that have joined since.
+// Runs the meter on saved histories. A history has no limit, so it's saved in pieces, and a view
+// loads just the few that it needs:
+// - Its *row* has the first few counted views and unlocked running stories.
+// - Each other story or running story has a *mark* of its own.
+// - The later counted views are its *overflow*, of which a view only needs the size.
+// - A *scan* is a view's going through the marks for a running story. The time of the last is
+//   saved, so that the next view there can start from the stories that have joined since.
 import ./catalog { RunningId, StoryId }
-import ./meter { Charge, History, Mark, Outcome, View }
+import ./meter { CountedView, History, Mark, Outcome, View }
 import ./month { Month }
 import ./plain_meter {
   PlainHistory, merge_is_fair, merge_settles, merges_alike, part_merges_alike, part_changes_alike,
@@ -12,12 +14,12 @@ import ./plain_meter {
 }
 import ./reader { Reader }
 import ./saved {
-  checks_hold_for, edits_just_histories, has_joined, joins_are_recorded, only_adds_charges,
-  only_adds_for, save_keeps_what_was_paid_for, saved_of, whole_history,
+  scans_hold_for, edits_just_histories, has_joined, joins_are_recorded, only_adds_overflow,
+  only_adds_for, save_keeps_form, saved_of, whole_history,
 }
-import ./state { Checks, Marks, Regroupings, RunningMarks, State }
+import ./state { Scans, Marks, Regroupings, RunningMarks, State }
 
-// How many free views and running stories a row takes. One that an older version saved may have
+// How many counted views and running stories a row takes. One that an older version saved may have
 // more.
 const room_in_row = 32
 
@@ -25,7 +27,7 @@ const room_in_row = 32
 pub fn used(state: State, month: Month, reader: Reader) -> Int {
   claim result == whole_history(state, month, reader).counted.size
 
-  state.history_row(month, reader).used() + state.charge_count(month, reader)
+  state.history_row(month, reader).used() + state.overflow_size(month, reader)
 }
 
 pub fn view(edit state: State, month: Month, reader: Reader, facts: View) -> Outcome {
@@ -33,7 +35,7 @@ pub fn view(edit state: State, month: Month, reader: Reader, facts: View) -> Out
   spec groups = (old state.grouping).contents()
 
   claim edits_just_histories(old state, state)
-  claim if saved_of(old state).has_what_was_paid_for() { saved_of(state).has_what_was_paid_for() }
+  claim if saved_of(old state).are_well_formed() { saved_of(state).are_well_formed() }
   claim only_adds_for(old state, state, month, reader)
   claim if result is :gift { facts.has_gift }
   claim if result is (:earlier_unlock | :gift | :free_view) {
@@ -41,24 +43,24 @@ pub fn view(edit state: State, month: Month, reader: Reader, facts: View) -> Out
   }
 
   // It's just as if the whole history had been loaded.
-  claim if joins_are_recorded(old state) and checks_hold_for(old state, month, reader) {
+  claim if joins_are_recorded(old state) and scans_hold_for(old state, month, reader) {
     result == earlier.outcome(facts, groups)
       and whole_history(state, month, reader) == earlier.after_view(facts, groups)
-      and checks_hold_for(state, month, reader)
+      and scans_hold_for(state, month, reader)
   }
 
-  // A reader who's shut out keeps nothing in the running story, so it mustn't be saved as checked.
+  // A reader who's shut out keeps nothing in the running story, so it mustn't be saved as scanned.
   is_shut_out = facts.restriction is not none
     and load_part(state, month, reader, [facts.story], none).shuts_out(facts)
   running = state.grouping.get(facts.story)
   others = if running is some(id) and not is_shut_out {
-    unchecked(state, month, reader, facts, id)
+    unscanned(state, month, reader, facts, id)
   } else {
     []
   }
 
   loaded = load_part(state, month, reader, others + [facts.story], running)
-  asked = less_charges(state, month, reader, facts)
+  asked = less_overflow(state, month, reader, facts)
   prove loaded.plain().stands_in_for(earlier, asked, facts, groups)
   var history = copy loaded
   outcome = history.view(asked, state.grouping)
@@ -79,21 +81,21 @@ pub fn view(edit state: State, month: Month, reader: Reader, facts: View) -> Out
 
   prove later.is_joined(earlier, history.plain(), loaded.counted.size)
   prove is_shut_out == earlier.shuts_out(facts)
-  proof if joins_are_recorded(old state) and checks_hold_for(old state, month, reader) {
+  proof if joins_are_recorded(old state) and scans_hold_for(old state, month, reader) {
     part_changes_alike(loaded.plain(), earlier, later, asked, facts, groups)
     if not is_shut_out { view_settles(earlier, later, facts, groups) }
   }
 
   if running is some(id) and not others.is_empty() {
-    state.checks.put((month, reader, id), state.last_id)
+    state.scans.put((month, reader, id), state.last_id)
   }
 
   outcome
 }
 
-// The view as it's put to a history that was loaded without its charges.
-fn less_charges(state: State, month: Month, reader: Reader, facts: View) -> View {
-  View { ..facts, allowance: max(facts.allowance - state.charge_count(month, reader), 0) }
+// The view as it's put to a history that was loaded without its overflow.
+fn less_overflow(state: State, month: Month, reader: Reader, facts: View) -> View {
+  View { ..facts, allowance: max(facts.allowance - state.overflow_size(month, reader), 0) }
 }
 
 pub fn merge(edit state: State, month: Month, account: Reader, visitor: Reader) {
@@ -101,17 +103,17 @@ pub fn merge(edit state: State, month: Month, account: Reader, visitor: Reader) 
   spec theirs = whole_history(old state, month, visitor)
 
   claim edits_just_histories(old state, state)
-  claim if saved_of(old state).has_what_was_paid_for() { saved_of(state).has_what_was_paid_for() }
+  claim if saved_of(old state).are_well_formed() { saved_of(state).are_well_formed() }
   claim only_adds_for(old state, state, month, account)
   claim whole_history(state, month, account)
     == own.after_merge(theirs, (old state.grouping).contents())
-  claim if own.has_what_it_paid_for() {
+  claim if own.is_well_formed() {
     whole_history(state, month, account).counts_fairly(own, theirs, (old state.grouping).contents())
   }
 
-  claim if checks_hold_for(old state, month, account) { checks_hold_for(state, month, account) }
+  claim if scans_hold_for(old state, month, account) { scans_hold_for(state, month, account) }
 
-  loaded = load_all_but_charges(state, month, account)
+  loaded = load_all_but_overflow(state, month, account)
   anonymous = load_whole(state, month, visitor)
   var history = copy loaded
   history.merge(anonymous, state.grouping)
@@ -122,7 +124,7 @@ pub fn merge(edit state: State, month: Month, account: Reader, visitor: Reader) 
   proof merge_is_fair(merged, own, theirs, groups)
   proof merge_settles(merged, own, theirs, groups)
 
-  // The visitor may bring unlocked stories to running stories that were checked without them. That
+  // The visitor may bring unlocked stories to running stories that were scanned without them. That
   // doesn't matter in one that's unlocked for the month.
   unsettled = anonymous.all_open_running(state.grouping).difference(history.running_stories)
   prove every story: StoryId {
@@ -131,40 +133,40 @@ pub fn merge(edit state: State, month: Month, account: Reader, visitor: Reader) 
     }
   }
 
-  forget_checks(edit state.checks, month, account, unsettled)
+  forget_scans(edit state.scans, month, account, unsettled)
 }
 
-fn forget_checks(edit checks: Checks, month: Month, reader: Reader, running: Set<RunningId>) {
+fn forget_scans(edit scans: Scans, month: Month, reader: Reader, running: Set<RunningId>) {
   claim every key: (Month, Reader, RunningId) {
-    checks.row(key)
+    scans.row(key)
       == if key.0 == month and key.1 == reader and running.has(key.2) {
         none
       } else {
-        (old checks).row(key)
+        (old scans).row(key)
       }
   }
 
   for id in running {
     invariant every key: (Month, Reader, RunningId) {
-      checks.row(key)
+      scans.row(key)
         == if key.0 == month and key.1 == reader and running.has(key.2) and not _rest.has(key.2) {
           none
         } else {
-          (old checks).row(key)
+          (old scans).row(key)
         }
     }
 
-    checks.remove((month, reader, id))
+    scans.remove((month, reader, id))
   }
 }
 
 fn load_whole(state: State, month: Month, reader: Reader) -> History {
   claim result.plain() == whole_history(state, month, reader)
 
-  load_all_but_charges(state, month, reader).with_charges(all_charges(state, month, reader))
+  load_all_but_overflow(state, month, reader).with_counted(load_overflow(state, month, reader))
 }
 
-fn load_all_but_charges(state: State, month: Month, reader: Reader) -> History {
+fn load_all_but_overflow(state: State, month: Month, reader: Reader) -> History {
   claim result.plain()
     == PlainHistory { ..whole_history(state, month, reader), counted: result.plain().counted }
   claim saved_of(state).row(month, reader).is_row_of(result)
@@ -174,15 +176,17 @@ fn load_all_but_charges(state: State, month: Month, reader: Reader) -> History {
     .with_marks(marks, all_running_marks(state.running_marks, month, reader))
 }
 
-fn all_charges(state: State, month: Month, reader: Reader) -> List<Charge> {
-  claim result.map(it => it.plain()) == saved_of(state).charged(month, reader)
+fn load_overflow(state: State, month: Month, reader: Reader) -> List<CountedView> {
+  claim result.map(it => it.plain()) == saved_of(state).overflow_of(month, reader)
 
-  var found = List<Charge>()
-  for number in 0..state.charge_count(month, reader) {
+  var found = List<CountedView>()
+  for number in 0..state.overflow_size(month, reader) {
     invariant found.size == number
-    invariant every at, it in found { state.charges.row((month, reader, at)) == some(it) }
+    invariant every at, it in found { state.overflow.row((month, reader, at)) == some(it) }
 
-    found.push(state.charges.get((month, reader, number)) else panic("a charge is never removed"))
+    found.push(
+      state.overflow.get((month, reader, number)) else panic("a counted view is never removed")
+    )
   }
 
   found
@@ -269,8 +273,8 @@ fn load_part(
 }
 
 // The other stories whose marks may matter to this view, of a story in `running`. Those that were
-// in it at the last check only matter to the view that first unlocks it.
-fn unchecked(
+// in it at the last scan only matter to the view that first unlocks it.
+fn unscanned(
   state: State,
   month: Month,
   reader: Reader,
@@ -280,7 +284,7 @@ fn unchecked(
   spec whole = whole_history(state, month, reader)
 
   proved require state.grouping.row(facts.story) == some(running)
-  claim if joins_are_recorded(state) and checks_hold_for(state, month, reader) {
+  claim if joins_are_recorded(state) and scans_hold_for(state, month, reader) {
     every story: StoryId {
       if state.grouping.row(story) == some(running)
           and state.marks.row((month, reader, story)) is not none {
@@ -289,12 +293,12 @@ fn unchecked(
     }
   }
 
-  checked = state.checks.get((month, reader, running)) else 0
-  newcomers = joined_since(state, month, reader, running, checked)
-  if checked == 0 { return newcomers }
+  scanned = state.scans.get((month, reader, running)) else 0
+  newcomers = joined_since(state, month, reader, running, scanned)
+  if scanned == 0 { return newcomers }
   part = load_part(state, month, reader, newcomers + [facts.story], running)
-  asked = less_charges(state, month, reader, facts)
-  proof if checks_hold_for(state, month, reader) {
+  asked = less_overflow(state, month, reader, facts)
+  proof if scans_hold_for(state, month, reader) {
     part_decides_alike(part.plain(), whole, asked, facts, state.grouping.contents())
   }
 
@@ -378,14 +382,14 @@ fn save(edit state: State, month: Month, reader: Reader, loaded: History, histor
   proved require history.includes(loaded)
   proved require history.counted.entry_list().starts_with(loaded.counted.entry_list())
   claim edits_just_histories(old state, state)
-  claim if saved_of(old state).has_what_was_paid_for() { saved_of(state).has_what_was_paid_for() }
-  claim only_adds_for(old state, state, month, reader) and identical(state.checks, old state.checks)
+  claim if saved_of(old state).are_well_formed() { saved_of(state).are_well_formed() }
+  claim only_adds_for(old state, state, month, reader) and identical(state.scans, old state.scans)
   claim whole_history(state, month, reader)
     .is_joined(whole_history(old state, month, reader), history.plain(), loaded.counted.size)
 
   earlier = state.history_row(month, reader)
   has_room = history.used() + history.running_stories.size <= room_in_row
-    and state.charge_count(month, reader) == 0
+    and state.overflow_size(month, reader) == 0
   row = if has_room { earlier.with_counts_of(history) } else { copy earlier }
   if row != earlier { state.histories.put((month, reader), copy row) }
 
@@ -396,7 +400,7 @@ fn save(edit state: State, month: Month, reader: Reader, loaded: History, histor
   add_marks(edit state.marks, month, reader, unlocked, Mark { is_unlocked: true })
   free_reads = history.free_reads.difference(loaded.free_reads)
   add_marks(edit state.marks, month, reader, free_reads, Mark { is_free_read: true })
-  add_charges(edit state, month, reader, history.charges_from(row.used()))
+  add_overflow(edit state, month, reader, history.counted_from(row.used()))
   prove every id: RunningId {
     saved_of(state).row(month, reader).running_stories.has(id) == row.running_stories.has(id)
   }
@@ -420,38 +424,39 @@ fn save(edit state: State, month: Month, reader: Reader, loaded: History, histor
   }
 
   prove saved_of(state).row(month, reader).counted.entry_list() == row.counted.entry_list()
-  prove saved_of(state).charged(month, reader)
-    == saved_of(old state).charged(month, reader) + history.counted.entry_list()[row.counted.size..]
-  proof save_keeps_what_was_paid_for(old state, state, month, reader, history, loaded.counted.size)
+  prove saved_of(state).overflow_of(month, reader)
+    == saved_of(old state).overflow_of(month, reader)
+      + history.counted.entry_list()[row.counted.size..]
+  proof save_keeps_form(old state, state, month, reader, history, loaded.counted.size)
 }
 
-fn add_charges(edit state: State, month: Month, reader: Reader, charges: [Charge]) {
+fn add_overflow(edit state: State, month: Month, reader: Reader, views: [CountedView]) {
   claim identical(state, State {
     ..old state,
-    charges: state.charges,
-    charge_counts: state.charge_counts,
+    overflow: state.overflow,
+    overflow_sizes: state.overflow_sizes,
   })
 
-  claim only_adds_charges(saved_of(old state), saved_of(state), month, reader)
-  claim saved_of(state).charged(month, reader)
-    == saved_of(old state).charged(month, reader) + charges.map(it => it.plain())
+  claim only_adds_overflow(saved_of(old state), saved_of(state), month, reader)
+  claim saved_of(state).overflow_of(month, reader)
+    == saved_of(old state).overflow_of(month, reader) + views.map(it => it.plain())
 
-  if charges.is_empty() { return }
-  first = state.charge_count(month, reader)
-  for done, charge in charges {
+  if views.is_empty() { return }
+  first = state.overflow_size(month, reader)
+  for done, counted in views {
     invariant every number: Int {
-      state.charges.row((month, reader, number))
+      state.overflow.row((month, reader, number))
         == if first <= number < first + done {
-          some(charges[number - first])
+          some(views[number - first])
         } else {
-          (old state.charges).row((month, reader, number))
+          (old state.overflow).row((month, reader, number))
         }
     }
 
-    state.charges.insert((month, reader, first + done), charge)
+    state.overflow.insert((month, reader, first + done), counted)
   }
 
-  state.charge_counts.put((month, reader), first + charges.size)
+  state.overflow_sizes.put((month, reader), first + views.size)
 }
 
 fn add_running_marks(

@@ -4,7 +4,7 @@ part extent, indexed_history
 import server/store
 import ./audience { Restriction }
 import ./catalog { Grouping, RunningId, StoryId }
-import ./plain_meter { Counted, PlainHistory, keeps_alike }
+import ./plain_meter { PlainCountedView, PlainHistory, keeps_alike }
 
 // The limit keeps a visitor's free views few enough to go through at each sign-in.
 pub type Allowance = Int where 0 <= it <= 1_000
@@ -38,7 +38,7 @@ pub type History {
   pub readonly stories: Set<StoryId> = Set(),
   pub readonly running_stories: Set<RunningId> = Set(),
 
-  // The stories that cost a free view, with the running story that each was in then.
+  // The counted views: each story that cost a free view, and the running story that it was in then.
   pub readonly counted: Map<StoryId, RunningId?> = Map(),
 
   // The stories that were opened in an emergency or as a subscriber, which doesn't unlock them.
@@ -66,10 +66,12 @@ pub fn Mark.joined_to(self, earlier: Mark?) -> Mark {
   }
 }
 
-// A free view, and the running story that its story was in then.
-pub data Charge { story: StoryId, running: RunningId? }
+// A story that cost a free view, and the running story that it was in then.
+pub data CountedView { story: StoryId, running: RunningId? }
 
-pub spec fn Charge.plain(self) -> Counted { Counted { key: @story, value: @running } }
+pub spec fn CountedView.plain(self) -> PlainCountedView {
+  PlainCountedView { key: @story, value: @running }
+}
 
 pub fn History.with_marks(
   take self,
@@ -100,31 +102,30 @@ pub fn History.with_marks(
   self
 }
 
-// This with more free views, whose stories and running stories it already has.
-pub fn History.with_charges(take self, charges: [Charge]) -> History {
+// This with more counted views, whose stories and running stories it already has.
+pub fn History.with_counted(take self, views: [CountedView]) -> History {
   claim identical(result.stories, old @stories) and identical(result.free_reads, old @free_reads)
   claim identical(result.running_stories, old @running_stories)
-  claim result.counted.entry_list() == (old @counted).entry_list() + charges.map(it => it.plain())
+  claim result.counted.entry_list() == (old @counted).entry_list() + views.map(it => it.plain())
 
-  for charge in charges {
-    if @counted.has(charge.story) { panic("a story is only charged for once") }
-    if not @stories.has(charge.story)
-        or (charge.running is some(id) and not @running_stories.has(id)) {
-      panic("what a free view bought stays unlocked")
+  for view in views {
+    if @counted.has(view.story) { panic("a story is only counted once") }
+    if not @stories.has(view.story) or (view.running is some(id) and not @running_stories.has(id)) {
+      panic("a counted view stays unlocked")
     }
 
-    @counted[charge.story] = charge.running
+    @counted[view.story] = view.running
   }
 
   self
 }
 
-// The free views from this position on.
-pub fn History.charges_from(self, start: Size) -> List<Charge> {
+// The counted views from this position on.
+pub fn History.counted_from(self, start: Size) -> List<CountedView> {
   proved require start <= @counted.size
   claim result.map(it => it.plain()) == @counted.entry_list()[start..]
 
-  @counted.entry_list()[start..].map(it => Charge { story: it.key, running: it.value })
+  @counted.entry_list()[start..].map(it => CountedView { story: it.key, running: it.value })
 }
 
 // Whether `loaded` is this with some marks added.
@@ -132,7 +133,8 @@ pub spec fn History.is_row_of(self, loaded: History) -> Bool {
   identical(loaded.counted, @counted) and loaded.includes(self)
 }
 
-// This with the free views and running stories of a later history, and none of its other stories.
+// This with the counted views and running stories of a later history, and none of its other
+// stories.
 pub fn History.with_counts_of(self, later: History) -> History {
   claim every story: StoryId {
     result.stories.has(story) == (@stories.has(story) or later.counted.has(story))
@@ -179,7 +181,7 @@ pub spec fn History.includes(self, other: History) -> Bool {
     and (every running in other.running_stories { @running_stories.has(running) })
 }
 
-// Whether a visitor's free view of `story`, which was in `running` then, bought something that this
+// Whether a visitor's view of `story`, which was in `running` then, unlocked something that this
 // history doesn't have.
 spec fn History.lacks(self, story: StoryId, running: RunningId?, grouping: Grouping) -> Bool {
   not @has_unlocked(story, grouping) and not @has_unlocked_running(running, grouping)
@@ -219,7 +221,7 @@ pub spec fn History.refunds_nothing(
 // Whether that merge counted nothing twice. A view is only added if the visitor spent it, on
 // something that's new to the account, and not for a running story that has a view already. A
 // view is for both the running story that its story was in then, and the one that it's in now.
-pub spec fn History.charges_once(self, own: History, other: History, grouping: Grouping) -> Bool {
+pub spec fn History.counts_once(self, own: History, other: History, grouping: Grouping) -> Bool {
   every added, running in @counted {
     if not own.counted.has(added) {
       other.counted.get(added) == some(running)
@@ -438,7 +440,7 @@ pub fn History.merge(edit self, other: History, grouping: Grouping) {
   }
 
   // No story is counted twice, and signing in doesn't win views back.
-  claim @charges_once(old self, other, grouping)
+  claim @counts_once(old self, other, grouping)
   claim @refunds_nothing(old self, other, grouping)
   claim @counted.size >= old @counted.size
 
@@ -540,8 +542,8 @@ spec fn History.shares_just(
   }
 }
 
-// Whether this history already has what one of a visitor's free views bought.
-fn History.has_bought(
+// Whether this history already has what one of a visitor's counted views unlocked.
+fn History.covers(
   self,
   story: StoryId,
   other: History,
@@ -559,8 +561,8 @@ fn History.has_bought(
     or (grouping.get(story) is some(now) and open.has(now))
 }
 
-// Takes in all that a visitor has. Each of their free views is counted here too, unless it bought
-// something that this history already has. `open` says which of their running stories this has too.
+// Takes in all that a visitor has. Each of their counted views is counted here too, unless this
+// history already has what it unlocked. `open` says which of their running stories this has too.
 fn History.pool_with(edit self, other: History, take open: Set<RunningId>, grouping: Grouping) {
   proved require @shares_just(open, other, grouping)
 
@@ -572,7 +574,7 @@ fn History.pool_with(edit self, other: History, take open: Set<RunningId>, group
   }
 
   // No story is counted twice, and signing in doesn't win views back.
-  claim @charges_once(old self, other, grouping)
+  claim @counts_once(old self, other, grouping)
   claim @refunds_nothing(old self, other, grouping)
   claim @counted.size >= old @counted.size
 
@@ -583,7 +585,7 @@ fn History.pool_with(edit self, other: History, take open: Set<RunningId>, group
   spec own = @plain()
   spec views = other.counted.entry_list()
   spec var done = 0
-  spec var added: List<Counted> = []
+  spec var added: List<PlainCountedView> = []
   for story, running in other.counted {
     // So far, this is `own` and the views in `added`.
     invariant 0 <= done <= views.size and _rest.entry_list() == views[done..]
@@ -599,7 +601,7 @@ fn History.pool_with(edit self, other: History, take open: Set<RunningId>, group
     }
 
     invariant @shares_just(open, other, grouping)
-    invariant @charges_once(old self, other, grouping)
+    invariant @counts_once(old self, other, grouping)
     invariant every held in @stories {
       (old @stories).has(held) or (@counted.has(held) and not (old @counted).has(held))
     }
@@ -617,7 +619,7 @@ fn History.pool_with(edit self, other: History, take open: Set<RunningId>, group
     }
 
     spec done += 1
-    if @has_bought(story, other, open, grouping) { continue }
+    if @covers(story, other, open, grouping) { continue }
     @unlock(story, running)
     @counted[story] = running
     if running is some(id) { open.add(id) }

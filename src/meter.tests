@@ -50,7 +50,7 @@ test "two stories that share a running story count as one, whoever read which, i
   expect own.used() == if do_share { 1 } else { 2 }
 }
 
-test "a story that moved between two running stories pays for both, if it was read first" {
+test "a story that moved between two running stories covers both, if it was read first" {
   for (order, used) in [([0, 1, 2], 1), ([1, 0, 2], 2)] {
     var own = History()
     own.merge(history_of(order, grouping_of([1, 0, 0])), grouping_of([2, 1, 2]))

@@ -111,7 +111,7 @@ fn Model.audience_of(self, article: Article) -> Audience {
   if @trial.has_audiences { @audiences[Int(article)] } else { :everyone }
 }
 
-fn Model.has_paid(self, person: Person) -> Bool {
+fn Model.is_subscribed(self, person: Person) -> Bool {
   person is :signed_in(account) and @is_before(@paid_until[Int(account)])
 }
 
@@ -119,7 +119,7 @@ pub fn Model.is_in_audience(self, person: Person, article: Article) -> Bool {
   match @audience_of(article) {
     :everyone => true
     :accounts => person is :signed_in(_)
-    :subscribers => @has_paid(person)
+    :subscribers => @is_subscribed(person)
   }
 }
 
@@ -172,7 +172,7 @@ fn Model.reason(self, person: Person, article: Article, has_gift: Bool) -> Text 
     return "{@audience_of(article).name}_only"
   }
 
-  if @has_paid(person) { return "subscription" }
+  if @is_subscribed(person) { return "subscription" }
   if @is_unlocked(person, article) { return "earlier_unlock" }
   if has_gift and @trial.has_links { return "gift" }
   if @used(person) < @allowance_of(person) { "free_view" } else { "wall" }

@@ -6,7 +6,7 @@ import ./meter { Outcome }
 import ./month { Month, month_of }
 import ./plain_meter { Groups, PlainHistory, empty_history, merges_alike, views_alike }
 import ./reader { Reader, account, visitor }
-import ./saved { checks_are_right, has_joined, only_adds_for, other_histories_stand, whole_history }
+import ./saved { scans_are_right, has_joined, only_adds_for, other_histories_stand, whole_history }
 import ./selection { Selection }
 import ./state { Regroupings, State }
 import ./visit { RecordedSignIn, RecordedView, Visit }
@@ -123,11 +123,11 @@ pub spec fn is_on_record(state: State) -> Bool {
 
 pub proof fn new_state_is_on_record() { claim is_on_record(State {}) }
 
-// Versions that made no checks kept the grouping on record too, so their data has right checks.
-pub proof fn older_data_has_right_checks(state: State) {
+// Versions that made no scans kept the grouping on record too, so their data has right scans.
+pub proof fn older_data_has_right_scans(state: State) {
   require state.last_id >= 0 and state.grouping.contents() == past_of(state).groups(state.last_id)
-  require every key: (Month, Reader, RunningId) { state.checks.row(key) is none }
-  claim checks_are_right(state)
+  require every key: (Month, Reader, RunningId) { state.scans.row(key) is none }
+  claim scans_are_right(state)
 
   prove every story: StoryId {
     if state.grouping.row(story) is some(running) {

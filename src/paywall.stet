@@ -9,8 +9,8 @@ import ./past { is_on_record, records, sign_in_is_on_record, view_is_on_record }
 import ./plain_meter { PlainHistory }
 import ./reader { Reader, account, visitor }
 import ./saved {
-  checks_are_right, checks_hold_for, joins_are_recorded, only_adds_for, saved_of,
-  visit_keeps_checks, whole_history,
+  scans_are_right, scans_hold_for, joins_are_recorded, only_adds_for, saved_of, visit_keeps_scans,
+  whole_history,
 }
 import ./state { State }
 import ./visit { RecordedSignIn, RecordedView }
@@ -27,8 +27,8 @@ spec fn is_in_emergency(state: State, story: StoryId, now: Moment) -> Bool {
     and if emergency.until is some(until) { now < until }
 }
 
-spec fn has_paid(state: State, reader: Reader, now: Moment) -> Bool {
-  reader.is_account and state.subscriptions.row(reader.id) is some(paid) and now < paid
+spec fn is_subscribed(state: State, reader: Reader, now: Moment) -> Bool {
+  reader.is_account and state.subscriptions.row(reader.id) is some(until) and now < until
 }
 
 spec fn own_allowance(state: State, reader: Reader) -> Allowance {
@@ -40,7 +40,7 @@ spec fn own_allowance(state: State, reader: Reader) -> Allowance {
 spec fn restriction_on(state: State, reader: Reader, story: StoryId, now: Moment) -> Restriction? {
   audience = state.stories.row(story)?.audience
   if audience is some(:accounts) and not reader.is_account { return :accounts_only }
-  if audience is some(:subscribers) and not has_paid(state, reader, now) {
+  if audience is some(:subscribers) and not is_subscribed(state, reader, now) {
     return :subscribers_only
   }
 
@@ -51,7 +51,7 @@ spec fn restriction_on(state: State, reader: Reader, story: StoryId, now: Moment
 spec fn can_open(state: State, reader: Reader, story: StoryId, now: Moment) -> Bool {
   history = saved_history(state, reader, now)
   is_in_emergency(state, story, now)
-    or has_paid(state, reader, now)
+    or is_subscribed(state, reader, now)
     or (history.opens(story, state.grouping.contents())
       and (restriction_on(state, reader, story, now) is none or history.has_read(story)))
 }
@@ -75,7 +75,7 @@ pub spec fn facts_of(
     story,
     allowance: own_allowance(state, reader),
     is_free: is_in_emergency(state, story, now),
-    is_subscriber: has_paid(state, reader, now),
+    is_subscriber: is_subscribed(state, reader, now),
     has_gift: is_good_gift(state, code, story, now),
     restriction: restriction_on(state, reader, story, now),
   }
@@ -89,9 +89,8 @@ pub fn view(edit state: State, reader: Reader, story: StoryId, code: Str?, now: 
   spec restriction = restriction_on(old state, reader, story, now)
   spec needs_view = not could_open and not had_gift
 
-  // This is so of every reader, since each change keeps `checks_are_right` true.
-  spec is_sound =
-    joins_are_recorded(old state) and checks_hold_for(old state, month_of(now), reader)
+  // This is so of every reader, since each change keeps `scans_are_right` true.
+  spec is_sound = joins_are_recorded(old state) and scans_hold_for(old state, month_of(now), reader)
 
   // A reader is refused exactly when they have no way in.
   claim if is_sound {
@@ -162,8 +161,8 @@ pub fn view(edit state: State, reader: Reader, story: StoryId, code: Str?, now: 
   }
 
   claim only_adds_for(old state, state, month_of(now), reader)
-  claim if checks_are_right(old state) { checks_are_right(state) }
-  claim if saved_of(old state).has_what_was_paid_for() { saved_of(state).has_what_was_paid_for() }
+  claim if scans_are_right(old state) { scans_are_right(state) }
+  claim if saved_of(old state).are_well_formed() { saved_of(state).are_well_formed() }
 
   // The visit is recorded as it happened.
   claim (old state.visits).row((month_of(now), state.last_id)) is none
@@ -172,7 +171,7 @@ pub fn view(edit state: State, reader: Reader, story: StoryId, code: Str?, now: 
     and recorded.facts.story == story
     and recorded.outcome == result.outcome
     and records(old state, state, month_of(now), :view(recorded))
-  claim if checks_are_right(old state) and is_on_record(old state) { is_on_record(state) }
+  claim if scans_are_right(old state) and is_on_record(old state) { is_on_record(state) }
 
   month = month_of(now)
   link = if code is some(given) { state.gifts.get(given) } else { none }
@@ -199,9 +198,9 @@ pub fn view(edit state: State, reader: Reader, story: StoryId, code: Str?, now: 
   viewed = RecordedView { reader, facts, gift_code, outcome, visitors_allowance }
   spec entry = viewed
   state.record(month, :view(viewed))
-  proof if checks_are_right(old state) {
+  proof if scans_are_right(old state) {
     prove is_sound
-    visit_keeps_checks(old state, state, month, reader)
+    visit_keeps_scans(old state, state, month, reader)
     view_is_on_record(old state, state, month, entry)
   }
 
@@ -222,15 +221,15 @@ pub fn sign_in(edit state: State, visitor_id: Str, account_id: Str, now: Moment)
   claim saved_history(state, account(account_id), now) == own.after_merge(anonymous, groups)
 
   // No story is counted twice, and no view is handed back. Each change keeps the condition true.
-  claim if saved_of(old state).has_what_was_paid_for() {
+  claim if saved_of(old state).are_well_formed() {
     saved_history(state, account(account_id), now).counts_fairly(own, anonymous, groups)
   }
 
   claim saved_history(state, account(account_id), now).counted.size >= own.counted.size
 
   claim only_adds_for(old state, state, month_of(now), account(account_id))
-  claim if checks_are_right(old state) { checks_are_right(state) }
-  claim if saved_of(old state).has_what_was_paid_for() { saved_of(state).has_what_was_paid_for() }
+  claim if scans_are_right(old state) { scans_are_right(state) }
+  claim if saved_of(old state).are_well_formed() { saved_of(state).are_well_formed() }
 
   // The visit is recorded as it happened.
   claim (old state.visits).row((month_of(now), state.last_id)) is none
@@ -238,13 +237,13 @@ pub fn sign_in(edit state: State, visitor_id: Str, account_id: Str, now: Moment)
     and recorded.visitor_id == visitor_id
     and recorded.account_id == account_id
     and records(old state, state, month_of(now), :sign_in(recorded))
-  claim if checks_are_right(old state) and is_on_record(old state) { is_on_record(state) }
+  claim if scans_are_right(old state) and is_on_record(old state) { is_on_record(state) }
 
   month = month_of(now)
   histories.merge(edit state, month, account(account_id), visitor(visitor_id))
   state.record(month, :sign_in(RecordedSignIn { visitor_id, account_id }))
-  proof if checks_are_right(old state) {
-    visit_keeps_checks(old state, state, month, account(account_id))
+  proof if scans_are_right(old state) {
+    visit_keeps_scans(old state, state, month, account(account_id))
   }
 
   proof sign_in_is_on_record(old state, state, month, RecordedSignIn { visitor_id, account_id })

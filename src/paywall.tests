@@ -24,7 +24,7 @@ fn split_off_shelters() {
   change_story("shelters", `{"emergency":null,"running_story":null}`)
 }
 
-test "a story that was read in an emergency is kept once its running story is paid for" {
+test "a story that was read in an emergency is kept once a free view opens its running story" {
   with_storm(() => {
     v = guest("v")
     expect v.reads("shelters") == "emergency" and v.used() == 0

@@ -5,14 +5,14 @@ import ./meter { Outcome, View }
 
 pub type Groups = SpecMap<StoryId, RunningId>
 
-// A story that cost a free view, and the running story that it was in then.
-pub type Counted = MapEntry<StoryId, RunningId?>
+// An entry of `History.counted`: a story that cost a free view, and its running story at the time.
+pub type PlainCountedView = MapEntry<StoryId, RunningId?>
 
 // `counted` is a list, since a merge depends on the order of the visitor's views.
 pub spec data PlainHistory {
   stories: SpecSet<StoryId>,
   running_stories: SpecSet<RunningId>,
-  counted: List<Counted>,
+  counted: List<PlainCountedView>,
   free_reads: SpecSet<StoryId>,
 }
 
@@ -84,15 +84,15 @@ pub spec fn PlainHistory.after_view(self, view: View, groups: Groups) -> PlainHi
       @running_stories
     },
     counted: if outcome is :free_view {
-      @counted + [Counted { key: view.story, value: running }]
+      @counted + [PlainCountedView { key: view.story, value: running }]
     } else {
       @counted
     },
   }
 }
 
-// Whether counting `earlier` has already paid for `later`.
-pub spec fn pays_for(earlier: Counted, later: Counted, groups: Groups) -> Bool {
+// Whether `later` needn't be counted once `earlier` is.
+pub spec fn covers(earlier: PlainCountedView, later: PlainCountedView, groups: Groups) -> Bool {
   running_now = groups.get(later.key)
   earlier.key == later.key
     or (later.value is not none
@@ -101,14 +101,18 @@ pub spec fn pays_for(earlier: Counted, later: Counted, groups: Groups) -> Bool {
       and (earlier.value == running_now or groups.get(earlier.key) == running_now))
 }
 
-// Those of a visitor's free views that a merge adds to this history.
-pub spec fn PlainHistory.new_among(self, views: [Counted], groups: Groups) -> [Counted] {
+// Those of a visitor's counted views that a merge adds to this history.
+pub spec fn PlainHistory.new_among(
+  self,
+  views: [PlainCountedView],
+  groups: Groups,
+) -> [PlainCountedView] {
   last = views.last() else return []
   added = @new_among(views[..views.size - 1], groups)
-  is_paid_for = @opens(last.key, groups)
+  is_covered = @opens(last.key, groups)
     or @opens_running(last.value, groups)
-    or any earlier in added { pays_for(earlier, last, groups) }
-  if is_paid_for { added } else { added + [last] }
+    or any earlier in added { covers(earlier, last, groups) }
+  if is_covered { added } else { added + [last] }
 }
 
 // The running stories that these stories are in.
@@ -162,20 +166,20 @@ pub spec fn PlainHistory.after_merge(self, other: PlainHistory, groups: Groups) 
   @pooled_with(other, groups).keeping_open_reads(groups)
 }
 
-// Whether all that the free views bought is unlocked.
-pub spec fn PlainHistory.has_what_it_paid_for(self) -> Bool {
+// Whether each counted view's story and running story are unlocked, as they are in any `History`.
+pub spec fn PlainHistory.is_well_formed(self) -> Bool {
   opaque
   every view in @counted {
     @stories.has(view.key) and if view.value is some(id) { @running_stories.has(id) }
   }
 }
 
-spec fn PlainHistory.lacks(self, view: Counted, groups: Groups) -> Bool {
+spec fn PlainHistory.lacks(self, view: PlainCountedView, groups: Groups) -> Bool {
   not @opens(view.key, groups) and not @opens_running(view.value, groups)
 }
 
 // A view is for its story, the running story that it was in then, and the one that it's in now.
-spec fn are_for_the_same(a: Counted, b: Counted, groups: Groups) -> Bool {
+spec fn are_for_the_same(a: PlainCountedView, b: PlainCountedView, groups: Groups) -> Bool {
   a.key == b.key or any id: RunningId {
     (a.value == some(id) or groups.get(a.key) == some(id))
       and (b.value == some(id) or groups.get(b.key) == some(id))
@@ -183,7 +187,7 @@ spec fn are_for_the_same(a: Counted, b: Counted, groups: Groups) -> Bool {
 }
 
 // Whether merging `other` into `own` to make this handed no view back, and counted nothing twice.
-// It's what History.refunds_nothing and History.charges_once say, for histories that are saved.
+// It's what History.refunds_nothing and History.counts_once say, for histories that are saved.
 pub spec fn PlainHistory.counts_fairly(
   self,
   own: PlainHistory,
@@ -196,7 +200,12 @@ pub spec fn PlainHistory.counts_fairly(
     and own.adds_fairly(@counted[own.counted.size..], other.counted, groups)
 }
 
-spec fn PlainHistory.adds_fairly(self, added: [Counted], views: [Counted], groups: Groups) -> Bool {
+spec fn PlainHistory.adds_fairly(
+  self,
+  added: [PlainCountedView],
+  views: [PlainCountedView],
+  groups: Groups,
+) -> Bool {
   (every view in views {
     if @lacks(view, groups) {
       any it in added { are_for_the_same(it, view, groups) }
@@ -218,17 +227,19 @@ pub proof fn merge_is_fair(
   groups: Groups,
 ) {
   require merged == own.after_merge(other, groups)
-  claim if own.has_what_it_paid_for() { merged.counts_fairly(own, other, groups) }
+  claim if own.is_well_formed() { merged.counts_fairly(own, other, groups) }
 
-  if own.has_what_it_paid_for() { new_views_are_fair(own, other.counted, groups) }
+  if own.is_well_formed() { new_views_are_fair(own, other.counted, groups) }
 }
 
-proof fn new_views_are_fair(own: PlainHistory, views: [Counted], groups: Groups) {
-  require own.has_what_it_paid_for()
+proof fn new_views_are_fair(own: PlainHistory, views: [PlainCountedView], groups: Groups) {
+  require own.is_well_formed()
   claim own.adds_fairly(own.new_among(views, groups), views, groups)
 
   // The test that a merge makes is the one that fairness asks for.
-  prove every a: Counted, b: Counted { pays_for(a, b, groups) == are_for_the_same(a, b, groups) }
+  prove every a: PlainCountedView, b: PlainCountedView {
+    covers(a, b, groups) == are_for_the_same(a, b, groups)
+  }
 
   if not views.is_empty() { new_views_are_fair(own, views[..views.size - 1], groups) }
 }
@@ -274,7 +285,7 @@ pub proof fn keeps_alike(a: PlainHistory, b: PlainHistory, a_groups: Groups, b_g
 proof fn adds_alike(
   a: PlainHistory,
   b: PlainHistory,
-  views: [Counted],
+  views: [PlainCountedView],
   a_groups: Groups,
   b_groups: Groups,
 ) {
@@ -307,7 +318,7 @@ pub spec fn PlainHistory.agrees_on(self, whole: PlainHistory, story: StoryId) ->
 }
 
 // Whether this is a part of `whole` that has the view's story and its running story, and `asked` is
-// the view with an allowance that makes up for the free views that it lacks.
+// the view with an allowance that makes up for the counted views that it lacks.
 pub spec fn PlainHistory.stands_in_for(
   self,
   whole: PlainHistory,
@@ -324,7 +335,7 @@ pub spec fn PlainHistory.stands_in_for(
     and (@counted.size < asked.allowance) == (whole.counted.size < view.allowance)
 }
 
-// Whether this is `earlier` with all that's in `part`, whose free views are new from `start` on.
+// Whether this is `earlier` with all that's in `part`, whose counted views are new from `start` on.
 pub spec fn PlainHistory.is_joined(
   self,
   earlier: PlainHistory,
@@ -344,7 +355,7 @@ pub spec fn PlainHistory.is_joined(
     }
 }
 
-// A merge makes the same changes to a part of a history that only lacks free views.
+// A merge makes the same changes to a part of a history that only lacks counted views.
 pub proof fn part_merges_alike(
   part: PlainHistory,
   whole: PlainHistory,

@@ -22,11 +22,11 @@ pub fn others_history_is_hidden(
   history: History,
   marked: (StoryId, Mark),
   marked_running: RunningId,
-  charged: (Int, Charge),
-  charge_count: Size,
-  checked: (RunningId, Int),
+  counted: (Int, CountedView),
+  overflow_size: Size,
+  scanned: (RunningId, Int),
 ) -> ProofOnly<Bool> fails nothing {
-  claim if joins_are_recorded(old state) and checks_hold_for(old state, month_of(now), reader) {
+  claim if joins_are_recorded(old state) and scans_hold_for(old state, month_of(now), reader) {
     result
   }
 
@@ -37,17 +37,17 @@ pub fn others_history_is_hidden(
   changed.histories.put((month, other), history)
   changed.marks.put((month, other, marked.0), marked.1)
   changed.running_marks.put((month, other, marked_running), ())
-  changed.charges.put((month, other, charged.0), charged.1)
-  changed.charge_counts.put((month, other), charge_count)
-  changed.checks.put((month, other, checked.0), checked.1)
+  changed.overflow.put((month, other, counted.0), counted.1)
+  changed.overflow_sizes.put((month, other), overflow_size)
+  changed.scans.put((month, other, scanned.0), scanned.1)
   spec (own, same) =
     (whole_history(state, month_of(now), reader), whole_history(changed, month_of(now), reader))
-  prove saved_of(state).charged(month_of(now), reader)
-    == saved_of(changed).charged(month_of(now), reader)
+  prove saved_of(state).overflow_of(month_of(now), reader)
+    == saved_of(changed).overflow_of(month_of(now), reader)
   prove own == same  // and the replies depend on no other history
   prove joins_are_recorded(changed) == joins_are_recorded(state)
-  prove if checks_hold_for(state, month_of(now), reader) {
-    checks_hold_for(changed, month_of(now), reader)
+  prove if scans_hold_for(state, month_of(now), reader) {
+    scans_hold_for(changed, month_of(now), reader)
   }
 
   proof if state.story_names.row(name) is some(story) {
@@ -61,13 +61,13 @@ pub fn others_history_is_hidden(
 
   // The replies agree, part by part. Without these steps, the proof takes the longer search.
   prove first.0 == second.0
-  prove if joins_are_recorded(old state) and checks_hold_for(old state, month_of(now), reader) {
+  prove if joins_are_recorded(old state) and scans_hold_for(old state, month_of(now), reader) {
     whole_history(state, month_of(now), reader).counted.size
       == whole_history(changed, month_of(now), reader).counted.size
   }
 
   prove if joins_are_recorded(old state)
-      and checks_hold_for(old state, month_of(now), reader)
+      and scans_hold_for(old state, month_of(now), reader)
       and first.1 is :decided(one)
       and second.1 is :decided(two) {
     one.reason == two.reason and one.gift == two.gift and one.meter.used == two.meter.used

@@ -8,12 +8,12 @@ import server/verbs { Verbs }
 import ./catalog { Name, RunningId, StoryId }
 import ./gift { GiftStatus }
 import ./histories
-import ./meter { Charge, History, Mark, Outcome }
+import ./meter { CountedView, History, Mark, Outcome }
 import ./month { Month, end_of, month_of }
 import ./paywall
 import ./plain_meter { views_alike }
 import ./reader { AccountId, Reader, VisitorId, account, visitor }
-import ./saved { checks_hold_for, joins_are_recorded, saved_of, whole_history }
+import ./saved { scans_hold_for, joins_are_recorded, saved_of, whole_history }
 import ./state { State, database }
 
 pub fn add_routes(edit router: http.Router<Text>) {

@@ -81,7 +81,7 @@ test "a running story is counted once, even if it's split up before the sign-in"
   })
 }
 
-test "a running story isn't charged again to an account whose story was moved into it" {
+test "a running story isn't counted again for an account whose story was moved into it" {
   with_server(() => {
     set_allowance(2)
     add_stories(["tremor", "budget"])

@@ -1,19 +1,19 @@
-// What the saved rows, marks, charges and checks add up to, for proofs alone. Every change keeps
-// `checks_are_right` true, and from that a view is proved to load all the marks that matter.
+// What the saved rows, marks, overflow and scans add up to, for proofs alone. Every change keeps
+// `scans_are_right` true, and from that a view is proved to load all the marks that matter.
 import server/store
 import ./catalog { Grouping, RunningId, StoryId }
-import ./meter { Charge, History, Mark }
+import ./meter { CountedView, History, Mark }
 import ./month { Month }
-import ./plain_meter { Counted, PlainHistory }
+import ./plain_meter { PlainCountedView, PlainHistory }
 import ./reader { Reader }
-import ./state { ChargeCounts, Charges, Marks, Regroupings, RunningMarks, State }
+import ./state { OverflowSizes, Overflow, Marks, Regroupings, RunningMarks, State }
 
 pub spec data Saved {
   histories: store.Table<(Month, Reader), History, store.OnDisk>,
   marks: Marks,
   running_marks: RunningMarks,
-  charges: Charges,
-  charge_counts: ChargeCounts,
+  overflow: Overflow,
+  overflow_sizes: OverflowSizes,
 }
 
 pub spec fn saved_of(state: State) -> Saved {
@@ -21,8 +21,8 @@ pub spec fn saved_of(state: State) -> Saved {
     histories: state.histories,
     marks: state.marks,
     running_marks: state.running_marks,
-    charges: state.charges,
-    charge_counts: state.charge_counts,
+    overflow: state.overflow,
+    overflow_sizes: state.overflow_sizes,
   }
 }
 
@@ -56,26 +56,26 @@ spec fn Saved.marked_running(self, month: Month, reader: Reader) -> SpecSet<Runn
   SpecSet.of(keys.filter(key => key.0 == month and key.1 == reader).map(key => key.2))
 }
 
-pub spec fn Saved.charge_count(self, month: Month, reader: Reader) -> Size {
-  @charge_counts.row((month, reader)) else 0
+pub spec fn Saved.overflow_size(self, month: Month, reader: Reader) -> Size {
+  @overflow_sizes.row((month, reader)) else 0
 }
 
 // Each number below the count has a row, so the default is never used.
-pub spec fn Saved.charge(self, month: Month, reader: Reader, number: Int) -> Counted {
-  found = if 0 <= number <= Int.max_value() { @charges.row((month, reader, number)) } else { none }
-  (found else Charge { story: StoryId(0), running: none }).plain()
+pub spec fn Saved.overflow_at(self, month: Month, reader: Reader, number: Int) -> PlainCountedView {
+  found = if 0 <= number <= Int.max_value() { @overflow.row((month, reader, number)) } else { none }
+  (found else CountedView { story: StoryId(0), running: none }).plain()
 }
 
-pub spec fn Saved.charged(self, month: Month, reader: Reader) -> [Counted] {
+pub spec fn Saved.overflow_of(self, month: Month, reader: Reader) -> [PlainCountedView] {
   opaque
 
-  claim result.size == @charge_count(month, reader)
-  claim every number, it in result { it == @charge(month, reader, number) }
+  claim result.size == @overflow_size(month, reader)
+  claim every number, it in result { it == @overflow_at(month, reader, number) }
 
-  range_list(0, @charge_count(month, reader)).map(number => @charge(month, reader, number))
+  range_list(0, @overflow_size(month, reader)).map(number => @overflow_at(month, reader, number))
 }
 
-// A reader's whole history, which is their row and all of their marks and charges.
+// A reader's whole history, which is their row and all of their marks and overflow.
 pub spec fn Saved.whole(self, month: Month, reader: Reader) -> PlainHistory {
   opaque
 
@@ -95,12 +95,12 @@ pub spec fn Saved.whole(self, month: Month, reader: Reader) -> PlainHistory {
         or @running_marks.row((month, reader, id)) is not none)
   }
 
-  claim result.counted == @row(month, reader).counted.entry_list() + @charged(month, reader)
+  claim result.counted == @row(month, reader).counted.entry_list() + @overflow_of(month, reader)
 
   row = @row(month, reader).plain()
   marked = @marked(month, reader)
   PlainHistory {
-    counted: row.counted + @charged(month, reader),
+    counted: row.counted + @overflow_of(month, reader),
     running_stories: row.running_stories.union(@marked_running(month, reader)),
     stories: row.stories.union(marked.filter(story => @mark(month, reader, story).is_unlocked)),
     free_reads: row.free_reads.union(
@@ -113,27 +113,27 @@ pub spec fn whole_history(state: State, month: Month, reader: Reader) -> PlainHi
   saved_of(state).whole(month, reader)
 }
 
-pub spec fn Saved.has_what_was_paid_for(self) -> Bool {
+pub spec fn Saved.are_well_formed(self) -> Bool {
   opaque
-  every month: Month, reader: Reader { @whole(month, reader).has_what_it_paid_for() }
+  every month: Month, reader: Reader { @whole(month, reader).is_well_formed() }
 }
 
 // That covers a new store, and one that an older version saved.
-pub proof fn rows_have_what_was_paid_for(saved: Saved) {
-  require every key: (Month, Reader) { saved.charge_counts.row(key) is none }
-  claim saved.has_what_was_paid_for()
+pub proof fn rows_are_well_formed(saved: Saved) {
+  require every key: (Month, Reader) { saved.overflow_sizes.row(key) is none }
+  claim saved.are_well_formed()
 }
 
-// Whether nothing has changed but histories, marks, charges and checks.
+// Whether nothing has changed but histories, marks, overflow and scans.
 pub spec fn edits_just_histories(before: State, after: State) -> Bool {
   identical(after, State {
     ..before,
     histories: after.histories,
     marks: after.marks,
     running_marks: after.running_marks,
-    charges: after.charges,
-    charge_counts: after.charge_counts,
-    checks: after.checks,
+    overflow: after.overflow,
+    overflow_sizes: after.overflow_sizes,
+    scans: after.scans,
   })
 }
 
@@ -147,9 +147,9 @@ pub spec fn only_adds_for(before: State, after: State, month: Month, reader: Rea
     and (every story, _ in earlier.counted { later.counted.has(story) })
     and only_adds_marks(saved_of(before), saved_of(after), month, reader)
     and only_adds_running_marks(before.running_marks, after.running_marks, month, reader)
-    and only_adds_charges(saved_of(before), saved_of(after), month, reader)
+    and only_adds_overflow(saved_of(before), saved_of(after), month, reader)
     and every key: (Month, Reader, RunningId) {
-      (key.0 == month and key.1 == reader) or after.checks.row(key) == before.checks.row(key)
+      (key.0 == month and key.1 == reader) or after.scans.row(key) == before.scans.row(key)
     }
 }
 
@@ -179,12 +179,12 @@ spec fn only_adds_running_marks(
   }
 }
 
-pub spec fn only_adds_charges(before: Saved, after: Saved, month: Month, reader: Reader) -> Bool {
-  after.charge_counts.differs_only_at(before.charge_counts, (month, reader))
-    and after.charge_count(month, reader) >= before.charge_count(month, reader)
+pub spec fn only_adds_overflow(before: Saved, after: Saved, month: Month, reader: Reader) -> Bool {
+  after.overflow_sizes.differs_only_at(before.overflow_sizes, (month, reader))
+    and after.overflow_size(month, reader) >= before.overflow_size(month, reader)
     and every key: (Month, Reader, Int) {
-      after.charges.row(key) == before.charges.row(key)
-        or (key.0 == month and key.1 == reader and before.charges.row(key) is none)
+      after.overflow.row(key) == before.overflow.row(key)
+        or (key.0 == month and key.1 == reader and before.overflow.row(key) is none)
     }
 }
 
@@ -213,27 +213,27 @@ pub spec fn joins_are_recorded(state: State) -> Bool {
 }
 
 // Whether each story in a running story is settled for this reader, or has joined since their
-// check.
-pub spec fn checks_hold_for(state: State, month: Month, reader: Reader) -> Bool {
+// scan.
+pub spec fn scans_hold_for(state: State, month: Month, reader: Reader) -> Bool {
   (every running: RunningId {
-    if state.checks.row((month, reader, running)) is some(number) { number <= state.last_id }
+    if state.scans.row((month, reader, running)) is some(number) { number <= state.last_id }
   })
     and every story: StoryId {
       if state.grouping.row(story) is some(running)
-          and state.checks.row((month, reader, running)) is some(number) {
+          and state.scans.row((month, reader, running)) is some(number) {
         whole_history(state, month, reader).is_settled(story, running)
           or has_joined(state.regroupings, story, running, number)
       }
     }
 }
 
-pub spec fn checks_are_right(state: State) -> Bool {
+pub spec fn scans_are_right(state: State) -> Bool {
   opaque
   joins_are_recorded(state)
-    and every month: Month, reader: Reader { checks_hold_for(state, month, reader) }
+    and every month: Month, reader: Reader { scans_hold_for(state, month, reader) }
 }
 
-pub proof fn new_state_has_right_checks() { claim checks_are_right(State {}) }
+pub proof fn new_state_has_right_scans() { claim scans_are_right(State {}) }
 
 pub proof fn other_histories_stand(before: State, after: State, month: Month, reader: Reader) {
   require only_adds_for(before, after, month, reader)
@@ -244,11 +244,12 @@ pub proof fn other_histories_stand(before: State, after: State, month: Month, re
 
   prove every its_month: Month, other: Reader {
     (its_month == month and other == reader)
-      or saved_of(after).charged(its_month, other) == saved_of(before).charged(its_month, other)
+      or saved_of(after).overflow_of(its_month, other)
+        == saved_of(before).overflow_of(its_month, other)
   }
 }
 
-pub proof fn save_keeps_what_was_paid_for(
+pub proof fn save_keeps_form(
   before: State,
   after: State,
   month: Month,
@@ -259,20 +260,20 @@ pub proof fn save_keeps_what_was_paid_for(
   require only_adds_for(before, after, month, reader)
   require whole_history(after, month, reader)
     .is_joined(whole_history(before, month, reader), part.plain(), start)
-  claim if saved_of(before).has_what_was_paid_for() { saved_of(after).has_what_was_paid_for() }
+  claim if saved_of(before).are_well_formed() { saved_of(after).are_well_formed() }
 
   other_histories_stand(before, after, month, reader)
-  prove if whole_history(before, month, reader).has_what_it_paid_for() {
-    whole_history(after, month, reader).has_what_it_paid_for()
+  prove if whole_history(before, month, reader).is_well_formed() {
+    whole_history(after, month, reader).is_well_formed()
   }
 }
 
-pub proof fn visit_keeps_checks(before: State, after: State, month: Month, reader: Reader) {
+pub proof fn visit_keeps_scans(before: State, after: State, month: Month, reader: Reader) {
   require only_adds_for(before, after, month, reader) and after.last_id >= before.last_id
   require identical(after.grouping, before.grouping)
     and identical(after.regroupings, before.regroupings)
-  require checks_are_right(before) and checks_hold_for(after, month, reader)
-  claim checks_are_right(after)
+  require scans_are_right(before) and scans_hold_for(after, month, reader)
+  claim scans_are_right(after)
 
   other_histories_stand(before, after, month, reader)
 }

@@ -7,11 +7,11 @@ import server/store
 import ./catalog { Grouping, RunningId, RunningStory, Story, StoryId, regroup }
 import ./clock { SteadyClock }
 import ./gift { Gift }
-import ./meter { Allowance, Charge, History, Mark }
+import ./meter { Allowance, CountedView, History, Mark }
 import ./month { Month, month_of }
 import ./past { earlier_events_stand, is_on_record, past_of }
 import ./reader { Reader, account }
-import ./saved { checks_are_right, saved_of, whole_history }
+import ./saved { scans_are_right, saved_of, whole_history }
 import ./visit { Regrouping, Visit }
 
 pub type GiftDays = Int where 1 <= it <= 3650
@@ -52,14 +52,14 @@ pub RegroupingIndexes is store.Indexes<Int, Regrouping> {
 
 pub type Marks = store.Table<(Month, Reader, StoryId), Mark, store.OnDisk>
 
-// The unlocked running stories and the free views that a history's row had no room for. A reader's
-// charges are numbered from 0.
+// The unlocked running stories and the counted views that a history's row had no room for. The
+// views in a reader's overflow are numbered from 0.
 pub type RunningMarks = store.Table<(Month, Reader, RunningId), (), store.OnDisk>
-pub type Charges = store.Table<(Month, Reader, Int), Charge, store.OnDisk>
-pub type ChargeCounts = store.Table<(Month, Reader), Size, store.OnDisk>
+pub type Overflow = store.Table<(Month, Reader, Int), CountedView, store.OnDisk>
+pub type OverflowSizes = store.Table<(Month, Reader), Size, store.OnDisk>
 
-// `last_id` as it was when a view last went through a reader's marks for a running story.
-pub type Checks = store.Table<(Month, Reader, RunningId), Int, store.OnDisk>
+// `last_id` as it was when a view last scanned a reader's marks for a running story.
+pub type Scans = store.Table<(Month, Reader, RunningId), Int, store.OnDisk>
 pub type Regroupings = store.Table<Int, Regrouping, store.InMemory, RegroupingIndexes>
 
 pub type State {
@@ -74,22 +74,27 @@ pub type State {
   pub histories: store.Table<(Month, Reader), History, store.OnDisk> = store.Table(),
   pub marks: Marks = store.Table(),
   pub running_marks: RunningMarks = store.Table(),
-  pub charges: Charges = store.Table(),
-  pub charge_counts: ChargeCounts = store.Table(),
-  pub checks: Checks = store.Table(),
+  pub overflow: Overflow = store.Table(),
+  pub overflow_sizes: OverflowSizes = store.Table(),
+  pub scans: Scans = store.Table(),
   pub visits: store.Table<(Month, Int), Visit, store.OnDisk> = store.Table(),
   pub regroupings: Regroupings = store.Table(),
   pub last_id: Int = 0,
   pub clock: SteadyClock = SteadyClock {},
 }
 
-pub State is store.Tables
+// These are saved under the names that they first had.
+pub State is store.Tables {
+  overflow as "charges"
+  overflow_sizes as "charge_counts"
+  scans as "checks"
+}
 
 pub const database = saved_state.Database<State>.new()
 
 // Returns a number that's greater than any that it has returned before.
 pub fn State.next_id(edit self) -> Int {
-  claim if checks_are_right(old self) { checks_are_right(self) }
+  claim if scans_are_right(old self) { scans_are_right(self) }
   claim if is_on_record(old self) { is_on_record(self) }
 
   @last_id += 1
@@ -98,7 +103,7 @@ pub fn State.next_id(edit self) -> Int {
 
 // Returns the time of this change. A read gets the same from `clock.at`.
 pub fn State.tick(edit self) -> Moment {
-  claim if checks_are_right(old self) { checks_are_right(self) }
+  claim if scans_are_right(old self) { scans_are_right(self) }
   claim if is_on_record(old self) { is_on_record(self) }
 
   @clock.latest = @clock.at(Clock.now())
@@ -123,7 +128,7 @@ pub fn State.running_story(self, id: RunningId) -> RunningStory {
 }
 
 pub fn State.regroup(edit self, story: StoryId, running: RunningId?) {
-  claim if checks_are_right(old self) { checks_are_right(self) }
+  claim if scans_are_right(old self) { scans_are_right(self) }
   claim if is_on_record(old self) { is_on_record(self) } by {
     earlier_events_stand(past_of(old self), past_of(self), old @last_id)
   }
@@ -155,10 +160,10 @@ pub fn State.history_row(self, month: Month, reader: Reader) -> History {
   @histories.get((month, reader)) else History()
 }
 
-pub fn State.charge_count(self, month: Month, reader: Reader) -> Size {
-  claim result == saved_of(self).charge_count(month, reader)
+pub fn State.overflow_size(self, month: Month, reader: Reader) -> Size {
+  claim result == saved_of(self).overflow_size(month, reader)
 
-  @charge_counts.get((month, reader)) else 0
+  @overflow_sizes.get((month, reader)) else 0
 }
 
 pub State is saved_state.Stored {
@@ -176,9 +181,9 @@ pub State is saved_state.Stored {
       histories,
       marks,
       running_marks,
-      charges,
-      charge_counts,
-      checks: _,
+      overflow,
+      overflow_sizes,
+      scans: _,
       visits,
       regroupings,
       last_id: _,
@@ -217,12 +222,12 @@ pub State is saved_state.Stored {
       new_history is some(later) and earlier.counted.all((story, _) => later.counted.has(story))
     })
 
-    charges_stay = charges.all_old_rows(before.charges, _ => false)
-      and charge_counts.all_changes(
-        before.charge_counts,
+    overflow_stays = overflow.all_old_rows(before.overflow, _ => false)
+      and overflow_sizes.all_changes(
+        before.overflow_sizes,
         (_, earlier, later) => (later else 0) >= (earlier else 0),
       )
-    kept_views = tx.keeps_rule("a free view is never handed back", views_stay and charges_stay)
+    kept_views = tx.keeps_rule("a free view is never handed back", views_stay and overflow_stays)
     proved require kept_views
 
     spent_stay = gifts.all_old_rows(before.gifts, gift => gift.spent_at is none)
@@ -255,16 +260,14 @@ pub State is saved_state.Stored {
     proved require kept_record
 
     if not tx.skips_proof {
-      // A charge is never saved without its unlock.
-      proved require if saved_of(before).has_what_was_paid_for() {
-        saved_of(after).has_what_was_paid_for()
-      }
+      // A counted view is never saved without its unlock.
+      proved require if saved_of(before).are_well_formed() { saved_of(after).are_well_formed() }
 
-      // No check hides a mark that a view needs.
-      proved require if checks_are_right(before) { checks_are_right(after) }
+      // No scan hides a mark that a view needs.
+      proved require if scans_are_right(before) { scans_are_right(after) }
 
       // Whatever changes a grouping, a history or a spent gift records that, for replays to find.
-      proved require if checks_are_right(before) and is_on_record(before) { is_on_record(after) }
+      proved require if scans_are_right(before) and is_on_record(before) { is_on_record(after) }
     }
   }
 }

@@ -31,8 +31,12 @@ fn is_allowed(make_edit: fn(edit State)) -> Bool {
   before.histories.insert(key, history_with([1]))
   before.marks.insert(mark_key, Mark { is_unlocked: true, is_free_read: true })
   before.running_marks.insert((key.0, key.1, RunningId(11)), ())
-  before.charges.insert((key.0, key.1, 0), Charge { story: StoryId(3), running: RunningId(11) })
-  before.charge_counts.insert(key, 1)
+  before.overflow.insert((key.0, key.1, 0), CountedView {
+    story: StoryId(3),
+    running: RunningId(11),
+  })
+
+  before.overflow_sizes.insert(key, 1)
   before.policy.gift_days = 1
   before.subscriptions.insert("bo", Moment.epoch() + 1h)
   before.subscriptions.insert("lapsed", Moment.epoch())
@@ -73,9 +77,9 @@ test "a story's unlock or free read is never forgotten" {
 
 test "a free view is never handed back" {
   expect not is_allowed(state => state.histories.put(key, history_with([1], has_gift: true)))
-  expect not is_allowed(state => state.charges.remove((key.0, key.1, 0)))
-  expect not is_allowed(state => state.charge_counts.put(key, 0))
-  expect not is_allowed(state => state.charge_counts.remove(key))
+  expect not is_allowed(state => state.overflow.remove((key.0, key.1, 0)))
+  expect not is_allowed(state => state.overflow_sizes.put(key, 0))
+  expect not is_allowed(state => state.overflow_sizes.remove(key))
 }
 
 test "a gift is only spent once" {

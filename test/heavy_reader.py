@@ -36,7 +36,7 @@ def check_sign_in():
 
 
 def check_refusals():
-    """A refusal saves no check, so it mustn't need one: not even after a sign-in drops them all."""
+    """A refusal saves no scan, so it mustn't need one: not even after a sign-in drops them all."""
     connection = connect()
     probe = {"name": "probe", "running_story": "unlocked", "audience": "subscribers"}
     call(connection, "POST", "/stories", probe, EDITOR)
