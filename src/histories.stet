@@ -14,8 +14,8 @@ import ./plain_meter {
 }
 import ./reader { Reader }
 import ./saved {
-  scans_hold_for, edits_just_histories, has_joined, joins_are_recorded, only_adds_overflow,
-  only_adds_for, save_keeps_form, saved_of, whole_history,
+  scans_hold_for, edits_just_histories, has_joined, is_after, joins_are_recorded,
+  only_adds_overflow, only_adds_for, save_keeps_form, saved_of, whole_history,
 }
 import ./state { Scans, Marks, Regroupings, RunningMarks, State }
 
@@ -27,7 +27,7 @@ const room_in_row = 32
 pub fn used(state: State, month: Month, reader: Reader) -> Int {
   claim result == whole_history(state, month, reader).counted.size
 
-  state.history_row(month, reader).used() + state.overflow_size(month, reader)
+  state.history_row(month, reader).counted.size + state.overflow_size(month, reader)
 }
 
 pub fn view(edit state: State, month: Month, reader: Reader, facts: View) -> Outcome {
@@ -49,22 +49,11 @@ pub fn view(edit state: State, month: Month, reader: Reader, facts: View) -> Out
       and scans_hold_for(state, month, reader)
   }
 
-  // A reader who's shut out keeps nothing in the running story, so it mustn't be saved as scanned.
-  is_shut_out = facts.restriction is not none
-    and load_part(state, month, reader, [facts.story], none).shuts_out(facts)
-  running = state.grouping.get(facts.story)
-  others = if running is some(id) and not is_shut_out {
-    unscanned(state, month, reader, facts, id)
-  } else {
-    []
-  }
-
-  loaded = load_part(state, month, reader, others + [facts.story], running)
-  asked = less_overflow(state, month, reader, facts)
-  prove loaded.plain().stands_in_for(earlier, asked, facts, groups)
-  var history = copy loaded
-  outcome = history.view(asked, state.grouping)
-  if history != loaded { save(edit state, month, reader, loaded, history) }
+  var loaded = load_story(state, month, reader, facts.story)
+  scanned = scan(state, month, reader, facts, edit loaded)
+  var history = copy loaded.history
+  outcome = history.view(facts, state.grouping, unloaded: loaded.overflow_size)
+  if history != loaded.history { save(edit state, month, reader, loaded, history) }
   spec later = whole_history(state, month, reader)
   prove every id: RunningId {
     later.running_stories.has(id)
@@ -79,23 +68,15 @@ pub fn view(edit state: State, month: Month, reader: Reader, facts: View) -> Out
     later.free_reads.has(story) == (earlier.free_reads.has(story) or history.free_reads.has(story))
   }
 
-  prove later.is_joined(earlier, history.plain(), loaded.counted.size)
-  prove is_shut_out == earlier.shuts_out(facts)
+  prove later.is_joined(earlier, history.plain(), loaded.history.counted.size)
   proof if joins_are_recorded(old state) and scans_hold_for(old state, month, reader) {
-    part_changes_alike(loaded.plain(), earlier, later, asked, facts, groups)
-    if not is_shut_out { view_settles(earlier, later, facts, groups) }
+    asked = facts.after_using(loaded.overflow_size)
+    part_changes_alike(loaded.history.plain(), earlier, later, asked, facts, groups)
+    if not earlier.shuts_out(facts) { view_settles(earlier, later, facts, groups) }
   }
 
-  if running is some(id) and not others.is_empty() {
-    state.scans.put((month, reader, id), state.last_id)
-  }
-
+  if scanned is some(running) { state.scans.put((month, reader, running), state.last_id) }
   outcome
-}
-
-// The view as it's put to a history that was loaded without its overflow.
-fn less_overflow(state: State, month: Month, reader: Reader, facts: View) -> View {
-  View { ..facts, allowance: max(facts.allowance - state.overflow_size(month, reader), 0) }
 }
 
 pub fn merge(edit state: State, month: Month, account: Reader, visitor: Reader) {
@@ -115,11 +96,11 @@ pub fn merge(edit state: State, month: Month, account: Reader, visitor: Reader) 
 
   loaded = load_all_but_overflow(state, month, account)
   anonymous = load_whole(state, month, visitor)
-  var history = copy loaded
+  var history = copy loaded.history
   history.merge(anonymous, state.grouping)
   save(edit state, month, account, loaded, history)
   spec (merged, groups) = (whole_history(state, month, account), state.grouping.contents())
-  proof part_merges_alike(loaded.plain(), own, merged, anonymous.plain(), groups)
+  proof part_merges_alike(loaded.history.plain(), own, merged, anonymous.plain(), groups)
   proof merges_alike(own, own, anonymous.plain(), theirs, groups, groups)
   proof merge_is_fair(merged, own, theirs, groups)
   proof merge_settles(merged, own, theirs, groups)
@@ -160,20 +141,81 @@ fn forget_scans(edit scans: Scans, month: Month, reader: Reader, running: Set<Ru
   }
 }
 
+// As much of a saved history as has been loaded.
+data Loaded {
+  row: History,
+  history: History,  // the row, with the marks that have been loaded
+  overflow_size: Size,
+}
+
+spec fn Loaded.is_from(self, state: State, month: Month, reader: Reader) -> Bool {
+  identical(@row, saved_of(state).row(month, reader))
+    and @overflow_size == saved_of(state).overflow_size(month, reader)
+    and @row.is_row_of(@history)
+    and @history.plain().is_part_of(whole_history(state, month, reader))
+}
+
+fn load_row(state: State, month: Month, reader: Reader) -> Loaded {
+  row = state.history_row(month, reader)
+  Loaded { row, history: row, overflow_size: state.overflow_size(month, reader) }
+}
+
+// Loads the row, and the marks of just this story and its running story.
+fn load_story(state: State, month: Month, reader: Reader, story: StoryId) -> Loaded {
+  spec whole = whole_history(state, month, reader)
+
+  claim result.is_from(state, month, reader) and result.history.plain().agrees_on(whole, story)
+  claim if state.grouping.row(story) is some(id) {
+    result.history.running_stories.has(id) == whole.running_stories.has(id)
+  }
+
+  var running_marks = Set<RunningId>()
+  if state.grouping.get(story) is some(id) and state.running_marks.has((month, reader, id)) {
+    running_marks.add(id)
+  }
+
+  var loaded = load_row(state, month, reader)
+  loaded.history.add_marks(marks_of(state.marks, month, reader, [story]), running_marks)
+  loaded
+}
+
+// Loads the marks of these stories as well.
+fn load_more(state: State, month: Month, reader: Reader, stories: [StoryId], edit loaded: Loaded) {
+  spec whole = whole_history(state, month, reader)
+
+  proved require loaded.is_from(state, month, reader)
+  claim loaded.is_from(state, month, reader)
+  claim every id: RunningId {
+    loaded.history.running_stories.has(id) == (old loaded).history.running_stories.has(id)
+  }
+
+  claim every story: StoryId {
+    if stories.has(story) or (old loaded).history.plain().agrees_on(whole, story) {
+      loaded.history.plain().agrees_on(whole, story)
+    }
+  }
+
+  loaded.history.add_marks(marks_of(state.marks, month, reader, stories), Set())
+}
+
+fn load_all_but_overflow(state: State, month: Month, reader: Reader) -> Loaded {
+  claim result.is_from(state, month, reader)
+  claim result.history.plain() == PlainHistory {
+    ..whole_history(state, month, reader),
+    counted: result.history.plain().counted,
+  }
+
+  var loaded = load_row(state, month, reader)
+  marks = all_marks(state.marks, month, reader)
+  loaded.history.add_marks(marks, all_running_marks(state.running_marks, month, reader))
+  loaded
+}
+
 fn load_whole(state: State, month: Month, reader: Reader) -> History {
   claim result.plain() == whole_history(state, month, reader)
 
-  load_all_but_overflow(state, month, reader).with_counted(load_overflow(state, month, reader))
-}
-
-fn load_all_but_overflow(state: State, month: Month, reader: Reader) -> History {
-  claim result.plain()
-    == PlainHistory { ..whole_history(state, month, reader), counted: result.plain().counted }
-  claim saved_of(state).row(month, reader).is_row_of(result)
-
-  marks = all_marks(state.marks, month, reader)
-  state.history_row(month, reader)
-    .with_marks(marks, all_running_marks(state.running_marks, month, reader))
+  loaded = load_all_but_overflow(state, month, reader)
+  loaded.history.with_counted(load_overflow(state, month, reader))
 }
 
 fn load_overflow(state: State, month: Month, reader: Reader) -> List<CountedView> {
@@ -235,97 +277,91 @@ fn all_marks(marks: Marks, month: Month, reader: Reader) -> Map<StoryId, Mark> {
   found
 }
 
-// Loads the row, and the marks of just these stories and this running story.
-fn load_part(
-  state: State,
-  month: Month,
-  reader: Reader,
-  stories: [StoryId],
-  running: RunningId?,
-) -> History {
-  spec whole = whole_history(state, month, reader)
-
-  claim saved_of(state).row(month, reader).is_row_of(result)
-  claim result.plain().is_part_of(whole)
-  claim if running is some(id) {
-    result.running_stories.has(id) == whole.running_stories.has(id)
-  }
-
+fn marks_of(marks: Marks, month: Month, reader: Reader, stories: [StoryId]) -> Map<StoryId, Mark> {
   claim every story: StoryId {
-    if stories.has(story) or state.marks.row((month, reader, story)) is none {
-      result.plain().agrees_on(whole, story)
-    }
+    result.get(story) == if stories.has(story) { marks.row((month, reader, story)) } else { none }
   }
 
   var found = Map<StoryId, Mark>()
   for done, story in stories {
     invariant every it: StoryId {
-      found.get(it)
-        == if stories[..done].has(it) { state.marks.row((month, reader, it)) } else { none }
+      found.get(it) == if stories[..done].has(it) { marks.row((month, reader, it)) } else { none }
     }
 
-    if state.marks.get((month, reader, story)) is some(mark) { found[story] = mark }
+    if marks.get((month, reader, story)) is some(mark) { found[story] = mark }
   }
 
-  var found_running = Set<RunningId>()
-  if running is some(id) and state.running_marks.has((month, reader, id)) { found_running.add(id) }
-  state.history_row(month, reader).with_marks(found, found_running)
+  found
 }
 
-// The other stories whose marks may matter to this view, of a story in `running`. Those that were
-// in it at the last scan only matter to the view that first unlocks it.
-fn unscanned(
+// Loads the marks of the other stories in this view's running story, as far as they may matter to
+// it. Returns that running story if there was anything to go through, so that the scan is saved.
+fn scan(
   state: State,
   month: Month,
   reader: Reader,
   facts: View,
-  running: RunningId,
-) -> List<StoryId> {
+  edit loaded: Loaded,
+) -> RunningId? {
   spec whole = whole_history(state, month, reader)
+  spec groups = state.grouping.contents()
 
-  proved require state.grouping.row(facts.story) == some(running)
+  proved require loaded.is_from(state, month, reader)
+  proved require loaded.history.plain()
+    .stands_in_for(whole, facts.after_using(loaded.overflow_size), facts, groups)
+  claim loaded.is_from(state, month, reader)
+  claim loaded.history.plain()
+    .stands_in_for(whole, facts.after_using(loaded.overflow_size), facts, groups)
+  claim result is none or (result == state.grouping.row(facts.story) and not whole.shuts_out(facts))
   claim if joins_are_recorded(state) and scans_hold_for(state, month, reader) {
-    every story: StoryId {
-      if state.grouping.row(story) == some(running)
-          and state.marks.row((month, reader, story)) is not none {
-        result.has(story) or whole.can_skip(story, running, facts, state.grouping.contents())
-      }
-    }
+    loaded.history.plain().has_enough_for(whole, facts, groups)
   }
 
-  scanned = state.scans.get((month, reader, running)) else 0
-  newcomers = joined_since(state, month, reader, running, scanned)
-  if scanned == 0 { return newcomers }
-  part = load_part(state, month, reader, newcomers + [facts.story], running)
-  asked = less_overflow(state, month, reader, facts)
-  proof if scans_hold_for(state, month, reader) {
-    part_decides_alike(part.plain(), whole, asked, facts, state.grouping.contents())
+  running = try state.grouping.get(facts.story)
+
+  // A reader who's shut out is refused whatever the marks say, and the view keeps none of them.
+  if loaded.history.shuts_out(facts) { return none }
+
+  last_scan = state.scans.get((month, reader, running))
+  var others = joined_since(state, month, reader, running, last_scan)
+  load_more(state, month, reader, others, edit loaded)
+  proof if joins_are_recorded(state) and scans_hold_for(state, month, reader) {
+    asked = facts.after_using(loaded.overflow_size)
+    part_decides_alike(loaded.history.plain(), whole, asked, facts, groups)
   }
 
-  is_first_unlock =
-    not part.running_stories.has(running) and part.would_unlock(asked, state.grouping)
-  if is_first_unlock { joined_since(state, month, reader, running, 0) } else { newcomers }
+  // The stories that were there at the last scan only matter to the view that first unlocks it.
+  if last_scan is not none
+      and not loaded.history.running_stories.has(running)
+      and loaded.history.would_unlock(facts, state.grouping, loaded.overflow_size) {
+    others = joined_since(state, month, reader, running, none)
+    load_more(state, month, reader, others, edit loaded)
+  }
+
+  if others.is_empty() { none } else { running }
 }
 
 // A list that has each story that the reader has a mark for, and that was put in `running` after
-// the event with this number. It's all that were put there or all of theirs, whichever are fewer.
+// this scan, or ever if there's none. It's all that were put there or all of theirs, whichever are
+// fewer.
 fn joined_since(
   state: State,
   month: Month,
   reader: Reader,
   running: RunningId,
-  number: Int,
+  last_scan: Int?,
 ) -> List<StoryId> {
   claim every story: StoryId {
-    if has_joined(state.regroupings, story, running, number)
+    if has_joined(state.regroupings, story, running, last_scan)
         and state.marks.row((month, reader, story)) is not none {
       result.has(story)
     }
   }
 
-  joined = count_joined(state.regroupings, running, number)
+  joined = count_joined(state.regroupings, running, last_scan)
   if joined == 0 { return [] }
-  few_marked(state.marks, month, reader, joined) else all_joined(state.regroupings, running, number)
+  few_marked(state.marks, month, reader, joined)
+    else all_joined(state.regroupings, running, last_scan)
 }
 
 // The stories that the reader has a mark for, unless there are more than `most`.
@@ -351,56 +387,82 @@ fn few_marked(marks: Marks, month: Month, reader: Reader, most: Int) -> List<Sto
   marked
 }
 
-fn count_joined(regroupings: Regroupings, running: RunningId, after: Int) -> Int {
+fn count_joined(regroupings: Regroupings, running: RunningId, after: Int?) -> Int {
   claim every number: Int {
-    if number > after
+    if is_after(number, after)
         and regroupings.row(number) is some(change)
         and change.running == some(running) {
       result > 0
     }
   }
 
-  regroupings.all_with_key(it => it.running, running).after(after).count()
+  joins = regroupings.all_with_key(it => it.running, running)
+  if after is some(number) { joins.after(number).count() } else { joins.count() }
 }
 
-fn all_joined(regroupings: Regroupings, running: RunningId, after: Int) -> List<StoryId> {
+fn all_joined(regroupings: Regroupings, running: RunningId, after: Int?) -> List<StoryId> {
   claim every number: Int {
-    if number > after
+    if is_after(number, after)
         and regroupings.row(number) is some(change)
         and change.running == some(running) {
       result.has(change.story)
     }
   }
 
-  regroupings.all_with_key(it => it.running, running).after(after).values().map(it => it.story)
+  joins = regroupings.all_with_key(it => it.running, running)
+  changes = if after is some(number) { joins.after(number).values() } else { joins.values() }
+  changes.map(it => it.story)
 }
 
-// Saves what `history` has gained since it was `loaded`.
-fn save(edit state: State, month: Month, reader: Reader, loaded: History, history: History) {
-  proved require saved_of(state).row(month, reader).is_row_of(loaded)
-  proved require loaded.plain().is_part_of(whole_history(state, month, reader))
-  proved require history.includes(loaded)
-  proved require history.counted.entry_list().starts_with(loaded.counted.entry_list())
+// What a history has gained, sorted by where it's saved.
+data Gains {
+  row: History,
+  running_stories: Set<RunningId>,
+  unlocked: Set<StoryId>,
+  free_reads: Set<StoryId>,
+  overflow: List<CountedView>,
+}
+
+// The row takes the counted views and running stories if it has room for them all.
+fn gains_of(history: History, loaded: Loaded) -> Gains {
+  proved require loaded.row.counted.size <= history.counted.size
+
+  has_room =
+    history.counted.size + history.running_stories.size <= room_in_row and loaded.overflow_size == 0
+  row = if has_room { loaded.row.with_counts_of(history) } else { copy loaded.row }
+  earlier = loaded.history
+  Gains {
+    running_stories: history.running_stories
+      .difference(earlier.running_stories)
+      .difference(row.running_stories),
+    unlocked: history.stories.difference(earlier.stories).difference(row.stories),
+    free_reads: history.free_reads.difference(earlier.free_reads),
+    overflow: history.counted_from(row.counted.size),
+    row,
+  }
+}
+
+// Saves what `history` has gained since it was loaded.
+fn save(edit state: State, month: Month, reader: Reader, loaded: Loaded, history: History) {
+  proved require loaded.is_from(state, month, reader)
+  proved require history.includes(loaded.history)
+  proved require history.counted.entry_list().starts_with(loaded.history.counted.entry_list())
   claim edits_just_histories(old state, state)
   claim if saved_of(old state).are_well_formed() { saved_of(state).are_well_formed() }
   claim only_adds_for(old state, state, month, reader) and identical(state.scans, old state.scans)
-  claim whole_history(state, month, reader)
-    .is_joined(whole_history(old state, month, reader), history.plain(), loaded.counted.size)
+  claim whole_history(state, month, reader).is_joined(
+    whole_history(old state, month, reader),
+    history.plain(),
+    loaded.history.counted.size,
+  )
 
-  earlier = state.history_row(month, reader)
-  has_room = history.used() + history.running_stories.size <= room_in_row
-    and state.overflow_size(month, reader) == 0
-  row = if has_room { earlier.with_counts_of(history) } else { copy earlier }
-  if row != earlier { state.histories.put((month, reader), copy row) }
-
-  running =
-    history.running_stories.difference(loaded.running_stories).difference(row.running_stories)
-  add_running_marks(edit state.running_marks, month, reader, running)
-  unlocked = history.stories.difference(loaded.stories).difference(row.stories)
-  add_marks(edit state.marks, month, reader, unlocked, Mark { is_unlocked: true })
-  free_reads = history.free_reads.difference(loaded.free_reads)
-  add_marks(edit state.marks, month, reader, free_reads, Mark { is_free_read: true })
-  add_overflow(edit state, month, reader, history.counted_from(row.used()))
+  gains = gains_of(history, loaded)
+  spec (row, unlocked, free_reads) = (gains.row, gains.unlocked, gains.free_reads)
+  if gains.row != loaded.row { state.histories.put((month, reader), gains.row) }
+  add_running_marks(edit state.running_marks, month, reader, gains.running_stories)
+  add_marks(edit state.marks, month, reader, gains.unlocked, Mark { is_unlocked: true })
+  add_marks(edit state.marks, month, reader, gains.free_reads, Mark { is_free_read: true })
+  add_overflow(edit state, month, reader, gains.overflow)
   prove every id: RunningId {
     saved_of(state).row(month, reader).running_stories.has(id) == row.running_stories.has(id)
   }
@@ -420,14 +482,14 @@ fn save(edit state: State, month: Month, reader: Reader, loaded: History, histor
   }
 
   prove every story: StoryId {
-    saved_of(state).row(month, reader).free_reads.has(story) == earlier.free_reads.has(story)
+    saved_of(state).row(month, reader).free_reads.has(story) == loaded.row.free_reads.has(story)
   }
 
   prove saved_of(state).row(month, reader).counted.entry_list() == row.counted.entry_list()
   prove saved_of(state).overflow_of(month, reader)
     == saved_of(old state).overflow_of(month, reader)
       + history.counted.entry_list()[row.counted.size..]
-  proof save_keeps_form(old state, state, month, reader, history, loaded.counted.size)
+  proof save_keeps_form(old state, state, month, reader, history, loaded.history.counted.size)
 }
 
 fn add_overflow(edit state: State, month: Month, reader: Reader, views: [CountedView]) {

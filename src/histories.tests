@@ -35,7 +35,7 @@ fn compare_with_whole(seed: Int, is_ever_restricted: Bool, row: History, views_l
       else => {
         var facts = View {
           story,
-          allowance: row.used() + views_left,
+          allowance: row.counted.size + views_left,
           is_free: rng.chance(0.5),
           has_gift: rng.chance(0.3),
         }
@@ -48,7 +48,7 @@ fn compare_with_whole(seed: Int, is_ever_restricted: Bool, row: History, views_l
 
     for at, reader in readers {
       expect (seed, load_whole(state, january, reader)) == (seed, wholes[at])
-      expect used(state, january, reader) == wholes[at].used()
+      expect used(state, january, reader) == wholes[at].counted.size
     }
   }
 }

@@ -242,7 +242,7 @@ fn History.view_by(edit self, edit index: Index, view: View, grouping: Grouping)
   proof index_opens_rightly(index, self, grouping)
   prove is_unlocked == @has_unlocked(view.story, grouping)
   prove is_unlocked == @plain().opens(view.story, grouping.contents())
-  outcome = @decide(view, running, is_unlocked)
+  outcome = @decide(view, running, is_unlocked, @counted.size)
   prove outcome == (old self).plain().outcome(view, grouping.contents())
   prove @stories.has(view.story) == (old self).plain().unlocks(view, grouping.contents())
   index.file(view.story, self, grouping)

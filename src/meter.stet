@@ -52,9 +52,6 @@ pub History is store.Row
 
 pub fn History.new() -> History { History {} }
 
-// How many free views the reader has had.
-pub fn History.used(self) -> Size { @counted.size }
-
 // What a history has of one story.
 pub data Mark { is_unlocked: Bool = false, is_free_read: Bool = false }
 
@@ -73,23 +70,18 @@ pub spec fn CountedView.plain(self) -> PlainCountedView {
   PlainCountedView { key: @story, value: @running }
 }
 
-pub fn History.with_marks(
-  take self,
-  marks: Map<StoryId, Mark>,
-  running_marks: Set<RunningId>,
-) -> History {
-  claim (old self).is_row_of(result)
+pub fn History.add_marks(edit self, marks: Map<StoryId, Mark>, running_marks: Set<RunningId>) {
+  claim (old self).is_row_of(self)
   claim every id: RunningId {
-    result.running_stories.has(id) == ((old @running_stories).has(id) or running_marks.has(id))
+    @running_stories.has(id) == ((old @running_stories).has(id) or running_marks.has(id))
   }
 
   claim every story: StoryId {
-    result.stories.has(story)
-      == ((old @stories).has(story) or marks.get(story)?.is_unlocked == true)
+    @stories.has(story) == ((old @stories).has(story) or marks.get(story)?.is_unlocked == true)
   }
 
   claim every story: StoryId {
-    result.free_reads.has(story)
+    @free_reads.has(story)
       == ((old @free_reads).has(story) or marks.get(story)?.is_free_read == true)
   }
 
@@ -99,7 +91,6 @@ pub fn History.with_marks(
   }
 
   @running_stories.add_all(running_marks)
-  self
 }
 
 // This with more counted views, whose stories and running stories it already has.
@@ -130,7 +121,9 @@ pub fn History.counted_from(self, start: Size) -> List<CountedView> {
 
 // Whether `loaded` is this with some marks added.
 pub spec fn History.is_row_of(self, loaded: History) -> Bool {
-  identical(loaded.counted, @counted) and loaded.includes(self)
+  identical(loaded.counted, @counted)
+    and loaded.includes(self)
+    and every story in @free_reads { loaded.free_reads.has(story) }
 }
 
 // This with the counted views and running stories of a later history, and none of its other
@@ -313,8 +306,10 @@ table choose(
   _    | _    | _    | _    | none                    | false => :wall
 }
 
-// Decides a view, and notes what it unlocked and what it cost.
-pub fn History.view(edit self, view: View, grouping: Grouping) -> Outcome {
+// Decides a view, and notes what it unlocked and what it cost. If this is only part of a saved
+// history, `unloaded` is how many counted views it lacks.
+pub fn History.view(edit self, view: View, grouping: Grouping, unloaded: Size = 0) -> Outcome {
+  spec used = old @counted.size + unloaded
   spec was_unlocked = (old self).has_unlocked(view.story, grouping)
   spec had_read = (old @stories).has(view.story) or (old @free_reads).has(view.story)
   spec is_in_audience = view.restriction is none
@@ -325,11 +320,10 @@ pub fn History.view(edit self, view: View, grouping: Grouping) -> Outcome {
   // Nothing is spent on what the reader could already open, and a gift goes before a free view.
   claim if could_open { result is (:emergency | :subscription | :earlier_unlock) }
   claim (result is :gift) == (not could_open and view.has_gift)
-  claim (result is :free_view)
-    == (needs_view and is_in_audience and old @counted.size < view.allowance)
+  claim (result is :free_view) == (needs_view and is_in_audience and used < view.allowance)
 
   // Those with no way in are all refused, and nobody else is. Only the audience gets the wall.
-  claim (result is :wall) == (needs_view and is_in_audience and old @counted.size >= view.allowance)
+  claim (result is :wall) == (needs_view and is_in_audience and used >= view.allowance)
   claim (result is :accounts_only) == (needs_view and view.restriction is some(:accounts_only))
   claim (result is :subscribers_only)
     == (needs_view and view.restriction is some(:subscribers_only))
@@ -337,7 +331,7 @@ pub fn History.view(edit self, view: View, grouping: Grouping) -> Outcome {
 
   // A free view costs one, and nothing else costs any.
   claim @counted.size == old @counted.size + if result is :free_view { 1 } else { 0 }
-  claim if result is :free_view { @counted.size <= view.allowance }
+  claim if result is :free_view { @counted.size + unloaded <= view.allowance }
   claim if result is :free_view { @counted.get(view.story) == some(grouping.row(view.story)) }
   claim every story, running in old @counted { @counted.get(story) == some(running) }
 
@@ -374,19 +368,25 @@ pub fn History.view(edit self, view: View, grouping: Grouping) -> Outcome {
         or (story == view.story and (view.is_free or view.is_subscriber)))
   }
 
-  // This is for the proof about replays.
+  // It does what the plain meter does, which the proofs about saving and replays rest on.
   claim @grew_from(old self)
-  claim result == (old self).plain().outcome(view, grouping.contents())
-  claim @plain() == (old self).plain().after_view(view, grouping.contents())
+  claim result == (old self).plain().outcome(view.after_using(unloaded), grouping.contents())
+  claim @plain() == (old self).plain().after_view(view.after_using(unloaded), grouping.contents())
 
   running = grouping.get(view.story)
-  outcome = @decide(view, running, @opens(view.story, grouping))
+  outcome = @decide(view, running, @opens(view.story, grouping), @counted.size + unloaded)
   if @stories.has(view.story) and running is some(id) { @keep_free_reads(id, grouping) }
   outcome
 }
 
 // The part of a view that's about its own story, which is in `running`.
-fn History.decide(edit self, view: View, running: RunningId?, is_unlocked: Bool) -> Outcome {
+fn History.decide(
+  edit self,
+  view: View,
+  running: RunningId?,
+  is_unlocked: Bool,
+  used: Int,
+) -> Outcome {
   can_use_unlock = is_unlocked and (view.restriction is none or @has_read(view.story))
   outcome = choose(
     view.is_free,
@@ -394,7 +394,7 @@ fn History.decide(edit self, view: View, running: RunningId?, is_unlocked: Bool)
     can_use_unlock,
     view.has_gift,
     view.restriction,
-    @used() < view.allowance,
+    used < view.allowance,
   )
   if outcome.is_refusal() { return outcome }
 
@@ -404,12 +404,17 @@ fn History.decide(edit self, view: View, running: RunningId?, is_unlocked: Bool)
   outcome
 }
 
+// For proofs: this view, with what's left of its allowance once so many free views are used.
+pub spec fn View.after_using(self, views: Size) -> View {
+  View { ..self, allowance: max(@allowance - views, 0) }
+}
+
 // Whether the story would be unlocked after this view.
-pub fn History.would_unlock(self, view: View, grouping: Grouping) -> Bool {
-  claim result == @plain().unlocks(view, grouping.contents())
+pub fn History.would_unlock(self, view: View, grouping: Grouping, unloaded: Size) -> Bool {
+  claim result == @plain().unlocks(view.after_using(unloaded), grouping.contents())
 
   var trial = copy self
-  _ = trial.view(view, grouping)
+  _ = trial.view(view, grouping, unloaded)
   trial.stories.has(view.story)
 }
 

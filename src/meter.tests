@@ -7,7 +7,7 @@ test "the wall comes once the allowance is used, but not for a story that's unlo
   outcomes = [1, 1, 2, 3, 1, 2].map(story => read_story(edit history, story))
   expect outcomes
     == [:free_view, :earlier_unlock, :free_view, :wall, :earlier_unlock, :earlier_unlock]
-  expect history.used() == 2
+  expect history.counted.size == 2
 }
 
 test "a lower allowance takes nothing back" {
@@ -47,14 +47,14 @@ test "two stories that share a running story count as one, whoever read which, i
   read_signed_in = each(0, 1)
   var own = history_of(order[..read_signed_in], grouping_of(earlier))
   own.merge(history_of(order[read_signed_in..], grouping_of(earlier)), grouping_of(later))
-  expect own.used() == if do_share { 1 } else { 2 }
+  expect own.counted.size == if do_share { 1 } else { 2 }
 }
 
 test "a story that moved between two running stories covers both, if it was read first" {
   for (order, used) in [([0, 1, 2], 1), ([1, 0, 2], 2)] {
     var own = History()
     own.merge(history_of(order, grouping_of([1, 0, 0])), grouping_of([2, 1, 2]))
-    expect own.used() == used
+    expect own.counted.size == used
   }
 }
 

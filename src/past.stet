@@ -131,7 +131,7 @@ pub proof fn older_data_has_right_scans(state: State) {
 
   prove every story: StoryId {
     if state.grouping.row(story) is some(running) {
-      has_joined(state.regroupings, story, running, 0)
+      has_joined(state.regroupings, story, running, none)
     }
   } by {
     grouped_by_joining(past_of(state), story, state.last_id)
@@ -140,7 +140,7 @@ pub proof fn older_data_has_right_scans(state: State) {
 
 proof fn grouped_by_joining(past: Past, story: StoryId, number: Int) {
   claim if past.groups(number).get(story) is some(running) {
-    has_joined(past.regroupings, story, running, 0)
+    has_joined(past.regroupings, story, running, none)
   }
 
   decreases number

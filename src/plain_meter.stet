@@ -395,7 +395,7 @@ pub proof fn part_decides_alike(
 }
 
 // Whether a view can do without this story of its running story.
-pub spec fn PlainHistory.can_skip(
+spec fn PlainHistory.can_skip(
   self,
   story: StoryId,
   running: RunningId,
@@ -405,7 +405,21 @@ pub spec fn PlainHistory.can_skip(
   @is_settled(story, running) and (@running_stories.has(running) or not @unlocks(view, groups))
 }
 
-// And if it can do without all of those, it makes the same changes to the part as to the whole.
+// Whether the view can do without all that this part lacks of its running story.
+pub spec fn PlainHistory.has_enough_for(
+  self,
+  whole: PlainHistory,
+  view: View,
+  groups: Groups,
+) -> Bool {
+  whole.shuts_out(view) or every story: StoryId {
+    if groups.get(story) is some(running) and groups.get(view.story) == some(running) {
+      @agrees_on(whole, story) or whole.can_skip(story, running, view, groups)
+    }
+  }
+}
+
+// If it can, it makes the same changes to the part as to the whole.
 pub proof fn part_changes_alike(
   part: PlainHistory,
   whole: PlainHistory,
@@ -415,12 +429,7 @@ pub proof fn part_changes_alike(
   groups: Groups,
 ) {
   require part.stands_in_for(whole, asked, view, groups)
-  require whole.shuts_out(view) or every story: StoryId {
-    if groups.get(story) is some(running) and groups.get(view.story) == some(running) {
-      part.agrees_on(whole, story) or whole.can_skip(story, running, view, groups)
-    }
-  }
-
+  require part.has_enough_for(whole, view, groups)
   require later.is_joined(whole, part.after_view(asked, groups), part.counted.size)
   claim part.outcome(asked, groups) == whole.outcome(view, groups)
   claim later == whole.after_view(view, groups)

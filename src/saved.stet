@@ -188,15 +188,19 @@ pub spec fn only_adds_overflow(before: Saved, after: Saved, month: Month, reader
     }
 }
 
-// Whether the story was put in `running` after the event with this number.
+pub spec fn is_after(number: Int, earlier: Int?) -> Bool {
+  if earlier is some(it) { number > it }
+}
+
+// Whether the story was put in `running` after the event with this number, or ever if there's none.
 pub spec fn has_joined(
   regroupings: Regroupings,
   story: StoryId,
   running: RunningId,
-  after: Int,
+  after: Int?,
 ) -> Bool {
   any number: Int {
-    number > after
+    is_after(number, after)
       and regroupings.row(number) is some(change)
       and change.story == story
       and change.running == some(running)
@@ -207,7 +211,7 @@ pub spec fn has_joined(
 pub spec fn joins_are_recorded(state: State) -> Bool {
   state.last_id >= 0 and every story: StoryId {
     if state.grouping.row(story) is some(running) {
-      has_joined(state.regroupings, story, running, 0)
+      has_joined(state.regroupings, story, running, none)
     }
   }
 }
