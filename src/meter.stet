@@ -1,6 +1,7 @@
 // The meter: what one reader has unlocked in one month, and how each view is decided. Its
 // parts, in meter/, have sign-ins and what only saving, replays or proofs need.
-part extent, indexed_history, meter/proofs, meter/saving, meter/sign_in
+part meter/sign_in, meter/saving, meter/proofs
+part meter/replay_extent, meter/replay_history, meter/replay_index
 
 import server/store
 import ./audience { Restriction }

@@ -6,7 +6,7 @@ import json { Json }
 import ./audience { Audience, Restriction, restriction_of }
 import ./catalog { Grouping, RunningId, StoryId, regroup }
 import ./meter {
-  Allowance, Extent, History, IndexedHistory, Move, Outcome, View, gains_merge_alike,
+  Allowance, ReplayExtent, History, ReplayHistory, Move, Outcome, View, gains_merge_alike,
   growth_keeps_starts, merged_has_start, move_is_caught_up,
 }
 import ./month { Month }
@@ -135,7 +135,7 @@ fn Fate.join(edit self, other: Fate) {
   @would_be_walled = @would_be_walled or other.would_be_walled
 }
 
-data Replayed { indexed: IndexedHistory = IndexedHistory(), fate: Fate = Fate {} }
+data Replayed { indexed: ReplayHistory = ReplayHistory(), fate: Fate = Fate {} }
 
 type Replay {
   proposal: Proposal,
@@ -148,7 +148,7 @@ type Replay {
   replayed_views: Outcomes = Outcomes {},
 
   // How much an account has already taken of a visitor's history, if that's long.
-  merged: Map<(Reader, Reader), Extent> = Map(),
+  merged: Map<(Reader, Reader), ReplayExtent> = Map(),
 }
   claim every method { identical(@proposal, old @proposal) }
   claim every _, it in @readers { it.indexed.can_catch_up(@grouping, @moves) }
@@ -243,15 +243,15 @@ fn Replay.sign_in(edit self, recorded: RecordedSignIn) {
 
   _ = @first_accounts.get_or_insert(recorded.visitor_id, recorded.account_id)
   (own, anonymous) = (account(recorded.account_id), visitor(recorded.visitor_id))
-  var gained = History(), extent: Extent? = none
+  var gained = History(), extent: ReplayExtent? = none
   if @readers.get(anonymous) is some(found) {
     history = found.indexed.history
-    gained = history.since(@merged.get((own, anonymous)) else Extent {})
+    gained = history.since(@merged.get((own, anonymous)) else ReplayExtent {})
     if history.is_long() { extent = history.extent() }
   }
 
   spec (earlier, whole) = (history_in(@readers, own), history_in(@readers, anonymous))
-  prove earlier.has_start_of(whole, @merged.get((own, anonymous)) else Extent {})
+  prove earlier.has_start_of(whole, @merged.get((own, anonymous)) else ReplayExtent {})
   proof gains_merge_alike(earlier, gained, whole, @grouping.contents())
   @readers.get_or_insert(own, Replayed {}).indexed.merge(gained, @grouping, @moves)
   proof growth_keeps_starts(earlier, history_in(@readers, own))

@@ -1,12 +1,12 @@
-// A history's sets only grow, at their ends. So when a visitor signs in to the same account again,
-// a replay can merge just what they've gained since.
+// For replays: a history's sets only grow, at their ends. So when a visitor signs in to the same
+// account again, a replay can merge just what they've gained since.
 part of meter
 
 // How much a history held at some moment.
-pub data Extent { stories: Size = 0, running_stories: Size = 0, free_reads: Size = 0 }
+pub data ReplayExtent { stories: Size = 0, running_stories: Size = 0, free_reads: Size = 0 }
 
-pub fn History.extent(self) -> Extent {
-  Extent {
+pub fn History.extent(self) -> ReplayExtent {
+  ReplayExtent {
     stories: @stories.size,
     running_stories: @running_stories.size,
     free_reads: @free_reads.size,
@@ -38,7 +38,7 @@ pub spec fn History.grew_from(self, earlier: History) -> Bool {
 }
 
 // Whether this has all that `other` had when it was of that extent.
-pub spec fn History.has_start_of(self, other: History, extent: Extent) -> Bool {
+pub spec fn History.has_start_of(self, other: History, extent: ReplayExtent) -> Bool {
   opaque
   has_start_of(@stories, other.stories, extent.stories)
     and has_start_of(@running_stories, other.running_stories, extent.running_stories)
@@ -46,7 +46,7 @@ pub spec fn History.has_start_of(self, other: History, extent: Extent) -> Bool {
 }
 
 // What this has gained since it was of that extent, and all of its counted views, which are few.
-pub fn History.since(self, extent: Extent) -> History {
+pub fn History.since(self, extent: ReplayExtent) -> History {
   claim result.plain().counted == @plain().counted
   claim every own: History {
     if own.has_start_of(self, extent) { own.gains_alike(result, self) }
@@ -110,11 +110,11 @@ pub proof fn merged_has_start(
 // That stays so, whichever of the two grows.
 pub proof fn growth_keeps_starts(earlier: History, later: History) {
   require later.grew_from(earlier)
-  claim every other: History, extent: Extent {
+  claim every other: History, extent: ReplayExtent {
     if earlier.has_start_of(other, extent) { later.has_start_of(other, extent) }
   }
 
-  claim every own: History, extent: Extent {
+  claim every own: History, extent: ReplayExtent {
     if own.has_start_of(earlier, extent) { own.has_start_of(later, extent) }
   }
 }

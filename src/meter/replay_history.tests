@@ -1,8 +1,8 @@
 import random
 
 // Lone stories, which take the history close to having an index.
-fn padded(size: Int) -> IndexedHistory {
-  var indexed = IndexedHistory()
+fn padded(size: Int) -> ReplayHistory {
+  var indexed = ReplayHistory()
   for story in 0..size {
     view = View { story: StoryId(100 + story), allowance: 0, is_free: true }
     _ = indexed.view(view, Grouping(), [])
