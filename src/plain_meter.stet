@@ -179,7 +179,7 @@ spec fn PlainHistory.lacks(self, view: PlainCountedView, groups: Groups) -> Bool
 }
 
 // A view is for its story, the running story that it was in then, and the one that it's in now.
-spec fn are_for_the_same(a: PlainCountedView, b: PlainCountedView, groups: Groups) -> Bool {
+pub spec fn are_for_the_same(a: PlainCountedView, b: PlainCountedView, groups: Groups) -> Bool {
   a.key == b.key or any id: RunningId {
     (a.value == some(id) or groups.get(a.key) == some(id))
       and (b.value == some(id) or groups.get(b.key) == some(id))

@@ -268,3 +268,53 @@ pub spec fn History.counts_once(self, own: History, other: History, grouping: Gr
     }
   }
 }
+
+// The plain meter's statement of a fair sign-in says all that these two do.
+pub proof fn fairness_says_it_all(
+  merged: History,
+  own: History,
+  other: History,
+  grouping: Grouping,
+) {
+  require merged.plain().counts_fairly(own.plain(), other.plain(), grouping.contents())
+  claim merged.counts_once(own, other, grouping)
+  claim merged.refunds_nothing(own, other, grouping)
+
+  prove every story, running in own.counted { merged.counted.get(story) == some(running) }
+  prove every story, running in other.counted {
+    if own.lacks(story, running, grouping) {
+      merged.counted.has(story)
+        or merged.has_added_under(own, running, grouping)
+        or merged.has_added_under(own, grouping.row(story), grouping)
+    }
+  } by {
+    if other.counted.has(story) and own.lacks(story, other.counted[story], grouping) {
+      view_stays_counted(merged, own, other, story, other.counted[story], grouping)
+    }
+  }
+}
+
+proof fn view_stays_counted(
+  merged: History,
+  own: History,
+  other: History,
+  story: StoryId,
+  running: RunningId?,
+  grouping: Grouping,
+) {
+  require merged.plain().counts_fairly(own.plain(), other.plain(), grouping.contents())
+  require other.counted.get(story) == some(running) and own.lacks(story, running, grouping)
+  claim merged.counted.has(story)
+    or merged.has_added_under(own, running, grouping)
+    or merged.has_added_under(own, grouping.row(story), grouping)
+
+  groups = grouping.contents()
+  view = PlainCountedView { key: story, value: running }
+  added = merged.counted.entry_list()[own.counted.size..]
+  prove other.counted.entry_list().has(view)
+  prove not own.plain().opens(story, groups) and not own.plain().opens_running(running, groups)
+  prove any it in added { plain_meter.are_for_the_same(it, view, groups) }
+  prove every it in added {
+    merged.counted.get(it.key) == some(it.value) and not own.counted.has(it.key)
+  }
+}
