@@ -6,7 +6,7 @@ part meter/replay_extent, meter/replay_history, meter/replay_index
 import server/store
 import ./audience { Restriction }
 import ./catalog { Grouping, RunningId, StoryId }
-import ./plain_meter { PlainCountedView, PlainHistory, keeps_alike }
+import ./plain_meter { PlainCountedView, PlainHistory, keeps_alike, merge_is_fair }
 
 // The limit keeps a visitor's free views few enough to go through at each sign-in.
 pub type Allowance = Int where 0 <= it <= 1_000

@@ -179,7 +179,7 @@ spec fn PlainHistory.lacks(self, view: PlainCountedView, groups: Groups) -> Bool
 }
 
 // A view is for its story, the running story that it was in then, and the one that it's in now.
-pub spec fn are_for_the_same(a: PlainCountedView, b: PlainCountedView, groups: Groups) -> Bool {
+spec fn are_for_the_same(a: PlainCountedView, b: PlainCountedView, groups: Groups) -> Bool {
   a.key == b.key or any id: RunningId {
     (a.value == some(id) or groups.get(a.key) == some(id))
       and (b.value == some(id) or groups.get(b.key) == some(id))
@@ -187,7 +187,6 @@ pub spec fn are_for_the_same(a: PlainCountedView, b: PlainCountedView, groups: G
 }
 
 // Whether merging `other` into `own` to make this handed no view back, and counted nothing twice.
-// It's what History.refunds_nothing and History.counts_once say, for histories that are saved.
 pub spec fn PlainHistory.counts_fairly(
   self,
   own: PlainHistory,

@@ -28,8 +28,7 @@ pub fn History.merge(edit self, other: History, grouping: Grouping) {
   }
 
   // No story is counted twice, and signing in doesn't win views back.
-  claim @counts_once(old self, other, grouping)
-  claim @refunds_nothing(old self, other, grouping)
+  claim @plain().counts_fairly((old self).plain(), other.plain(), grouping.contents())
   claim @counted.size >= old @counted.size
 
   // So a visitor's view of a story that stands alone and is new to the account is always counted.
@@ -39,7 +38,7 @@ pub fn History.merge(edit self, other: History, grouping: Grouping) {
     }
   }
 
-  // This is for the proof about replays.
+  // It does what the plain meter does, which the proofs about saving and replays rest on.
   claim @grew_from(old self)
   claim @plain() == (old self).plain().after_merge(other.plain(), grouping.contents())
 
@@ -54,6 +53,14 @@ pub fn History.merge(edit self, other: History, grouping: Grouping) {
   proof keeps_alike(@plain(), (old self).plain().pooled_with(other.plain(), groups), groups, groups)
   @keep_open_reads(grouping)
   proof keeps_plainly(pooled, self, grouping)
+  proof merge_is_fair(@plain(), (old self).plain(), other.plain(), groups)
+  prove every view in other.counted.entry_list() {
+    if view.value is none and groups.get(view.key) is none and not (old @stories).has(view.key) {
+      any it in @counted.entry_list() { it.key == view.key }
+    }
+  } by {
+    unfold @plain().counts_fairly((old self).plain(), other.plain(), groups)
+  }
 }
 
 // Takes in all that a visitor has. Each of their counted views is counted here too, unless this
@@ -68,12 +75,6 @@ fn History.pool_with(edit self, other: History, take open: Set<RunningId>, group
     (old @running_stories).has(running) or other.running_stories.has(running)
   }
 
-  // No story is counted twice, and signing in doesn't win views back.
-  claim @counts_once(old self, other, grouping)
-  claim @refunds_nothing(old self, other, grouping)
-  claim @counted.size >= old @counted.size
-
-  // This is for the proof about replays.
   claim @grew_from(old self)
   claim @plain() == (old self).plain().pooled_with(other.plain(), grouping.contents())
 
@@ -96,22 +97,6 @@ fn History.pool_with(edit self, other: History, take open: Set<RunningId>, group
     }
 
     invariant @shares_just(open, other, grouping)
-    invariant @counts_once(old self, other, grouping)
-    invariant every held in @stories {
-      (old @stories).has(held) or (@counted.has(held) and not (old @counted).has(held))
-    }
-
-    invariant every held in @running_stories {
-      (old @running_stories).has(held) or @has_added_under(old self, held, grouping)
-    }
-
-    invariant every seen, its_running in other.counted {
-      if not _rest.has(seen) and (old self).lacks(seen, its_running, grouping) {
-        @counted.has(seen)
-          or @has_added_under(old self, its_running, grouping)
-          or @has_added_under(old self, grouping.row(seen), grouping)
-      }
-    }
 
     spec done += 1
     if @covers(story, other, open, grouping) { continue }
@@ -136,7 +121,6 @@ fn History.covers(
   grouping: Grouping,
 ) -> Bool {
   proved require @shares_just(open, other, grouping) and other.counted.has(story)
-  claim result == not @lacks(story, other.counted[story], grouping)
   claim result
     == (@plain().opens(story, grouping.contents())
       or @plain().opens_running(other.counted[story], grouping.contents()))
@@ -210,111 +194,4 @@ spec fn History.has_kept_open_reads(self, earlier: History, grouping: Grouping) 
           or (earlier.has_unlocked_running(running, grouping)
             and any story in @free_reads { grouping.row(story) == some(running) }))
     }
-}
-
-// Whether a visitor's view of `story`, which was in `running` then, unlocked something that this
-// history doesn't have.
-spec fn History.lacks(self, story: StoryId, running: RunningId?, grouping: Grouping) -> Bool {
-  not @has_unlocked(story, grouping) and not @has_unlocked_running(running, grouping)
-}
-
-// Whether this counts a view that `own` doesn't, of a story that was or now is in `running`.
-spec fn History.has_added_under(
-  self,
-  own: History,
-  running: RunningId?,
-  grouping: Grouping,
-) -> Bool {
-  running is not none and any added, its_running in @counted {
-    not own.counted.has(added) and (its_running == running or grouping.row(added) == running)
-  }
-}
-
-// Whether merging `other` into `own` to make this history handed no view back. All of the account's
-// stay counted. So does each of the visitor's that's new to the account, unless another of theirs
-// was added for the same running story.
-pub spec fn History.refunds_nothing(
-  self,
-  own: History,
-  other: History,
-  grouping: Grouping,
-) -> Bool {
-  (every story, running in own.counted { @counted.get(story) == some(running) })
-    and every story, running in other.counted {
-      if own.lacks(story, running, grouping) {
-        @counted.has(story)
-          or @has_added_under(own, running, grouping)
-          or @has_added_under(own, grouping.row(story), grouping)
-      }
-    }
-}
-
-// Whether that merge counted nothing twice. A view is only added if the visitor spent it, on
-// something that's new to the account, and not for a running story that has a view already. A
-// view is for both the running story that its story was in then, and the one that it's in now.
-pub spec fn History.counts_once(self, own: History, other: History, grouping: Grouping) -> Bool {
-  every added, running in @counted {
-    if not own.counted.has(added) {
-      other.counted.get(added) == some(running)
-        and own.lacks(added, running, grouping)
-        and every story, its_running in @counted {
-          if story != added {
-            not any id: RunningId {
-              (running == some(id) or grouping.row(added) == some(id))
-                and (its_running == some(id) or grouping.row(story) == some(id))
-            }
-          }
-        }
-    }
-  }
-}
-
-// The plain meter's statement of a fair sign-in says all that these two do.
-pub proof fn fairness_says_it_all(
-  merged: History,
-  own: History,
-  other: History,
-  grouping: Grouping,
-) {
-  require merged.plain().counts_fairly(own.plain(), other.plain(), grouping.contents())
-  claim merged.counts_once(own, other, grouping)
-  claim merged.refunds_nothing(own, other, grouping)
-
-  prove every story, running in own.counted { merged.counted.get(story) == some(running) }
-  prove every story, running in other.counted {
-    if own.lacks(story, running, grouping) {
-      merged.counted.has(story)
-        or merged.has_added_under(own, running, grouping)
-        or merged.has_added_under(own, grouping.row(story), grouping)
-    }
-  } by {
-    if other.counted.has(story) and own.lacks(story, other.counted[story], grouping) {
-      view_stays_counted(merged, own, other, story, other.counted[story], grouping)
-    }
-  }
-}
-
-proof fn view_stays_counted(
-  merged: History,
-  own: History,
-  other: History,
-  story: StoryId,
-  running: RunningId?,
-  grouping: Grouping,
-) {
-  require merged.plain().counts_fairly(own.plain(), other.plain(), grouping.contents())
-  require other.counted.get(story) == some(running) and own.lacks(story, running, grouping)
-  claim merged.counted.has(story)
-    or merged.has_added_under(own, running, grouping)
-    or merged.has_added_under(own, grouping.row(story), grouping)
-
-  groups = grouping.contents()
-  view = PlainCountedView { key: story, value: running }
-  added = merged.counted.entry_list()[own.counted.size..]
-  prove other.counted.entry_list().has(view)
-  prove not own.plain().opens(story, groups) and not own.plain().opens_running(running, groups)
-  prove any it in added { plain_meter.are_for_the_same(it, view, groups) }
-  prove every it in added {
-    merged.counted.get(it.key) == some(it.value) and not own.counted.has(it.key)
-  }
 }
