@@ -11,15 +11,15 @@ import ./catalog { RunningId, StoryId }
 import ./meter { CountedView, History, Mark, Outcome, View }
 import ./month { Month }
 import ./plain_meter {
-  PlainHistory, merge_is_fair, merge_settles, merges_alike, part_merges_alike, part_changes_alike,
-  part_decides_alike, view_settles,
+  PlainHistory, merge_settles, merges_alike, part_changes_alike, part_decides_alike,
+  part_merges_alike, view_settles,
 }
 import ./reader { Reader }
 import ./saved {
-  scans_hold_for, edits_just_histories, has_joined, is_after, joins_are_recorded,
-  only_adds_overflow, only_adds_for, save_keeps_form, saved_of, whole_history,
+  can_load_in_part, has_joined, is_after, only_adds_for, only_adds_overflow, only_grows_history,
+  save_keeps_form, saved_of, scans_hold_for, whole_history,
 }
-import ./state { Scans, Marks, Regroupings, RunningMarks, State }
+import ./state { Marks, Regroupings, RunningMarks, Scans, State }
 
 // How many free views the reader has had.
 pub fn used(state: State, month: Month, reader: Reader) -> Int {
@@ -32,16 +32,14 @@ pub fn view(edit state: State, month: Month, reader: Reader, facts: View) -> Out
   spec earlier = whole_history(old state, month, reader)
   spec groups = (old state.grouping).contents()
 
-  claim edits_just_histories(old state, state)
-  claim if saved_of(old state).are_well_formed() { saved_of(state).are_well_formed() }
-  claim only_adds_for(old state, state, month, reader)
+  claim only_grows_history(old state, state, month, reader)
   claim if result is :gift { facts.has_gift }
   claim if result is (:earlier_unlock | :gift | :free_view) {
     whole_history(state, month, reader).stories.has(facts.story)
   }
 
   // It's just as if the whole history had been loaded.
-  claim if joins_are_recorded(old state) and scans_hold_for(old state, month, reader) {
+  claim if can_load_in_part(old state, month, reader) {
     result == earlier.outcome(facts, groups)
       and whole_history(state, month, reader) == earlier.after_view(facts, groups)
       and scans_hold_for(state, month, reader)
@@ -51,23 +49,9 @@ pub fn view(edit state: State, month: Month, reader: Reader, facts: View) -> Out
   scanned = scan(state, month, reader, facts, edit loaded)
   var history = copy loaded.history
   outcome = history.view(facts, state.grouping, unloaded: loaded.overflow_size)
-  if history != loaded.history { save(edit state, month, reader, loaded, history) }
+  save(edit state, month, reader, loaded, history)
   spec later = whole_history(state, month, reader)
-  prove every id: RunningId {
-    later.running_stories.has(id)
-      == (earlier.running_stories.has(id) or history.running_stories.has(id))
-  }
-
-  prove every story: StoryId {
-    later.stories.has(story) == (earlier.stories.has(story) or history.stories.has(story))
-  }
-
-  prove every story: StoryId {
-    later.free_reads.has(story) == (earlier.free_reads.has(story) or history.free_reads.has(story))
-  }
-
-  prove later.is_joined(earlier, history.plain(), loaded.history.counted.size)
-  proof if joins_are_recorded(old state) and scans_hold_for(old state, month, reader) {
+  proof if can_load_in_part(old state, month, reader) {
     asked = facts.after_using(loaded.overflow_size)
     part_changes_alike(loaded.history.plain(), earlier, later, asked, facts, groups)
     if not earlier.shuts_out(facts) { view_settles(earlier, later, facts, groups) }
@@ -81,15 +65,9 @@ pub fn merge(edit state: State, month: Month, account: Reader, visitor: Reader) 
   spec own = whole_history(old state, month, account)
   spec theirs = whole_history(old state, month, visitor)
 
-  claim edits_just_histories(old state, state)
-  claim if saved_of(old state).are_well_formed() { saved_of(state).are_well_formed() }
-  claim only_adds_for(old state, state, month, account)
+  claim only_grows_history(old state, state, month, account)
   claim whole_history(state, month, account)
     == own.after_merge(theirs, (old state.grouping).contents())
-  claim if own.is_well_formed() {
-    whole_history(state, month, account).counts_fairly(own, theirs, (old state.grouping).contents())
-  }
-
   claim if scans_hold_for(old state, month, account) { scans_hold_for(state, month, account) }
 
   loaded = load_all_but_overflow(state, month, account)
@@ -100,7 +78,6 @@ pub fn merge(edit state: State, month: Month, account: Reader, visitor: Reader) 
   spec (merged, groups) = (whole_history(state, month, account), state.grouping.contents())
   proof part_merges_alike(loaded.history.plain(), own, merged, anonymous.plain(), groups)
   proof merges_alike(own, own, anonymous.plain(), theirs, groups, groups)
-  proof merge_is_fair(merged, own, theirs, groups)
   proof merge_settles(merged, own, theirs, groups)
 
   // The visitor may bring unlocked stories to running stories that were scanned without them. That

@@ -1,15 +1,16 @@
-// What the recorded visits and regroupings add up to, for proofs alone. Every change keeps
-// `is_on_record` true, and from that an unchanged replay is proved to tell what really happened.
+// What the recorded visits and regroupings add up to, for proofs alone, and why each kind of
+// change keeps the saved data true to that record.
 import server/store
 import ./catalog { RunningId, StoryId }
+import ./invariants { watched_part }
 import ./meter { Outcome }
 import ./month { Month, month_of }
 import ./plain_meter { Groups, PlainHistory, empty_history, merges_alike, views_alike }
 import ./reader { Reader, account, visitor }
-import ./saved { scans_are_right, has_joined, only_adds_for, other_histories_stand, whole_history }
+import ./saved { only_adds_for, other_histories_stand, whole_history }
 import ./selection { Selection }
 import ./state { Regroupings, State }
-import ./visit { RecordedSignIn, RecordedView, Visit }
+import ./visit { RecordedSignIn, RecordedView, Regrouping, Visit }
 
 // Each of its methods says how things stood just after the event with some number.
 pub spec data Past {
@@ -108,7 +109,9 @@ pub spec fn was_spent_in(state: State, month: Month, code: Text) -> Bool {
 }
 
 // Whether the saved grouping, histories and spent gifts are just what the record adds up to.
-pub spec fn is_on_record(state: State) -> Bool {
+pub spec fn is_on_record(state: State) -> Bool { adds_up(watched_part(state)) }
+
+spec fn adds_up(state: State) -> Bool {
   opaque
   past = past_of(state)
   past.is_sound(state.last_id)
@@ -119,33 +122,6 @@ pub spec fn is_on_record(state: State) -> Bool {
     and every month: Month, code: Text {
       was_spent_in(state, month, code) == past.has_spent(month, code, state.last_id)
     }
-}
-
-pub proof fn new_state_is_on_record() { claim is_on_record(State {}) }
-
-// Versions that made no scans kept the grouping on record too, so their data has right scans.
-pub proof fn older_data_has_right_scans(state: State) {
-  require state.last_id >= 0 and state.grouping.contents() == past_of(state).groups(state.last_id)
-  require every key: (Month, Reader, RunningId) { state.scans.row(key) is none }
-  claim scans_are_right(state)
-
-  prove every story: StoryId {
-    if state.grouping.row(story) is some(running) {
-      has_joined(state.regroupings, story, running, none)
-    }
-  } by {
-    grouped_by_joining(past_of(state), story, state.last_id)
-  }
-}
-
-proof fn grouped_by_joining(past: Past, story: StoryId, number: Int) {
-  claim if past.groups(number).get(story) is some(running) {
-    has_joined(past.regroupings, story, running, none)
-  }
-
-  decreases number
-
-  if 0 < number <= Int.max_value() { grouped_by_joining(past, story, number - 1) }
 }
 
 // Whether `after` has recorded this one visit since `before`, and regrouped nothing.
@@ -189,6 +165,9 @@ pub proof fn view_is_on_record(before: State, after: State, month: Month, view: 
   prove later.explains(month, last + 1, view)
   prove later.is_sound(last + 1)
   prove whole_history(after, month, view.reader) == later.history(month, view.reader, last + 1)
+  prove every any_month: Month, other: Reader {
+    whole_history(after, any_month, other) == later.history(any_month, other, last + 1)
+  }
 }
 
 pub proof fn sign_in_is_on_record(
@@ -223,6 +202,36 @@ pub proof fn sign_in_is_on_record(
   )
   prove later.is_sound(last + 1)
   prove whole_history(after, month, reader) == later.history(month, reader, last + 1)
+  prove every any_month: Month, other: Reader {
+    whole_history(after, any_month, other) == later.history(any_month, other, last + 1)
+  }
+}
+
+pub proof fn regrouping_is_on_record(before: State, after: State, change: Regrouping) {
+  require identical(after, State {
+    ..before,
+    grouping: after.grouping,
+    regroupings: after.regroupings,
+    last_id: after.last_id,
+  })
+
+  require after.last_id == before.last_id + 1
+  require after.grouping.row(change.story) == change.running
+    and after.grouping.differs_only_at(before.grouping, change.story)
+  require after.regroupings.row(after.last_id) == some(change)
+    and after.regroupings.differs_only_at(before.regroupings, after.last_id)
+  claim if is_on_record(before) { is_on_record(after) }
+
+  if is_on_record(before) {
+    earlier_events_stand(past_of(before), past_of(after), before.last_id)
+  }
+}
+
+// Moving the clock or taking a number is no event, so it needs no record.
+pub proof fn bookkeeping_is_on_record(before: State, after: State) {
+  require identical(after, State { ..before, clock: after.clock, last_id: after.last_id })
+  require before.last_id <= after.last_id <= before.last_id + 1
+  claim if is_on_record(before) { is_on_record(after) }
 }
 
 // Whether `later` has just the same events as this, up to `last`.
@@ -236,7 +245,7 @@ pub spec fn Past.is_start_of(self, later: Past, last: Int) -> Bool {
 }
 
 // Recording an event changes nothing about those before it.
-pub proof fn earlier_events_stand(past: Past, later: Past, last: Int) {
+proof fn earlier_events_stand(past: Past, later: Past, last: Int) {
   require past.is_start_of(later, last) and past.is_sound(last)
   claim identical(later.groups(last), past.groups(last))
 

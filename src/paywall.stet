@@ -3,15 +3,13 @@ import ./audience { Restriction, restriction_of }
 import ./catalog { StoryId }
 import ./gift { Gift, GiftStatus, status_of }
 import ./histories
+import ./invariants { keeps_invariants, visit_keeps_scans }
 import ./meter { Allowance, Outcome, View }
 import ./month { month_of }
-import ./past { is_on_record, records, sign_in_is_on_record, view_is_on_record }
-import ./plain_meter { PlainHistory }
+import ./past { records, sign_in_is_on_record, view_is_on_record }
+import ./plain_meter { PlainHistory, merge_is_fair }
 import ./reader { Reader, account, visitor }
-import ./saved {
-  scans_are_right, scans_hold_for, joins_are_recorded, only_adds_for, saved_of, visit_keeps_scans,
-  whole_history,
-}
+import ./saved { can_load_in_part, only_adds_for, saved_of, scans_are_right, whole_history }
 import ./state { State }
 import ./visit { RecordedSignIn, RecordedView }
 
@@ -89,11 +87,11 @@ pub fn view(edit state: State, reader: Reader, story: StoryId, code: Str?, now: 
   spec restriction = restriction_on(old state, reader, story, now)
   spec needs_view = not could_open and not had_gift
 
-  // This is so of every reader, since each change keeps `scans_are_right` true.
-  spec is_sound = joins_are_recorded(old state) and scans_hold_for(old state, month_of(now), reader)
+  // This is so of every reader, as invariants.stet shows.
+  spec has_right_scans = can_load_in_part(old state, month_of(now), reader)
 
   // A reader is refused exactly when they have no way in.
-  claim if is_sound {
+  claim if has_right_scans {
     (result.outcome is :wall) == (needs_view and restriction is none and used >= allowance)
       and (result.outcome is :accounts_only) == (needs_view and restriction is some(:accounts_only))
       and (result.outcome is :subscribers_only)
@@ -101,14 +99,14 @@ pub fn view(edit state: State, reader: Reader, story: StoryId, code: Str?, now: 
   }
 
   // A free view is only counted as a last resort, and within the allowance.
-  claim if is_sound {
+  claim if has_right_scans {
     saved_history(state, reader, now).counted.size
       == used + if needs_view and restriction is none and used < allowance { 1 } else { 0 }
   }
 
   // Outside the audience, no free view is spent, and a story that's new to the reader takes an
   // emergency or a gift.
-  claim if is_sound and restriction is not none {
+  claim if has_right_scans and restriction is not none {
     saved_history(state, reader, now).counted.size == used
       and (result.outcome is (:accounts_only | :subscribers_only)
         or is_in_emergency(old state, story, now)
@@ -117,17 +115,17 @@ pub fn view(edit state: State, reader: Reader, story: StoryId, code: Str?, now: 
   }
 
   // Going back to a story that was read and unlocked is free, whatever its audience is by then.
-  claim if is_sound and saved_history(old state, reader, now).stories.has(story) {
+  claim if has_right_scans and saved_history(old state, reader, now).stories.has(story) {
     result.outcome is (:emergency | :subscription | :earlier_unlock)
   }
 
   // A refusal costs nothing, unlocks and keeps nothing, and isn't a read.
-  claim if is_sound and result.outcome is (:wall | :accounts_only | :subscribers_only) {
+  claim if has_right_scans and result.outcome is (:wall | :accounts_only | :subscribers_only) {
     saved_history(state, reader, now) == saved_history(old state, reader, now)
   }
 
   // A gift is spent exactly when it's what lets the reader in.
-  claim if is_sound { (result.outcome is :gift) == (had_gift and not could_open) }
+  claim if has_right_scans { (result.outcome is :gift) == (had_gift and not could_open) }
   claim if result.outcome is :gift {
     had_gift
       and code is some(spent)
@@ -141,7 +139,7 @@ pub fn view(edit state: State, reader: Reader, story: StoryId, code: Str?, now: 
   // The reason is the first that applies, and nobody else's history has any part in it. The history
   // gains just what the meter says.
   spec asked = facts_of(old state, reader, story, code, now)
-  claim if is_sound {
+  claim if has_right_scans {
     earlier = saved_history(old state, reader, now)
     groups = (old state.grouping).contents()
     result.outcome == earlier.outcome(asked, groups)
@@ -161,8 +159,7 @@ pub fn view(edit state: State, reader: Reader, story: StoryId, code: Str?, now: 
   }
 
   claim only_adds_for(old state, state, month_of(now), reader)
-  claim if scans_are_right(old state) { scans_are_right(state) }
-  claim if saved_of(old state).are_well_formed() { saved_of(state).are_well_formed() }
+  claim keeps_invariants(old state, state)
 
   // The visit is recorded as it happened.
   claim (old state.visits).row((month_of(now), state.last_id)) is none
@@ -171,7 +168,6 @@ pub fn view(edit state: State, reader: Reader, story: StoryId, code: Str?, now: 
     and recorded.facts.story == story
     and recorded.outcome == result.outcome
     and records(old state, state, month_of(now), :view(recorded))
-  claim if scans_are_right(old state) and is_on_record(old state) { is_on_record(state) }
 
   month = month_of(now)
   link = if code is some(given) { state.gifts.get(given) } else { none }
@@ -199,7 +195,7 @@ pub fn view(edit state: State, reader: Reader, story: StoryId, code: Str?, now: 
   spec entry = viewed
   state.record(month, :view(viewed))
   proof if scans_are_right(old state) {
-    prove is_sound
+    prove has_right_scans
     visit_keeps_scans(old state, state, month, reader)
     view_is_on_record(old state, state, month, entry)
   }
@@ -220,16 +216,15 @@ pub fn sign_in(edit state: State, visitor_id: Str, account_id: Str, now: Moment)
   claim saved_history(state, account(account_id), now).includes(anonymous)
   claim saved_history(state, account(account_id), now) == own.after_merge(anonymous, groups)
 
-  // No story is counted twice, and no view is handed back. Each change keeps the condition true.
-  claim if saved_of(old state).are_well_formed() {
+  // No story is counted twice, and no view is handed back. invariants.stet covers the condition.
+  claim if saved_of(old state).has_well_formed_histories() {
     saved_history(state, account(account_id), now).counts_fairly(own, anonymous, groups)
   }
 
   claim saved_history(state, account(account_id), now).counted.size >= own.counted.size
 
   claim only_adds_for(old state, state, month_of(now), account(account_id))
-  claim if scans_are_right(old state) { scans_are_right(state) }
-  claim if saved_of(old state).are_well_formed() { saved_of(state).are_well_formed() }
+  claim keeps_invariants(old state, state)
 
   // The visit is recorded as it happened.
   claim (old state.visits).row((month_of(now), state.last_id)) is none
@@ -237,10 +232,10 @@ pub fn sign_in(edit state: State, visitor_id: Str, account_id: Str, now: Moment)
     and recorded.visitor_id == visitor_id
     and recorded.account_id == account_id
     and records(old state, state, month_of(now), :sign_in(recorded))
-  claim if scans_are_right(old state) and is_on_record(old state) { is_on_record(state) }
 
   month = month_of(now)
   histories.merge(edit state, month, account(account_id), visitor(visitor_id))
+  proof merge_is_fair(saved_history(state, account(account_id), now), own, anonymous, groups)
   state.record(month, :sign_in(RecordedSignIn { visitor_id, account_id }))
   proof if scans_are_right(old state) {
     visit_keeps_scans(old state, state, month, account(account_id))

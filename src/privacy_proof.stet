@@ -26,9 +26,7 @@ pub fn others_history_is_hidden(
   overflow_size: Size,
   scanned: (RunningId, Int),
 ) -> ProofOnly<Bool> fails nothing {
-  claim if joins_are_recorded(old state) and scans_hold_for(old state, month_of(now), reader) {
-    result
-  }
+  claim if can_load_in_part(old state, month_of(now), reader) { result }
 
   if other == reader { return proof_only(true) }
   var changed = copy state
@@ -45,9 +43,8 @@ pub fn others_history_is_hidden(
   prove saved_of(state).overflow_of(month_of(now), reader)
     == saved_of(changed).overflow_of(month_of(now), reader)
   prove own == same  // and the replies depend on no other history
-  prove joins_are_recorded(changed) == joins_are_recorded(state)
-  prove if scans_hold_for(state, month_of(now), reader) {
-    scans_hold_for(changed, month_of(now), reader)
+  prove if can_load_in_part(state, month_of(now), reader) {
+    can_load_in_part(changed, month_of(now), reader)
   }
 
   proof if state.story_names.row(name) is some(story) {
@@ -61,13 +58,12 @@ pub fn others_history_is_hidden(
 
   // The replies agree, part by part. Without these steps, the proof takes the longer search.
   prove first.0 == second.0
-  prove if joins_are_recorded(old state) and scans_hold_for(old state, month_of(now), reader) {
+  prove if can_load_in_part(old state, month_of(now), reader) {
     whole_history(state, month_of(now), reader).counted.size
       == whole_history(changed, month_of(now), reader).counted.size
   }
 
-  prove if joins_are_recorded(old state)
-      and scans_hold_for(old state, month_of(now), reader)
+  prove if can_load_in_part(old state, month_of(now), reader)
       and first.1 is :decided(one)
       and second.1 is :decided(two) {
     one.reason == two.reason and one.gift == two.gift and one.meter.used == two.meter.used

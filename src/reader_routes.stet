@@ -13,7 +13,7 @@ import ./month { Month, end_of, month_of }
 import ./paywall
 import ./plain_meter { views_alike }
 import ./reader { AccountId, Reader, VisitorId, account, visitor }
-import ./saved { scans_hold_for, joins_are_recorded, saved_of, whole_history }
+import ./saved { can_load_in_part, saved_of, whole_history }
 import ./state { State, database }
 
 pub fn add_routes(edit router: http.Router<Text>) {

@@ -1,7 +1,7 @@
-// What the saved rows, marks, overflow and scans add up to, for proofs alone. Every change keeps
-// `scans_are_right` true, and from that a view is proved to load all the marks that matter.
+// What the saved rows, marks, overflow and scans add up to, for proofs alone.
 import server/store
 import ./catalog { Grouping, RunningId, StoryId }
+import ./invariants { watched_part }
 import ./meter { CountedView, History, Mark }
 import ./month { Month }
 import ./plain_meter { PlainCountedView, PlainHistory }
@@ -113,19 +113,14 @@ pub spec fn whole_history(state: State, month: Month, reader: Reader) -> PlainHi
   saved_of(state).whole(month, reader)
 }
 
-pub spec fn Saved.are_well_formed(self) -> Bool {
+// Whether each counted view, of any reader, is saved along with its unlock.
+pub spec fn Saved.has_well_formed_histories(self) -> Bool {
   opaque
   every month: Month, reader: Reader { @whole(month, reader).is_well_formed() }
 }
 
-// That covers a new store, and one that an older version saved.
-pub proof fn rows_are_well_formed(saved: Saved) {
-  require every key: (Month, Reader) { saved.overflow_sizes.row(key) is none }
-  claim saved.are_well_formed()
-}
-
 // Whether nothing has changed but histories, marks, overflow and scans.
-pub spec fn edits_just_histories(before: State, after: State) -> Bool {
+spec fn edits_just_histories(before: State, after: State) -> Bool {
   identical(after, State {
     ..before,
     histories: after.histories,
@@ -150,6 +145,15 @@ pub spec fn only_adds_for(before: State, after: State, month: Month, reader: Rea
     and only_adds_overflow(saved_of(before), saved_of(after), month, reader)
     and every key: (Month, Reader, RunningId) {
       (key.0 == month and key.1 == reader) or after.scans.row(key) == before.scans.row(key)
+    }
+}
+
+// What a view, a sign-in or a save may do to the store, before its visit is recorded.
+pub spec fn only_grows_history(before: State, after: State, month: Month, reader: Reader) -> Bool {
+  edits_just_histories(before, after)
+    and only_adds_for(before, after, month, reader)
+    and if saved_of(before).has_well_formed_histories() {
+      saved_of(after).has_well_formed_histories()
     }
 }
 
@@ -208,7 +212,7 @@ pub spec fn has_joined(
 }
 
 // Whether each story's joining of its running story is on record.
-pub spec fn joins_are_recorded(state: State) -> Bool {
+spec fn joins_are_recorded(state: State) -> Bool {
   state.last_id >= 0 and every story: StoryId {
     if state.grouping.row(story) is some(running) {
       has_joined(state.regroupings, story, running, none)
@@ -231,13 +235,19 @@ pub spec fn scans_hold_for(state: State, month: Month, reader: Reader) -> Bool {
     }
 }
 
-pub spec fn scans_are_right(state: State) -> Bool {
+// Whether a view by this reader can rely on their scans, to find all the marks that matter to it.
+pub spec fn can_load_in_part(state: State, month: Month, reader: Reader) -> Bool {
+  joins_are_recorded(state) and scans_hold_for(state, month, reader)
+}
+
+// Whether that's so of every reader.
+pub spec fn scans_are_right(state: State) -> Bool { all_scans_hold(watched_part(state)) }
+
+spec fn all_scans_hold(state: State) -> Bool {
   opaque
   joins_are_recorded(state)
     and every month: Month, reader: Reader { scans_hold_for(state, month, reader) }
 }
-
-pub proof fn new_state_has_right_scans() { claim scans_are_right(State {}) }
 
 pub proof fn other_histories_stand(before: State, after: State, month: Month, reader: Reader) {
   require only_adds_for(before, after, month, reader)
@@ -264,20 +274,12 @@ pub proof fn save_keeps_form(
   require only_adds_for(before, after, month, reader)
   require whole_history(after, month, reader)
     .is_joined(whole_history(before, month, reader), part.plain(), start)
-  claim if saved_of(before).are_well_formed() { saved_of(after).are_well_formed() }
+  claim if saved_of(before).has_well_formed_histories() {
+    saved_of(after).has_well_formed_histories()
+  }
 
   other_histories_stand(before, after, month, reader)
   prove if whole_history(before, month, reader).is_well_formed() {
     whole_history(after, month, reader).is_well_formed()
   }
-}
-
-pub proof fn visit_keeps_scans(before: State, after: State, month: Month, reader: Reader) {
-  require only_adds_for(before, after, month, reader) and after.last_id >= before.last_id
-  require identical(after.grouping, before.grouping)
-    and identical(after.regroupings, before.regroupings)
-  require scans_are_right(before) and scans_hold_for(after, month, reader)
-  claim scans_are_right(after)
-
-  other_histories_stand(before, after, month, reader)
 }

@@ -7,11 +7,12 @@ import server/store
 import ./catalog { Grouping, RunningId, RunningStory, Story, StoryId, regroup }
 import ./clock { SteadyClock }
 import ./gift { Gift }
+import ./invariants { keeps_invariants }
 import ./meter { Allowance, CountedView, History, Mark }
 import ./month { Month, month_of }
-import ./past { earlier_events_stand, is_on_record, past_of }
+import ./past { bookkeeping_is_on_record, regrouping_is_on_record }
 import ./reader { Reader, account }
-import ./saved { scans_are_right, saved_of, whole_history }
+import ./saved { saved_of }
 import ./visit { Regrouping, Visit }
 
 pub type GiftDays = Int where 1 <= it <= 3650
@@ -94,8 +95,7 @@ pub const database = saved_state.Database<State>.new()
 
 // Returns a number that's greater than any that it has returned before.
 pub fn State.next_id(edit self) -> Int {
-  claim if scans_are_right(old self) { scans_are_right(self) }
-  claim if is_on_record(old self) { is_on_record(self) }
+  claim keeps_invariants(old self, self) by { bookkeeping_is_on_record(old self, self) }
 
   @last_id += 1
   @last_id
@@ -103,8 +103,7 @@ pub fn State.next_id(edit self) -> Int {
 
 // Returns the time of this change. A read gets the same from `clock.at`.
 pub fn State.tick(edit self) -> Moment {
-  claim if scans_are_right(old self) { scans_are_right(self) }
-  claim if is_on_record(old self) { is_on_record(self) }
+  claim keeps_invariants(old self, self) by { bookkeeping_is_on_record(old self, self) }
 
   @clock.latest = @clock.at(Clock.now())
   @clock.latest
@@ -128,15 +127,13 @@ pub fn State.running_story(self, id: RunningId) -> RunningStory {
 }
 
 pub fn State.regroup(edit self, story: StoryId, running: RunningId?) {
-  claim if scans_are_right(old self) { scans_are_right(self) }
-  claim if is_on_record(old self) { is_on_record(self) } by {
-    earlier_events_stand(past_of(old self), past_of(self), old @last_id)
-  }
+  claim keeps_invariants(old self, self)
 
   if @grouping.get(story) == running { return }
   regroup(edit @grouping, story, running)
   number = @next_id()
   @regroupings.insert(number, Regrouping { story, running })
+  proof regrouping_is_on_record(old self, self, Regrouping { story, running })
 }
 
 pub fn State.record(edit self, month: Month, take visit: Visit) {
@@ -260,14 +257,7 @@ pub State is saved_state.Stored {
     proved require kept_record
 
     if not tx.skips_proof {
-      // A counted view is never saved without its unlock.
-      proved require if saved_of(before).are_well_formed() { saved_of(after).are_well_formed() }
-
-      // No scan hides a mark that a view needs.
-      proved require if scans_are_right(before) { scans_are_right(after) }
-
-      // Whatever changes a grouping, a history or a spent gift records that, for replays to find.
-      proved require if scans_are_right(before) and is_on_record(before) { is_on_record(after) }
+      proved require keeps_invariants(before, after)
     }
   }
 }

@@ -38,15 +38,15 @@ fn save(edit state: State, month: Month, reader: Reader, loaded: Loaded, history
   proved require loaded.is_from(state, month, reader)
   proved require history.includes(loaded.history)
   proved require history.counted.entry_list().starts_with(loaded.history.counted.entry_list())
-  claim edits_just_histories(old state, state)
-  claim if saved_of(old state).are_well_formed() { saved_of(state).are_well_formed() }
-  claim only_adds_for(old state, state, month, reader) and identical(state.scans, old state.scans)
+  claim only_grows_history(old state, state, month, reader)
+    and identical(state.scans, old state.scans)
   claim whole_history(state, month, reader).is_joined(
     whole_history(old state, month, reader),
     history.plain(),
     loaded.history.counted.size,
   )
 
+  if history == loaded.history { return }
   gains = gains_of(history, loaded)
   spec (row, unlocked, free_reads) = (gains.row, gains.unlocked, gains.free_reads)
   if gains.row != loaded.row { state.histories.put((month, reader), gains.row) }
@@ -54,6 +54,7 @@ fn save(edit state: State, month: Month, reader: Reader, loaded: Loaded, history
   add_marks(edit state.marks, month, reader, gains.unlocked, Mark { is_unlocked: true })
   add_marks(edit state.marks, month, reader, gains.free_reads, Mark { is_free_read: true })
   add_overflow(edit state, month, reader, gains.overflow)
+  prove only_adds_for(old state, state, month, reader)
   prove every id: RunningId {
     saved_of(state).row(month, reader).running_stories.has(id) == row.running_stories.has(id)
   }
@@ -80,6 +81,22 @@ fn save(edit state: State, month: Month, reader: Reader, loaded: Loaded, history
   prove saved_of(state).overflow_of(month, reader)
     == saved_of(old state).overflow_of(month, reader)
       + history.counted.entry_list()[row.counted.size..]
+  spec (earlier, later) =
+    (whole_history(old state, month, reader), whole_history(state, month, reader))
+  prove later.counted == earlier.counted + history.plain().counted[loaded.history.counted.size..]
+  prove every id: RunningId {
+    later.running_stories.has(id)
+      == (earlier.running_stories.has(id) or history.running_stories.has(id))
+  }
+
+  prove every story: StoryId {
+    later.stories.has(story) == (earlier.stories.has(story) or history.stories.has(story))
+  }
+
+  prove every story: StoryId {
+    later.free_reads.has(story) == (earlier.free_reads.has(story) or history.free_reads.has(story))
+  }
+
   proof save_keeps_form(old state, state, month, reader, history, loaded.history.counted.size)
 }
 

@@ -20,7 +20,7 @@ fn scan(
   claim loaded.history.plain()
     .stands_in_for(whole, facts.after_using(loaded.overflow_size), facts, groups)
   claim result is none or (result == state.grouping.row(facts.story) and not whole.shuts_out(facts))
-  claim if joins_are_recorded(state) and scans_hold_for(state, month, reader) {
+  claim if can_load_in_part(state, month, reader) {
     loaded.history.plain().has_enough_for(whole, facts, groups)
   }
 
@@ -32,7 +32,7 @@ fn scan(
   last_scan = state.scans.get((month, reader, running))
   var others = joined_since(state, month, reader, running, last_scan)
   load_more(state, month, reader, others, edit loaded)
-  proof if joins_are_recorded(state) and scans_hold_for(state, month, reader) {
+  proof if can_load_in_part(state, month, reader) {
     asked = facts.after_using(loaded.overflow_size)
     part_decides_alike(loaded.history.plain(), whole, asked, facts, groups)
   }
