@@ -4,7 +4,7 @@ import json { Json }
 import server/http { Request, Response, SignedIn, WithSlashes }
 import server/verbs { Verbs }
 import ./reader { AccountId, account }
-import ./state { State, database }
+import ./state { State, database, read_now }
 
 pub fn add_routes(edit router: http.Router<Text>) {
   router.read("GET /accounts/:id*/subscription", show_subscription)
@@ -25,11 +25,7 @@ fn subscription_of(state: State, id: Str, now: Moment) -> Subscription {
 }
 
 fn show_subscription(_: SignedIn<Text>, request: Request, id: WithSlashes) -> Subscription {
-  machine_time = Clock.now()
-  database.read(
-    request,
-    state => subscription_of(state, account_id(id), state.clock.at(machine_time)),
-  )
+  read_now(request, (state, now) => subscription_of(state, account_id(id), now))
 }
 
 data PaidUntil is Json { until: Moment }

@@ -1,5 +1,7 @@
 import server/scenarios { hour, move_clock }
-import ./helpers { add_stories, guest, member, site, subscribe, with_server }
+import ./helpers {
+  add_stories, guest, member, site, subscribe, subscribe_for_first_hour, with_server,
+}
 
 with scenarios
 
@@ -8,8 +10,7 @@ test "a subscriber spends no free views until the subscription runs out" {
     add_stories(["a", "b"])
     ann = member("ann")
     expect ann.reads("a") == "free_view"
-    expect site().put("/accounts/ann/subscription", `{"until":"2027-03-01T10:00:00Z"}`).status()
-      == 200
+    subscribe_for_first_hour("ann")
     expect ann.reads("a") == "subscription" and ann.reads("b") == "subscription" and ann.used() == 1
     move_clock(hour)
     expect site().get("/accounts/ann/subscription").json_at("is_active") == "false"

@@ -1,10 +1,10 @@
 import tasks
-import server/scenarios { Reply, day, hour, move_clock }
+import server/scenarios { day, hour, move_clock }
 import ./helpers {
   add_running_story, add_stories, change_story, editor, expect_no_change, gift_of, guest, member,
-  replay_march, set_allowance, set_audience, set_policy, site, subscribe, tally, with_server,
+  replay_march, set_allowance, set_audience, set_policy, site, subscribe, subscribe_for_first_hour,
+  tally, with_server,
 }
-import ./meter { Outcome }
 
 with scenarios
 
@@ -114,8 +114,7 @@ test "a refusal keeps no free read, and doesn't stop the next view from keeping 
 
 test "an account leaves the subscribers when its subscription runs out" {
   with_scandal(() => {
-    expect site().put("/accounts/sue/subscription", `{"until":"2027-03-01T10:00:00Z"}`).status()
-      == 200
+    subscribe_for_first_hour("sue")
     expect sue.reads("probe") == "subscription"
       and guest("sue").reads("probe") == "subscribers_only"
     move_clock(hour)
@@ -131,26 +130,20 @@ test "last month's read doesn't open a restricted story" {
   })
 }
 
-// The reasons that any replayed view had, as in "2 free_view, 1 wall".
-fn replayed(report: Reply) -> Text {
-  counts = Outcome.all.map(reason => (report.int_at("replayed.views.{reason.name}"), reason))
-  counts.filter(it => it.0 > 0).map(it => "{it.0} {it.1.name}").join(", ")
-}
-
 test "a replay uses the audiences of each visit's time, unless they're turned off or listed" {
   with_scandal(() => {
     visit_as_visitor_and_subscriber()
     set_audience("probe", "everyone")
     same = replay_march()
     expect same.json_at("replayed") == same.json_at("recorded")
-    expect replayed(same)
-      == "2 subscription, 1 free_view, 1 wall, 1 accounts_only, 2 subscribers_only"
-    expect replayed(replay_march(`"audiences":false`))
-      == "2 subscription, 2 earlier_unlock, 1 free_view, 2 wall"
+    expect tally(same, "replayed")
+      == "2 subscription, 1 free_view, 1 wall, 1 accounts_only, 2 subscribers_only, 1 walled"
+    expect tally(replay_march(`"audiences":false`), "replayed")
+      == "2 subscription, 2 earlier_unlock, 1 free_view, 2 wall, 1 walled"
     listed =
       replay_march(`"audiences":false,"stories":[{"name":"report","audience":"subscribers"}]`)
-    expect replayed(listed)
-      == "2 subscription, 1 earlier_unlock, 1 free_view, 2 wall, 1 subscribers_only"
+    expect tally(listed, "replayed")
+      == "2 subscription, 1 earlier_unlock, 1 free_view, 2 wall, 1 subscribers_only, 1 walled"
   })
 }
 
@@ -159,30 +152,33 @@ test "a replay gives accounts its free_views just where their own is null, and a
     expect ann.reads("sport") == "free_view" and ann.reads("arts") == "wall"
     set_policy("account_free_views", 2)
     expect ann.reads("arts") == "free_view" and ann.reads("report") == "wall"
-    expect replayed(replay_march(`"free_views":5`)) == "1 earlier_unlock, 2 free_view, 1 wall"
+    expect tally(replay_march(`"free_views":5`), "replayed")
+      == "1 earlier_unlock, 2 free_view, 1 wall, 1 walled"
 
     policy = `"free_views":5,"account_free_views":null`
     shared = replay_march(policy)
-    expect replayed(shared) == "1 earlier_unlock, 3 free_view"
+    expect tally(shared, "replayed") == "1 earlier_unlock, 3 free_view, 0 walled"
     expect shared.int_at("no_longer_walled") == 1
 
     listed = replay_march(policy + `,"stories":[{"name":"sport","audience":"subscribers"}]`)
-    expect replayed(listed) == "1 earlier_unlock, 2 free_view, 1 subscribers_only"
-    expect listed.int_at("replayed.readers_walled") == 1 and listed.int_at("no_longer_walled") == 0
+    expect tally(listed, "replayed")
+      == "1 earlier_unlock, 2 free_view, 1 subscribers_only, 1 walled"
+    expect listed.int_at("no_longer_walled") == 0
   })
 }
 
 test "a listed story's access leaves its audience, but one that's free lets everyone in" {
   with_scandal(() => {
     _ = [v.reads("probe"), ann.reads("probe")]
-    for (changes, views) in [
-      (`"access":"metered"`, "2 subscribers_only"),
-      (`"access":"free"`, "2 emergency"),
-      (`"access":"free","audience":"accounts"`, "2 emergency"),
-      (`"audience":"accounts"`, "1 free_view, 1 accounts_only"),
-      (`"audience":"everyone"`, "2 free_view"),
+    for (changes, replayed) in [
+      (`"access":"metered"`, "2 subscribers_only, 2 walled"),
+      (`"access":"free"`, "2 emergency, 0 walled"),
+      (`"access":"free","audience":"accounts"`, "2 emergency, 0 walled"),
+      (`"audience":"accounts"`, "1 free_view, 1 accounts_only, 1 walled"),
+      (`"audience":"everyone"`, "2 free_view, 0 walled"),
     ] {
-      expect replayed(replay_march(`"stories":[{"name":"probe",` + changes + "}]")) == views
+      expect tally(replay_march(`"stories":[{"name":"probe",` + changes + "}]"), "replayed")
+        == replayed
     }
 
     for value in ["null", `"staff"`] {

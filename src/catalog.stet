@@ -2,9 +2,11 @@
 import server/store
 import ./audience { Audience }
 
+pub const longest_name = 500  // in bytes
+
 // What the site and the editors call a story, such as its slug or its path. A new name has to be a
 // `Segment` too, but a saved one may not be.
-pub type Name = Text where 1 <= it.size <= 500 and it != "." and it != ".."
+pub type Name = Text where 1 <= it.size <= longest_name and it != "." and it != ".."
 
 // The meter only knows ids. They never change, so it takes no notice of a renaming.
 pub type StoryId = distinct Int

@@ -3,7 +3,8 @@ import server/scenarios {
   DiskFault, day, hour, kill, main_host, move_clock, set_disk_fault, start, wait,
 }
 import ./helpers {
-  add_stories, change_story, guest, member, set_allowance, set_policy, site, subscribe, with_server,
+  add_stories, change_story, guest, member, set_allowance, set_policy, site, subscribe,
+  subscribe_for_first_hour, with_server,
 }
 
 with scenarios
@@ -50,8 +51,7 @@ test "a subscription is shown truly if the clock goes back over its end" {
   with_server(() => {
     add_stories(["a"])
     set_allowance(0)
-    expect site().put("/accounts/ann/subscription", `{"until":"2027-03-01T10:00:00Z"}`).status()
-      == 200
+    subscribe_for_first_hour("ann")
     move_clock(hour + 5s)
     expect member("ann").reads("a") == "wall"
     move_clock(-1 * 30s)
@@ -68,8 +68,7 @@ test "what's shown is what a reader then gets, however the clock has been moved"
     set_allowance(2)
     set_policy("gifts_per_month", 2)
     subscribe("sue")
-    expect site().put("/accounts/ann/subscription", `{"until":"2027-04-01T00:00:00Z"}`).status()
-      == 200
+    subscribe("ann", until: "2027-04-01T00:00:00Z")
     move_clock(until_april)
     var seconds = 0
     for step in 0..60 {

@@ -9,7 +9,7 @@ import ./gift { Gift }
 import ./month { Month, month_of }
 import ./paging { Wanted }
 import ./reader { account }
-import ./state { State, database }
+import ./state { State, database, read_now }
 
 pub fn add_routes(edit router: http.Router<Text>) {
   router.read("GET /accounts/:id*/gifts", list)
@@ -34,9 +34,8 @@ Gifts is Json { writes_null = true }
 // Lists the newest first.
 fn list(_: SignedIn<Text>, request: Request, id: WithSlashes, wanted: Wanted) -> Gifts {
   giver = account_id(id)
-  machine_time = Clock.now()
-  database.read(request, state => {
-    month = month_of(state.clock.at(machine_time))
+  read_now(request, (state, now) => {
+    month = month_of(now)
     walk = state.gifts.all_by(it => it.giver).under(giver).reversed()
     page = walk.page(wanted.from, wanted.limit, (code, gift) => some(shown(state, code, gift)))
     Gifts { remaining: gifts_left(state, giver, month), gifts: page.items, next: page.next }

@@ -1,10 +1,10 @@
 import tasks
 import server/scenarios {
-  DiskFault, TestClient, anonymous, hour, move_clock, served_routes, set_disk_fault, wait,
+  DiskFault, anonymous, hour, move_clock, served_routes, set_disk_fault, wait,
 }
 import ./helpers {
-  add_running_story, add_stories, change_story, editor, guest, set_allowance, site, subscribe,
-  with_server,
+  add_running_story, add_stories, callers_of, change_story, editor, guest, set_allowance, site,
+  subscribe, with_server,
 }
 
 with scenarios
@@ -61,14 +61,6 @@ const writes: List<(Text, Text, Text)> = [
   ("PATCH", "/policy", `{"free_views":1}`),
 ]
 
-fn caller_of(path: Str) -> TestClient {
-  if ["/stories", "/running", "/policy"].any(it => path.starts_with(it)) {
-    editor()
-  } else {
-    site()
-  }
-}
-
 test "any write that's refused for want of room fails the health check for 60 seconds" {
   (method, path, body) = each(writes)
   with_server(() => {
@@ -76,7 +68,7 @@ test "any write that's refused for want of room fails the health check for 60 se
     add_running_story("storm", ["a"])
     subscribe("ann")
     set_disk_fault(:full)
-    expect caller_of(path).call(method, path, body).status() == 507
+    expect callers_of(path).allowed.call(method, path, body).status() == 507
     for seconds in 1..=62 {
       wait(1s)
       if seconds != 60 {
@@ -100,7 +92,7 @@ test "however the disk fails, the health check fails just when a good write was 
       reply = if is_view {
         guest("w").asks_for("a")
       } else {
-        caller_of(path).call(method, path, body)
+        callers_of(path).allowed.call(method, path, body)
       }
 
       for pause in [1s, 57s] {

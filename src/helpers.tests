@@ -18,6 +18,15 @@ pub fn site() -> TestClient {
   as_user("web").with_header("authorization", "Bearer [REDACTED]")
 }
 
+// Who may call a route, and the holder of the other kind of token.
+pub data Callers { allowed: TestClient, other: TestClient }
+
+pub fn callers_of(path: Str) -> Callers {
+  is_for_site = ["/views", "/meter", "/sign-ins"].has(path) or path.starts_with("/accounts/")
+  if is_for_site { return Callers { allowed: site(), other: editor() } }
+  Callers { allowed: editor(), other: site() }
+}
+
 pub fn add_stories(names: [Str]) {
   for name in names {
     expect editor().post("/stories", json.object().put("name", name).finish()).status() == 201
@@ -46,10 +55,14 @@ pub fn set_policy(field: Str, value: Int?) {
 
 pub fn set_allowance(views: Int) { set_policy("free_views", views) }
 
-pub fn subscribe(account: Str) {
-  paid = site().put("/accounts/{account}/subscription", `{"until":"2030-01-01T00:00:00Z"}`)
-  expect paid.json_at("is_active") == "true"
+pub fn subscribe(account: Str, until: Str = "2030-01-01T00:00:00Z") {
+  body = json.object().put("until", until).finish()
+  reply = site().put("/accounts/{account}/subscription", body)
+  expect reply.status() == 200 and reply.json_at("is_active") == "true"
 }
+
+// The subscription has ended once a scene is an hour old.
+pub fn subscribe_for_first_hour(account: Str) { subscribe(account, until: "2027-03-01T10:00:00Z") }
 
 // Returns the code of a new gift link, from the subscriber "giver".
 pub fn gift_of(story: Str) -> Text {

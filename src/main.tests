@@ -8,8 +8,8 @@ import server/scenarios {
 }
 import server/two_worlds
 import ./helpers {
-  Who, add_running_story, add_stories, change_story, editor, gift_of, guest, member, set_allowance,
-  set_audience, set_policy, site, with_server,
+  Who, add_running_story, add_stories, callers_of, change_story, editor, gift_of, guest, member,
+  replay_march, set_allowance, set_audience, set_policy, site, with_server,
 }
 import ./model {
   Account, Article, Audience, Browser, Day, Edit, FewViews, Group, Listed, Model, Month, Person,
@@ -18,21 +18,17 @@ import ./model {
 
 with scenarios
 
-fn is_for_site(path: Str) -> Bool {
-  ["/views", "/meter", "/sign-ins"].has(path) or path.starts_with("/accounts/")
-}
-
 test "each route refuses strangers, and all tokens but those of its own kind" {
   with_server(() => {
     forger = anonymous().with_header("authorization", "Bearer [REDACTED]")
     for (method, path) in served_routes() {
       if path == "/healthz" { continue }
-      (right, wrong) = if is_for_site(path) { (site(), editor()) } else { (editor(), site()) }
-      for client in [anonymous(), copy forger, wrong] {
+      callers = callers_of(path)
+      for client in [anonymous(), copy forger, callers.other] {
         expect client.call(method, path, "").status() == 401
       }
 
-      expect right.call(method, path, "").status() != 401
+      expect callers.allowed.call(method, path, "").status() != 401
     }
   })
 }
@@ -58,8 +54,8 @@ test "editors and strangers can't tell who read a story" {
     )
 
     _ = one.used()  // The site can tell.
-    expect editor().post("/replays", `{"month":"2027-03","free_views":0}`).int_at("readers") == 1
-    expect editor().post("/replays", `{"month":"2027-03","only":["a"]}`).int_at("readers") == 1
+    expect replay_march(`"free_views":0`).int_at("readers") == 1
+    expect replay_march(`"only":["a"]`).int_at("readers") == 1
   })
 }
 
@@ -415,7 +411,7 @@ fn set_up_newsroom(name: Str) -> Customer {
   change_story("{name}-2", `{"running_story":null,"emergency":{"until":"2027-03-01T09:00:00Z"}}`)
   _ = [guest(name).reads("{name}-1"), guest(name).follows(gift_of("{name}-2"), "{name}-2").0]
   _ = guest(name).signs_in_as(name)
-  expect editor().post("/replays", `{"month":"2027-03"}`).status() == 200
+  expect replay_march().status() == 200
   narrowed = json.object().put("month", "2027-03").put("only", ["{name}-1"]).finish()
   expect editor().post("/replays", narrowed).status() == 200
   Customer { people: [editor(), site()] }

@@ -1,7 +1,9 @@
 // Who is reading. The site chooses the ids, and vouches for them.
+import ./catalog { Name }
 import ./segment { Segment }
 
-pub type VisitorId = Text where 1 <= it.size <= 500 and it != "." and it != ".."
+// Ids have the same limits as stories' names. Only an account's has to fit in a path.
+pub type VisitorId = Name
 pub type AccountId = Segment
 
 // A visitor is a browser that isn't signed in. One with the same id as an account is someone else.

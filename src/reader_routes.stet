@@ -14,7 +14,7 @@ import ./paywall
 import ./plain_meter { views_alike }
 import ./reader { AccountId, Reader, VisitorId, account, visitor }
 import ./saved { can_load_in_part, saved_of, whole_history }
-import ./state { State, database }
+import ./state { State, database, read_now }
 
 pub fn add_routes(edit router: http.Router<Text>) {
   // One view or sign-in may unlock every story that a reader has read, and that has no limit.
@@ -49,8 +49,7 @@ data Whose is http.Query { visitor: VisitorId?, account: AccountId? }
 
 fn show_meter(_: SignedIn<Text>, request: Request, whose: Whose) -> Meter {
   reader = one_reader(whose.visitor, whose.account)
-  machine_time = Clock.now()
-  database.read(request, state => meter_of(state, reader, state.clock.at(machine_time)))
+  read_now(request, (state, now) => meter_of(state, reader, now))
 }
 
 // `gift` is whatever was in the reader's link, so a limit on it would turn readers away.

@@ -45,13 +45,12 @@ pub spec fn Proposal.changes_nothing(self) -> Bool {
 }
 
 fn Proposal.allowance_at(self, recorded: RecordedView) -> Allowance {
-  given = recorded.facts.allowance
-  for_visitors = @free_views else recorded.visitors_allowance else given
+  free_views = @free_views else recorded.free_views()
   if recorded.reader.is_account and @account_free_views is some(proposed) {
-    return proposed else for_visitors
+    return proposed else free_views
   }
 
-  if recorded.visitors_allowance is none { for_visitors } else { given }
+  recorded.account_free_views() else free_views
 }
 
 fn Proposal.restriction_at(self, recorded: RecordedView) -> Restriction? {

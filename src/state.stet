@@ -2,6 +2,7 @@
 // site's traffic are on disk.
 import error
 import json { Json }
+import server/http
 import server/saved_state { Tx }
 import server/store
 import ./catalog { Grouping, RunningId, RunningStory, Story, StoryId, regroup }
@@ -15,12 +16,13 @@ import ./reader { Reader, account }
 import ./saved { saved_of }
 import ./visit { Regrouping, Visit }
 
+pub type GiftsPerMonth = Int where 0 <= it <= 1_000
 pub type GiftDays = Int where 1 <= it <= 3650
 
 pub data Policy {
   free_views: Allowance = 5,
   account_free_views: Allowance? = none,
-  gifts_per_month: Allowance = 10,
+  gifts_per_month: GiftsPerMonth = 10,
   gift_days: GiftDays = 30,
 }
 
@@ -93,6 +95,16 @@ pub State is store.Tables {
 
 pub const database = saved_state.Database<State>.new()
 
+// Reads the State, at the time that a change would go by. A read can't call a port, so this asks
+// the machine's clock first.
+pub fn read_now<T: Copy + Owned>(
+  request: http.Request,
+  f: fn(State, Moment) -> T fails error.Error,
+) -> T {
+  machine_time = Clock.now()
+  database.read(request, state => f(state, state.clock.at(machine_time)))
+}
+
 // Returns a number that's greater than any that it has returned before.
 pub fn State.next_id(edit self) -> Int {
   claim keeps_invariants(old self, self) by { bookkeeping_is_on_record(old self, self) }
@@ -101,7 +113,7 @@ pub fn State.next_id(edit self) -> Int {
   @last_id
 }
 
-// Returns the time of this change. A read gets the same from `clock.at`.
+// Returns the time of this change. A read gets the same from `read_now`.
 pub fn State.tick(edit self) -> Moment {
   claim keeps_invariants(old self, self) by { bookkeeping_is_on_record(old self, self) }
 

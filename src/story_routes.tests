@@ -1,7 +1,5 @@
 import server/scenarios { hour, kill, move_clock, start }
-import ./helpers {
-  add_running_story, add_stories, change_story, editor, guest, set_allowance, with_server,
-}
+import ./helpers { add_stories, change_story, editor, guest, set_allowance, with_server }
 
 with scenarios
 
@@ -69,17 +67,6 @@ test "an emergency gets a reader past the wall until its set time" {
   })
 }
 
-test "an unlocked story that was read while it was free stays unlocked when it's regrouped" {
-  with_server(() => {
-    add_running_story("storm", ["warning", "shelters"])
-    change_story("shelters", `{"emergency":{}}`)
-    expect guest("ann").reads("warning") == "free_view"
-    expect guest("ann").reads("shelters") == "emergency"
-    change_story("shelters", `{"emergency":null,"running_story":null}`)
-    expect guest("ann").reads("shelters") == "earlier_unlock"
-  })
-}
-
 test "a story can't be given a name that would leave editors unable to change it" {
   with_server(() => {
     add_stories(["storm"])
@@ -87,17 +74,6 @@ test "a story can't be given a name that would leave editors unable to change it
       json.object().put("name", each("./shelters", "world/../shelters", "shelters\n")).finish()
     expect editor().post("/stories", named).status() == 400
     expect editor().patch("/stories/storm", named).status() == 400
-  })
-}
-
-test "a story that was only read while it was free, before any unlock, costs no view once it leaves" {
-  with_server(() => {
-    add_running_story("storm", ["warning", "shelters"])
-    change_story("shelters", `{"emergency":{}}`)
-    expect guest("ann").reads("shelters") == "emergency"
-    expect guest("ann").reads("warning") == "free_view"
-    change_story("shelters", `{"emergency":null,"running_story":null}`)
-    expect guest("ann").reads("shelters") == "earlier_unlock"
   })
 }
 

@@ -15,8 +15,17 @@ pub data RecordedView {
   gift_code: Text?,
   outcome: Outcome,
 
-  // What `free_views` was, if the reader's allowance was `account_free_views` in its place.
+  // What `free_views` was, if `facts.allowance` was `account_free_views` in its place. It's none if
+  // `facts.allowance` was `free_views` itself, as in every view from before accounts had their own.
   visitors_allowance: Allowance? = none,
+}
+
+// The policy's `free_views` at the time.
+pub fn RecordedView.free_views(self) -> Allowance { @visitors_allowance else @facts.allowance }
+
+// The policy's `account_free_views` at the time, if this reader got it.
+pub fn RecordedView.account_free_views(self) -> Allowance? {
+  if @visitors_allowance is none { none } else { @facts.allowance }
 }
 
 pub data RecordedSignIn { visitor_id: Text, account_id: Text }

@@ -2,8 +2,8 @@
 import tasks
 import server/scenarios { day, kill, move_clock, start }
 import ./helpers {
-  add_running_story, add_stories, change_story, editor, gift_of, guest, member, set_allowance, site,
-  subscribe, with_server,
+  add_running_story, add_stories, change_story, editor, gift_of, guest, member, replay_march,
+  set_allowance, site, subscribe, with_server,
 }
 
 with scenarios
@@ -25,14 +25,30 @@ fn split_off_shelters() {
 }
 
 test "a story that was read in an emergency is kept once a free view opens its running story" {
+  (allowance, is_restarted) = (each(1, 5), each(true, false))
   with_storm(() => {
+    set_allowance(allowance)
     v = guest("v")
     expect v.reads("shelters") == "emergency" and v.used() == 0
-    kill()
-    start([])
+    if is_restarted {
+      kill()
+      start([])
+    }
+
     expect v.reads("warning") == "free_view" and v.used() == 1
     split_off_shelters()
     expect v.reads("shelters") == "earlier_unlock" and v.used() == 1
+  })
+}
+
+test "an unlocked story that was read while it was free stays unlocked when it's regrouped" {
+  with_server(() => {
+    add_running_story("storm", ["warning", "shelters"])
+    change_story("shelters", `{"emergency":{}}`)
+    expect guest("ann").reads("warning") == "free_view"
+    expect guest("ann").reads("shelters") == "emergency"
+    change_story("shelters", `{"emergency":null,"running_story":null}`)
+    expect guest("ann").reads("shelters") == "earlier_unlock"
   })
 }
 
@@ -84,9 +100,9 @@ test "a replay keeps a story that was read for free, by its own running stories"
     _ = guest("v").reads("shelters")
     kept = `{"emergency":1,"subscription":0,"earlier_unlock":1,"gift":0,"free_view":1,"wall":0,`
       + `"accounts_only":0,"subscribers_only":0}`
-    same = editor().post("/replays", `{"month":"2027-03"}`)
+    same = replay_march()
     expect same.json_at("recorded.views") == kept and same.json_at("replayed.views") == kept
-    apart = editor().post("/replays", `{"month":"2027-03","running_stories":false}`)
+    apart = replay_march(`"running_stories":false`)
     expect apart.json_at("replayed.views")
       == `{"emergency":1,"subscription":0,"earlier_unlock":0,"gift":0,"free_view":1,"wall":1,`
         + `"accounts_only":0,"subscribers_only":0}`
@@ -152,7 +168,7 @@ test "a story that a replay wouldn't have let the reader open isn't kept in it" 
     expect guest("v").follows(gift_of("warning"), "warning") == ("gift", "valid")
     split_off_shelters()
     expect guest("v").reads("shelters") == "earlier_unlock"
-    metered = editor().post("/replays", `{"month":"2027-03","emergencies":false}`)
+    metered = replay_march(`"emergencies":false`)
     expect metered.int_at("replayed.views.wall") == 2
   })
 }
