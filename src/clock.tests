@@ -1,9 +1,10 @@
+import json
 import random
 import server/scenarios {
   DiskFault, day, hour, kill, main_host, move_clock, set_disk_fault, start, wait,
 }
 import ./helpers {
-  add_stories, change_story, guest, member, set_allowance, set_policy, site, subscribe,
+  add_stories, change_story, editor, guest, member, set_allowance, set_policy, site, subscribe,
   subscribe_for_first_hour, with_server,
 }
 
@@ -145,5 +146,26 @@ test "time stands still through a small step back across a restart, and follows 
     move_clock(-1 * 5m)
     expect_meter("v", 1, "2027-04-01")
     expect guest("v").reads("b") == "free_view"
+  })
+}
+
+test "a time at or past either end of the calendar is kept" {
+  with_server(() => {
+    add_stories(["a", "b"])
+    (until, is_ahead) = each(
+      ("9999-12-31T23:59:59Z", true),
+      ("9999-12-31T23:59:59-23:00", true),
+      ("0000-01-01T00:00:00Z", false),
+      ("0000-01-01T00:00:00+23:00", false),
+    )
+
+    sent = json.object().put("until", until).finish()
+    expect site().put("/accounts/ann/subscription", sent).status() == 200
+    change_story("a", `{"emergency":` + sent + "}")
+    kill()
+    start([])
+    expect editor().get("/stories").status() == 200
+    expect member("ann").reads("a") == if is_ahead { "emergency" } else { "free_view" }
+    expect member("ann").reads("b") == if is_ahead { "subscription" } else { "free_view" }
   })
 }

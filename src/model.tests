@@ -1,5 +1,6 @@
-// A slow, plain paywall, written from SPEC.md and NOTES.md, for main.tests to compare the server
-// with. It calls none of the server's code. Its world is small, so that random steps overlap.
+// A slow, plain paywall, written from SPEC.md and NOTES.md, for model_comparison.tests to compare
+// the server with. It calls none of the server's code. Its world is small, so that random steps
+// overlap.
 
 pub type Article = a | b | c | d | e
 pub type Group = red | blue | green | pink  // Editors only add the first two.
@@ -53,6 +54,11 @@ pub data Trial {
 data Unlock { month: Month, owner: Person, article: Article, group: Group?, is_counted: Bool }
 data Read { month: Month, owner: Person, article: Article }
 data Link { until: Day, spent_in: Month? = none }
+
+pub const reasons = [
+  "emergency", "subscription", "earlier_unlock", "gift", "free_view", "wall", "accounts_only",
+  "subscribers_only",
+]
 
 // What a reader was told: the reason, and how their link stood if they had one.
 pub data Viewed { month: Month, person: Person, article: Article, reason: Text, link: Text? }
