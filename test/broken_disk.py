@@ -3,24 +3,14 @@
 import os
 import pathlib
 import shutil
-import time
 
-from service import EDITOR, SITE, connect, post_all, send, serving
+from service import EDITOR, SITE, health, post_all, serving, status_of
 
 BATCH, MOST_BATCHES = 2_000, 100
 
 
-def status_of(method, path, body=None, token=SITE):
-    return send(connect(), method, path, body, token)[0]
-
-
 def view(token=SITE, **fields):
     return status_of("POST", "/views", {"visitor": "v", "story": "a"} | fields, token)
-
-
-def health():
-    time.sleep(1)  # The server reuses its last answer for a moment.
-    return status_of("GET", "/healthz")
 
 
 def visitors(batch):

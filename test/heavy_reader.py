@@ -1,25 +1,18 @@
 #!/usr/bin/env python3
 """A subscriber's 20,000th story is decided about as quickly as a first, however they're grouped."""
-import statistics
-import time
-
-from service import EDITOR, call, connect, post_all, seconds_to_read, serving, wait_out_a_months_end
+from service import EDITOR, call, connect, post_all, serving, subscribe, this_month
+from service import wait_out_a_months_end
+from timing import Turns
 
 STORIES = 20_000
 TIMED = 200
 
 
 def check_speed(running):
-    """Editors add each story just before it's read. Taking turns evens out a busy machine."""
-    connection = connect()
-    heavy, light = [], []
+    turns = Turns("heavy", "light")
     for number in range(TIMED):
-        name = f"late-{running}-{number}"
-        call(connection, "POST", "/stories", {"name": name, "running_story": running}, EDITOR)
-        heavy.append(seconds_to_read(connection, "heavy", name))
-        light.append(seconds_to_read(connection, "light", name))
-    ratio = statistics.median(heavy) / statistics.median(light)
-    assert ratio < 3, f"a story in {running} took {ratio:.1f} times as long"
+        turns.read_new_story(f"late-{running}-{number}", running)
+    turns.check_ratio_under(3)
 
 
 def check_sign_in():
@@ -41,12 +34,10 @@ def check_refusals():
     probe = {"name": "probe", "running_story": "unlocked", "audience": "subscribers"}
     call(connection, "POST", "/stories", probe, EDITOR)
     call(connection, "POST", "/sign-ins", {"visitor": "phone", "account": "ann"})
-    heavy, light = [], []
+    turns = Turns("ann", "newcomer")
     for _ in range(TIMED):
-        heavy.append(seconds_to_read(connection, "ann", "probe", "subscribers_only"))
-        light.append(seconds_to_read(connection, "newcomer", "probe", "subscribers_only"))
-    ratio = statistics.median(heavy) / statistics.median(light)
-    assert ratio < 3, f"a refusal took {ratio:.1f} times as long"
+        turns.read("a refusal", "probe", "subscribers_only")
+    turns.check_ratio_under(3)
 
 
 def set_up():
@@ -57,7 +48,7 @@ def set_up():
     post_all("/stories", stories, EDITOR)
     for account in ["heavy", "light"]:
         call(connection, "POST", "/views", {"account": account, "story": "lead"})
-        call(connection, "PUT", f"/accounts/{account}/subscription", {"until": "9999-01-01T00:00:00Z"})
+        subscribe(account)
     post_all("/views", [{"account": "heavy", "story": story["name"]} for story in stories])
 
 
@@ -73,5 +64,5 @@ with serving("data"):
         check_speed(running)
     check_sign_in()
     check_refusals()
-    report = call(connect(), "POST", "/replays", {"month": time.strftime("%Y-%m", time.gmtime())}, EDITOR)
+    report = call(connect(), "POST", "/replays", {"month": this_month()}, EDITOR)
     assert report["replayed"] == report["recorded"], report

@@ -1,7 +1,7 @@
 #!/usr/bin/env python3
 """One reader asks for all of two large running stories, with one unlocked, and is replayed."""
-from service import EDITOR, call, connect, post_all, replay_within, serving, subscribe
-from service import wait_out_a_months_end
+from service import EDITOR, call, connect, post_all, serving, subscribe, wait_out_a_months_end
+from timing import replay_within
 
 
 def add_stories(count):

@@ -2,7 +2,8 @@
 """A visitor who paid for 1,000 running stories signs in to an account that read 20,000 stories."""
 from concurrent.futures import ThreadPoolExecutor
 
-from service import EDITOR, call, connect, post_all, serving, wait_out_a_months_end, within
+from service import EDITOR, call, connect, post_all, serving, wait_out_a_months_end
+from timing import within
 
 read = [f"read-{number}" for number in range(20_000)]
 paid = [f"paid-{number}" for number in range(1_000)]

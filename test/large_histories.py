@@ -1,10 +1,7 @@
 #!/usr/bin/env python3
 """The account "heavy" comes by a large history in each way that there is, and nothing crawls."""
-from collections import defaultdict
-from statistics import median
-
-from service import EDITOR, call, connect, post_all, replay_within, seconds_to_read, serving
-from service import subscribe, wait_out_a_months_end, within
+from service import EDITOR, call, connect, post_all, serving, subscribe, wait_out_a_months_end
+from timing import Turns, replay_within, within
 
 SIZE = 6_000
 ALLOWANCE = 1_000
@@ -87,21 +84,12 @@ def check_sign_in(server):
 
 
 def check_views():
-    """Each kind of view, by turns with a new account, which evens out a busy machine."""
+    """Each kind of view, against a new account's."""
     connection = connect()
-    took = defaultdict(lambda: {"heavy": [], "light": []})
+    turns = Turns("heavy", "light")
 
-    def read(kind, reason, story):
-        for account, times in took[kind].items():
-            link = {}
-            if reason == "gift":
-                gift = call(connection, "POST", "/accounts/sue/gifts", {"story": story})
-                link["gift"] = gift["code"]
-            times.append(seconds_to_read(connection, account, story, reason, **link))
-
-    def new_story(name, running):
-        call(connection, "POST", "/stories", {"name": name, "running_story": running}, EDITOR)
-        return name
+    def new_gift(story):
+        return call(connection, "POST", "/accounts/sue/gifts", {"story": story})["code"]
 
     for account in ["heavy", "light", "sue"]:
         subscribe(account)
@@ -109,7 +97,7 @@ def check_views():
         for account in ["heavy", "light"]:
             call(connection, "POST", "/sign-ins", {"visitor": f"late-{turn}", "account": account})
         for running in [None, "r0", "r1"]:
-            read(f"a story in {running}", "subscription", new_story(f"{running}-{turn}", running))
+            turns.read_new_story(f"{running}-{turn}", running)
 
     call(connection, "PATCH", "/policy", {"free_views": 0}, EDITOR)
     for account in ["heavy", "light"]:
@@ -117,13 +105,11 @@ def check_views():
     for turn in range(TIMED):
         name = f"given-{turn}"
         call(connection, "POST", "/running-stories", {"name": name}, EDITOR)
-        new_story(name, name)
+        call(connection, "POST", "/stories", {"name": name, "running_story": name}, EDITOR)
         for reason in ["wall", "gift", "earlier_unlock"]:
-            read(reason, reason, name)
+            turns.read(reason, name, reason, new_gift if reason == "gift" else None)
 
-    for kind, times in took.items():
-        ratio = median(times["heavy"]) / median(times["light"])
-        assert ratio < 3, f"{kind} took {ratio:.1f} times as long"
+    turns.check_ratio_under(3)
 
 
 for come_by, place in [

@@ -15,17 +15,30 @@ def connect():
     return http.client.HTTPConnection("127.0.0.1", int(os.environ["PORT"]), timeout=60)
 
 
-def send(connection, method, path, body=None, token=SITE):
+def send(connection, method, path, body=None, token=SITE, key=None):
     headers = {"authorization": f"Bearer {token}", "content-type": "application/json"}
+    if key:
+        headers["idempotency-key"] = key
     connection.request(method, path, body and json.dumps(body).encode(), headers)
     reply = connection.getresponse()
     return reply.status, reply.read()
 
 
-def call(connection, method, path, body=None, token=SITE):
-    status, text = send(connection, method, path, body, token)
-    assert status < 300, (method, path, body, status, text)
+def call(connection, method, path, body=None, token=SITE, key=None, status=None):
+    """Returns the reply's JSON. It has to have this status, or else to be a success."""
+    got, text = send(connection, method, path, body, token, key)
+    assert got == status if status else got < 300, (method, path[:60], str(body)[:200], got, text)
     return text and json.loads(text)
+
+
+def status_of(method, path, body=None, token=SITE):
+    with contextlib.closing(connect()) as connection:
+        return send(connection, method, path, body, token)[0]
+
+
+def health():
+    time.sleep(1)  # The server reuses its last answer for a moment.
+    return status_of("GET", "/healthz")
 
 
 def post_each(path, bodies, token):
@@ -49,8 +62,9 @@ def wait_until_up():
 
 
 @contextlib.contextmanager
-def serving(data):
-    settings = {"EDITOR_TOKENS": f"eve:{EDITOR}", "SITE_TOKENS": f"web:{SITE}", "DATA": data}
+def serving(data, **settings):
+    """Runs the server on this folder, and kills it at the end."""
+    settings |= {"EDITOR_TOKENS": f"eve:{EDITOR}", "SITE_TOKENS": f"web:{SITE}", "DATA": data}
     with open("server.log", "a") as log:
         server = subprocess.Popen([os.environ["PROGRAM"]], env=os.environ | settings, stderr=log)
     try:
@@ -61,45 +75,14 @@ def serving(data):
         server.wait()
 
 
+def this_month():
+    return time.strftime("%Y-%m", time.gmtime())
+
+
 def wait_out_a_months_end():
     """What was read is forgotten with each month, so don't run across the end of one."""
     while time.gmtime().tm_mon != time.gmtime(time.time() + 120).tm_mon:
         time.sleep(1)
-
-
-def cpu_seconds(server):
-    with open(f"/proc/{server.pid}/stat") as stat:
-        user, system = stat.read().rpartition(")")[2].split()[11:13]
-    return (int(user) + int(system)) / os.sysconf("SC_CLK_TCK")
-
-
-@contextlib.contextmanager
-def within(seconds, server, what):
-    """Goes by the server's CPU time, which other work on the machine hardly changes."""
-    began = cpu_seconds(server)
-    yield
-    took = cpu_seconds(server) - began
-    assert took <= seconds, f"{what} took {took:.2f} s, and may take {seconds:.2f} s"
-
-
-def replay_within(seconds, server, **fields):
-    """Takes the best of three, since the store may be tidying its files meanwhile."""
-    body = {"month": time.strftime("%Y-%m", time.gmtime())} | fields
-    took = float("inf")
-    for _ in range(3):
-        began = cpu_seconds(server)
-        report = call(connect(), "POST", "/replays", body, EDITOR)
-        took = min(took, cpu_seconds(server) - began)
-    assert took <= seconds, f"the replay took {took:.2f} s, and may take {seconds:.2f} s"
-    assert report["replayed"] == report["recorded"], report
-    return report
-
-
-def seconds_to_read(connection, account, story, reason="subscription", **fields):
-    began = time.perf_counter()
-    reply = call(connection, "POST", "/views", {"account": account, "story": story} | fields)
-    assert reply["reason"] == reason, reply
-    return time.perf_counter() - began
 
 
 def subscribe(account):

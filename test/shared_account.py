@@ -1,25 +1,18 @@
 #!/usr/bin/env python3
 """4,000 visitors spend their free views and sign in to one account, whose views stay quick."""
-from statistics import median
-
-from service import EDITOR, call, connect, post_all, seconds_to_read, serving, subscribe
-from service import wait_out_a_months_end
+from service import EDITOR, call, connect, post_all, serving, subscribe, wait_out_a_months_end
+from timing import Turns
 
 stories = [f"s{number}" for number in range(20_000)]
 views = [{"visitor": f"v{at // 5}", "story": story} for at, story in enumerate(stories)]
 
 
 def check_speed(run):
-    connection = connect()
+    turns = Turns("uni", "new")
     for running in [None, "r"]:
-        shared, new = [], []
         for number in range(200):
-            name = f"{run}-{running}-{number}"
-            call(connection, "POST", "/stories", {"name": name, "running_story": running}, EDITOR)
-            shared.append(seconds_to_read(connection, "uni", name))
-            new.append(seconds_to_read(connection, "new", name))
-        ratio = median(shared) / median(new)
-        assert ratio < 2, f"a story in {running} took {ratio:.1f} times as long"
+            turns.read_new_story(f"{run}-{running}-{number}", running)
+    turns.check_ratio_under(2)
 
 
 wait_out_a_months_end()
