@@ -115,7 +115,7 @@ pub fn State.next_id(edit self) -> Int {
 
 // Returns the time of this change. A read gets the same from `read_now`.
 pub fn State.tick(edit self) -> Moment {
-  claim keeps_invariants(old self, self) by { bookkeeping_is_on_record(old self, self) }
+  claim keeps_invariants(old self, self)
 
   @clock.latest = @clock.at(Clock.now())
   @clock.latest

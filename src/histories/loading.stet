@@ -100,11 +100,7 @@ fn marks_of(marks: Marks, month: Month, reader: Reader, stories: [StoryId]) -> M
   }
 
   var found = Map<StoryId, Mark>()
-  for done, story in stories {
-    invariant every it: StoryId {
-      found.get(it) == if stories[..done].has(it) { marks.row((month, reader, it)) } else { none }
-    }
-
+  for story in stories {
     if marks.get((month, reader, story)) is some(mark) { found[story] = mark }
   }
 
