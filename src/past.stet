@@ -201,6 +201,11 @@ pub proof fn sign_in_is_on_record(
     past.groups(last),
   )
   prove later.is_sound(last + 1)
+  prove after.grouping.contents() == later.groups(last + 1)
+  prove every any_month: Month, code: Text {
+    was_spent_in(after, any_month, code) == later.has_spent(any_month, code, last + 1)
+  }
+
   prove whole_history(after, month, reader) == later.history(month, reader, last + 1)
   prove every any_month: Month, other: Reader {
     whole_history(after, any_month, other) == later.history(any_month, other, last + 1)

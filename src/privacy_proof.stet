@@ -69,5 +69,9 @@ pub fn others_history_is_hidden(
     one.reason == two.reason and one.gift == two.gift and one.meter.used == two.meter.used
   }
 
+  prove (first.1 is :refused(_)) == (second.1 is :refused(_))
+  prove if first.1 is :refused(one) and second.1 is :refused(two) { identical(one, two) }
+  prove if can_load_in_part(old state, month_of(now), reader) { identical(first.1, second.1) }
+
   proof_only(identical(first, second))
 }

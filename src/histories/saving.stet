@@ -54,6 +54,8 @@ fn save(edit state: State, month: Month, reader: Reader, loaded: Loaded, history
   add_marks(edit state.marks, month, reader, gains.unlocked, Mark { is_unlocked: true })
   add_marks(edit state.marks, month, reader, gains.free_reads, Mark { is_free_read: true })
   add_overflow(edit state, month, reader, gains.overflow)
+
+  // The rest is proof: first of what each table now holds, and then of what they add up to.
   prove only_adds_for(old state, state, month, reader)
   prove every id: RunningId {
     saved_of(state).row(month, reader).running_stories.has(id) == row.running_stories.has(id)
