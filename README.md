@@ -60,9 +60,9 @@ A story that only passes through an unlocked running story, between those moment
 
 ## Routes
 Bodies are JSON, times are RFC 3339, and `?` marks an optional field. A failure is
-`{"error": code, "message": …}`. Send a slash in a name as `%2F` in a path. A list takes `limit` and
-`from`, which is the last page's `next`. Any number of writes may have an `idempotency-key` header,
-and for a day a repeat gets the first reply.
+`{"error": code, "message": …}`. Send a slash in a name as `%2F` in a path. A list has the newest
+first. It takes a `limit` of 1 to 200 (50), and `from`, which is the last page's `next`. Any number of
+writes may have an `idempotency-key` header, and for a day a repeat gets the first reply.
 
 ### For the site
 | The site calls | With | To |
